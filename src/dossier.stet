@@ -1,0 +1,148 @@
+// Everything that the servers have answered so far, kept as they gave it.
+import ./records { Id, Page, PageNumber }
+
+pub data Request { id: Id, page: PageNumber = 1 }
+
+pub Request is Shown {
+  fn text(self) -> Text {
+    if @page == 1 { "{@id}" } else { "{@id}?page={@page}" }
+  }
+}
+
+pub type Answer = page(Page) | moved(Id) | missing | failed(reason: Text)
+
+// A record, or a page of one, that was asked for and couldn't be read.
+pub data Gap { request: Request, reason: Text }
+
+pub type Dossier { pub readonly answers: Map<Request, Answer> }
+
+pub fn Dossier.new() -> Dossier { Dossier { answers: Map() } }
+
+pub fn Dossier.add(edit self, take request: Request, take answer: Answer) {
+  @answers[request] = answer
+}
+
+pub fn Dossier.page(self, request: Request) -> read Page? {
+  from self
+
+  :page(page) = try @answers.get(request) else return none
+  page
+}
+
+// ## Redirects
+
+// Returns the id at the end of the known redirects from `id`, which may not have been fetched yet.
+// Returns none if they go round in a circle.
+pub fn Dossier.resolve(self, id: Id) -> Id? {
+  claim if result is some(end) { @leads_to(id, end) }
+
+  var current = id
+  for hops in 0..=@answers.size {
+    invariant current == @after_redirects(id, hops)
+
+    some(:moved(next)) = @answers.get(Request { id: current }) else return current
+    current = next
+  }
+
+  none
+}
+
+pub spec fn Dossier.leads_to(self, id: Id, end: Id) -> Bool {
+  @answers.get(Request { id: end }) is not some(:moved(_))
+    and any hops in 0..=@answers.size { @after_redirects(id, hops) == end }
+}
+
+spec fn Dossier.after_redirects(self, id: Id, hops: Int) -> Id {
+  if hops <= 0 { return id }
+  previous = @after_redirects(id, hops - 1)
+  if @answers.get(Request { id: previous }) is some(:moved(next)) { next } else { previous }
+}
+
+// ## What's left to read
+
+// Returns the first `count` pages of a record that haven't been asked for. A record may grow while
+// it's read, so any of its pages can say that there are more.
+pub fn Dossier.unread_pages(self, id: Id, count: Size) -> List<Request> {
+  var unread = List<Request>(), number: PageNumber = 1, last: PageNumber = 1
+  while number <= last and unread.size < count {
+    request = Request { id, page: number }
+    if not @answers.has(request) { unread.push(request) }
+    if @page(request) is some(page) { last = max(last, page.pages) }
+    number += 1
+  }
+
+  unread
+}
+
+// Returns the first `count` requests that an answer points to, and that haven't been made.
+pub fn Dossier.loose_ends(self, count: Size) -> List<Request> {
+  var unread = Set<Request>()
+  for request, answer in @answers {
+    if unread.size >= count { break }
+    match answer {
+      :page(page) => {
+        if request.page == 1 { unread.extend(@unread_pages(request.id, count)) }
+        for link in page.links {
+          if not @has_asked_for(link.to) { unread.add(Request { id: link.to }) }
+        }
+      }
+      :moved(to) => if not @has_asked_for(to) { unread.add(Request { id: to }) }
+      :missing | :failed(_) => {}
+    }
+  }
+
+  copy unread.keys().first_items(count)
+}
+
+pub fn Dossier.has_asked_for(self, id: Id) -> Bool { @answers.has(Request { id }) }
+
+pub fn Dossier.gaps(self) -> List<Gap> {
+  var gaps = List<Gap>()
+  for request, answer in @answers {
+    match answer {
+      :page(_) => {}
+      :moved(_) => if @resolve(request.id) is none {
+        gaps.push(Gap { request, reason: "its redirects go round in a circle" })
+      }
+      :missing => gaps.push(Gap { request, reason: "there's no such record" })
+      :failed(reason) => gaps.push(Gap { request, reason })
+    }
+  }
+
+  gaps
+}
+
+// Whether nothing that's unread could hide a link. Only then can a missing chain mean that there is
+// none.
+pub fn Dossier.is_complete(self) -> Bool {
+  claim if result { @leaves_nothing_unread() }
+
+  for request, answer in @answers {
+    is_settled = match answer {
+      :page(page) => page.links.all(link => @has_asked_for(link.to))
+        and (request.page >= page.pages
+          or @answers.has(Request { id: request.id, page: request.page + 1 }))
+      :moved(to) => request.page == 1 and @has_asked_for(to) and @resolve(request.id) is not none
+      :missing | :failed(_) => false
+    }
+
+    if not is_settled { return false }
+  }
+
+  true
+}
+
+// Every request was answered with a page or a redirect, and every next page, link and redirect was
+// followed.
+pub spec fn Dossier.leaves_nothing_unread(self) -> Bool {
+  every request, answer in @answers {
+    match answer {
+      :page(page) => (every link in page.links { @answers.has(Request { id: link.to }) })
+        and if request.page < page.pages {
+          @answers.has(Request { id: request.id, page: request.page + 1 })
+        }
+      :moved(to) => @answers.has(Request { id: to })
+      :missing | :failed(_) => false
+    }
+  }
+}

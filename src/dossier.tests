@@ -1,0 +1,42 @@
+import ./sketch { fetched, id }
+
+fn listed(requests: [Request]) -> Text { requests.map(request => "{request}").join(" ") }
+
+test "redirects are followed to their end" {
+  known = fetched("people/a -> people/b\npeople/b -> people/c\npeople/c\npeople/d -> people/e")
+  expect known.resolve(id(each("people/a", "people/b", "people/c"))) == id("people/c")
+  expect known.resolve(id("people/d")) == id("people/e")
+  expect listed(known.loose_ends(9)) == "people/e" and not known.is_complete()
+}
+
+test "redirects that go round in a circle are a gap" {
+  known = fetched("people/a -> people/b\npeople/b -> people/a")
+  expect known.resolve(id("people/a")) is none
+  expect known.gaps().size == 2 and known.loose_ends(9).is_empty() and not known.is_complete()
+}
+
+test "a dossier is complete once every link has been followed" {
+  jug = "objects/jug: made people/ada, owned people/ada, kept_in places/harwick"
+  expect listed(fetched(jug).loose_ends(9)) == "people/ada places/harwick"
+  expect listed(fetched(jug).loose_ends(1)) == "people/ada"
+  expect not fetched("{jug}\npeople/ada").is_complete()
+  expect fetched("{jug}\npeople/ada\nplaces/harwick").is_complete()
+}
+
+test "a record that can't be read is a gap" {
+  var known = fetched("objects/jug: made people/ada")
+  known.add(Request { id: id("people/ada") }, each(Answer.missing, Answer.failed("too slow")))
+  expect known.gaps().map(gap => "{gap.request}") == ["people/ada"]
+  expect known.loose_ends(9).is_empty() and not known.is_complete()
+}
+
+test "every page is wanted, even if the record grows or claims to be endless" {
+  city = id("places/city")
+  var known = Dossier.new()
+  known.add(Request { id: city }, :page(Page { id: city, name: "City", pages: 2, links: [] }))
+  expect listed(known.loose_ends(9)) == "places/city?page=2" and not known.is_complete()
+
+  endless = Page { id: city, name: "City", pages: Int.max_value(), links: [] }
+  known.add(Request { id: city, page: 2 }, :page(endless))
+  expect listed(known.loose_ends(2)) == "places/city?page=3 places/city?page=4"
+}
