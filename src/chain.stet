@@ -1,0 +1,157 @@
+// What makes a chain true to the records. The search only proposes chains, and `holds` decides.
+import ./dossier { Dossier, Request }
+import ./records { Id, Link, Year, Years }
+
+// One link of a chain, as the page `source` states it. `from` and `to` are its two ends after any
+// redirects, and `years` are those of its years in which both of them existed.
+pub data Step { from: Id, to: Id, years: Years, source: Request, link: Link }
+
+pub fn holds(known: Dossier, start: Id, goal: Id, steps: [Step]) -> Bool {
+  claim if result { is_true_to_records(known, start, goal, steps) }
+
+  is_unbroken(start, goal, steps)
+    and steps.all(step => is_stated(known, step) and fits_lifetimes(known, step))
+    and has_no_repeats(start, steps)
+    and has_only_real_meetings(steps)
+}
+
+fn is_unbroken(start: Id, goal: Id, steps: [Step]) -> Bool {
+  claim if result { runs_between(start, goal, steps) }
+
+  for i in 1..steps.size {
+    if steps[i - 1].to != steps[i].from { return false }
+  }
+
+  if steps.is_empty() { start == goal } else { steps[0].from == start and steps.last()?.to == goal }
+}
+
+fn is_stated(known: Dossier, step: Step) -> Bool {
+  claim if result { comes_from_its_source(known, step) }
+
+  page = known.page(step.source) else return false
+  other = known.resolve(step.link.to) else return false
+  page.links.has(step.link)
+    and step.link.relation.joins(step.from.kind, step.to.kind)
+    and ((step.source.id == step.from and other == step.to)
+      or (step.source.id == step.to and other == step.from))
+}
+
+fn fits_lifetimes(known: Dossier, step: Step) -> Bool {
+  claim if result { is_possible(known, step) }
+
+  from = known.page(Request { id: step.from }) else return false
+  to = known.page(Request { id: step.to }) else return false
+  from.lifetime().covers(step.years)
+    and to.lifetime().covers(step.years)
+    and (step.link.years else records.all_time).covers(step.years)
+}
+
+fn has_no_repeats(start: Id, steps: [Step]) -> Bool {
+  claim if result { names_nobody_twice(start, steps) }
+
+  for i, step in steps {
+    if step.to.kind.is_venue { continue }
+    if step.to == start or steps[..i].any(earlier => earlier.to == step.to) { return false }
+  }
+
+  true
+}
+
+fn has_only_real_meetings(steps: [Step]) -> Bool {
+  claim if result { meetings_share_a_year(steps) }
+
+  for i in 1..steps.size {
+    if steps[i].from.kind.is_venue and meeting_years(steps[i - 1], steps[i]) is none {
+      return false
+    }
+  }
+
+  true
+}
+
+// Returns when both were at the venue between these steps. An undated link can't show a meeting.
+pub fn meeting_years(arrival: Step, departure: Step) -> Years? {
+  if arrival.link.years is none or departure.link.years is none { return none }
+  arrival.years.overlap(departure.years)
+}
+
+// ## The rules, in the records' own terms
+
+pub spec fn is_true_to_records(known: Dossier, start: Id, goal: Id, steps: [Step]) -> Bool {
+  runs_between(start, goal, steps)
+    and (every step in steps {
+      comes_from_its_source(known, step) and is_possible(known, step)
+    })
+    and names_nobody_twice(start, steps)
+    and meetings_share_a_year(steps)
+}
+
+spec fn runs_between(start: Id, goal: Id, steps: [Step]) -> Bool {
+  if steps.size == 0 { return start == goal }
+  steps[0].from == start
+    and steps[steps.size - 1].to == goal
+    and every i in 1..steps.size { steps[i - 1].to == steps[i].from }
+}
+
+// The source is a fetched page of one end's record, and it lists a link that leads to the other.
+spec fn comes_from_its_source(known: Dossier, step: Step) -> Bool {
+  known.answers.get(step.source) is some(:page(page))
+    and page.links.has(step.link)
+    and ((step.source.id == step.from and known.leads_to(step.link.to, step.to))
+      or (step.source.id == step.to and known.leads_to(step.link.to, step.from)))
+}
+
+// Both ends have records of their own, so neither is another name for someone else. All the step's
+// years are within both lifetimes, and within the link's years if it has any.
+spec fn is_possible(known: Dossier, step: Step) -> Bool {
+  existed(known, step.from, step.years.first)
+    and existed(known, step.from, step.years.last)
+    and existed(known, step.to, step.years.first)
+    and existed(known, step.to, step.years.last)
+    and if step.link.years is some(stated) {
+      stated.first <= step.years.first and step.years.last <= stated.last
+    }
+}
+
+spec fn existed(known: Dossier, id: Id, year: Year) -> Bool {
+  known.answers.get(Request { id }) is some(:page(page)) and page.began <= year <= page.ended
+}
+
+spec fn names_nobody_twice(start: Id, steps: [Step]) -> Bool {
+  every i in 0..steps.size {
+    if steps[i].to.kind is :person | :object {
+      steps[i].to != start and every j in 0..i { steps[j].to != steps[i].to }
+    }
+  }
+}
+
+spec fn meetings_share_a_year(steps: [Step]) -> Bool {
+  every i in 1..steps.size {
+    if steps[i].from.kind is :workshop | :place {
+      steps[i - 1].link.years is not none
+        and steps[i].link.years is not none
+        and steps[i - 1].years.first <= steps[i].years.last
+        and steps[i].years.first <= steps[i - 1].years.last
+    }
+  }
+}
+
+// The harm, from a visitor's side: wherever a chain passes through a workshop or a place, there's a
+// year in which the records put both there, and in which both of them and the venue existed.
+pub proof fn strangers_never_meet(known: Dossier, start: Id, goal: Id, steps: [Step], i: Int) {
+  require is_true_to_records(known, start, goal, steps)
+  require 1 <= i < steps.size and steps[i].from.kind is :workshop | :place
+  claim any year: Year {
+    was_there(known, steps[i - 1], year) and was_there(known, steps[i], year)
+  }
+
+  year = max(steps[i - 1].years.first, steps[i].years.first)
+  prove was_there(known, steps[i - 1], year) and was_there(known, steps[i], year)
+}
+
+spec fn was_there(known: Dossier, step: Step, year: Year) -> Bool {
+  step.link.years is some(stated)
+    and stated.first <= year <= stated.last
+    and existed(known, step.from, year)
+    and existed(known, step.to, year)
+}
