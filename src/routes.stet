@@ -1,0 +1,116 @@
+// Where the links in a dossier lead, with redirects merged and the dates respected.
+import ./chain { Step }
+import ./dossier { Dossier, Request }
+import ./records { Id, Link, Years }
+
+pub type NodeId = index of Graph.nodes
+
+pub data Node { id: Id, lifetime: Years, edges: List<Edge> }
+
+// `years` are the link's, cut down to both ends' lifetimes as far as those are known.
+pub data Edge { to: NodeId, years: Years, source: read Request, link: read Link }
+
+pub type Graph { pub readonly nodes: List<Node> = [], by_id: Map<Id, NodeId> = Map() }
+
+// A link can be followed both ways, whichever of its two records lists it.
+pub fn Graph.of(known: Dossier) -> Graph {
+  var graph = Graph {}
+  for source, answer in known.answers {
+    :page(page) = answer else continue
+    near = graph.node_for(known, source.id) else continue
+    for link in page.links {
+      far = graph.node_for(known, link.to) else continue
+      lifetimes = graph.nodes[near].lifetime.overlap(graph.nodes[far].lifetime) else continue
+      years = lifetimes.overlap(link.years else records.all_time) else continue
+      if link.years is none and link.relation.target.is_venue { continue }
+
+      graph.nodes[near].edges.push(Edge { to: far, years, source, link })
+      graph.nodes[far].edges.push(Edge { to: near, years, source, link })
+    }
+  }
+
+  graph
+}
+
+// Ids that redirect to the same record get the same node, and a circle of redirects gets none.
+fn Graph.node_for(edit self, known: Dossier, id: Id) -> NodeId? {
+  if @by_id.get(id) is some(node) { return node }
+  end = try known.resolve(id)
+  if not @by_id.has(end) {
+    lifetime = known.page(Request { id: end })?.lifetime() else records.all_time
+    @nodes.push(Node { id: end, lifetime, edges: [] })
+    @by_id[end] = NodeId.at(@nodes, @nodes.size - 1)
+  }
+
+  node = @by_id[end]
+  @by_id[id] = node
+  node
+}
+
+// ## Walking
+
+// `previous` is the position, in the same walk, of the visit that `edge` left from.
+data Arrival { previous: Size, edge: read Edge }
+
+pub data Visit { node: NodeId, steps: Int, arrival: Arrival? }
+
+// Returns all that a chain from `start` can reach, nearest first. It stops at a record that hasn't
+// been read, since that may turn out to be a redirect, or to have other dates.
+//
+// A person or an object is visited once. A venue is visited again for each new stretch of years,
+// and is only left by a link that overlaps the one that led to it.
+pub fn Graph.walk(self, known: Dossier, start: Id) -> List<Visit> {
+  origin = @by_id.get(start) else return []
+  var visits: List<Visit> = [Visit { node: origin, steps: 0, arrival: none }]
+  var reached = SideTable<NodeId, List<Years>>.filled(@nodes, [])
+  reached[origin].push(records.all_time)
+
+  var position = 0
+  while position < visits.size {
+    visit = visits[position]
+    node = @nodes[visit.node]
+    if known.page(Request { id: node.id }) is not none {
+      stay = @stay(visit.node, visit.arrival?.edge.years else records.all_time)
+      for edge in node.edges {
+        if stay.overlap(edge.years) is none { continue }
+        next_stay = @stay(edge.to, edge.years)
+        if reached[edge.to].any(earlier => earlier.covers(next_stay)) { continue }
+
+        reached[edge.to].push(next_stay)
+        arrival = Arrival { previous: position, edge }
+        visits.push(Visit { node: edge.to, steps: visit.steps + 1, arrival })
+      }
+    }
+
+    position += 1
+  }
+
+  visits
+}
+
+// Returns the years that a link out of `node` has to overlap, after one in `arrived` led to it.
+fn Graph.stay(self, node: NodeId, arrived: Years) -> Years {
+  if @nodes[node].id.kind.is_venue { arrived } else { records.all_time }
+}
+
+// Returns a chain with the fewest steps that the records read so far allow.
+pub fn Graph.shortest_chain(self, known: Dossier, start: Id, goal: Id) -> List<Step>? {
+  if known.page(Request { id: goal }) is none { return none }
+  visits = @walk(known, start)
+  var position = try visits.find_where(visit => @nodes[visit.node].id == goal)
+  var steps = List<Step>()
+  while visits[position].arrival is some(Arrival { previous, edge }) {
+    steps.push(Step {
+      from: @nodes[visits[previous].node].id,
+      to: @nodes[edge.to].id,
+      years: edge.years,
+      source: edge.source,
+      link: edge.link,
+    })
+
+    position = previous
+  }
+
+  steps.reverse()
+  steps
+}

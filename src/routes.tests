@@ -1,0 +1,67 @@
+import ./sketch { fetched, id }
+
+// Returns the keys along the chain from objects/a to objects/z.
+fn route(museum: Str) -> Text {
+  known = fetched(museum)
+  (start, goal) = (id("objects/a"), id("objects/z"))
+  steps = Graph.of(known).shortest_chain(known, start, goal) else return "none"
+  expect chain.holds(known, start, goal, steps)
+  steps.map(step => "{step.to.key}").join(" ")
+}
+
+fn colleagues(ada: Str, bram: Str) -> Text {
+  """
+    objects/a: made people/ada
+    objects/z: made people/bram
+    people/ada: belonged_to workshops/forge {ada}
+    people/bram: belonged_to workshops/forge {bram}
+    workshops/forge
+    """
+}
+
+test "two people meet at a workshop only if their years overlap" {
+  expect route(colleagues("1700-1710", "1710-1720")) == "ada forge bram z"
+  expect route(colleagues("1700-1710", "1711-1720")) == "none"
+  expect route(colleagues("1700-1710", "")) == "none"
+}
+
+test "someone who left and came back didn't meet those who were there in between" {
+  two_stays = "1700-1705, belonged_to workshops/forge 1720-1725"
+  expect route(colleagues(two_stays, "1710-1715")) == "none"
+  expect route(colleagues(two_stays, "1725-1730")) == "ada forge bram z"
+}
+
+test "someone who knew both can join two generations" {
+  cleo = "people/cleo: belonged_to workshops/forge 1705-1745"
+  expect route("{colleagues("1700-1710", "1740-1750")}\n{cleo}") == "ada forge cleo forge bram z"
+}
+
+test "the dead meet nobody, and nor does anyone at a workshop that has closed" {
+  museum = colleagues("1700-1720", "1715-1730")
+  expect route(museum.replace("people/ada:", "people/ada 1650-1714:")) == "none"
+  expect route("{museum} 1600-1714") == "none"
+}
+
+test "owners of one object needn't have met, but each has to have lived when it existed" {
+  museum = """
+    objects/a: made people/ada
+    objects/z: made people/bram
+    objects/clock 1700-2000: owned people/ada, owned people/bram
+    people/bram 1850-1900
+    people/ada
+    """
+  expect route("{museum} 1650-1700") == "ada clock bram z"
+  expect route("{museum} 1650-1699") == "none"
+}
+
+test "ids that redirect are one person, who has to have been read" {
+  museum = "objects/a: made people/old\nobjects/z: made people/ada\npeople/old -> people/ada"
+  expect route("{museum}\npeople/ada") == "ada z"
+  expect route(museum) == "none"
+  expect route("{museum}\npeople/ada -> people/old") == "none"
+}
+
+test "the shorter of two chains is chosen" {
+  museum = colleagues("1700, owned objects/z", "1700")
+  expect route(museum) == "ada z"
+}
