@@ -98,6 +98,11 @@ pub data Page is Json {
 
 pub fn Page.lifetime(self) -> Years { Years { first: @began, last: @ended } }
 
+const most_ordinary_links = 50
+
+// Judges a record's size by its first page, taking the others to be as long.
+pub fn Page.is_huge(self) -> Bool { @links.size > most_ordinary_links / @pages }
+
 pub data BadPage { reason: Text }
 
 pub fn parse_page(body: [u8]) -> Page {

@@ -5,7 +5,7 @@ import ./records { Id, Link, Years }
 
 pub type NodeId = index of Graph.nodes
 
-pub data Node { id: Id, lifetime: Years, edges: List<Edge> }
+pub data Node { id: Id, lifetime: Years, is_huge: Bool, edges: List<Edge> }
 
 // `years` are the link's, cut down to both ends' lifetimes as far as those are known.
 pub data Edge { to: NodeId, years: Years, source: read Request, link: read Link }
@@ -37,8 +37,9 @@ fn Graph.node_for(edit self, known: Dossier, id: Id) -> NodeId? {
   if @by_id.get(id) is some(node) { return node }
   end = try known.resolve(id)
   if not @by_id.has(end) {
-    lifetime = known.page(Request { id: end })?.lifetime() else records.all_time
-    @nodes.push(Node { id: end, lifetime, edges: [] })
+    page = known.page(Request { id: end })
+    lifetime = page?.lifetime() else records.all_time
+    @nodes.push(Node { id: end, lifetime, is_huge: page?.is_huge() else false, edges: [] })
     @by_id[end] = NodeId.at(@nodes, @nodes.size - 1)
   }
 
@@ -52,37 +53,41 @@ fn Graph.node_for(edit self, known: Dossier, id: Id) -> NodeId? {
 // `previous` is the position, in the same walk, of the visit that `edge` left from.
 data Arrival { previous: Size, edge: read Edge }
 
-pub data Visit { node: NodeId, steps: Int, arrival: Arrival? }
+// `crowds` counts the huge records on the way, including this one, in a walk that postpones them.
+pub data Visit { node: NodeId, crowds: Int, steps: Int, arrival: Arrival? }
 
-// Returns all that a chain from `start` can reach, nearest first. It stops at a record that hasn't
-// been read, since that may turn out to be a redirect, or to have other dates.
+// Returns all that a chain from `start` can reach, by the fewest steps, or if it `postpones` huge
+// records, through the fewest of those. It stops at a record that hasn't been read, since that may
+// turn out to be a redirect, or to have other dates.
 //
 // A person or an object is visited once. A venue is visited again for each new stretch of years,
 // and is only left by a link that overlaps the one that led to it.
-pub fn Graph.walk(self, known: Dossier, start: Id) -> List<Visit> {
+pub fn Graph.walk(self, known: Dossier, start: Id, postpones: Bool) -> List<Visit> {
   origin = @by_id.get(start) else return []
-  var visits: List<Visit> = [Visit { node: origin, steps: 0, arrival: none }]
+  var visits: List<Visit> = [Visit { node: origin, crowds: 0, steps: 0, arrival: none }]
   var reached = SideTable<NodeId, List<Years>>.filled(@nodes, [])
   reached[origin].push(records.all_time)
 
-  var position = 0
-  while position < visits.size {
+  var waiting = Heap<(Int, Int, Size)>()
+  waiting.push((0, 0, 0), (a, b) => a < b)
+  while waiting.pop((a, b) => a < b) is some((_, _, position)) {
     visit = visits[position]
     node = @nodes[visit.node]
-    if known.page(Request { id: node.id }) is not none {
-      stay = @stay(visit.node, visit.arrival?.edge.years else records.all_time)
-      for edge in node.edges {
-        if stay.overlap(edge.years) is none { continue }
-        next_stay = @stay(edge.to, edge.years)
-        if reached[edge.to].any(earlier => earlier.covers(next_stay)) { continue }
+    if known.page(Request { id: node.id }) is none { continue }
 
-        reached[edge.to].push(next_stay)
-        arrival = Arrival { previous: position, edge }
-        visits.push(Visit { node: edge.to, steps: visit.steps + 1, arrival })
-      }
+    stay = @stay(visit.node, visit.arrival?.edge.years else records.all_time)
+    for edge in node.edges {
+      if stay.overlap(edge.years) is none { continue }
+      next_stay = @stay(edge.to, edge.years)
+      if reached[edge.to].any(earlier => earlier.covers(next_stay)) { continue }
+
+      reached[edge.to].push(next_stay)
+      crowds = visit.crowds + if postpones and @nodes[edge.to].is_huge { 1 } else { 0 }
+      steps = visit.steps + 1
+      waiting.push((crowds, steps, visits.size), (a, b) => a < b)
+      arrival = Arrival { previous: position, edge }
+      visits.push(Visit { node: edge.to, crowds, steps, arrival })
     }
-
-    position += 1
   }
 
   visits
@@ -96,7 +101,7 @@ fn Graph.stay(self, node: NodeId, arrived: Years) -> Years {
 // Returns a chain with the fewest steps that the records read so far allow.
 pub fn Graph.shortest_chain(self, known: Dossier, start: Id, goal: Id) -> List<Step>? {
   if known.page(Request { id: goal }) is none { return none }
-  visits = @walk(known, start)
+  visits = @walk(known, start, postpones: false)
   var position = try visits.find_where(visit => @nodes[visit.node].id == goal)
   var steps = List<Step>()
   while visits[position].arrival is some(Arrival { previous, edge }) {

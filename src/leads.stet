@@ -1,0 +1,60 @@
+// Chooses what to ask for next. The order only affects how soon a chain is found.
+import ./dossier { Dossier, Request }
+import ./records { Id }
+import ./routes { Graph, NodeId, Visit }
+
+// Returns up to `count` requests that haven't been made, taking turns between the two ends and
+// beginning with `near`. It returns none only when there's nothing left to ask for.
+pub fn choose(known: Dossier, graph: Graph, near: Id, far: Id, count: Size) -> List<Request> {
+  from_near = graph.walk(known, near, postpones: true)
+  from_far = graph.walk(known, far, postpones: true)
+
+  shared = shared_leads(known, graph, from_near, from_far)
+  if not shared.is_empty() { return copy shared.first_items(count) }
+
+  sides = [frontier(known, graph, from_near, count), frontier(known, graph, from_far, count)]
+  var chosen = Set<Request>()
+  for rank in 0..count {
+    for side in sides {
+      if chosen.size < count and side.get(rank) is some(request) { chosen.add(request) }
+    }
+  }
+
+  if not chosen.is_empty() { return chosen.keys() }
+
+  // The dates seem to rule out what's left. But a link may be listed at only one of its ends, so
+  // these have to be read too before anyone is told that there's no connection.
+  known.loose_ends(count)
+}
+
+// Returns the unread records that both ends lead to, since any of them may complete a chain. Those
+// that would make the shortest come first.
+fn shared_leads(known: Dossier, graph: Graph, near: [Visit], far: [Visit]) -> List<Request> {
+  var steps_from_far = Map<NodeId, Int>(), lengths = Map<NodeId, Int>()
+  for visit in far { _ = steps_from_far.get_or_insert(visit.node, visit.steps) }
+  for visit in near {
+    rest = steps_from_far.get(visit.node) else continue
+    if known.has_asked_for(graph.nodes[visit.node].id) { continue }
+    _ = lengths.get_or_insert(visit.node, visit.steps + rest)
+  }
+
+  lengths.entry_list()
+    .sorted_by(entry => entry.value)
+    .map(entry => Request { id: graph.nodes[entry.key].id })
+}
+
+// Returns one end's nearest unread pages. A huge record's other pages, and all that's only reached
+// through it, wait until this end has nothing else.
+fn frontier(known: Dossier, graph: Graph, visits: [Visit], count: Size) -> List<Request> {
+  var unread = Set<Request>(), seen = Set<NodeId>(), crowds = 0
+  for visit in visits.sorted_by(each => (each.crowds, each.steps)) {
+    if unread.size >= count or (visit.crowds > crowds and not unread.is_empty()) { break }
+    if seen.has(visit.node) { continue }
+
+    seen.add(visit.node)
+    crowds = visit.crowds
+    unread.extend(known.unread_pages(graph.nodes[visit.node].id, count - unread.size))
+  }
+
+  unread.keys()
+}

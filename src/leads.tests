@@ -1,0 +1,61 @@
+import ./sketch { fetched, id }
+
+fn chosen(museum: Str, count: Size = 3) -> Text {
+  known = fetched(museum)
+  requests = choose(known, Graph.of(known), id("objects/a"), id("objects/z"), count)
+  requests.map(request => "{request.id.key}").join(" ")
+}
+
+// Returns a place's line, with this many people who lived there in 1700.
+fn city(key: Str, size: Size) -> Text {
+  "places/{key}: " + List.filled_by(size, i => "lived_in people/{key}{i} 1700").join(", ")
+}
+
+test "the two ends take turns" {
+  museum = """
+    objects/a: owned people/a1, owned people/a2, owned people/a3
+    objects/z: owned people/z1
+    """
+  expect chosen(museum) == "a1 z1 a2" and chosen(museum, 1) == "a1"
+}
+
+test "a record that both ends lead to comes first" {
+  museum = """
+    objects/a: owned people/a1, owned people/both
+    objects/z: owned people/z1, owned people/old
+    people/old -> people/both
+    """
+  expect chosen(museum) == "both"
+}
+
+test "a huge record waits until its end has no other leads, however far off those are" {
+  museum = """
+    objects/z
+    objects/a: kept_in places/big 1700, made people/ada
+    people/ada: owned objects/cup
+    objects/cup: owned people/bram
+    """
+  expect chosen("{museum}\n{city("big", 50)}") == "big0 big1 big2"
+  expect chosen("{museum}\n{city("big", 51)}") == "bram"
+  expect chosen("{museum}\n{city("big", 51)}\npeople/bram") == "big0 big1 big2"
+}
+
+test "a record's size includes the pages that haven't been read" {
+  museum = "objects/z\nobjects/a: kept_in places/big 1700, made people/ada"
+  var known = fetched(museum)
+  first_page = Request { id: id("places/big") }
+  known.add(first_page, sketch.answers("{city("big", 26)}\nplaces/big")[first_page])
+  expect choose(known, Graph.of(known), id("objects/a"), id("objects/z"), 9)
+    == [Request { id: id("people/ada") }]
+}
+
+test "someone who was there at another time is left till last" {
+  museum = """
+    objects/z
+    objects/a: kept_in places/town 1700
+    places/town: lived_in people/late 1800, lived_in people/ada 1700
+    """
+  expect chosen(museum) == "ada"
+  expect chosen("{museum}\npeople/ada") == "late"
+  expect chosen("{museum}\npeople/ada\npeople/late") == ""
+}
