@@ -1,0 +1,52 @@
+import ./sketch { id }
+
+// Returns what comes of this reply, and the address that was called.
+fn asked(record: Str, reply: web.SendResult, page: Int = 1) -> (Reply, Text) {
+  var http = web.FakeHttp { replies: [reply] }
+  servers = Servers.at("http://museum.example", "http://guild.example/v1")
+  outcome = with Http = edit http { servers.ask(Request { id: id(record), page }) }
+  expect http.sent.size == 1
+  (outcome, http.sent[0].url)
+}
+
+fn with_header(status: u16, name: Str, value: Str) -> web.SendResult {
+  :response(web.Response {
+    status,
+    headers: web.Headers.of([(name, value)]),
+    url: "http://guild.example/v1/people/old",
+  })
+}
+
+const ada = `{"id": "people/ada", "name": "Ada", "links": []}`
+
+test "each kind of record is asked of its own server" {
+  expect asked("objects/jug", web.reply(404)).1 == "http://museum.example/objects/jug"
+  expect asked("places/york", web.reply(404), 3).1 == "http://museum.example/places/york?page=3"
+  expect asked("people/ada", web.reply(404)).1 == "http://guild.example/v1/people/ada"
+  expect asked("workshops/w", web.reply(404)).1 == "http://guild.example/v1/workshops/w"
+}
+
+test "a reply is a page, a missing record, a failure, or worth another try" {
+  expect asked("people/ada", web.reply(200, ada)).0 is :answered(:page(_))
+  expect asked("people/ada", web.reply(410)).0 is :answered(:missing)
+  expect asked("people/ada", web.reply(200, "<html>")).0 is :answered(:failed(_))
+  expect asked("people/ada", web.reply(500, ada)).0 is :answered(:failed(_))
+  expect asked("people/ada", :timed_out).0 is :busy(_, none)
+  expect asked("people/ada", with_header(429, "retry-after", "2")).0
+    == :busy("the register answered 429", 2s)
+}
+
+test "a redirect names another record, and so does a record that has another id" {
+  target = each("ada", "/v1/people/ada", "http://guild.example/v1/people/ada")
+  moved = Reply.answered(:moved(id("people/ada")))
+  expect asked("people/old", with_header(301, "location", target)).0 == moved
+  expect asked("people/old", web.reply(200, ada)).0 == moved
+}
+
+test "a redirect can't leave the server, change the kind of record or split a record" {
+  target = each("http://other.example/v1/people/ada", "/people/ada", "../workshops/w", "/login")
+  expect asked("people/old", with_header(302, "location", target)).0 is :answered(:failed(_))
+  expect asked("people/old", web.reply(302)).0 is :answered(:failed(_))
+  expect asked("workshops/w", web.reply(200, ada)).0 is :answered(:failed(_))
+  expect asked("people/old", web.reply(200, ada), 2).0 is :answered(:failed(_))
+}
