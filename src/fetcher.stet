@@ -1,0 +1,62 @@
+// Spends the request allowance, tries again where that may help, and gives up on a dead server.
+import tasks
+import web
+import ./dossier { Answer, Request }
+import ./records { Server }
+import ./servers { Servers }
+
+const most_tries = 3
+const first_pause: Duration = 250ms
+
+// A visitor is waiting, so a server is left alone for the rest of the search once it has asked for
+// a longer pause than this, or has used up the tries of this many pages in a row.
+const longest_pause: Duration = 10s
+const most_failures_in_a_row = 3
+
+pub type Fetcher {
+  servers: Servers,
+  pub readonly requests_left: Size,
+  failures_in_a_row: Map<Server, Int> = Map(),
+  given_up: Set<Server> = Set(),
+}
+
+pub fn Fetcher.new(take servers: Servers, allowance: Size) -> Fetcher {
+  Fetcher { servers, requests_left: allowance }
+}
+
+pub fn Fetcher.fetch(edit self, request: Request) -> Answer {
+  require @requests_left > 0
+
+  // Every try is paid for.
+  claim web.Http.send.calls.size <= old @requests_left - @requests_left
+
+  server = request.id.kind.server
+  if @given_up.has(server) { return :failed("{server.title} had stopped answering") }
+
+  var tries = 0
+  loop {
+    invariant @requests_left > 0
+    invariant web.Http.send.calls.size <= old @requests_left - @requests_left
+
+    @requests_left -= 1
+    tries += 1
+    match @servers.ask(request) {
+      :answered(answer) => {
+        @failures_in_a_row[server] = 0
+        return answer
+      }
+      :busy(reason, wait) => {
+        pause = max(first_pause * tries, wait else 0s)
+        if tries == most_tries { @failures_in_a_row.increment(server) }
+        if pause > longest_pause or @failures_in_a_row.get(server) == most_failures_in_a_row {
+          @given_up.add(server)
+        }
+
+        if @given_up.has(server) or @requests_left == 0 { return :failed(reason) }
+
+        // This comes after the last try too, since the next page may be from the same server.
+        if tasks.sleep(pause) is not :woke or tries == most_tries { return :failed(reason) }
+      }
+    }
+  }
+}
