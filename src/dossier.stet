@@ -35,6 +35,7 @@ pub fn Dossier.page(self, request: Request) -> read Page? {
 // Returns none if they go round in a circle.
 pub fn Dossier.resolve(self, id: Id) -> Id? {
   claim if result is some(end) { @leads_to(id, end) }
+  claim @has_asked_for(id) or result == id
 
   var current = id
   for hops in 0..=@answers.size {

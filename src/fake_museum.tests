@@ -1,0 +1,38 @@
+// Both servers, as README.md describes them, holding the records that a test gives them.
+import json
+import web
+import ./dossier { Answer, Request }
+import ./records
+
+pub data Served { status: u16, location: Text = "", body: Text = "" }
+
+// `target` is a path without its first slash, such as "people/ada?page=2".
+pub fn serve(answers: Map<Request, Answer>, target: Str) -> Served {
+  (path, page) = target.cut_text("?page=")
+  id = records.parse_id(path) else return Served { status: 400 }
+  number = (page else "1").to_int() else return Served { status: 400 }
+  match answers.get(Request { id, page: number }) else Answer.missing {
+    :page(found) => Served { status: 200, body: json.encode(found) }
+    :moved(to) => Served { status: 301, location: "/{to}" }
+    :missing => Served { status: 404 }
+    :failed(_) => Served { status: 500 }
+  }
+}
+
+pub const address: Url = "http://museum.example"
+
+pub data FakeMuseum { answers: Map<Request, Answer>, asked: List<Text> = [] }
+
+pub FakeMuseum is web.Http {
+  forward count_try, send_listed, send_public, new_call, read, write, finish, close, socket_headers
+  forward accept_socket, run_socket, receive, send_message, unsent_bytes, wait_until_sent
+  forward close_socket, wait_to_retry
+
+  fn send(edit self, url: Url, _via: web.Route, _request: web.Request) -> web.Http.send {
+    target = Str(url).trim_prefix("{Str(address)}/")
+    @asked.push(target)
+    Served { status, location, body } = serve(@answers, target)
+    headers = web.Headers.of([("location", location)])
+    :ok(:response(web.Response { status, headers, body: body.into_bytes(), url: Str(url) }))
+  }
+}

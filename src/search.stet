@@ -1,0 +1,108 @@
+// Reads records outward from two objects until they're joined, or there's a reason to stop.
+import web
+import ./chain { Step }
+import ./dossier { Dossier, Request }
+import ./fetcher { Fetcher }
+import ./leads
+import ./records { Id }
+import ./routes { Graph }
+import ./servers { Servers }
+
+// `start` and `goal` are the two objects' ids after any redirects.
+pub type Outcome =
+  | connected(start: Id, goal: Id, steps: List<Step>)
+  | unconnected
+  | out_of_requests
+  | unreadable  // There's nothing useful left to ask for, but the dossier has gaps.
+  | no_such_object(Id)
+
+pub data Findings { outcome: Outcome, known: Dossier, requests_used: Size }
+
+// Each round reads more as the dossier grows, so that a long search isn't spent on planning. At
+// most one request in this many is then made after the one that completed the chain.
+const answers_per_extra_request = 16
+
+pub fn connect(take servers: Servers, first: Id, second: Id, allowance: Size) -> Findings {
+  claim is_justified(result.outcome, result.known, first, second)
+  claim web.Http.send.calls.size <= result.requests_used <= allowance
+  claim if result.outcome is :out_of_requests { result.requests_used == allowance }
+
+  // The dossier holds nothing but what was fetched, each under the request that it answered.
+  claim before Dossier.add(_, request, answer) { last Fetcher.fetch(_, request) returned answer }
+
+  var known = Dossier.new(), fetcher = Fetcher.new(servers, allowance), is_firsts_turn = true
+  loop {
+    invariant web.Http.send.calls.size <= allowance - fetcher.requests_left
+
+    requests = match next_move(known, first, second, is_firsts_turn) {
+      :ask(requests) => requests
+      :stop(outcome) => {
+        return Findings { outcome, known, requests_used: allowance - fetcher.requests_left }
+      }
+    }
+
+    if fetcher.requests_left == 0 {
+      return Findings { outcome: :out_of_requests, known, requests_used: allowance }
+    }
+
+    for request in requests {
+      invariant web.Http.send.calls.size <= allowance - fetcher.requests_left
+
+      if fetcher.requests_left == 0 { break }
+      known.add(request, fetcher.fetch(request))
+    }
+
+    is_firsts_turn = not is_firsts_turn
+  }
+}
+
+type Move = ask(List<Request>) | stop(Outcome)
+
+fn next_move(known: Dossier, first: Id, second: Id, is_firsts_turn: Bool) -> Move {
+  claim if result is :stop(outcome) {
+    is_justified(outcome, known, first, second) and outcome is not :out_of_requests
+  }
+
+  start = known.resolve(first) else return :stop(:unreadable)
+  goal = known.resolve(second) else return :stop(:unreadable)
+  if move_for_unread_end(known, first, start) is some(move) { return move }
+  if move_for_unread_end(known, second, goal) is some(move) { return move }
+
+  graph = Graph.of(known)
+  if graph.shortest_chain(known, start, goal) is some(steps) {
+    if not chain.holds(known, start, goal, steps) { panic("the walk proposed a false chain") }
+    return :stop(:connected(start, goal, steps))
+  }
+
+  (near, far) = if is_firsts_turn { (start, goal) } else { (goal, start) }
+  count = 1 + known.answers.size / answers_per_extra_request
+  requests = leads.choose(known, graph, near, far, count)
+  if not requests.is_empty() { return :ask(requests) }
+
+  :stop(if known.is_complete() { :unconnected } else { :unreadable })
+}
+
+// No chain can be shown without the records of both its ends. Returns none once `end` has been
+// read.
+fn move_for_unread_end(known: Dossier, given: Id, end: Id) -> Move? {
+  answer = known.answers.get(Request { id: end }) else return :ask([Request { id: end }])
+  match answer {
+    :page(_) => none
+    :missing => :stop(:no_such_object(given))
+    :moved(_) | :failed(_) => :stop(:unreadable)
+  }
+}
+
+// A chain is true to the records. "No connection" needs both objects, and all that they lead to, to
+// have been read.
+spec fn is_justified(outcome: Outcome, known: Dossier, first: Id, second: Id) -> Bool {
+  match outcome {
+    :connected(start, goal, steps) => known.leads_to(first, start)
+      and known.leads_to(second, goal)
+      and chain.is_true_to_records(known, start, goal, steps)
+    :unconnected => known.answers.has(Request { id: first })
+      and known.answers.has(Request { id: second })
+      and known.leaves_nothing_unread()
+    :out_of_requests | :unreadable | :no_such_object(_) => true
+  }
+}

@@ -1,0 +1,70 @@
+import ./dossier { Answer }
+import ./fake_museum { FakeMuseum }
+import ./sketch { answers, id }
+
+// Searches from objects/a to objects/z. Returns the findings, and what the servers were asked for.
+fn explore(museum: Map<Request, Answer>, allowance: Size = 200) -> (Findings, List<Text>) {
+  var http = FakeMuseum { answers: museum }
+  servers = Servers.at(fake_museum.address, fake_museum.address)
+  findings = with web.Http = edit http {
+    connect(servers, id("objects/a"), id("objects/z"), allowance)
+  }
+
+  expect http.asked.size == findings.requests_used and Set.of(http.asked).size == http.asked.size
+  (findings, http.asked)
+}
+
+const colleagues = """
+  objects/a: made people/ada-f
+  objects/z: made people/bram
+  people/ada-f -> people/ada
+  people/ada: belonged_to workshops/forge 1700-1710
+  people/bram: belonged_to workshops/forge 1710-1720
+  workshops/forge
+  """
+
+test "the search works outward from both objects" {
+  (findings, asked) = explore(answers(colleagues))
+  expect findings.outcome is :connected(_, _, steps) and steps.size == 4
+  expect asked.join(" ")
+    == "objects/a objects/z people/ada-f people/bram people/ada workshops/forge"
+}
+
+test "too few requests settle nothing, and just enough settle it either way" {
+  strangers = colleagues.replace("1710-1720", "1711-1720")
+  expect explore(answers(each(colleagues, strangers)), each(0..6)).0.outcome is :out_of_requests
+  expect explore(answers(colleagues), 6).0.outcome is :connected(..)
+  expect explore(answers(strangers), 6).0.outcome is :unconnected
+}
+
+test "a record that can't be read settles nothing" {
+  var museum = answers(colleagues)
+  broken = each(Answer.missing, Answer.failed(""), Answer.moved(id("people/ada-f")))
+  museum[Request { id: id("people/ada") }] = broken
+  expect explore(museum).0.outcome is :unreadable
+}
+
+test "the search stops at once if an object is missing or can't be read" {
+  (findings, asked) = explore(answers("objects/a: made people/ada"))
+  expect findings.outcome == :no_such_object(id("objects/z")) and asked.size == 2
+  expect explore(answers("objects/a -> objects/a")).0.outcome is :unreadable
+}
+
+test "two ids for one object need no steps" {
+  (findings, _) = explore(answers("objects/a -> objects/z\nobjects/z: made people/ada"))
+  expect findings.outcome == :connected(id("objects/z"), id("objects/z"), [])
+}
+
+test "a huge place isn't explored while there's another way, but is if there's none" {
+  crowd = List.filled_by(60, i => "lived_in people/p{i} 1700").join(", ")
+  museum = """
+    {colleagues.replace("objects/a:", "objects/a: kept_in places/city 1700,")}
+    places/city: {crowd}
+    places/city: lived_in people/bram 1700
+    """
+  (findings, asked) = explore(answers(museum))
+  expect findings.outcome is :connected(..) and asked.size == 7
+
+  (by_city, _) = explore(answers(museum.replace("1710-1720", "1711-1720")))
+  expect by_city.outcome is :connected(_, _, steps) and "{steps[1].source}" == "places/city?page=2"
+}
