@@ -1,6 +1,8 @@
+import random
 import ./dossier { Answer }
 import ./fake_museum { FakeMuseum }
 import ./sketch { answers, id }
+import ./small_worlds { World }
 
 // Searches from objects/a to objects/z. Returns the findings, and what the servers were asked for.
 fn explore(museum: Map<Request, Answer>, allowance: Size = 200) -> (Findings, List<Text>) {
@@ -67,4 +69,44 @@ test "a huge place isn't explored while there's another way, but is if there's n
 
   (by_city, _) = explore(answers(museum.replace("1710-1720", "1711-1720")))
   expect by_city.outcome is :connected(_, _, steps) and "{steps[1].source}" == "places/city?page=2"
+}
+
+// ## Against the model
+
+test "with enough requests, a chain is found exactly when the model has one" (seed: u64) {
+  var rng = random.new(seed)
+  for _ in 0..5 {
+    world = World.random(edit rng)
+    outcome = explore(answers(world.sketch())).0.outcome
+    if world.discoverable().fewest_steps() is some(fewest) {
+      expect outcome is :connected(_, _, steps) and steps.size >= fewest
+    } else {
+      expect outcome is :unconnected
+    }
+  }
+}
+
+test "once everything is read, the chain is as short as the model's" (seed: u64) {
+  var rng = random.new(seed)
+  for _ in 0..10 {
+    world = World.random(edit rng)
+    known = sketch.fetched(world.sketch())
+    steps = Graph.of(known).shortest_chain(known, id("objects/a"), id("objects/z"))
+    expect steps?.size == world.fewest_steps()
+  }
+}
+
+test "few requests or a broken page never turn a connection into none" (seed: u64) {
+  var rng = random.new(seed)
+  for _ in 0..5 {
+    world = World.random(edit rng)
+    var museum = answers(world.sketch())
+    if rng.below(2) == 0 { museum[museum.keys()[rng.below(museum.size)]] = :failed("") }
+    allowance = rng.below(40)
+    (findings, asked) = explore(museum, allowance)
+    expect asked.size <= allowance
+    has_chain = world.discoverable().fewest_steps() is not none
+    if findings.outcome is :unconnected { expect not has_chain }
+    if findings.outcome is :connected(..) { expect has_chain }
+  }
 }

@@ -1,0 +1,115 @@
+// Random little museums, and a slow model of which of their objects are connected. The model is
+// written from the rules in NOTES.md, and calls none of the program's code.
+import random
+
+// The two objects that are asked about come first.
+const things: List<Text> = [
+  "objects/a", "objects/z", "objects/cup", "people/ada", "people/bram", "people/cleo",
+  "people/dov", "workshops/forge", "workshops/mill", "places/town",
+]
+
+const first_venue = 7
+const last_year = 6
+
+data Span { first: Int, last: Int }
+
+// The record of `lister` has this link, perhaps to an old id of `other`. The other may not have it.
+data Fact { lister: Size, other: Size, relation: Text, span: Span?, uses_old_id: Bool }
+
+pub type World { lives: List<Span>, facts: List<Fact> }
+
+fn random_span(edit rng: random.Rng) -> Span {
+  first = rng.below(last_year + 1)
+  Span { first, last: min(first + rng.below(3), last_year) }
+}
+
+pub fn World.random(edit rng: random.Rng) -> World {
+  var world = World { lives: [], facts: [] }
+  for _ in things {
+    whole = Span { first: 0, last: last_year }
+    world.lives.push(if rng.below(4) == 0 { random_span(edit rng) } else { whole })
+  }
+
+  for _ in 0..rng.below(20) {
+    (object, person) = (rng.below(3), 3 + rng.below(4))
+    (relation, a, b) = match rng.below(8) {
+      0 => ("made", person, object)
+      1 => ("owned", person, object)
+      2 => ("kept_in", object, 9)
+      3 => ("lived_in", person, 9)
+      else => ("belonged_to", person, first_venue + rng.below(2))
+    }
+
+    span: Span? = if rng.below(6) == 0 { none } else { random_span(edit rng) }
+    for (lister, other) in [(a, b), (b, a)] {
+      if rng.below(4) == 0 { continue }
+      world.facts.push(Fact { lister, other, relation, span, uses_old_id: rng.below(4) == 0 })
+    }
+  }
+
+  world
+}
+
+// Returns the records in the form that sketch.tests reads, with each link on a page of its own.
+pub fn World.sketch(self) -> Text {
+  var text = ""
+  for i, name in things {
+    head = "{name} {@lives[i].first}-{@lives[i].last}"
+    text.add("{name}-old -> {name}\n{head}\n")
+    for fact in @facts.filter(each => each.lister == i) {
+      suffix = if fact.uses_old_id { "-old" } else { "" }
+      dates = if fact.span is some(span) { "{span.first}-{span.last}" } else { "" }
+      text.add("{head}: {fact.relation} {things[fact.other]}{suffix} {dates}\n")
+    }
+  }
+
+  text
+}
+
+// Returns the world without the records that neither object leads to.
+pub fn World.discoverable(self) -> World {
+  var named = Set.of([0, 1])
+  for _ in things {
+    for fact in @facts {
+      if named.has(fact.lister) { named.add(fact.other) }
+    }
+  }
+
+  World { lives: @lives, facts: @facts.filter(fact => named.has(fact.lister)) }
+}
+
+fn Span.has(self, year: Int) -> Bool { @first <= year <= @last }
+
+fn World.links(self, a: Size, b: Size, year: Int, needs_date: Bool) -> Bool {
+  @lives[a].has(year) and @lives[b].has(year) and @facts.any(fact => {
+    ((fact.lister == a and fact.other == b) or (fact.lister == b and fact.other == a))
+      and if fact.span is some(span) { span.has(year) } else { not needs_date }
+  })
+}
+
+// Returns 1 if these people or objects are linked directly, or 2 if they met somewhere.
+fn World.steps_between(self, a: Size, b: Size) -> Int? {
+  var steps: Int? = none
+  for year in 0..=last_year {
+    if @links(a, b, year, false) { return 1 }
+    for venue in first_venue..things.size {
+      if @links(a, venue, year, true) and @links(b, venue, year, true) { steps = 2 }
+    }
+  }
+
+  steps
+}
+
+// Tries every order of people and objects.
+pub fn World.fewest_steps(self, path: [Int] = [0]) -> Int? {
+  here = path[path.size - 1]
+  if here == 1 { return 0 }
+  var totals = List<Int>()
+  for next in 0..first_venue {
+    if path.has(next) { continue }
+    steps = @steps_between(here, next) else continue
+    if @fewest_steps(path + [next]) is some(rest) { totals.push(steps + rest) }
+  }
+
+  totals.min()
+}
