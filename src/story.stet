@@ -1,0 +1,120 @@
+// Tells a visitor what the search found.
+import printf
+import ./chain { Step }
+import ./dossier { Dossier, Request }
+import ./records { Id, Relation, Year, Years }
+import ./search { Findings }
+
+const most_gaps_listed = 5
+
+pub fn tell(findings: Findings) -> Text {
+  known = findings.known
+  requests = findings.requests_used.with_noun("request", "requests")
+  match findings.outcome {
+    :connected(start, _, []) => "Both of those are {name(known, start)}. [{start}]\n"
+    :connected(start, goal, steps) => {
+      "From {name(known, start)} to {name(known, goal)}:\n\n{sentences(known, steps)}\n"
+        + "Found with {requests}.\n"
+    }
+    :unconnected => {
+      "No connection. Every record that either object leads to was read, with {requests}, and "
+        + "they hold no chain that the dates allow.\n"
+    }
+    :out_of_requests => {
+      "Not settled. The allowance of {requests} ran out, so there may still be a connection. "
+        + "Try a larger --requests.\n{gap_list(known)}"
+    }
+    :unreadable => {
+      "Not settled. Some records couldn't be read, so there may still be a connection.\n"
+        + gap_list(known)
+    }
+    :no_such_object(id) => "The collection has no object {id.key}.\n"
+  }
+}
+
+fn gap_list(known: Dossier) -> Text {
+  gaps = known.gaps()
+  var text = ""
+  for gap in gaps.first_items(most_gaps_listed) {
+    text.add("Couldn't read {gap.request}: {printf.replace_control_chars(gap.reason)}\n")
+  }
+
+  if gaps.size > most_gaps_listed {
+    text.add("Couldn't read {gaps.size - most_gaps_listed} more.\n")
+  }
+
+  text
+}
+
+// ## The chain
+
+fn sentences(known: Dossier, steps: [Step]) -> Text {
+  var text = ""
+  for i, step in steps {
+    number = "{i + 1}. "
+    text.add("{number}{capitalized(statement(known, step))}. [{step.source}]\n")
+    if step.from.kind.is_venue {
+      text.add("{" ".repeat(number.size)}{meeting(known, steps[i - 1], step)}\n")
+    }
+  }
+
+  text
+}
+
+fn statement(known: Dossier, step: Step) -> Text {
+  (from, to) = (name(known, step.from), name(known, step.to))
+  relation = step.link.relation
+  clause = if step.from.kind == relation.subject {
+    "{from} {verb(relation)} {to}"
+  } else if step.from.kind.is_venue {
+    "{to} {verb(relation)} {from}"
+  } else {
+    "{from} was {verb(relation)} by {to}"
+  }
+
+  if step.link.years is none { return clause }
+
+  // The years of a making are those that it fell between, and not how long it took.
+  if relation == :made and step.years.first != step.years.last {
+    return "{clause} between {year(step.years.first)} and {year(step.years.last)}"
+  }
+
+  "{clause} {period(step.years)}"
+}
+
+table verb(relation: Relation) -> Str {
+  :made        => "made"
+  :owned       => "owned"
+  :belonged_to => "belonged to"
+  :lived_in    => "lived in"
+  :kept_in     => "was kept in"
+}
+
+fn meeting(known: Dossier, arrival: Step, departure: Step) -> Text {
+  years = chain.meeting_years(arrival, departure) else panic("a checked chain's meetings are real")
+  both = "{name(known, arrival.from)} and {name(known, departure.to)}"
+  sources = [arrival.source, departure.source]
+  cited = Set.of(sources).keys().map(source => "{source}").join(", ")
+  "So {both} were both there {period(years)}. [{cited}]"
+}
+
+// ## Words
+
+fn name(known: Dossier, id: Id) -> Text {
+  page = known.page(Request { id }) else panic("every record in a checked chain has been read")
+  printf.replace_control_chars(page.name.trim())
+}
+
+// A name may begin with "the".
+fn capitalized(sentence: Str) -> Text {
+  if sentence.strip_prefix("the ") is some(rest) { "The {rest}" } else { sentence }
+}
+
+fn period(years: Years) -> Text {
+  if years.first == years.last { return "in {year(years.first)}" }
+  "from {year(years.first)} to {year(years.last)}"
+}
+
+fn year(number: Year) -> Text {
+  if number < 0 { "{-Int(number)} BC" } else { "{number}" }
+}

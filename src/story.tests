@@ -1,0 +1,62 @@
+import ./dossier { Answer }
+import ./routes { Graph }
+import ./sketch { fetched, id }
+
+fn told(museum: Str) -> Text {
+  known = fetched(museum)
+  (start, goal) = (id("objects/Jug"), id("objects/Clock"))
+  steps = Graph.of(known).shortest_chain(known, start, goal) else panic("no chain")
+  tell(Findings { outcome: :connected(start, goal, steps), known, requests_used: 9 })
+}
+
+test "each sentence reads onward, and names the record that states it" {
+  museum = """
+    objects/Jug: made people/Ada 1720-1722
+    people/Ada 1690-1730: belonged_to workshops/Forge 1710-1740
+    workshops/Forge
+    workshops/Forge: belonged_to people/Bram 1730-1750
+    people/Bram: owned objects/Cup
+    objects/Cup: owned people/Cleo 1800
+    people/Cleo
+    places/York: lived_in people/Cleo 1790-1820, kept_in objects/Clock 1810-1900
+    objects/Clock
+    """
+  expect told(museum) == """
+    From Jug to Clock:
+
+    1. Jug was made by Ada between 1720 and 1722. [objects/Jug]
+    2. Ada belonged to Forge from 1710 to 1730. [people/Ada]
+    3. Bram belonged to Forge from 1730 to 1750. [workshops/Forge?page=2]
+       So Ada and Bram were both there in 1730. [people/Ada, workshops/Forge?page=2]
+    4. Bram owned Cup. [people/Bram]
+    5. Cup was owned by Cleo in 1800. [objects/Cup]
+    6. Cleo lived in York from 1790 to 1820. [places/York]
+    7. Clock was kept in York from 1810 to 1900. [places/York]
+       So Cleo and Clock were both there from 1810 to 1820. [places/York]
+
+    Found with 9 requests.
+
+    """
+}
+
+test period {
+  Years { first: -50, last: 20 }    => "from 50 BC to 20"
+  Years { first: 1700, last: 1700 } => "in 1700"
+}
+
+test "a name can't add a line of its own, or control the terminal" {
+  jug = id("objects/jug")
+  var known = Dossier.new()
+  page = records.Page { id: jug, name: "Jug\n2. \u{1b}[2J", links: [] }
+  known.add(Request { id: jug }, :page(page))
+  expect tell(Findings { outcome: :connected(jug, jug, []), known, requests_used: 1 })
+    == "Both of those are Jug\u{fffd}2. \u{fffd}[2J. [objects/jug]\n"
+}
+
+test "only the first few gaps are listed" {
+  var known = Dossier.new()
+  for i in 0..7 { known.add(Request { id: id("people/p{i}") }, Answer.missing) }
+  lines = tell(Findings { outcome: :unreadable, known, requests_used: 7 })
+  expect lines.starts_with("Not settled.")
+  expect lines.ends_with("people/p4: there's no such record\nCouldn't read 2 more.\n")
+}
