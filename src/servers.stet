@@ -4,10 +4,22 @@ import web
 import ./dossier { Answer, Request }
 import ./records { Id }
 
-pub type Servers { collection: web.Site, register: web.Site }
+pub type Servers { collection: web.Client, register: web.Client }
+  claim @collection.retry is none and @register.retry is none
 
 pub fn Servers.at(collection: Url, register: Url) -> Servers {
-  Servers { collection: web.site(collection), register: web.site(register) }
+  Servers { collection: client_for(collection), register: client_for(register) }
+}
+
+// The client mustn't retry, follow redirects or reuse a connection, on which it would send a lost
+// call again. The allowance wouldn't count any of those.
+fn client_for(address: Url) -> web.Client {
+  web.Client {
+    site: web.site(address),
+    timeout: 5s,
+    headers: [("accept", "application/json")],
+    network: web.Network { reuse: :never },
+  }
 }
 
 // `busy` is a failure that may pass. `wait` is how long the server asked to be left alone.
@@ -16,17 +28,14 @@ pub type Reply = answered(Answer) | busy(reason: Text, wait: Duration?)
 pub fn Servers.ask(self, request: Request) -> Reply {
   claim web.Http.send.calls.size <= 1
 
-  site = match request.id.kind.server {
+  api = match request.id.kind.server {
     :collection => @collection
     :register => @register
   }
 
-  // The client mustn't retry, follow redirects or reuse a connection, on which it would send a lost
-  // call again. The allowance wouldn't count any of those.
-  api = web.Client { site, timeout: 5s, network: web.Network { reuse: :never } }
-  outcome = api.send(path_of(request), web.Request { headers: [("accept", "application/json")] })
+  outcome = api.send(path_of(request), web.Request {})
   match outcome {
-    :response(response) => interpret(site, request, response, Clock.now())
+    :response(response) => interpret(request, response, Clock.now())
     :too_large(_, _) | :invalid(_) => :answered(:failed(outcome.describe()))
     :truncated(_, _) | :not_sent(_) | :lost(_) | :timed_out | :canceled(_) => {
       :busy(outcome.describe(), none)
@@ -39,11 +48,11 @@ fn path_of(request: Request) -> Url {
   if request.page == 1 { record } else { "{record}?page={request.page}" }
 }
 
-fn interpret(site: web.Site, request: Request, response: web.Response, now: Moment) -> Reply {
+fn interpret(request: Request, response: web.Response, now: Moment) -> Reply {
   complaint = "{request.id.kind.server.title} answered {response.status}"
   match response.status {
     200 => :answered(read_page(request, response.body))
-    301 | 302 | 303 | 307 | 308 => :answered(redirect(request, location(site, response)))
+    301 | 302 | 303 | 307 | 308 => :answered(redirect(request, location(response)))
     404 | 410 => :answered(:missing)
     429 | 502 | 503 | 504 => :busy(complaint, response.retry_after(now))
     else => :answered(:failed(complaint))
@@ -57,10 +66,11 @@ fn read_page(request: Request, body: [u8]) -> Answer {
   if page.id == request.id { :page(page) } else { redirect(request, page.id) }
 }
 
-fn location(site: web.Site, response: web.Response) -> Id? {
+// Returns the record that a redirect names, unless it's anywhere but on the same server.
+fn location(response: web.Response) -> Id? {
+  server = try url.resolve(response.url, "../")
   address = try url.resolve(response.url, try response.header("location"))
-  path = try site.path_to(address)
-  records.parse_id(try Str(path).strip_prefix("/"))
+  records.parse_id(try address.cut('?').0.strip_prefix(server))
 }
 
 fn redirect(request: Request, target: Id?) -> Answer {

@@ -1,0 +1,117 @@
+// These run the real main against two fake servers, on a simulated network and clock.
+import server/scenarios {
+  CommandResult, FakeResponse, PeerRequest, Peers, peer_address, run_command, set_peer,
+}
+import ./fake_museum
+import ./sketch
+
+with scenarios
+
+const museum = """
+  objects/Jug: made people/Ada-F 1705
+  objects/Clock: made people/Bram 1715
+  objects/Cup: made people/Cleo 1760
+  people/Ada-F -> people/Ada
+  people/Ada: belonged_to workshops/Forge 1700-1710
+  people/Bram: belonged_to workshops/Forge 1708-1720
+  people/Cleo: belonged_to workshops/Forge 1750-1770
+  workshops/Forge: belonged_to people/Ada 1700-1710, belonged_to people/Bram 1708-1720
+  workshops/Forge: belonged_to people/Cleo 1750-1770
+  """
+
+const jug_to_clock = """
+  From Jug to Clock:
+
+  1. Jug was made by Ada in 1705. [objects/Jug]
+  2. Ada belonged to Forge from 1700 to 1710. [people/Ada]
+  3. Bram belonged to Forge from 1708 to 1720. [people/Bram]
+     So Ada and Bram were both there from 1708 to 1710. [people/Ada, people/Bram]
+  4. Bram made Clock in 1715. [objects/Clock]
+
+  """
+
+shared type Services { requests: Int = 0 }
+
+Services is Peers {
+  fn respond(edit self, request: PeerRequest) -> FakeResponse {
+    @requests += 1
+    ["GET", folder, key] = request.route else return FakeResponse { status: 400 }
+    expect (request.peer == "collection") == (folder == "objects" or folder == "places")
+
+    target = "{folder}/{key}?page={request.query.get("page") else "1"}"
+    served = fake_museum.serve(sketch.answers(museum), target)
+    FakeResponse {
+      status: served.status,
+      headers: [("location", served.location)],
+      body: served.body,
+    }
+  }
+}
+
+with Peers = Services {}
+
+fn with_servers(scene: fn()) {
+  variables: [Str] = [
+    "COLLECTION_URL={peer_address("collection")}",
+    "REGISTER_URL={peer_address("register")}",
+  ]
+  scenarios.run(main, autostart: false, settings: variables, scene)
+}
+
+test "it prints a chain" {
+  with_servers(() => {
+    expect run_command("Jug Clock")
+      == CommandResult { stdout: "{jug_to_clock}\nFound with 6 requests.\n" }
+    expect Peers.requests == 6
+  })
+}
+
+test "makers who were at a workshop at different times aren't connected" {
+  with_servers(() => {
+    run = run_command("Jug Cup")
+    expect run.exit_code == 1 and run.stdout.starts_with("No connection.")
+  })
+}
+
+test "running out of requests settles nothing" {
+  with_servers(() => {
+    run = run_command("Jug {each("Clock", "Cup")} --requests 5")
+    expect run.exit_code == 3 and Peers.requests == 5
+    expect run.stdout.starts_with("Not settled. The allowance of 5 requests ran out")
+  })
+}
+
+test "a register that's out of order settles nothing" {
+  with_servers(() => {
+    set_peer("register", each(:down, :stall, :drop, :status(500), :status(404), :status(429)))
+    run = run_command("Jug Clock")
+    expect run.exit_code == 4 and run.stderr == ""
+    expect run.stdout.starts_with("Not settled.") and run.stdout.contains("read people/Ada-F: ")
+  })
+}
+
+test "a wrong object, option or setting exits with 2" {
+  with_servers(() => {
+    expect run_command("Jug Vase")
+      == CommandResult { exit_code: 2, stdout: "The collection has no object Vase.\n" }
+
+    command = each("Jug", "Jug ../x", "Jug Cup -n 0", "REGISTER_URL=ftp://x Jug Cup")
+    run = run_command(command)
+    expect run.exit_code == 2 and run.stdout == "" and Peers.requests == 2
+  })
+}
+
+test "whatever fails, connected objects are never called unconnected, and the allowance holds" {
+  with_servers(() => {
+    set_peer("register", :flaky(30))
+    run = simulate(() => run_command("Jug Clock -n 8"))
+    expect Peers.requests <= 8
+    match run.exit_code {
+      0 => expect run.stdout.starts_with("From Jug to Clock:")
+      3 | 4 => expect run.stdout.starts_with("Not settled.")
+      // The simulation also kills or stops the program, and breaks its standard output.
+      137 | 143 => expect not run.stdout.contains("No connection")
+      else => expect run.exit_code == 5 and run.stderr.contains("the answer couldn't be printed")
+    }
+  })
+}
