@@ -13,14 +13,16 @@ const first_pause: Duration = 250ms
 const longest_pause: Duration = 10s
 const most_failures_in_a_row = 3
 
+pub type RequestCount = Int where it >= 0
+
 pub type Fetcher {
   servers: Servers,
-  pub readonly requests_left: Size,
+  pub readonly requests_left: RequestCount,
   failures_in_a_row: Map<Server, Int> = Map(),
   given_up: Set<Server> = Set(),
 }
 
-pub fn Fetcher.new(take servers: Servers, allowance: Size) -> Fetcher {
+pub fn Fetcher.new(take servers: Servers, allowance: RequestCount) -> Fetcher {
   Fetcher { servers, requests_left: allowance }
 }
 

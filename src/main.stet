@@ -27,7 +27,7 @@ Options is cli.Cli {
   first as "FIRST", second as "SECOND", requests as "-n --requests N"
 }
 
-type Allowance = Size where it >= 1, "must be at least 1"
+type Allowance = Int where it >= 1
 
 table exit_code(outcome: Outcome) -> u8 {
   :connected(..)     => 0

@@ -2,7 +2,7 @@
 import web
 import ./chain { Step }
 import ./dossier { Dossier, Request }
-import ./fetcher { Fetcher }
+import ./fetcher { Fetcher, RequestCount }
 import ./leads
 import ./records { Id }
 import ./routes { Graph }
@@ -16,13 +16,13 @@ pub type Outcome =
   | unreadable  // There's nothing useful left to ask for, but the dossier has gaps.
   | no_such_object(Id)
 
-pub data Findings { outcome: Outcome, known: Dossier, requests_used: Size }
+pub data Findings { outcome: Outcome, known: Dossier, requests_used: RequestCount }
 
 // Each round reads more as the dossier grows, so that a long search isn't spent on planning. At
 // most one request in this many is then made after the one that completed the chain.
 const answers_per_extra_request = 16
 
-pub fn connect(take servers: Servers, first: Id, second: Id, allowance: Size) -> Findings {
+pub fn connect(take servers: Servers, first: Id, second: Id, allowance: RequestCount) -> Findings {
   claim is_justified(result.outcome, result.known, first, second)
   claim web.Http.send.calls.size <= result.requests_used <= allowance
   claim if result.outcome is :out_of_requests { result.requests_used == allowance }

@@ -1,0 +1,69 @@
+#!/usr/bin/env python3
+# Runs the built command on museums that take thousands of requests. SCALE multiplies their size.
+import os
+import pathlib
+import random
+import subprocess
+import sys
+import time
+
+sys.dont_write_bytecode = True
+sys.path.insert(0, str(pathlib.Path(__file__).resolve().parent.parent / "demo"))
+from museum import Museum
+
+scale = int(os.environ.get("SCALE", "1"))
+
+
+def two_objects():
+    museum = Museum()
+    museum.add("objects/a", "A")
+    museum.add("objects/z", "Z")
+    return museum
+
+
+def run(title, museum, allowance):
+    settings = museum.serve(0)
+    began = time.monotonic()
+    command = [os.environ["PROGRAM"], "a", "z", "--requests", str(allowance)]
+    done = subprocess.run(command, env={**os.environ, **settings}, capture_output=True, text=True)
+    print(f"{title}: {len(museum.requests)} requests in {time.monotonic() - began:.1f} s")
+    assert done.stderr == "", done.stderr
+    assert len(set(museum.requests)) == len(museum.requests) <= allowance
+    return done.returncode, done.stdout
+
+
+def city(people):
+    """Object A is in a city with three centuries of people, and Z has no links at all."""
+    museum = two_objects()
+    museum.add("places/city", "City")
+    museum.link("objects/a", "kept_in", "places/city", 1600, 1610)
+    dice = random.Random(1)
+    for n in range(people):
+        year = dice.randrange(1600, 1900)
+        museum.add(f"people/p{n}", f"P{n}")
+        museum.link(f"people/p{n}", "lived_in", "places/city", year, year + dice.randrange(30))
+    return museum
+
+
+def generations(people):
+    """Each member of a workshop overlaps only with the one before and the one after."""
+    museum = two_objects()
+    museum.add("workshops/w", "W")
+    for n in range(people):
+        museum.add(f"people/p{n}", f"P{n}")
+        museum.link(f"people/p{n}", "belonged_to", "workshops/w", n + 1, n + 2)
+    museum.link("people/p0", "made", "objects/a")
+    museum.link(f"people/p{people - 1}", "made", "objects/z")
+    return museum
+
+
+museum = city(4000 * scale)
+code, story = run("all of a city", museum, 10**18)
+assert code == 1 and len(museum.requests) == 3 + 4100 * scale, story
+
+museum = city(50_000 * scale)
+code, story = run("part of a huge city", museum, 3000 * scale)
+assert code == 3 and len(museum.requests) == 3000 * scale, story
+
+code, story = run("a long chain", generations(400 * scale), 10**18)
+assert code == 0 and story.count("were both there") == 400 * scale - 1, story
