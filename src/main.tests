@@ -1,6 +1,7 @@
 // These run the real main against two fake servers, on a simulated network and clock.
 import server/scenarios {
-  CommandResult, FakeResponse, PeerRequest, Peers, peer_address, run_command, set_peer,
+  Behavior, CommandResult, FakeResponse, PeerRequest, Peers, peer_address, run_command, set_peer,
+  set_peer_behavior,
 }
 import ./fake_museum
 import ./sketch
@@ -113,5 +114,13 @@ test "whatever fails, connected objects are never called unconnected, and the al
       137 | 143 => expect not run.stdout.contains("No connection")
       else => expect run.exit_code == 5 and run.stderr.contains("the answer couldn't be printed")
     }
+  })
+}
+
+test "a reply that's too large to take settles nothing" {
+  with_servers(() => {
+    set_peer_behavior("register", Behavior { body: " ".repeat(17 << 20) })
+    run = run_command("Jug Clock")
+    expect run.exit_code == 4 and run.stdout.contains("people/Bram: the reply is too large")
   })
 }

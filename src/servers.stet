@@ -36,7 +36,8 @@ pub fn Servers.ask(self, request: Request) -> Reply {
   outcome = api.send(path_of(request), web.Request {})
   match outcome {
     :response(response) => interpret(request, response, Clock.now())
-    :too_large(_, _) | :invalid(_) => :answered(:failed(outcome.describe()))
+    :too_large(_, _) => :answered(:failed("the reply is too large"))
+    :invalid(_) => :answered(:failed(outcome.describe()))
     :truncated(_, _) | :not_sent(_) | :lost(_) | :timed_out | :canceled(_) => {
       :busy(outcome.describe(), none)
     }

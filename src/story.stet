@@ -18,7 +18,7 @@ pub fn tell(findings: Findings) -> Text {
     }
     :unconnected => {
       "No connection. Every record that either object leads to was read, with {requests}, and "
-        + "they hold no chain that the dates allow.\n"
+        + "they hold no chain that their dates support.\n"
     }
     :out_of_requests => {
       "Not settled. The allowance of {requests} ran out, so there may still be a connection. "
