@@ -19,6 +19,11 @@ pub type Dossier { pub readonly answers: Map<Request, Answer> }
 pub fn Dossier.new() -> Dossier { Dossier { answers: Map() } }
 
 pub fn Dossier.add(edit self, take request: Request, take answer: Answer) {
+  claim @answers.get(old request) == old answer
+  claim every other: Request {
+    other == old request or @answers.get(other) == (old @answers).get(other)
+  }
+
   @answers[request] = answer
 }
 
@@ -134,7 +139,7 @@ pub fn Dossier.is_complete(self) -> Bool {
 }
 
 // Every request was answered with a page or a redirect, and every next page, link and redirect was
-// followed.
+// followed to an end.
 pub spec fn Dossier.leaves_nothing_unread(self) -> Bool {
   every request, answer in @answers {
     match answer {
@@ -142,7 +147,7 @@ pub spec fn Dossier.leaves_nothing_unread(self) -> Bool {
         and if request.page < page.pages {
           @answers.has(Request { id: request.id, page: request.page + 1 })
         }
-      :moved(to) => @answers.has(Request { id: to })
+      :moved(to) => @answers.has(Request { id: to }) and @resolve(request.id) is not none
       :missing | :failed(_) => false
     }
   }
