@@ -145,6 +145,7 @@ pub proof fn strangers_never_meet(known: Dossier, start: Id, goal: Id, steps: [S
     was_there(known, steps[i - 1], year) and was_there(known, steps[i], year)
   }
 
+  // The later of the two arrivals is such a year.
   year = max(steps[i - 1].years.first, steps[i].years.first)
   prove was_there(known, steps[i - 1], year) and was_there(known, steps[i], year)
 }

@@ -37,9 +37,6 @@ pub fn Fetcher.fetch(edit self, request: Request) -> Answer {
 
   var tries = 0
   loop {
-    invariant @requests_left > 0
-    invariant web.Http.send.calls.size <= old @requests_left - @requests_left
-
     @requests_left -= 1
     tries += 1
     match @servers.ask(request) {

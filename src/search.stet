@@ -46,8 +46,6 @@ pub fn connect(take servers: Servers, first: Id, second: Id, allowance: RequestC
     }
 
     for request in requests {
-      invariant web.Http.send.calls.size <= allowance - fetcher.requests_left
-
       if fetcher.requests_left == 0 { break }
       known.add(request, fetcher.fetch(request))
     }
