@@ -17,3 +17,24 @@
 5. I'm never told that there's no connection because the requests ran out, or because a record
    couldn't be read.
 6. The servers never get more requests than I allowed.
+
+## Other rules
+- A category is any record with many links, such as a city. It's huge if its first page's links
+  times its pages come to more than 50. Its other pages, and all that's only reached through it, wait
+  until that end of the search has no other leads. It can still be part of a chain.
+- The two ends take turns, but an unread record that both lead to is read first.
+- A link's years are cut down to both ends' lifetimes, and printed that way. If none are left, the
+  link isn't used. Lifetimes come from `began` and `ended` alone.
+- One shared year is enough for a meeting. An undated link to a workshop or a place shows none. An
+  undated making or ownership is used if the two lifetimes overlap.
+- Two makers or owners of one object needn't have met, and the chain doesn't say that they did.
+- Records that the dates seem to rule out are read last, but before "no connection" is said, since a
+  link may be listed at only one end. So in a large museum, "not settled" is far likelier.
+- A record can't be read if it's missing, invalid, has an unknown relation or a page over 16 MiB, or
+  redirects in a circle, to another server or to another kind of record. The search goes on without
+  it. If no chain is found, the first five such records are listed.
+- Requests go one at a time, and each has 5 s. After no answer, or a 429, 502, 503 or 504, a page
+  gets up to three tries, and Retry-After is respected.
+- A server is left alone for the rest of a search once three pages in a row have used up their
+  tries, or it asks for a pause of over 10 s.
+- Two ids for the same object are reported as the same object, with exit code 0.
