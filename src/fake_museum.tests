@@ -21,7 +21,12 @@ pub fn serve(answers: Map<Request, Answer>, target: Str) -> Served {
 
 pub const address: Url = "http://museum.example"
 
-pub data FakeMuseum { answers: Map<Request, Answer>, asked: List<Text> = [] }
+// One that `hides_redirects` answers an old id with the record itself, if that's one redirect away.
+pub data FakeMuseum {
+  answers: Map<Request, Answer>,
+  hides_redirects: Bool = false,
+  asked: List<Text> = [],
+}
 
 pub FakeMuseum is web.Http {
   forward count_try, send_listed, send_public, new_call, read, write, finish, close, socket_headers
@@ -31,7 +36,13 @@ pub FakeMuseum is web.Http {
   fn send(edit self, url: Url, _via: web.Route, _request: web.Request) -> web.Http.send {
     target = Str(url).trim_prefix("{Str(address)}/")
     @asked.push(target)
-    Served { status, location, body } = serve(@answers, target)
+    var served = serve(@answers, target)
+    if @hides_redirects and served.status == 301 {
+      record = serve(@answers, served.location.trim_prefix("/"))
+      if record.status == 200 { served = record }
+    }
+
+    Served { status, location, body } = take served
     headers = web.Headers.of([("location", location)])
     :ok(:response(web.Response { status, headers, body: body.into_bytes(), url: Str(url) }))
   }

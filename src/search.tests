@@ -2,15 +2,19 @@ import random
 import ./dossier { Answer }
 import ./fake_museum { FakeMuseum }
 import ./sketch { answers, id }
-import ./small_worlds { World }
+import ./small_worlds { World, most_redirects, old_id, things }
 
 // Searches from objects/a to objects/z. Returns the findings, and what the servers were asked for.
-fn explore(museum: Map<Request, Answer>, allowance: Size = 200) -> (Findings, List<Text>) {
-  var http = FakeMuseum { answers: museum }
+fn explore(
+  museum: Map<Request, Answer>,
+  allowance: Size = 200,
+  first: Str = "objects/a",
+  second: Str = "objects/z",
+  hides_redirects: Bool = false,
+) -> (Findings, List<Text>) {
+  var http = FakeMuseum { answers: museum, hides_redirects }
   servers = Servers.at(fake_museum.address, fake_museum.address)
-  findings = with web.Http = edit http {
-    connect(servers, id("objects/a"), id("objects/z"), allowance)
-  }
+  findings = with web.Http = edit http { connect(servers, id(first), id(second), allowance) }
 
   expect http.asked.size == findings.requests_used and Set.of(http.asked).size == http.asked.size
   (findings, http.asked)
@@ -77,9 +81,17 @@ test "with enough requests, a chain is found exactly when the model has one" (se
   var rng = random.new(seed)
   for _ in 0..5 {
     world = World.random(edit rng)
-    outcome = explore(answers(world.sketch())).0.outcome
+    outcome = explore(
+      answers(world.sketch()),
+      first: old_id("objects/a", rng.below(most_redirects + 1)),
+      second: old_id("objects/z", rng.below(most_redirects + 1)),
+      hides_redirects: rng.below(2) == 0,
+    ).0.outcome
     if world.discoverable().fewest_steps() is some(fewest) {
-      expect outcome is :connected(_, _, steps) and steps.size >= fewest
+      expect outcome is :connected(start, goal, steps)
+        and steps.size >= fewest
+        and start == id("objects/a")
+        and goal == id("objects/z")
     } else {
       expect outcome is :unconnected
     }
@@ -109,4 +121,42 @@ test "few requests or a broken page never turn a connection into none" (seed: u6
     if findings.outcome is :unconnected { expect not has_chain }
     if findings.outcome is :connected(..) { expect has_chain }
   }
+}
+
+test "a record that can't be read has just the effect that the model gives it" (seed: u64) {
+  var rng = random.new(seed)
+  for _ in 0..5 {
+    world = World.random(edit rng)
+    lost = rng.below(things.size)
+    circle = Answer.moved(id(old_id(things[lost], rng.below(most_redirects + 1))))
+    answer = [Answer.missing, Answer.failed(""), circle][rng.below(3)]
+    var museum = answers(world.sketch())
+    museum[Request { id: id(things[lost]) }] = answer
+
+    outcome = explore(museum).0.outcome
+    if lost < 2 and answer is :missing {
+      expect outcome == :no_such_object(id(things[lost]))
+    } else if world.without(lost).discoverable().fewest_steps() is not none {
+      expect outcome is :connected(..)
+    } else if world.named().has(lost) {
+      expect outcome is :unreadable
+    } else {
+      expect outcome is :unconnected
+    }
+  }
+}
+
+test "the random museums have chains through huge records, and through redirects in a row" {
+  var rng = random.new(1), through_huge = 0, through_redirects = 0
+  for _ in 0..100 {
+    known = sketch.fetched(World.random(edit rng).sketch())
+    steps = Graph.of(known).shortest_chain(known, id("objects/a"), id("objects/z")) else continue
+    if steps[1..].any(step => known.page(Request { id: step.from })?.is_huge() == true) {
+      through_huge += 1
+    }
+
+    if steps.any(step => step.link.to.key.ends_with("-old-old")) { through_redirects += 1 }
+  }
+
+  expect through_huge >= 3 and through_redirects >= 3
 }

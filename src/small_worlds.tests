@@ -3,20 +3,22 @@
 import random
 
 // The two objects that are asked about come first.
-const things: List<Text> = [
+pub const things: List<Text> = [
   "objects/a", "objects/z", "objects/cup", "people/ada", "people/bram", "people/cleo",
   "people/dov", "workshops/forge", "workshops/mill", "places/town",
 ]
 
 const first_venue = 7
 const last_year = 6
+pub const most_redirects = 3
 
 data Span { first: Int, last: Int }
 
-// The record of `lister` has this link, perhaps to an old id of `other`. The other may not have it.
-data Fact { lister: Size, other: Size, relation: Text, span: Span?, uses_old_id: Bool }
+// The record of `lister` has this link, to an id that's this many redirects away from `other`. The
+// other may not have it.
+data Fact { lister: Size, other: Size, relation: Text, span: Span?, redirects: Int }
 
-pub type World { lives: List<Span>, facts: List<Fact> }
+pub type World { lives: List<Span>, is_huge: List<Bool>, facts: List<Fact> }
 
 fn random_span(edit rng: random.Rng) -> Span {
   first = rng.below(last_year + 1)
@@ -24,10 +26,11 @@ fn random_span(edit rng: random.Rng) -> Span {
 }
 
 pub fn World.random(edit rng: random.Rng) -> World {
-  var world = World { lives: [], facts: [] }
+  var world = World { lives: [], is_huge: [], facts: [] }
   for _ in things {
     whole = Span { first: 0, last: last_year }
     world.lives.push(if rng.below(4) == 0 { random_span(edit rng) } else { whole })
+    world.is_huge.push(rng.below(5) == 0)
   }
 
   for _ in 0..rng.below(20) {
@@ -43,31 +46,54 @@ pub fn World.random(edit rng: random.Rng) -> World {
     span: Span? = if rng.below(6) == 0 { none } else { random_span(edit rng) }
     for (lister, other) in [(a, b), (b, a)] {
       if rng.below(4) == 0 { continue }
-      world.facts.push(Fact { lister, other, relation, span, uses_old_id: rng.below(4) == 0 })
+      redirects = if rng.below(3) == 0 { 1 + rng.below(most_redirects) } else { 0 }
+      world.facts.push(Fact { lister, other, relation, span, redirects })
     }
   }
 
   world
 }
 
-// Returns the records in the form that sketch.tests reads, with each link on a page of its own.
+// Returns the id that's this many redirects away from a record.
+pub fn old_id(name: Str, redirects: Int) -> Text { name + "-old".repeat(redirects) }
+
+// Returns the records in the form that sketch.tests reads, with each fact on a page of its own.
 pub fn World.sketch(self) -> Text {
   var text = ""
   for i, name in things {
+    for hops in 0..most_redirects {
+      text.add("{old_id(name, hops + 1)} -> {old_id(name, hops)}\n")
+    }
+
     head = "{name} {@lives[i].first}-{@lives[i].last}"
-    text.add("{name}-old -> {name}\n{head}\n")
-    for fact in @facts.filter(each => each.lister == i) {
-      suffix = if fact.uses_old_id { "-old" } else { "" }
+    facts = @facts.filter(each => each.lister == i)
+    text.add(if @is_huge[i] { @crowded_page(i, head, facts.size + 1) } else { "{head}\n" })
+    for fact in facts {
       dates = if fact.span is some(span) { "{span.first}-{span.last}" } else { "" }
-      text.add("{head}: {fact.relation} {things[fact.other]}{suffix} {dates}\n")
+      text.add("{head}: {fact.relation} {old_id(things[fact.other], fact.redirects)} {dates}\n")
     }
   }
 
   text
 }
 
-// Returns the world without the records that neither object leads to.
-pub fn World.discoverable(self) -> World {
+// Returns a first page with just enough links to make its record huge. They all go to a bystander,
+// who has no other link and stays for one year, and so can't be what joins two others.
+fn World.crowded_page(self, thing: Size, head: Str, pages: Int) -> Text {
+  (relation, folder) = match things[thing].cut('/').0 {
+    "objects" => ("owned", "people")
+    "people" => ("owned", "objects")
+    "workshops" => ("belonged_to", "people")
+    else => ("lived_in", "people")
+  }
+
+  bystander = "{folder}/bystander{thing}"
+  links = List.filled(50 / pages + 1, "{relation} {bystander} {@lives[thing].first}")
+  "{head}: {links.join(", ")}\n{bystander}\n"
+}
+
+// Returns the positions in `things` of the records that either object leads to.
+pub fn World.named(self) -> Set<Int> {
   var named = Set.of([0, 1])
   for _ in things {
     for fact in @facts {
@@ -75,7 +101,20 @@ pub fn World.discoverable(self) -> World {
     }
   }
 
-  World { lives: @lives, facts: @facts.filter(fact => named.has(fact.lister)) }
+  named
+}
+
+// Returns the world without the records that neither object leads to.
+pub fn World.discoverable(self) -> World {
+  named = @named()
+  World { ..self, facts: @facts.filter(fact => named.has(fact.lister)) }
+}
+
+// Returns what can be known of the world when one record can't be read. Others still name it.
+pub fn World.without(self, lost: Size) -> World {
+  var world = World { ..self, facts: @facts.filter(fact => fact.lister != lost) }
+  world.lives[lost] = Span { first: 1, last: 0 }
+  world
 }
 
 fn Span.has(self, year: Int) -> Bool { @first <= year <= @last }
