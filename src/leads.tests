@@ -1,4 +1,6 @@
+import random
 import ./sketch { fetched, id }
+import ./small_worlds { World, things }
 
 fn chosen(museum: Str, count: Size = 3) -> Text {
   known = fetched(museum)
@@ -58,4 +60,36 @@ test "someone who was there at another time is left till last" {
   expect chosen(museum) == "ada"
   expect chosen("{museum}\npeople/ada") == "late"
   expect chosen("{museum}\npeople/ada\npeople/late") == ""
+}
+
+test "the leads are the model's, and those past a huge record wait for the rest" (seed: u64) {
+  var rng = random.new(seed)
+  for _ in 0..10 {
+    whole = World.random(edit rng)
+    var unread = Set<Int>()
+    for thing in 2..things.size {
+      if rng.below(3) == 0 { unread.add(thing) }
+    }
+
+    var known = Dossier.new()
+    for request, answer in sketch.answers(whole.sketch()) {
+      if not unread.any(thing => things[thing] == "{request.id}") { known.add(request, answer) }
+    }
+
+    requests = choose(known, Graph.of(known), id("objects/a"), id("objects/z"), 99)
+    asked = Set.of(requests.map(request => Int(things.find("{request}") else -1)))
+
+    world = whole.before_reading(unread)
+    (from_a, from_z) = (world.leads(0, unread, false), world.leads(1, unread, false))
+    if from_a.has_any(from_z) {
+      expect asked == from_a.intersection(from_z)
+    } else if not from_a.is_empty() or not from_z.is_empty() {
+      expect from_a.union(from_z).has_all(asked)
+      for end, all in [from_a, from_z] {
+        nearby = world.leads(end, unread, avoids_huge: true)
+        expect asked.has_any(all) == not all.is_empty()
+        if not nearby.is_empty() { expect asked.intersection(all) == nearby }
+      }
+    }
+  }
 }

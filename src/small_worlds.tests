@@ -152,3 +152,31 @@ pub fn World.fewest_steps(self, path: [Int] = [0]) -> Int? {
 
   totals.min()
 }
+
+// Returns what's known of the world before the `unread` records have been asked for.
+pub fn World.before_reading(self, unread: Set<Int>) -> World {
+  var world = World { ..self, facts: @facts.filter(fact => not unread.has(fact.lister)) }
+  for thing in unread { world.lives[thing] = Span { first: 0, last: last_year } }
+  world
+}
+
+// Returns the `unread` records that a chain from `end` gets to, without going through one of those.
+pub fn World.leads(self, end: Size, unread: Set<Int>, avoids_huge: Bool) -> Set<Int> {
+  var reached = Set.of([(Int(end), 0)]), size = 0
+  while reached.size > size {
+    size = reached.size
+    for (here, arrived) in reached.keys() {
+      if unread.has(here) or (avoids_huge and here != end and @is_huge[here]) { continue }
+      for year in 0..=last_year {
+        if here >= first_venue and year != arrived { continue }
+        for next in 0..things.size {
+          if @links(here, next, year, max(here, next) >= first_venue) {
+            reached.add((next, if next >= first_venue { year } else { 0 }))
+          }
+        }
+      }
+    }
+  }
+
+  Set.of(reached.keys().map(pair => pair.0)).intersection(unread)
+}
