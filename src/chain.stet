@@ -156,3 +156,32 @@ spec fn was_there(known: Dossier, step: Step, year: Year) -> Bool {
     and existed(known, step.from, year)
     and existed(known, step.to, year)
 }
+
+// The other harm: no two people or objects in a chain are really one. Their records give different
+// ids for themselves, and no id redirects to both. Stop 0 is the start, and stop n is after n
+// steps.
+pub proof fn nobody_passes_for_two(
+  known: Dossier,
+  start: Id,
+  goal: Id,
+  steps: [Step],
+  earlier: Int,
+  later: Int,
+) {
+  require is_true_to_records(known, start, goal, steps)
+  require 0 <= earlier < later <= steps.size and steps[later - 1].to.kind is :person | :object
+
+  spec a = steps[earlier].from
+  spec b = steps[later - 1].to
+  claim known.answers.get(Request { id: a }) is some(:page(one))
+    and known.answers.get(Request { id: b }) is some(:page(other))
+    and one.id != other.id
+  claim every id: Id { not (known.leads_to(id, a) and known.leads_to(id, b)) }
+
+  prove a != b
+  prove every id: Id {
+    if known.leads_to(id, a) and known.leads_to(id, b) { a == b }
+  } by {
+    dossier.leads_to_one(known, id, a, b)
+  }
+}

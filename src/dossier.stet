@@ -15,10 +15,23 @@ pub type Answer = page(Page) | moved(Id) | missing | failed(reason: Text)
 pub data Gap { request: Request, reason: Text }
 
 pub type Dossier { pub readonly answers: Map<Request, Answer> }
+  claim every request, answer in @answers { fits(request, answer) }
+
+// A page is kept only under its own id, or one person could pass for two. A redirect moves a whole
+// record, to another of the same kind.
+pub spec fn fits(request: Request, answer: Answer) -> Bool {
+  match answer {
+    :page(page) => page.id == request.id and page.has_sensible_links()
+    :moved(to) => request.page == 1 and to.kind == request.id.kind
+    :missing | :failed(_) => true
+  }
+}
 
 pub fn Dossier.new() -> Dossier { Dossier { answers: Map() } }
 
 pub fn Dossier.add(edit self, take request: Request, take answer: Answer) {
+  proved require fits(request, answer)
+
   claim @answers.get(old request) == old answer
   claim every other: Request {
     other == old request or @answers.get(other) == (old @answers).get(other)
@@ -62,6 +75,42 @@ spec fn Dossier.after_redirects(self, id: Id, hops: Int) -> Id {
   if hops <= 0 { return id }
   previous = @after_redirects(id, hops - 1)
   if @answers.get(Request { id: previous }) is some(:moved(next)) { next } else { previous }
+}
+
+// However many redirects are followed, an id stands for one record at most, of its own kind.
+pub proof fn leads_to_one(known: Dossier, id: Id, a: Id, b: Id) {
+  require known.leads_to(id, a) and known.leads_to(id, b)
+  claim a == b and a.kind == id.kind
+
+  prove every hops in 0..=known.answers.size {
+    known.after_redirects(id, hops).kind == id.kind
+  } by {
+    keeps_its_kind(known, id, hops)
+  }
+
+  prove every m in 0..=known.answers.size {
+    every n in m..=known.answers.size {
+      if known.answers.get(Request { id: known.after_redirects(id, m) }) is not some(:moved(_)) {
+        known.after_redirects(id, n) == known.after_redirects(id, m)
+      }
+    }
+  } by {
+    stays_at_the_end(known, id, m, n)
+  }
+}
+
+proof fn keeps_its_kind(known: Dossier, id: Id, hops: Int) {
+  claim known.after_redirects(id, hops).kind == id.kind
+
+  if hops > 0 { keeps_its_kind(known, id, hops - 1) }
+}
+
+proof fn stays_at_the_end(known: Dossier, id: Id, hops: Int, more_hops: Int) {
+  require 0 <= hops <= more_hops
+  require known.answers.get(Request { id: known.after_redirects(id, hops) }) is not some(:moved(_))
+  claim known.after_redirects(id, more_hops) == known.after_redirects(id, hops)
+
+  if more_hops > hops { stays_at_the_end(known, id, hops, more_hops - 1) }
 }
 
 // ## What's left to read

@@ -31,6 +31,7 @@ pub fn Fetcher.fetch(edit self, request: Request) -> Answer {
 
   // Every try is paid for.
   claim web.Http.send.calls.size <= old @requests_left - @requests_left
+  claim dossier.fits(request, result)
 
   server = request.id.kind.server
   if @given_up.has(server) { return :failed("{server.title} had stopped answering") }

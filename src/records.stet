@@ -103,9 +103,15 @@ const most_ordinary_links = 50
 // Judges a record's size by its first page, taking the others to be as long.
 pub fn Page.is_huge(self) -> Bool { @links.size > most_ordinary_links / @pages }
 
+pub spec fn Page.has_sensible_links(self) -> Bool {
+  every link in @links { link.relation.joins(@id.kind, link.to.kind) }
+}
+
 pub data BadPage { reason: Text }
 
 pub fn parse_page(body: [u8]) -> Page {
+  claim if succeeds { result.has_sensible_links() }
+
   page = json.decode<Page>(body) catch e { fail BadPage { reason: "{e}" } }
   if page.name.is_blank() { fail BadPage { reason: "it has no name" } }
   for link in page.links {

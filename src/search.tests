@@ -61,6 +61,19 @@ test "two ids for one object need no steps" {
   expect findings.outcome == :connected(id("objects/z"), id("objects/z"), [])
 }
 
+test "someone whose record is also served under an old id appears once" {
+  museum = """
+    objects/a: made people/ada-f
+    objects/z: owned people/ada-finch
+    people/ada-f -> people/ada
+    people/ada-finch -> people/ada
+    people/ada
+    """
+  (findings, _) = explore(answers(museum), hides_redirects: each(false, true))
+  expect findings.outcome is :connected(_, _, steps)
+    and steps.map(step => "{step.to}") == ["people/ada", "objects/z"]
+}
+
 test "a huge place isn't explored while there's another way, but is if there's none" {
   crowd = List.filled_by(60, i => "lived_in people/p{i} 1700").join(", ")
   museum = """

@@ -27,6 +27,7 @@ pub type Reply = answered(Answer) | busy(reason: Text, wait: Duration?)
 
 pub fn Servers.ask(self, request: Request) -> Reply {
   claim web.Http.send.calls.size <= 1
+  claim if result is :answered(answer) { dossier.fits(request, answer) }
 
   api = match request.id.kind.server {
     :collection => @collection
