@@ -6,17 +6,19 @@ import ./records { Id, Link, Year, Years }
 // redirects, and `years` are those of its years in which both of them existed.
 pub data Step { from: Id, to: Id, years: Years, source: Request, link: Link }
 
+// It accepts every true chain, since the search takes a refusal for a bug and stops the program.
 pub fn holds(known: Dossier, start: Id, goal: Id, steps: [Step]) -> Bool {
-  claim if result { is_true_to_records(known, start, goal, steps) }
+  claim result == is_true_to_records(known, start, goal, steps)
 
-  is_unbroken(start, goal, steps)
+  known.page(Request { id: start }) is not none
+    and is_unbroken(start, goal, steps)
     and steps.all(step => is_stated(known, step) and fits_lifetimes(known, step))
     and has_no_repeats(start, steps)
     and has_only_real_meetings(steps)
 }
 
 fn is_unbroken(start: Id, goal: Id, steps: [Step]) -> Bool {
-  claim if result { runs_between(start, goal, steps) }
+  claim result == runs_between(start, goal, steps)
 
   for i in 1..steps.size {
     if steps[i - 1].to != steps[i].from { return false }
@@ -26,7 +28,7 @@ fn is_unbroken(start: Id, goal: Id, steps: [Step]) -> Bool {
 }
 
 fn is_stated(known: Dossier, step: Step) -> Bool {
-  claim if result { comes_from_its_source(known, step) }
+  claim result == comes_from_its_source(known, step)
 
   page = known.page(step.source) else return false
   other = known.resolve(step.link.to) else return false
@@ -37,7 +39,7 @@ fn is_stated(known: Dossier, step: Step) -> Bool {
 }
 
 fn fits_lifetimes(known: Dossier, step: Step) -> Bool {
-  claim if result { is_possible(known, step) }
+  claim result == is_possible(known, step)
 
   from = known.page(Request { id: step.from }) else return false
   to = known.page(Request { id: step.to }) else return false
@@ -47,7 +49,7 @@ fn fits_lifetimes(known: Dossier, step: Step) -> Bool {
 }
 
 fn has_no_repeats(start: Id, steps: [Step]) -> Bool {
-  claim if result { names_nobody_twice(start, steps) }
+  claim result == names_nobody_twice(start, steps)
 
   for i, step in steps {
     if step.to.kind.is_venue { continue }
@@ -58,7 +60,7 @@ fn has_no_repeats(start: Id, steps: [Step]) -> Bool {
 }
 
 fn has_only_real_meetings(steps: [Step]) -> Bool {
-  claim if result { meetings_share_a_year(steps) }
+  claim result == meetings_share_a_year(steps)
 
   for i in 1..steps.size {
     if steps[i].from.kind.is_venue and meeting_years(steps[i - 1], steps[i]) is none {
@@ -78,7 +80,8 @@ pub fn meeting_years(arrival: Step, departure: Step) -> Years? {
 // ## The rules, in the records' own terms
 
 pub spec fn is_true_to_records(known: Dossier, start: Id, goal: Id, steps: [Step]) -> Bool {
-  runs_between(start, goal, steps)
+  known.has_read(start)
+    and runs_between(start, goal, steps)
     and (every step in steps {
       comes_from_its_source(known, step) and is_possible(known, step)
     })

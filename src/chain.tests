@@ -45,6 +45,10 @@ test "a chain has to join the two ends" {
   expect not holds_to("people/bram", []) and holds_to("objects/jug", [])
 }
 
+test "even a chain of no steps needs its object's record" {
+  expect not holds(fetched(museum), id("objects/unread"), id("objects/unread"), [])
+}
+
 test "a step has to be in the record that it names" {
   var steps = jug_to_bram()
   steps[2].source = Request { id: id(each("people/bram", "people/ada", "people/unread")) }

@@ -47,19 +47,38 @@ pub fn Dossier.page(self, request: Request) -> read Page? {
   page
 }
 
+pub spec fn Dossier.has_read(self, id: Id) -> Bool {
+  @answers.get(Request { id }) is some(:page(_))
+}
+
 // ## Redirects
 
 // Returns the id at the end of the known redirects from `id`, which may not have been fetched yet.
 // Returns none if they go round in a circle.
 pub fn Dossier.resolve(self, id: Id) -> Id? {
-  claim if result is some(end) { @leads_to(id, end) }
+  claim if result is some(end) { @leads_to(id, end) and end.kind == id.kind }
+  claim every end: Id {
+    if @leads_to(id, end) { result == end }
+  }
+
   claim @has_asked_for(id) or result == id
 
   var current = id
   for hops in 0..=@answers.size {
-    invariant current == @after_redirects(id, hops)
+    invariant current == @after_redirects(id, hops) and current.kind == id.kind
+    invariant every earlier in 0..hops { @has_moved(@after_redirects(id, earlier)) }
 
-    some(:moved(next)) = @answers.get(Request { id: current }) else return current
+    some(:moved(next)) = @answers.get(Request { id: current }) else {
+      prove @leads_to(id, current)
+      prove every end: Id {
+        if @leads_to(id, end) { end == current }
+      } by {
+        leads_to_one(self, id, end, current)
+      }
+
+      return current
+    }
+
     current = next
   }
 
@@ -70,6 +89,8 @@ pub spec fn Dossier.leads_to(self, id: Id, end: Id) -> Bool {
   @answers.get(Request { id: end }) is not some(:moved(_))
     and any hops in 0..=@answers.size { @after_redirects(id, hops) == end }
 }
+
+spec fn Dossier.has_moved(self, id: Id) -> Bool { @answers.get(Request { id }) is some(:moved(_)) }
 
 spec fn Dossier.after_redirects(self, id: Id, hops: Int) -> Id {
   if hops <= 0 { return id }
