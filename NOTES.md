@@ -36,5 +36,6 @@
 - Requests go one at a time, and each has 5 s. After no answer, or a 429, 502, 503 or 504, a page
   gets up to three tries, and Retry-After is respected.
 - A server is left alone for the rest of a search once three pages in a row have used up their
-  tries, or it asks for a pause of over 10 s.
+  tries, or it asks for a pause of over 10 s. The rest of a long record there isn't then listed page
+  by page.
 - Two ids for the same object are reported as the same object, with exit code 0.

@@ -9,7 +9,12 @@ pub Request is Shown {
   }
 }
 
-pub type Answer = page(Page) | moved(Id) | missing | failed(reason: Text)
+pub type Answer =
+  | page(Page)
+  | moved(Id)
+  | missing
+  | failed(reason: Text)
+  | abandoned  // It wasn't sent, as its server had stopped answering.
 
 // A record, or a page of one, that was asked for and couldn't be read.
 pub data Gap { request: Request, reason: Text }
@@ -23,7 +28,7 @@ pub spec fn fits(request: Request, answer: Answer) -> Bool {
   match answer {
     :page(page) => page.id == request.id and page.has_sensible_links()
     :moved(to) => request.page == 1 and to.kind == request.id.kind
-    :missing | :failed(_) => true
+    :missing | :failed(_) | :abandoned => true
   }
 }
 
@@ -138,12 +143,20 @@ proof fn stays_at_the_end(known: Dossier, id: Id, hops: Int, more_hops: Int) {
 
 // Returns the first `count` pages of a record that haven't been asked for. A record may grow while
 // it's read, so any of its pages can say that there are more.
+//
+// The pages after an abandoned one aren't wanted. They'd use none of the allowance, so nothing
+// would end the search of a record that claims to be endless.
 pub fn Dossier.unread_pages(self, id: Id, count: Size) -> List<Request> {
   var unread = List<Request>(), number: PageNumber = 1, last: PageNumber = 1
   while number <= last and unread.size < count {
     request = Request { id, page: number }
-    if not @answers.has(request) { unread.push(request) }
-    if @page(request) is some(page) { last = max(last, page.pages) }
+    match @answers.get(request) {
+      none => unread.push(request)
+      some(:page(page)) => last = max(last, page.pages)
+      some(:abandoned) => break
+      some(_) => {}
+    }
+
     number += 1
   }
 
@@ -163,7 +176,7 @@ pub fn Dossier.loose_ends(self, count: Size) -> List<Request> {
         }
       }
       :moved(to) => if not @has_asked_for(to) { unread.add(Request { id: to }) }
-      :missing | :failed(_) => {}
+      :missing | :failed(_) | :abandoned => {}
     }
   }
 
@@ -182,6 +195,9 @@ pub fn Dossier.gaps(self) -> List<Gap> {
       }
       :missing => gaps.push(Gap { request, reason: "there's no such record" })
       :failed(reason) => gaps.push(Gap { request, reason })
+      :abandoned => {
+        gaps.push(Gap { request, reason: "{request.id.kind.server.title} had stopped answering" })
+      }
     }
   }
 
@@ -199,7 +215,7 @@ pub fn Dossier.is_complete(self) -> Bool {
         and (request.page >= page.pages
           or @answers.has(Request { id: request.id, page: request.page + 1 }))
       :moved(to) => request.page == 1 and @has_asked_for(to) and @resolve(request.id) is not none
-      :missing | :failed(_) => false
+      :missing | :failed(_) | :abandoned => false
     }
 
     if not is_settled { return false }
@@ -218,7 +234,7 @@ pub spec fn Dossier.leaves_nothing_unread(self) -> Bool {
           @answers.has(Request { id: request.id, page: request.page + 1 })
         }
       :moved(to) => @answers.has(Request { id: to }) and @resolve(request.id) is not none
-      :missing | :failed(_) => false
+      :missing | :failed(_) | :abandoned => false
     }
   }
 }

@@ -15,7 +15,7 @@ pub fn serve(answers: Map<Request, Answer>, target: Str) -> Served {
     :page(found) => Served { status: 200, body: json.encode(found) }
     :moved(to) => Served { status: 301, location: "/{to}" }
     :missing => Served { status: 404 }
-    :failed(_) => Served { status: 500 }
+    :failed(_) | :abandoned => Served { status: 500 }
   }
 }
 

@@ -34,7 +34,7 @@ pub fn Fetcher.fetch(edit self, request: Request) -> Answer {
   claim dossier.fits(request, result)
 
   server = request.id.kind.server
-  if @given_up.has(server) { return :failed("{server.title} had stopped answering") }
+  if @given_up.has(server) { return :abandoned }
 
   var tries = 0
   loop {

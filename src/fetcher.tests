@@ -37,7 +37,7 @@ test "a server is left alone after three failed pages in a row, but the other on
   var pages = fetcher(99)
   with Http = edit http {
     for _ in 0..6 { _ = pages.fetch(request("people/ada")) }
-    expect pages.fetch(request("workshops/w")) == :failed("the register had stopped answering")
+    expect pages.fetch(request("workshops/w")) is :abandoned
     expect pages.fetch(request("objects/jug")) is :missing
   }
 
@@ -49,7 +49,7 @@ test "a server that asks for a long pause is left alone" {
   var pages = fetcher(99)
   with Http = edit http {
     expect pages.fetch(request("people/ada")) == :failed("the register answered 429")
-    expect pages.fetch(request("people/bram")) is :failed(_)
+    expect pages.fetch(request("people/bram")) is :abandoned
   }
 
   expect http.sent.size == 1

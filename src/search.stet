@@ -87,7 +87,7 @@ fn move_for_unread_end(known: Dossier, given: Id, end: Id) -> Move? {
   match answer {
     :page(_) => none
     :missing => :stop(:no_such_object(given))
-    :moved(_) | :failed(_) => :stop(:unreadable)
+    :moved(_) | :failed(_) | :abandoned => :stop(:unreadable)
   }
 }
 

@@ -56,6 +56,24 @@ test "the search stops at once if an object is missing or can't be read" {
   expect explore(answers("objects/a -> objects/a")).0.outcome is :unreadable
 }
 
+test "the search ends when a server stops answering partway through an endless record" {
+  var http = web.FakeHttp {
+    replies: [
+      web.reply(200, `{"id": "objects/a", "name": "A", "pages": 1000000000000, "links": []}`),
+      web.reply(200, `{"id": "objects/z", "name": "Z", "links": []}`),
+      web.reply(429, "", [("retry-after", "3600")]),
+    ],
+  }
+
+  servers = Servers.at(fake_museum.address, fake_museum.address)
+  findings = with web.Http = edit http { connect(servers, id("objects/a"), id("objects/z"), 200) }
+  expect findings.outcome is :unreadable and findings.requests_used == 3
+  expect findings.known.gaps().map(gap => "{gap.request}: {gap.reason}") == [
+    "objects/a?page=2: the collection server answered 429",
+    "objects/a?page=3: the collection server had stopped answering",
+  ]
+}
+
 test "two ids for one object need no steps" {
   (findings, _) = explore(answers("objects/a -> objects/z\nobjects/z: made people/ada"))
   expect findings.outcome == :connected(id("objects/z"), id("objects/z"), [])
