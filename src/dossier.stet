@@ -21,6 +21,7 @@ pub data Gap { request: Request, reason: Text }
 
 pub type Dossier { pub readonly answers: Map<Request, Answer> }
   claim every request, answer in @answers { fits(request, answer) }
+  claim every request, _ in @answers { is_promised(@answers, request) }
 
 // A page is kept only under its own id, or one person could pass for two. A redirect moves a whole
 // record, to another of the same kind.
@@ -32,17 +33,47 @@ pub spec fn fits(request: Request, answer: Answer) -> Bool {
   }
 }
 
+// A record's later page is only known of because an earlier one counted it.
+spec fn is_promised(answers: Map<Request, Answer>, request: Request) -> Bool {
+  request.page == 1
+    or (pages_counted(answers, request.id, 1) > 0 and any earlier in 1..request.page {
+      pages_counted(answers, request.id, earlier) >= request.page
+    })
+}
+
+spec fn pages_counted(answers: Map<Request, Answer>, id: Id, number: PageNumber) -> Int {
+  if answers.get(Request { id, page: number }) is some(:page(page)) { page.pages } else { 0 }
+}
+
+// Nothing is asked for twice, so no answer is ever replaced.
+pub spec fn Dossier.wants(self, request: Request) -> Bool {
+  not @answers.has(request) and is_promised(@answers, request)
+}
+
 pub fn Dossier.new() -> Dossier { Dossier { answers: Map() } }
 
 pub fn Dossier.add(edit self, take request: Request, take answer: Answer) {
-  proved require fits(request, answer)
+  proved require @wants(request) and fits(request, answer)
 
   claim @answers.get(old request) == old answer
   claim every other: Request {
     other == old request or @answers.get(other) == (old @answers).get(other)
   }
 
+  claim every other: Request {
+    if other != old request and (old self).wants(other) { @wants(other) }
+  }
+
+  spec before = @answers
+  spec added = request
   @answers[request] = answer
+  prove every other: Request {
+    if is_promised(before, other) { is_promised(@answers, other) }
+  } by {
+    prove every n in 1..other.page {
+      pages_counted(@answers, other.id, n) >= pages_counted(before, other.id, n)
+    }
+  }
 }
 
 pub fn Dossier.page(self, request: Request) -> read Page? {
@@ -147,8 +178,15 @@ proof fn stays_at_the_end(known: Dossier, id: Id, hops: Int, more_hops: Int) {
 // The pages after an abandoned one aren't wanted. They'd use none of the allowance, so nothing
 // would end the search of a record that claims to be endless.
 pub fn Dossier.unread_pages(self, id: Id, count: Size) -> List<Request> {
+  claim every request in result { @wants(request) }
+
   var unread = List<Request>(), number: PageNumber = 1, last: PageNumber = 1
   while number <= last and unread.size < count {
+    invariant every request in unread { @wants(request) }
+    invariant last == 1
+      or (pages_counted(@answers, id, 1) > 0
+        and any earlier in 1..number { pages_counted(@answers, id, earlier) == last })
+
     request = Request { id, page: number }
     match @answers.get(request) {
       none => unread.push(request)
@@ -165,13 +203,19 @@ pub fn Dossier.unread_pages(self, id: Id, count: Size) -> List<Request> {
 
 // Returns the first `count` requests that an answer points to, and that haven't been made.
 pub fn Dossier.loose_ends(self, count: Size) -> List<Request> {
+  claim every request in result { @wants(request) }
+
   var unread = Set<Request>()
   for request, answer in @answers {
+    invariant every each in unread { @wants(each) }
+
     if unread.size >= count { break }
     match answer {
       :page(page) => {
         if request.page == 1 { unread.extend(@unread_pages(request.id, count)) }
         for link in page.links {
+          invariant every each in unread { @wants(each) }
+
           if not @has_asked_for(link.to) { unread.add(Request { id: link.to }) }
         }
       }

@@ -5,12 +5,14 @@ import ./routes { Graph, NodeId, Visit }
 
 // Returns up to `count` requests that haven't been made, taking turns between the two ends and
 // beginning with `near`. It returns none only when there's nothing left to ask for.
-pub fn choose(known: Dossier, graph: Graph, near: Id, far: Id, count: Size) -> List<Request> {
+pub fn choose(known: Dossier, graph: Graph, near: Id, far: Id, count: Size) -> Set<Request> {
+  claim every request in result { known.wants(request) }
+
   from_near = graph.walk(known, near, postpones: true)
   from_far = graph.walk(known, far, postpones: true)
 
   shared = shared_leads(known, graph, from_near, from_far)
-  if not shared.is_empty() { return copy shared.first_items(count) }
+  if not shared.is_empty() { return Set.of(shared.first_items(count)) }
 
   sides = [frontier(known, graph, from_near, count), frontier(known, graph, from_far, count)]
   var chosen = Set<Request>()
@@ -20,19 +22,23 @@ pub fn choose(known: Dossier, graph: Graph, near: Id, far: Id, count: Size) -> L
     }
   }
 
-  if not chosen.is_empty() { return chosen.keys() }
+  if not chosen.is_empty() { return chosen }
 
   // The dates seem to rule out what's left. But a link may be listed at only one of its ends, so
   // these have to be read too before anyone is told that there's no connection.
-  known.loose_ends(count)
+  Set.of(known.loose_ends(count))
 }
 
 // Returns the unread records that both ends lead to, since any of them may complete a chain. Those
 // that would make the shortest come first.
 fn shared_leads(known: Dossier, graph: Graph, near: [Visit], far: [Visit]) -> List<Request> {
+  claim every request in result { known.wants(request) }
+
   var steps_from_far = Map<NodeId, Int>(), lengths = Map<NodeId, Int>()
   for visit in far { _ = steps_from_far.get_or_insert(visit.node, visit.steps) }
   for visit in near {
+    invariant every node, _ in lengths { not known.has_asked_for(graph.nodes[node].id) }
+
     rest = steps_from_far.get(visit.node) else continue
     if known.has_asked_for(graph.nodes[visit.node].id) { continue }
     _ = lengths.get_or_insert(visit.node, visit.steps + rest)
@@ -46,6 +52,8 @@ fn shared_leads(known: Dossier, graph: Graph, near: [Visit], far: [Visit]) -> Li
 // Returns one end's nearest unread pages. A huge record's other pages, and all that's only reached
 // through it, wait until this end has nothing else.
 fn frontier(known: Dossier, graph: Graph, visits: [Visit], count: Size) -> List<Request> {
+  claim every request in result { known.wants(request) }
+
   var unread = Set<Request>(), seen = Set<NodeId>(), crowds = 0
   for visit in visits.sorted_by(each => (each.crowds, each.steps)) {
     if unread.size >= count or (visit.crowds > crowds and not unread.is_empty()) { break }

@@ -48,7 +48,7 @@ test "a record's size includes the pages that haven't been read" {
   first_page = Request { id: id("places/big") }
   known.add(first_page, sketch.answers("{city("big", 26)}\nplaces/big")[first_page])
   expect choose(known, Graph.of(known), id("objects/a"), id("objects/z"), 9)
-    == [Request { id: id("people/ada") }]
+    == Set.of([Request { id: id("people/ada") }])
 }
 
 test "someone who was there at another time is left till last" {

@@ -46,6 +46,10 @@ pub fn connect(take servers: Servers, first: Id, second: Id, allowance: RequestC
     }
 
     for request in requests {
+      invariant every later in requests {
+        if _rest.has(later) { known.wants(later) }
+      }
+
       if fetcher.requests_left == 0 { break }
       known.add(request, fetcher.fetch(request))
     }
@@ -54,11 +58,15 @@ pub fn connect(take servers: Servers, first: Id, second: Id, allowance: RequestC
   }
 }
 
-type Move = ask(List<Request>) | stop(Outcome)
+type Move = ask(Set<Request>) | stop(Outcome)
 
 fn next_move(known: Dossier, first: Id, second: Id, is_firsts_turn: Bool) -> Move {
   claim if result is :stop(outcome) {
     is_justified(outcome, known, first, second) and outcome is not :out_of_requests
+  }
+
+  claim if result is :ask(requests) {
+    not requests.is_empty() and every request in requests { known.wants(request) }
   }
 
   start = known.resolve(first) else return :stop(:unreadable)
@@ -83,7 +91,7 @@ fn next_move(known: Dossier, first: Id, second: Id, is_firsts_turn: Bool) -> Mov
 // No chain can be shown without the records of both its ends. Returns none once `end` has been
 // read.
 fn move_for_unread_end(known: Dossier, given: Id, end: Id) -> Move? {
-  answer = known.answers.get(Request { id: end }) else return :ask([Request { id: end }])
+  answer = known.answers.get(Request { id: end }) else return :ask(Set.of([Request { id: end }]))
   match answer {
     :page(_) => none
     :missing => :stop(:no_such_object(given))
