@@ -1,4 +1,6 @@
 // Everything that the servers have answered so far, kept as they gave it.
+part proofs/dossier
+
 import ./records { Id, Page, PageNumber }
 
 pub data Request { id: Id, page: PageNumber = 1 }
@@ -97,6 +99,7 @@ pub fn Dossier.resolve(self, id: Id) -> Id? {
     if @leads_to(id, end) { result == end }
   }
 
+  claim if result is none { @goes_in_a_circle(id) }
   claim @has_asked_for(id) or result == id
 
   var current = id
@@ -118,6 +121,7 @@ pub fn Dossier.resolve(self, id: Id) -> Id? {
     current = next
   }
 
+  proof too_many_hops_make_a_circle(self, id)
   none
 }
 
@@ -126,48 +130,20 @@ pub spec fn Dossier.leads_to(self, id: Id, end: Id) -> Bool {
     and any hops in 0..=@answers.size { @after_redirects(id, hops) == end }
 }
 
+// Its redirects come back to an id that they've already been through.
+pub spec fn Dossier.goes_in_a_circle(self, id: Id) -> Bool {
+  any hops in 0..=@answers.size {
+    @has_moved(@after_redirects(id, hops))
+      and any earlier in 0..hops { @after_redirects(id, earlier) == @after_redirects(id, hops) }
+  }
+}
+
 spec fn Dossier.has_moved(self, id: Id) -> Bool { @answers.get(Request { id }) is some(:moved(_)) }
 
 spec fn Dossier.after_redirects(self, id: Id, hops: Int) -> Id {
   if hops <= 0 { return id }
   previous = @after_redirects(id, hops - 1)
   if @answers.get(Request { id: previous }) is some(:moved(next)) { next } else { previous }
-}
-
-// However many redirects are followed, an id stands for one record at most, of its own kind.
-pub proof fn leads_to_one(known: Dossier, id: Id, a: Id, b: Id) {
-  require known.leads_to(id, a) and known.leads_to(id, b)
-  claim a == b and a.kind == id.kind
-
-  prove every hops in 0..=known.answers.size {
-    known.after_redirects(id, hops).kind == id.kind
-  } by {
-    keeps_its_kind(known, id, hops)
-  }
-
-  prove every m in 0..=known.answers.size {
-    every n in m..=known.answers.size {
-      if known.answers.get(Request { id: known.after_redirects(id, m) }) is not some(:moved(_)) {
-        known.after_redirects(id, n) == known.after_redirects(id, m)
-      }
-    }
-  } by {
-    stays_at_the_end(known, id, m, n)
-  }
-}
-
-proof fn keeps_its_kind(known: Dossier, id: Id, hops: Int) {
-  claim known.after_redirects(id, hops).kind == id.kind
-
-  if hops > 0 { keeps_its_kind(known, id, hops - 1) }
-}
-
-proof fn stays_at_the_end(known: Dossier, id: Id, hops: Int, more_hops: Int) {
-  require 0 <= hops <= more_hops
-  require known.answers.get(Request { id: known.after_redirects(id, hops) }) is not some(:moved(_))
-  claim known.after_redirects(id, more_hops) == known.after_redirects(id, hops)
-
-  if more_hops > hops { stays_at_the_end(known, id, hops, more_hops - 1) }
 }
 
 // ## What's left to read
@@ -179,10 +155,16 @@ proof fn stays_at_the_end(known: Dossier, id: Id, hops: Int, more_hops: Int) {
 // would end the search of a record that claims to be endless.
 pub fn Dossier.unread_pages(self, id: Id, count: Size) -> List<Request> {
   claim every request in result { @wants(request) }
+  claim if count > 0 and result.is_empty() { @has_abandoned(id) or @has_asked_for_all_pages(id) }
 
   var unread = List<Request>(), number: PageNumber = 1, last: PageNumber = 1
   while number <= last and unread.size < count {
     invariant every request in unread { @wants(request) }
+    invariant if unread.is_empty() {
+      every n in 1..number { @answers.has(Request { id, page: n }) }
+    }
+
+    invariant every n in 1..number { pages_counted(@answers, id, n) <= last }
     invariant last == 1
       or (pages_counted(@answers, id, 1) > 0
         and any earlier in 1..number { pages_counted(@answers, id, earlier) == last })
@@ -191,30 +173,58 @@ pub fn Dossier.unread_pages(self, id: Id, count: Size) -> List<Request> {
     match @answers.get(request) {
       none => unread.push(request)
       some(:page(page)) => last = max(last, page.pages)
-      some(:abandoned) => break
+      some(:abandoned) => return unread
       some(_) => {}
     }
 
     number += 1
   }
 
+  prove if number > last {
+    every request, _ in @answers {
+      if request.id == id { request.page <= last }
+    }
+  } by {
+    prove every request, _ in @answers {
+      if request.id == id { request.page <= last }
+    } by {
+      is_within_the_count(self, request, last)
+    }
+  }
+
   unread
+}
+
+spec fn Dossier.has_asked_for_all_pages(self, id: Id) -> Bool {
+  every request, answer in @answers {
+    if request.id == id and answer is :page(page) { @has_asked_for_pages(id, page.pages) }
+  }
 }
 
 // Returns the first `count` requests that an answer points to, and that haven't been made.
 pub fn Dossier.loose_ends(self, count: Size) -> List<Request> {
   claim every request in result { @wants(request) }
+  claim if count > 0 and result.is_empty() { @has_no_loose_ends() }
 
   var unread = Set<Request>()
   for request, answer in @answers {
     invariant every each in unread { @wants(each) }
+    invariant if unread.is_empty() {
+      every done, its_answer in @answers {
+        if not _rest.has(done) { @has_followed(done, its_answer) }
+      }
+    }
 
     if unread.size >= count { break }
     match answer {
       :page(page) => {
         if request.page == 1 { unread.extend(@unread_pages(request.id, count)) }
-        for link in page.links {
+        spec was_empty = unread.is_empty()
+        for at, link in page.links {
           invariant every each in unread { @wants(each) }
+          invariant if unread.is_empty() {
+            was_empty and every i in 0..at { @has_asked_for(page.links[i].to) }
+          }
 
           if not @has_asked_for(link.to) { unread.add(Request { id: link.to }) }
         }
@@ -227,11 +237,51 @@ pub fn Dossier.loose_ends(self, count: Size) -> List<Request> {
   copy unread.keys().first_items(count)
 }
 
+spec fn Dossier.has_followed(self, request: Request, answer: Answer) -> Bool {
+  match answer {
+    :page(page) => (every link in page.links { @answers.has(Request { id: link.to }) })
+      and (request.page > 1 or @has_abandoned(request.id) or @has_asked_for_all_pages(request.id))
+    :moved(to) => @answers.has(Request { id: to })
+    :missing | :failed(_) | :abandoned => true
+  }
+}
+
 pub fn Dossier.has_asked_for(self, id: Id) -> Bool { @answers.has(Request { id }) }
 
+// Every link, redirect and page that an answer points to has been asked for, whatever came of it.
+pub spec fn Dossier.has_no_loose_ends(self) -> Bool {
+  every request, answer in @answers { @has_followed(request, answer) }
+}
+
+spec fn Dossier.has_asked_for_pages(self, id: Id, last: PageNumber) -> Bool {
+  every page in 1..=last { @answers.has(Request { id, page }) }
+}
+
+spec fn Dossier.has_abandoned(self, id: Id) -> Bool {
+  any request, answer in @answers { request.id == id and answer is :abandoned }
+}
+
+// ## What couldn't be read
+
 pub fn Dossier.gaps(self) -> List<Gap> {
+  claim every gap in result { @is_gap(gap.request) }
+  claim every request, _ in @answers {
+    if @is_gap(request) {
+      any gap in result { gap.request == request }
+    }
+  }
+
+  claim result.is_empty() == not @has_gap()
+
   var gaps = List<Gap>()
   for request, answer in @answers {
+    invariant every gap in gaps { @is_gap(gap.request) }
+    invariant every done, _ in @answers {
+      if not _rest.has(done) and @is_gap(done) {
+        any gap in gaps { gap.request == done }
+      }
+    }
+
     match answer {
       :page(_) => {}
       :moved(_) => if @resolve(request.id) is none {
@@ -248,35 +298,25 @@ pub fn Dossier.gaps(self) -> List<Gap> {
   gaps
 }
 
-// Whether nothing that's unread could hide a link. Only then can a missing chain mean that there is
-// none.
-pub fn Dossier.is_complete(self) -> Bool {
-  claim if result { @leaves_nothing_unread() }
-
-  for request, answer in @answers {
-    is_settled = match answer {
-      :page(page) => page.links.all(link => @has_asked_for(link.to))
-        and (request.page >= page.pages
-          or @answers.has(Request { id: request.id, page: request.page + 1 }))
-      :moved(to) => request.page == 1 and @has_asked_for(to) and @resolve(request.id) is not none
-      :missing | :failed(_) | :abandoned => false
-    }
-
-    if not is_settled { return false }
-  }
-
-  true
+pub spec fn Dossier.has_gap(self) -> Bool {
+  any request, _ in @answers { @is_gap(request) }
 }
 
-// Every request was answered with a page or a redirect, and every next page, link and redirect was
-// followed to an end.
+pub spec fn Dossier.is_gap(self, request: Request) -> Bool {
+  match @answers.get(request) {
+    none | some(:page(_)) => false
+    some(:moved(_)) => @resolve(request.id) is none
+    some(:missing | :failed(_) | :abandoned) => true
+  }
+}
+
+// Every request was answered with a page or a redirect, and every page, link and redirect was
+// followed to an end. Only then can a missing chain mean that there is none.
 pub spec fn Dossier.leaves_nothing_unread(self) -> Bool {
   every request, answer in @answers {
     match answer {
       :page(page) => (every link in page.links { @answers.has(Request { id: link.to }) })
-        and if request.page < page.pages {
-          @answers.has(Request { id: request.id, page: request.page + 1 })
-        }
+        and @has_asked_for_pages(request.id, page.pages)
       :moved(to) => @answers.has(Request { id: to }) and @resolve(request.id) is not none
       :missing | :failed(_) | :abandoned => false
     }

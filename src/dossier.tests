@@ -2,6 +2,8 @@ import ./sketch { fetched, id }
 
 fn listed(requests: [Request]) -> Text { requests.map(request => "{request}").join(" ") }
 
+fn Dossier.is_complete(self) -> Bool { @loose_ends(1).is_empty() and @gaps().is_empty() }
+
 test "redirects are followed to their end" {
   known = fetched("people/a -> people/b\npeople/b -> people/c\npeople/c\npeople/d -> people/e")
   expect known.resolve(id(each("people/a", "people/b", "people/c"))) == id("people/c")

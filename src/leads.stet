@@ -7,6 +7,7 @@ import ./routes { Graph, NodeId, Visit }
 // beginning with `near`. It returns none only when there's nothing left to ask for.
 pub fn choose(known: Dossier, graph: Graph, near: Id, far: Id, count: Size) -> Set<Request> {
   claim every request in result { known.wants(request) }
+  claim if count > 0 and result.is_empty() { known.has_no_loose_ends() }
 
   from_near = graph.walk(known, near, postpones: true)
   from_far = graph.walk(known, far, postpones: true)

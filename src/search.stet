@@ -85,7 +85,10 @@ fn next_move(known: Dossier, first: Id, second: Id, is_firsts_turn: Bool) -> Mov
   requests = leads.choose(known, graph, near, far, count)
   if not requests.is_empty() { return :ask(requests) }
 
-  :stop(if known.is_complete() { :unconnected } else { :unreadable })
+  if not known.gaps().is_empty() { return :stop(:unreadable) }
+
+  proof dossier.all_is_read(known)
+  :stop(:unconnected)
 }
 
 // No chain can be shown without the records of both its ends. Returns none once `end` has been
@@ -99,16 +102,31 @@ fn move_for_unread_end(known: Dossier, given: Id, end: Id) -> Move? {
   }
 }
 
-// A chain is true to the records. "No connection" needs both objects, and all that they lead to, to
-// have been read.
+// What each verdict tells a visitor has to be so.
 spec fn is_justified(outcome: Outcome, known: Dossier, first: Id, second: Id) -> Bool {
   match outcome {
     :connected(start, goal, steps) => known.leads_to(first, start)
       and known.leads_to(second, goal)
       and chain.is_true_to_records(known, start, goal, steps)
-    :unconnected => known.answers.has(Request { id: first })
-      and known.answers.has(Request { id: second })
-      and known.leaves_nothing_unread()
-    :out_of_requests | :unreadable | :no_such_object(_) => true
+    :unconnected => is_all_read(known, first, second)
+    :out_of_requests => true
+
+    // A gap only ends the search if it's one of the two objects, or there's nothing else to try.
+    :unreadable => known.has_gap()
+      and (is_unreadable(known, first) or is_unreadable(known, second) or known.has_no_loose_ends())
+    :no_such_object(given) => (given == first or given == second)
+      and known.resolve(given) is some(end)
+      and known.answers.get(Request { id: end }) is some(:missing)
   }
+}
+
+spec fn is_all_read(known: Dossier, first: Id, second: Id) -> Bool {
+  known.answers.has(Request { id: first })
+    and known.answers.has(Request { id: second })
+    and known.leaves_nothing_unread()
+}
+
+spec fn is_unreadable(known: Dossier, object: Id) -> Bool {
+  end = known.resolve(object) else return true
+  known.answers.get(Request { id: end }) is some(:failed(_) | :abandoned)
 }

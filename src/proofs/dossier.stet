@@ -1,0 +1,77 @@
+// Lemmas about redirects and pages.
+part of dossier
+
+// However many redirects are followed, an id stands for one record at most, of its own kind.
+pub proof fn leads_to_one(known: Dossier, id: Id, a: Id, b: Id) {
+  require known.leads_to(id, a) and known.leads_to(id, b)
+  claim a == b and a.kind == id.kind
+
+  prove every hops in 0..=known.answers.size {
+    known.after_redirects(id, hops).kind == id.kind
+  } by {
+    keeps_its_kind(known, id, hops)
+  }
+
+  prove every m in 0..=known.answers.size {
+    every n in m..=known.answers.size {
+      if known.answers.get(Request { id: known.after_redirects(id, m) }) is not some(:moved(_)) {
+        known.after_redirects(id, n) == known.after_redirects(id, m)
+      }
+    }
+  } by {
+    stays_at_the_end(known, id, m, n)
+  }
+}
+
+proof fn keeps_its_kind(known: Dossier, id: Id, hops: Int) {
+  claim known.after_redirects(id, hops).kind == id.kind
+
+  if hops > 0 { keeps_its_kind(known, id, hops - 1) }
+}
+
+proof fn stays_at_the_end(known: Dossier, id: Id, hops: Int, more_hops: Int) {
+  require 0 <= hops <= more_hops
+  require known.answers.get(Request { id: known.after_redirects(id, hops) }) is not some(:moved(_))
+  claim known.after_redirects(id, more_hops) == known.after_redirects(id, hops)
+
+  if more_hops > hops { stays_at_the_end(known, id, hops, more_hops - 1) }
+}
+
+proof fn too_many_hops_make_a_circle(known: Dossier, id: Id) {
+  require every hops in 0..=known.answers.size { known.has_moved(known.after_redirects(id, hops)) }
+  claim known.goes_in_a_circle(id)
+
+  if not known.goes_in_a_circle(id) {
+    pigeonhole(
+      range_list(0, known.answers.size + 1),
+      hops => Request { id: known.after_redirects(id, hops) },
+      known.answers.keys(),
+    )
+  }
+}
+
+proof fn is_within_the_count(known: Dossier, request: Request, last: PageNumber) {
+  require known.answers.has(request)
+  require every n in 1..=last { pages_counted(known.answers, request.id, n) <= last }
+  claim request.page <= last
+  decreases request.page
+
+  prove every n in 1..request.page {
+    if known.answers.has(Request { id: request.id, page: n }) { n <= last }
+  } by {
+    is_within_the_count(known, Request { id: request.id, page: n }, last)
+  }
+}
+
+pub proof fn all_is_read(known: Dossier) {
+  require known.has_no_loose_ends() and not known.has_gap()
+  claim known.leaves_nothing_unread()
+
+  prove every request, answer in known.answers {
+    if answer is :page(page) { known.has_asked_for_pages(request.id, page.pages) }
+  } by {
+    prove known.has_read(request.id)
+    prove not known.has_abandoned(request.id)
+    prove known.has_asked_for_all_pages(request.id)
+  }
+}
