@@ -33,6 +33,23 @@ pub fn Fetcher.fetch(edit self, request: Request) -> Answer {
   claim web.Http.send.calls.size <= old @requests_left - @requests_left
   claim dossier.fits(request, result)
 
+  // The answer is the server's own. It's only made up if that was busy, or had been given up on.
+  claim if (old @given_up).has(request.id.kind.server) {
+    result is :abandoned and Servers.ask never called
+  } else {
+    last Servers.ask(_, asked) returned reply and asked == request and match reply {
+      :answered(answer) => result == answer
+      :busy(..) => result is :failed(_)
+    }
+  }
+
+  // A server is only given up on for its own failures.
+  claim every each: Server {
+    if @given_up.has(each) and not (old @given_up).has(each) {
+      each == request.id.kind.server and Servers.ask returned :busy(..)
+    }
+  }
+
   server = request.id.kind.server
   if @given_up.has(server) { return :abandoned }
 

@@ -28,6 +28,12 @@ pub type Reply = answered(Answer) | busy(reason: Text, wait: Duration?)
 pub fn Servers.ask(self, request: Request) -> Reply {
   claim web.Http.send.calls.size <= 1
   claim if result is :answered(answer) { dossier.fits(request, answer) }
+  claim last web.Client.send(_, path, _) returned outcome
+    and path == path_of(request)
+    and match outcome {
+      :response(response) => is_true_to_response(result, request, response)
+      else => result is :answered(:failed(_)) | :busy(..)
+    }
 
   api = match request.id.kind.server {
     :collection => @collection
@@ -51,6 +57,9 @@ fn path_of(request: Request) -> Url {
 }
 
 fn interpret(request: Request, response: web.Response, now: Moment) -> Reply {
+  claim is_true_to_response(result, request, response)
+  claim if result is :answered(answer) { dossier.fits(request, answer) }
+
   complaint = "{request.id.kind.server.title} answered {response.status}"
   match response.status {
     200 => :answered(read_page(request, response.body))
@@ -79,4 +88,28 @@ fn redirect(request: Request, target: Id?) -> Answer {
   if request.page > 1 { return :failed("the record moved while it was being read") }
   if target is some(id) and id.kind == request.id.kind { return :moved(id) }
   :failed("it redirects to something other than this server's {request.id.kind.folder}")
+}
+
+// A record is missing just when its server says so. A page is the one that was sent, and a good one
+// is never thrown away. A redirect goes where the server said.
+spec fn is_true_to_response(reply: Reply, request: Request, response: web.Response) -> Bool {
+  if response.status == 200 and records.parse_page(response.body) returns sent {
+    if sent.id == request.id { return reply is :answered(:page(page)) and page == sent }
+    return is_redirect_to(reply, request, sent.id)
+  }
+
+  if response.status is 301 | 302 | 303 | 307 | 308 and location(response) is some(target) {
+    return is_redirect_to(reply, request, target)
+  }
+
+  if response.status is 404 | 410 {
+    reply is :answered(:missing)
+  } else {
+    reply is :answered(:failed(_)) | :busy(..)
+  }
+}
+
+spec fn is_redirect_to(reply: Reply, request: Request, target: Id) -> Bool {
+  if request.page > 1 or target.kind != request.id.kind { return reply is :answered(:failed(_)) }
+  reply is :answered(:moved(to)) and to == target
 }
