@@ -89,6 +89,13 @@ pub spec fn is_true_to_records(known: Dossier, start: Id, goal: Id, steps: [Step
     and meetings_share_a_year(steps)
 }
 
+// Whether a step could be part of a true chain. One to or from a venue needs dates for its meeting.
+pub spec fn is_usable(known: Dossier, step: Step) -> Bool {
+  comes_from_its_source(known, step)
+    and is_possible(known, step)
+    and if step.from.kind.is_venue or step.to.kind.is_venue { step.link.years is not none }
+}
+
 spec fn runs_between(start: Id, goal: Id, steps: [Step]) -> Bool {
   if steps.size == 0 { return start == goal }
   steps[0].from == start

@@ -100,7 +100,7 @@ pub fn Dossier.resolve(self, id: Id) -> Id? {
   }
 
   claim if result is none { @goes_in_a_circle(id) }
-  claim @has_asked_for(id) or result == id
+  claim @has_moved(id) or result == id
 
   var current = id
   for hops in 0..=@answers.size {

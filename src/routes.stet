@@ -11,29 +11,108 @@ pub data Node { id: Id, lifetime: Years, is_huge: Bool, edges: List<Edge> }
 pub data Edge { to: NodeId, years: Years, source: read Request, link: read Link }
 
 pub type Graph { pub readonly nodes: List<Node> = [], by_id: Map<Id, NodeId> = Map() }
+  claim every _, node in @by_id { Int(node) < @nodes.size }
+  claim every node in @nodes {
+    every edge in node.edges { Int(edge.to) < @nodes.size }
+  }
+  claim every at, node in @nodes { @by_id.get(node.id) is some(found) and Int(found) == at }
 
 // A link can be followed both ways, whichever of its two records lists it.
 pub fn Graph.of(known: Dossier) -> Graph {
+  claim result.has_every_step(known)
+
   var graph = Graph {}
   for source, answer in known.answers {
+    invariant graph.has_nodes_of(known)
+    invariant every step: Step {
+      if chain.is_usable(known, step) and not _rest.has(step.source) { graph.has_step(step) }
+    }
+
     :page(page) = answer else continue
     near = graph.node_for(known, source.id) else continue
-    for link in page.links {
-      far = graph.node_for(known, link.to) else continue
-      lifetimes = graph.nodes[near].lifetime.overlap(graph.nodes[far].lifetime) else continue
-      years = lifetimes.overlap(link.years else records.all_time) else continue
-      if link.years is none and link.relation.target.is_venue { continue }
+    spec before = graph
+    for at, link in page.links {
+      invariant graph.has_nodes_of(known)
+      invariant Int(near) < graph.nodes.size and graph.nodes[near].id == source.id
+      invariant every step: Step {
+        if before.has_step(step) { graph.has_step(step) }
+      }
 
-      graph.nodes[near].edges.push(Edge { to: far, years, source, link })
-      graph.nodes[far].edges.push(Edge { to: near, years, source, link })
+      invariant every step: Step {
+        if chain.is_usable(known, step)
+            and step.source == source
+            and page.links[..at].has(step.link) {
+          graph.has_step(step)
+        }
+      }
+
+      graph.add_link(known, near, source, link)
     }
   }
 
   graph
 }
 
+fn Graph.add_link(edit self, known: Dossier, near: NodeId, source: read Request, link: read Link) {
+  from source, link
+
+  proved require @has_nodes_of(known)
+  proved require Int(near) < @nodes.size and @nodes[near].id == source.id
+
+  claim @has_nodes_of(known) and @grew_from(old self)
+  claim every step: Step {
+    if (old self).has_step(step) { @has_step(step) }
+  }
+
+  claim every step: Step {
+    if chain.is_usable(known, step) and step.source == source and step.link == link {
+      @has_step(step)
+    }
+  }
+
+  far = @node_for(known, link.to) else return
+  lifetimes = @nodes[near].lifetime.overlap(@nodes[far].lifetime) else return
+  years = lifetimes.overlap(link.years else records.all_time) else return
+  if link.years is none and link.relation.target.is_venue { return }
+
+  @add_edge(near, Edge { to: far, years, source, link })
+  @add_edge(far, Edge { to: near, years, source, link })
+}
+
+fn Graph.add_edge(edit self, from: NodeId, take edge: Edge) {
+  proved require Int(from) < @nodes.size and Int(edge.to) < @nodes.size
+
+  claim @grew_from(old self) and @nodes.size == old @nodes.size and identical(@by_id, old @by_id)
+  claim every step: Step {
+    if (old self).has_step(step) { @has_step(step) }
+  }
+
+  claim every step: Step {
+    if step.from == @nodes[from].id
+        and step.to == @nodes[(old edge).to].id
+        and (old edge).years.covers(step.years) {
+      @has_step(step)
+    }
+  }
+
+  @nodes[from].edges.push(edge)
+}
+
 // Ids that redirect to the same record get the same node, and a circle of redirects gets none.
 fn Graph.node_for(edit self, known: Dossier, id: Id) -> NodeId? {
+  proved require @has_nodes_of(known)
+
+  claim @has_nodes_of(known) and @grew_from(old self)
+  claim every step: Step {
+    if (old self).has_step(step) { @has_step(step) }
+  }
+
+  claim if result is some(node) {
+    Int(node) < @nodes.size and known.resolve(id) == @nodes[node].id
+  } else {
+    known.resolve(id) is none
+  }
+
   if @by_id.get(id) is some(node) { return node }
   end = try known.resolve(id)
   if not @by_id.has(end) {
@@ -46,6 +125,34 @@ fn Graph.node_for(edit self, known: Dossier, id: Id) -> NodeId? {
   node = @by_id[end]
   @by_id[id] = node
   node
+}
+
+// No step that the records allow has been left out.
+pub spec fn Graph.has_every_step(self, known: Dossier) -> Bool {
+  @has_nodes_of(known) and every step: Step {
+    if chain.is_usable(known, step) { @has_step(step) }
+  }
+}
+
+spec fn Graph.has_step(self, step: Step) -> Bool {
+  any node in @nodes {
+    node.id == step.from and any edge in node.edges {
+      @nodes[edge.to].id == step.to and edge.years.covers(step.years)
+    }
+  }
+}
+
+// Each id has the node of the record that it leads to, with that record's years.
+spec fn Graph.has_nodes_of(self, known: Dossier) -> Bool {
+  (every id, node in @by_id { known.resolve(id) == @nodes[node].id }) and every node in @nodes {
+    node.lifetime == (known.page(Request { id: node.id })?.lifetime() else records.all_time)
+  }
+}
+
+spec fn Graph.grew_from(self, earlier: Graph) -> Bool {
+  earlier.nodes.size <= @nodes.size and every at, node in earlier.nodes {
+    @nodes[at].id == node.id and @nodes[at].lifetime == node.lifetime
+  }
 }
 
 // ## Walking
