@@ -89,6 +89,10 @@ pub spec fn is_true_to_records(known: Dossier, start: Id, goal: Id, steps: [Step
     and meetings_share_a_year(steps)
 }
 
+pub spec fn none_between(known: Dossier, start: Id, goal: Id) -> Bool {
+  every steps: List<Step> { not is_true_to_records(known, start, goal, steps) }
+}
+
 // Whether a step could be part of a true chain. One to or from a venue needs dates for its meeting.
 pub spec fn is_usable(known: Dossier, step: Step) -> Bool {
   comes_from_its_source(known, step)

@@ -1,4 +1,6 @@
 // Where the links in a dossier lead, with redirects merged and the dates respected.
+part proofs/routes
+
 import ./chain { Step }
 import ./dossier { Dossier, Request }
 import ./records { Id, Link, Years }
@@ -24,6 +26,10 @@ pub fn Graph.of(known: Dossier) -> Graph {
   var graph = Graph {}
   for source, answer in known.answers {
     invariant graph.has_nodes_of(known)
+    invariant every id: Id {
+      if known.has_read(id) and not _rest.has(Request { id }) { graph.has_node(id) }
+    }
+
     invariant every step: Step {
       if chain.is_usable(known, step) and not _rest.has(step.source) { graph.has_step(step) }
     }
@@ -32,7 +38,7 @@ pub fn Graph.of(known: Dossier) -> Graph {
     near = graph.node_for(known, source.id) else continue
     spec before = graph
     for at, link in page.links {
-      invariant graph.has_nodes_of(known)
+      invariant graph.has_nodes_of(known) and graph.grew_from(before)
       invariant Int(near) < graph.nodes.size and graph.nodes[near].id == source.id
       invariant every step: Step {
         if before.has_step(step) { graph.has_step(step) }
@@ -129,9 +135,17 @@ fn Graph.node_for(edit self, known: Dossier, id: Id) -> NodeId? {
 
 // No step that the records allow has been left out.
 pub spec fn Graph.has_every_step(self, known: Dossier) -> Bool {
-  @has_nodes_of(known) and every step: Step {
-    if chain.is_usable(known, step) { @has_step(step) }
-  }
+  @has_nodes_of(known)
+    and (every id: Id {
+      if known.has_read(id) { @has_node(id) }
+    })
+    and every step: Step {
+      if chain.is_usable(known, step) { @has_step(step) }
+    }
+}
+
+spec fn Graph.has_node(self, id: Id) -> Bool {
+  any node in @nodes { node.id == id }
 }
 
 spec fn Graph.has_step(self, step: Step) -> Bool {
@@ -170,6 +184,8 @@ pub data Visit { node: NodeId, crowds: Int, steps: Int, arrival: Arrival? }
 // A person or an object is visited once. A venue is visited again for each new stretch of years,
 // and is only left by a link that overlaps the one that led to it.
 pub fn Graph.walk(self, known: Dossier, start: Id, postpones: Bool) -> List<Visit> {
+  claim @is_whole_walk(known, start, result)
+
   origin = @by_id.get(start) else return []
   var visits: List<Visit> = [Visit { node: origin, crowds: 0, steps: 0, arrival: none }]
   var reached = SideTable<NodeId, List<Years>>.filled(@nodes, [])
@@ -178,12 +194,31 @@ pub fn Graph.walk(self, known: Dossier, start: Id, postpones: Bool) -> List<Visi
   var waiting = Heap<(Int, Int, Size)>()
   waiting.push((0, 0, 0), (a, b) => a < b)
   while waiting.pop((a, b) => a < b) is some((_, _, position)) {
+    invariant every each in visits { Int(each.node) < @nodes.size }
+    invariant @has_visit(visits, origin, records.all_time)
+    invariant @were_visited(reached, visits)
+    invariant every at, each in visits {
+      is_waiting(waiting.items(), at) or @was_left_every_way(known, visits, each)
+    }
+
     visit = visits[position]
     node = @nodes[visit.node]
     if known.page(Request { id: node.id }) is none { continue }
 
-    stay = @stay(visit.node, visit.arrival?.edge.years else records.all_time)
-    for edge in node.edges {
+    stay = @stay_of(visit)
+    for done, edge in node.edges {
+      invariant every each in visits { Int(each.node) < @nodes.size }
+      invariant position < visits.size and identical(visits[position], visit)
+      invariant @has_visit(visits, origin, records.all_time)
+      invariant @were_visited(reached, visits)
+      invariant every at, each in visits {
+        at == position
+          or is_waiting(waiting.items(), at)
+          or @was_left_every_way(known, visits, each)
+      }
+
+      invariant every i in 0..done { @was_followed(visits, stay, node.edges[i]) }
+
       if stay.overlap(edge.years) is none { continue }
       next_stay = @stay(edge.to, edge.years)
       if reached[edge.to].any(earlier => earlier.covers(next_stay)) { continue }
@@ -193,11 +228,60 @@ pub fn Graph.walk(self, known: Dossier, start: Id, postpones: Bool) -> List<Visi
       steps = visit.steps + 1
       waiting.push((crowds, steps, visits.size), (a, b) => a < b)
       arrival = Arrival { previous: position, edge }
+      spec before = visits
       visits.push(Visit { node: edge.to, crowds, steps, arrival })
+      prove every other: NodeId {
+        every years: Years {
+          if @has_visit(before, other, years) { @has_visit(visits, other, years) }
+        }
+      }
+
+      prove @has_visit(visits, edge.to, next_stay)
     }
   }
 
   visits
+}
+
+fn Graph.stay_of(self, visit: Visit) -> Years {
+  @stay(visit.node, visit.arrival?.edge.years else records.all_time)
+}
+
+// It begins at `start`, and no edge that could be taken from any of its visits was overlooked.
+spec fn Graph.is_whole_walk(self, known: Dossier, start: Id, visits: [Visit]) -> Bool {
+  (if @by_id.get(start) is some(origin) { @has_visit(visits, origin, records.all_time) })
+    and every visit in visits { @was_left_every_way(known, visits, visit) }
+}
+
+spec fn is_waiting(waiting: [(Int, Int, Size)], position: Int) -> Bool {
+  any entry in waiting { entry.2 == position }
+}
+
+spec fn Graph.has_visit(self, visits: [Visit], node: NodeId, years: Years) -> Bool {
+  Int(node) < @nodes.size
+    and any visit in visits { visit.node == node and @stay_of(visit).covers(years) }
+}
+
+spec fn Graph.were_visited(self, reached: SideTable<NodeId, List<Years>>, visits: [Visit]) -> Bool {
+  reached.items.size == @nodes.size and every node: NodeId {
+    if Int(node) < @nodes.size {
+      every years in reached[node] { @has_visit(visits, node, years) }
+    }
+  }
+}
+
+spec fn Graph.was_left_every_way(self, known: Dossier, visits: [Visit], visit: Visit) -> Bool {
+  Int(visit.node) < @nodes.size
+    and if known.has_read(@nodes[visit.node].id) {
+      every edge in @nodes[visit.node].edges { @was_followed(visits, @stay_of(visit), edge) }
+    }
+}
+
+spec fn Graph.was_followed(self, visits: [Visit], stay: Years, edge: Edge) -> Bool {
+  Int(edge.to) < @nodes.size
+    and if stay.overlap(edge.years) is not none {
+      @has_visit(visits, edge.to, @stay(edge.to, edge.years))
+    }
 }
 
 // Returns the years that a link out of `node` has to overlap, after one in `arrived` led to it.
@@ -207,8 +291,21 @@ fn Graph.stay(self, node: NodeId, arrived: Years) -> Years {
 
 // Returns a chain with the fewest steps that the records read so far allow.
 pub fn Graph.shortest_chain(self, known: Dossier, start: Id, goal: Id) -> List<Step>? {
+  proved require @has_every_step(known)
+  proved require start.kind is :object and goal.kind is :object
+
+  claim if result is none { chain.none_between(known, start, goal) }
+
   if known.page(Request { id: goal }) is none { return none }
   visits = @walk(known, start, postpones: false)
+  prove every steps: List<Step> {
+    if chain.is_true_to_records(known, start, goal, steps) {
+      any visit in visits { @nodes[visit.node].id == goal }
+    }
+  } by {
+    walk_follows_chain(self, known, visits, start, goal, steps, steps.size)
+  }
+
   var position = try visits.find_where(visit => @nodes[visit.node].id == goal)
   var steps = List<Step>()
   while visits[position].arrival is some(Arrival { previous, edge }) {

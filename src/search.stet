@@ -23,7 +23,12 @@ pub data Findings { outcome: Outcome, known: Dossier, requests_used: RequestCoun
 const answers_per_extra_request = 16
 
 pub fn connect(take servers: Servers, first: Id, second: Id, allowance: RequestCount) -> Findings {
+  proved require first.kind is :object and second.kind is :object
+
   claim is_justified(result.outcome, result.known, first, second)
+
+  // Whatever else the verdict is, the records that were read hold no chain.
+  claim result.outcome is :connected(..) or holds_no_chain(result.known, first, second)
   claim web.Http.send.calls.size <= result.requests_used <= allowance
   claim if result.outcome is :out_of_requests { result.requests_used == allowance }
 
@@ -61,6 +66,9 @@ pub fn connect(take servers: Servers, first: Id, second: Id, allowance: RequestC
 type Move = ask(Set<Request>) | stop(Outcome)
 
 fn next_move(known: Dossier, first: Id, second: Id, is_firsts_turn: Bool) -> Move {
+  proved require first.kind is :object and second.kind is :object
+
+  claim result is :stop(:connected(..)) or holds_no_chain(known, first, second)
   claim if result is :stop(outcome) {
     is_justified(outcome, known, first, second) and outcome is not :out_of_requests
   }
@@ -117,6 +125,12 @@ spec fn is_justified(outcome: Outcome, known: Dossier, first: Id, second: Id) ->
     :no_such_object(given) => (given == first or given == second)
       and known.resolve(given) is some(end)
       and known.answers.get(Request { id: end }) is some(:missing)
+  }
+}
+
+spec fn holds_no_chain(known: Dossier, first: Id, second: Id) -> Bool {
+  if known.resolve(first) is some(start) and known.resolve(second) is some(goal) {
+    chain.none_between(known, start, goal)
   }
 }
 
