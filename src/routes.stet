@@ -21,11 +21,11 @@ pub type Graph { pub readonly nodes: List<Node> = [], by_id: Map<Id, NodeId> = M
 
 // A link can be followed both ways, whichever of its two records lists it.
 pub fn Graph.of(known: Dossier) -> Graph {
-  claim result.has_every_step(known)
+  claim result.has_every_step(known) and result.has_only_true_edges(known)
 
   var graph = Graph {}
   for source, answer in known.answers {
-    invariant graph.has_nodes_of(known)
+    invariant graph.has_nodes_of(known) and graph.has_only_true_edges(known)
     invariant every id: Id {
       if known.has_read(id) and not _rest.has(Request { id }) { graph.has_node(id) }
     }
@@ -39,6 +39,7 @@ pub fn Graph.of(known: Dossier) -> Graph {
     spec before = graph
     for at, link in page.links {
       invariant graph.has_nodes_of(known) and graph.grew_from(before)
+      invariant graph.has_only_true_edges(known)
       invariant Int(near) < graph.nodes.size and graph.nodes[near].id == source.id
       invariant every step: Step {
         if before.has_step(step) { graph.has_step(step) }
@@ -64,8 +65,10 @@ fn Graph.add_link(edit self, known: Dossier, near: NodeId, source: read Request,
 
   proved require @has_nodes_of(known)
   proved require Int(near) < @nodes.size and @nodes[near].id == source.id
+  proved require known.answers.get(source) is some(:page(page)) and page.links.has(link)
 
   claim @has_nodes_of(known) and @grew_from(old self)
+  claim if (old self).has_only_true_edges(known) { @has_only_true_edges(known) }
   claim every step: Step {
     if (old self).has_step(step) { @has_step(step) }
   }
@@ -89,6 +92,12 @@ fn Graph.add_edge(edit self, from: NodeId, take edge: Edge) {
   proved require Int(from) < @nodes.size and Int(edge.to) < @nodes.size
 
   claim @grew_from(old self) and @nodes.size == old @nodes.size and identical(@by_id, old @by_id)
+  claim every known: Dossier {
+    if (old self).has_only_true_edges(known) and @is_true_edge(known, @nodes[from].id, old edge) {
+      @has_only_true_edges(known)
+    }
+  }
+
   claim every step: Step {
     if (old self).has_step(step) { @has_step(step) }
   }
@@ -109,6 +118,7 @@ fn Graph.node_for(edit self, known: Dossier, id: Id) -> NodeId? {
   proved require @has_nodes_of(known)
 
   claim @has_nodes_of(known) and @grew_from(old self)
+  claim if (old self).has_only_true_edges(known) { @has_only_true_edges(known) }
   claim every step: Step {
     if (old self).has_step(step) { @has_step(step) }
   }
@@ -131,6 +141,24 @@ fn Graph.node_for(edit self, known: Dossier, id: Id) -> NodeId? {
   node = @by_id[end]
   @by_id[id] = node
   node
+}
+
+fn Graph.step_along(self, from: Id, edge: Edge) -> Step {
+  Step { from, to: @nodes[edge.to].id, years: edge.years, source: edge.source, link: edge.link }
+}
+
+pub spec fn Graph.has_only_true_edges(self, known: Dossier) -> Bool {
+  every node in @nodes {
+    every edge in node.edges { @is_true_edge(known, node.id, edge) }
+  }
+}
+
+// An edge to or from a record that hasn't been read is only a lead.
+spec fn Graph.is_true_edge(self, known: Dossier, from: Id, edge: Edge) -> Bool {
+  Int(edge.to) < @nodes.size
+    and if known.has_read(from) and known.has_read(@nodes[edge.to].id) {
+      chain.is_usable(known, @step_along(from, edge))
+    }
 }
 
 // No step that the records allow has been left out.
@@ -163,12 +191,6 @@ spec fn Graph.has_nodes_of(self, known: Dossier) -> Bool {
   }
 }
 
-spec fn Graph.grew_from(self, earlier: Graph) -> Bool {
-  earlier.nodes.size <= @nodes.size and every at, node in earlier.nodes {
-    @nodes[at].id == node.id and @nodes[at].lifetime == node.lifetime
-  }
-}
-
 // ## Walking
 
 // `previous` is the position, in the same walk, of the visit that `edge` left from.
@@ -185,6 +207,7 @@ pub data Visit { node: NodeId, crowds: Int, steps: Int, arrival: Arrival? }
 // and is only left by a link that overlaps the one that led to it.
 pub fn Graph.walk(self, known: Dossier, start: Id, postpones: Bool) -> List<Visit> {
   claim @is_whole_walk(known, start, result)
+  claim if @has_only_true_edges(known) { @is_true_walk(known, start, result) }
 
   origin = @by_id.get(start) else return []
   var visits: List<Visit> = [Visit { node: origin, crowds: 0, steps: 0, arrival: none }]
@@ -197,6 +220,11 @@ pub fn Graph.walk(self, known: Dossier, start: Id, postpones: Bool) -> List<Visi
     invariant every each in visits { Int(each.node) < @nodes.size }
     invariant @has_visit(visits, origin, records.all_time)
     invariant @were_visited(reached, visits)
+    invariant if @has_only_true_edges(known) { @is_true_walk(known, start, visits) }
+    invariant every each in visits {
+      @nodes[each.node].id.kind.is_venue or reached[each.node].has(records.all_time)
+    }
+
     invariant every at, each in visits {
       is_waiting(waiting.items(), at) or @was_left_every_way(known, visits, each)
     }
@@ -211,6 +239,11 @@ pub fn Graph.walk(self, known: Dossier, start: Id, postpones: Bool) -> List<Visi
       invariant position < visits.size and identical(visits[position], visit)
       invariant @has_visit(visits, origin, records.all_time)
       invariant @were_visited(reached, visits)
+      invariant if @has_only_true_edges(known) { @is_true_walk(known, start, visits) }
+      invariant every each in visits {
+        @nodes[each.node].id.kind.is_venue or reached[each.node].has(records.all_time)
+      }
+
       invariant every at, each in visits {
         at == position
           or is_waiting(waiting.items(), at)
@@ -253,21 +286,29 @@ spec fn Graph.is_whole_walk(self, known: Dossier, start: Id, visits: [Visit]) ->
     and every visit in visits { @was_left_every_way(known, visits, visit) }
 }
 
-spec fn is_waiting(waiting: [(Int, Int, Size)], position: Int) -> Bool {
-  any entry in waiting { entry.2 == position }
+// Each visit was reached by a true edge from an earlier one, and only a venue has more than one.
+spec fn Graph.is_true_walk(self, known: Dossier, start: Id, visits: [Visit]) -> Bool {
+  (every visit in visits { Int(visit.node) < @nodes.size })
+    and (every at in 0..visits.size { @was_truly_reached(known, start, visits, at) })
+    and every at, visit in visits {
+      @nodes[visit.node].id.kind.is_venue
+        or every earlier in 0..at { visits[earlier].node != visit.node }
+    }
+}
+
+spec fn Graph.was_truly_reached(self, known: Dossier, start: Id, visits: [Visit], at: Int) -> Bool {
+  visit = visits[at]
+  Arrival { previous, edge } = visit.arrival else return @by_id.get(start) == visit.node
+  previous < at
+    and edge.to == visit.node
+    and known.has_read(@nodes[visits[previous].node].id)
+    and @is_true_edge(known, @nodes[visits[previous].node].id, edge)
+    and @stay_of(visits[previous]).overlap(edge.years) is not none
 }
 
 spec fn Graph.has_visit(self, visits: [Visit], node: NodeId, years: Years) -> Bool {
   Int(node) < @nodes.size
     and any visit in visits { visit.node == node and @stay_of(visit).covers(years) }
-}
-
-spec fn Graph.were_visited(self, reached: SideTable<NodeId, List<Years>>, visits: [Visit]) -> Bool {
-  reached.items.size == @nodes.size and every node: NodeId {
-    if Int(node) < @nodes.size {
-      every years in reached[node] { @has_visit(visits, node, years) }
-    }
-  }
 }
 
 spec fn Graph.was_left_every_way(self, known: Dossier, visits: [Visit], visit: Visit) -> Bool {
@@ -291,10 +332,13 @@ fn Graph.stay(self, node: NodeId, arrived: Years) -> Years {
 
 // Returns a chain with the fewest steps that the records read so far allow.
 pub fn Graph.shortest_chain(self, known: Dossier, start: Id, goal: Id) -> List<Step>? {
-  proved require @has_every_step(known)
+  proved require @has_every_step(known) and @has_only_true_edges(known) and known.has_read(start)
   proved require start.kind is :object and goal.kind is :object
 
-  claim if result is none { chain.none_between(known, start, goal) }
+  claim match result {
+    some(steps) => chain.is_true_to_records(known, start, goal, steps)
+    none => chain.none_between(known, start, goal)
+  }
 
   if known.page(Request { id: goal }) is none { return none }
   visits = @walk(known, start, postpones: false)
@@ -309,14 +353,9 @@ pub fn Graph.shortest_chain(self, known: Dossier, start: Id, goal: Id) -> List<S
   var position = try visits.find_where(visit => @nodes[visit.node].id == goal)
   var steps = List<Step>()
   while visits[position].arrival is some(Arrival { previous, edge }) {
-    steps.push(Step {
-      from: @nodes[visits[previous].node].id,
-      to: @nodes[edge.to].id,
-      years: edge.years,
-      source: edge.source,
-      link: edge.link,
-    })
+    invariant position < visits.size and @is_way_back(known, visits, goal, position, steps)
 
+    steps.push(@step_along(@nodes[visits[previous].node].id, edge))
     position = previous
   }
 

@@ -68,6 +68,8 @@ type Move = ask(Set<Request>) | stop(Outcome)
 fn next_move(known: Dossier, first: Id, second: Id, is_firsts_turn: Bool) -> Move {
   proved require first.kind is :object and second.kind is :object
 
+  // The check below is a second line of defense, and never stops the program.
+  claim chain.holds never returned false
   claim result is :stop(:connected(..)) or holds_no_chain(known, first, second)
   claim if result is :stop(outcome) {
     is_justified(outcome, known, first, second) and outcome is not :out_of_requests

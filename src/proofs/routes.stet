@@ -1,5 +1,54 @@
-// Lemmas about the walk.
+// What the loops in routes.stet keep true, and a lemma about the walk.
 part of routes
+
+spec fn Graph.grew_from(self, earlier: Graph) -> Bool {
+  earlier.nodes.size <= @nodes.size and every at, node in earlier.nodes {
+    @nodes[at].id == node.id and @nodes[at].lifetime == node.lifetime
+  }
+}
+
+// `steps` are those of a true chain from the visit at `position` to `goal`, last first.
+spec fn Graph.is_way_back(
+  self,
+  known: Dossier,
+  visits: [Visit],
+  goal: Id,
+  position: Int,
+  steps: [Step],
+) -> Bool {
+  here = @nodes[visits[position].node].id
+  known.has_read(here)
+    and (if steps.last() is some(next) {
+      steps[0].to == goal
+        and next.from == here
+        and @stay_of(visits[position]).overlap(next.years) is not none
+    } else {
+      here == goal
+    })
+    and (every step in steps {
+      chain.is_usable(known, step)
+        and any later in position + 1..visits.size { @nodes[visits[later].node].id == step.to }
+    })
+    and (every i in 1..steps.size {
+      steps[i].to == steps[i - 1].from
+        and if steps[i].to.kind.is_venue { steps[i].years.overlap(steps[i - 1].years) is not none }
+    })
+    and every i, step in steps {
+      step.to.kind.is_venue or every j in 0..i { steps[j].to != step.to }
+    }
+}
+
+spec fn is_waiting(waiting: [(Int, Int, Size)], position: Int) -> Bool {
+  any entry in waiting { entry.2 == position }
+}
+
+spec fn Graph.were_visited(self, reached: SideTable<NodeId, List<Years>>, visits: [Visit]) -> Bool {
+  reached.items.size == @nodes.size and every node: NodeId {
+    if Int(node) < @nodes.size {
+      every years in reached[node] { @has_visit(visits, node, years) }
+    }
+  }
+}
 
 // A walk that overlooks no edge gets to where a true chain is after `count` steps, and to a venue
 // for all the years that the chain is there.
