@@ -111,6 +111,7 @@ spec fn runs_between(start: Id, goal: Id, steps: [Step]) -> Bool {
 spec fn comes_from_its_source(known: Dossier, step: Step) -> Bool {
   known.answers.get(step.source) is some(:page(page))
     and page.links.has(step.link)
+    and step.link.relation.joins(step.from.kind, step.to.kind)
     and ((step.source.id == step.from and known.leads_to(step.link.to, step.to))
       or (step.source.id == step.to and known.leads_to(step.link.to, step.from)))
 }

@@ -4,10 +4,17 @@ import ./chain { Step }
 import ./dossier { Dossier, Request }
 import ./records { Id, Relation, Year, Years }
 import ./search { Findings }
+import ./wording
 
 const most_gaps_listed = 5
 
 pub fn tell(findings: Findings) -> Text {
+  proved require if findings.outcome is :connected(start, goal, steps) {
+    chain.is_true_to_records(findings.known, start, goal, steps)
+  }
+
+  claim wording.tells(result.bytes, findings)
+
   known = findings.known
   requests = findings.requests_used.with_noun("request", "requests")
   match findings.outcome {
@@ -49,8 +56,14 @@ fn gap_list(known: Dossier) -> Text {
 // ## The chain
 
 fn sentences(known: Dossier, steps: [Step]) -> Text {
+  proved require every step in steps { step.link.relation.joins(step.from.kind, step.to.kind) }
+
+  claim result.bytes == wording.lines(known, steps, steps.size)
+
   var text = ""
   for i, step in steps {
+    invariant text.bytes == wording.lines(known, steps, i)
+
     number = "{i + 1}. "
     text.add("{number}{capitalized(statement(known, step))}. [{step.source}]\n")
     if step.from.kind.is_venue {
@@ -62,6 +75,10 @@ fn sentences(known: Dossier, steps: [Step]) -> Text {
 }
 
 fn statement(known: Dossier, step: Step) -> Text {
+  proved require step.link.relation.joins(step.from.kind, step.to.kind)
+
+  claim result.bytes == wording.statement(known, step)
+
   (from, to) = (name(known, step.from), name(known, step.to))
   relation = step.link.relation
   clause = if step.from.kind == relation.subject {
@@ -91,30 +108,40 @@ table verb(relation: Relation) -> Str {
 }
 
 fn meeting(known: Dossier, arrival: Step, departure: Step) -> Text {
+  claim result.bytes == wording.meeting(known, arrival, departure)
+
   years = chain.meeting_years(arrival, departure) else panic("a checked chain's meetings are real")
   both = "{name(known, arrival.from)} and {name(known, departure.to)}"
-  sources = [arrival.source, departure.source]
-  cited = Set.of(sources).keys().map(source => "{source}").join(", ")
+  var cited = "{arrival.source}"
+  if departure.source != arrival.source { cited.add(", {departure.source}") }
   "So {both} were both there {period(years)}. [{cited}]"
 }
 
 // ## Words
 
 fn name(known: Dossier, id: Id) -> Text {
+  claim result.bytes == wording.name(known, id)
+
   page = known.page(Request { id }) else panic("every record in a checked chain has been read")
   printf.replace_control_chars(page.name.trim())
 }
 
 // A name may begin with "the".
 fn capitalized(sentence: Str) -> Text {
+  claim result.bytes == wording.capitalized(sentence.bytes)
+
   if sentence.strip_prefix("the ") is some(rest) { "The {rest}" } else { sentence }
 }
 
 fn period(years: Years) -> Text {
+  claim result.bytes == wording.period(years.first, years.last)
+
   if years.first == years.last { return "in {year(years.first)}" }
   "from {year(years.first)} to {year(years.last)}"
 }
 
 fn year(number: Year) -> Text {
+  claim result.bytes == wording.year(number)
+
   if number < 0 { "{-Int(number)} BC" } else { "{number}" }
 }

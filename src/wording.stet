@@ -1,0 +1,121 @@
+// What a verdict has to read like, written out case by case. story.stet is proved to match it, so
+// the two mustn't share any helper.
+import printf
+import ./chain { Step }
+import ./dossier { Dossier, Request }
+import ./records { Id, Year }
+import ./search { Findings }
+
+// A chain is told in full, with nothing added. Any other verdict is told by how it begins.
+pub spec fn tells(text: [u8], findings: Findings) -> Bool {
+  known = findings.known
+  match findings.outcome {
+    :connected(start, _, []) => {
+      text
+        == "Both of those are ".bytes
+          + name(known, start)
+          + ". [".bytes
+          + source(Request { id: start })
+          + "]\n".bytes
+    }
+    :connected(start, goal, steps) => {
+      heading =
+        "From ".bytes + name(known, start) + " to ".bytes + name(known, goal) + ":\n\n".bytes
+      requests = decimal_with_commas(findings.requests_used)
+        + if findings.requests_used == 1 { " request".bytes } else { " requests".bytes }
+      text
+        == heading
+          + lines(known, steps, steps.size)
+          + "\nFound with ".bytes
+          + requests
+          + ".\n".bytes
+    }
+    :unconnected => "No connection.".bytes.is_prefix_of(text)
+    :out_of_requests => "Not settled. The allowance of ".bytes.is_prefix_of(text)
+    :unreadable => "Not settled. Some records couldn't be read".bytes.is_prefix_of(text)
+    :no_such_object(id) =>
+      text == "The collection has no object ".bytes + id.key.bytes + ".\n".bytes
+  }
+}
+
+// The lines for the first `count` steps.
+pub spec fn lines(known: Dossier, steps: [Step], count: Int) -> [u8] {
+  if count <= 0 or count > steps.size { return [] }
+  step = steps[count - 1]
+  lines(known, steps, count - 1)
+    + step_line(known, step, count)
+    + if count > 1 and step.from.kind is :workshop | :place {
+      repeated_byte(' ', signed_decimal(count).size + 2)
+        + meeting(known, steps[count - 2], step)
+        + "\n".bytes
+    } else {
+      []
+    }
+}
+
+pub spec fn step_line(known: Dossier, step: Step, number: Int) -> [u8] {
+  signed_decimal(number)
+    + ". ".bytes
+    + capitalized(statement(known, step))
+    + ". [".bytes
+    + source(step.source)
+    + "]\n".bytes
+}
+
+pub spec fn statement(known: Dossier, step: Step) -> [u8] {
+  (from, to) = (name(known, step.from), name(known, step.to))
+  clause = match (step.link.relation, step.from.kind) {
+    (:made, :person) => from + " made ".bytes + to
+    (:made, _) => from + " was made by ".bytes + to
+    (:owned, :person) => from + " owned ".bytes + to
+    (:owned, _) => from + " was owned by ".bytes + to
+    (:belonged_to, :person) => from + " belonged to ".bytes + to
+    (:belonged_to, _) => to + " belonged to ".bytes + from
+    (:lived_in, :person) => from + " lived in ".bytes + to
+    (:lived_in, _) => to + " lived in ".bytes + from
+    (:kept_in, :object) => from + " was kept in ".bytes + to
+    (:kept_in, _) => to + " was kept in ".bytes + from
+  }
+
+  // No year is given that the record doesn't give.
+  if step.link.years is none { return clause }
+  (first, last) = (step.years.first, step.years.last)
+  if step.link.relation is :made and first < last {
+    return clause + " between ".bytes + year(first) + " and ".bytes + year(last)
+  }
+
+  clause + " ".bytes + period(first, last)
+}
+
+// Two were together from the later arrival to the earlier departure.
+pub spec fn meeting(known: Dossier, one: Step, other: Step) -> [u8] {
+  both = name(known, one.from) + " and ".bytes + name(known, other.to)
+  years = period(max(one.years.first, other.years.first), min(one.years.last, other.years.last))
+  sources = source(one.source)
+    + if other.source == one.source { [] } else { ", ".bytes + source(other.source) }
+  "So ".bytes + both + " were both there ".bytes + years + ". [".bytes + sources + "]".bytes
+}
+
+pub spec fn source(request: Request) -> [u8] {
+  record = request.id.kind.folder.bytes + "/".bytes + request.id.key.bytes
+  if request.page == 1 { record } else { record + "?page=".bytes + signed_decimal(request.page) }
+}
+
+// The name on the first page of its own record, made safe to print.
+pub spec fn name(known: Dossier, id: Id) -> [u8] {
+  some(:page(page)) = known.answers.get(Request { id }) else return []
+  printf.replace_control_chars(page.name.trim()).bytes
+}
+
+pub spec fn capitalized(sentence: [u8]) -> [u8] {
+  if "the ".bytes.is_prefix_of(sentence) { "The ".bytes + sentence[4..] } else { sentence }
+}
+
+pub spec fn period(first: Year, last: Year) -> [u8] {
+  if first == last { return "in ".bytes + year(first) }
+  "from ".bytes + year(first) + " to ".bytes + year(last)
+}
+
+pub spec fn year(number: Year) -> [u8] {
+  if number < 0 { signed_decimal(0 - number) + " BC".bytes } else { signed_decimal(number) }
+}
