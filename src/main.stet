@@ -12,6 +12,7 @@ import ./records { Id, Key }
 import ./search { Outcome }
 import ./servers { Servers }
 import ./story
+import ./wording
 
 // Every request is one that a search has counted against its allowance.
 claim never uses web.Http except [search.connect]
@@ -45,6 +46,31 @@ fn configured_servers() -> Servers {
 
 // This mustn't fail, since that would exit with 1, which means that there's no connection.
 fn main() -> u8 fails nothing {
+  // It searches once, for what was asked.
+  claim search.connect.calls.size <= 1
+  claim before search.connect(_, first, second, allowance) {
+    any cli.read<Options>(_, _, _, _, _) returned options {
+      first.key == options.first and second.key == options.second and allowance == options.requests
+    }
+  }
+
+  // It prints that search's verdict and nothing else, and the exit code says the same.
+  claim if search.connect called and result != 5 {
+    last search.connect returned findings
+      and io.printed() is some(text)
+      and wording.tells(text, findings)
+      and match findings.outcome {
+        :connected(..) => result == 0
+        :unconnected => result == 1
+        :no_such_object(_) => result == 2
+        :out_of_requests => result == 3
+        :unreadable => result == 4
+      }
+  }
+
+  claim (result == 5) == (io.write_stdout failed _)
+  claim if result == 1 { search.connect called }
+
   options = cli.read<Options>("this-to-that") catch e { return cli.report(e) }
   servers = configured_servers() catch e { return io.report(2, "this-to-that: {e}") }
   first = Id { kind: :object, key: options.first }
