@@ -128,6 +128,16 @@ spec fn is_possible(known: Dossier, step: Step) -> Bool {
     }
 }
 
+// The step's years are cut no further than the link and the two lifetimes call for. Otherwise it
+// might say "made in 1720" where the record only says "between 1720 and 1722".
+pub spec fn has_all_its_years(known: Dossier, step: Step) -> Bool {
+  some(:page(from)) = known.answers.get(Request { id: step.from }) else return false
+  some(:page(to)) = known.answers.get(Request { id: step.to }) else return false
+  stated = step.link.years else records.all_time
+  step.years.first == max(stated.first, max(from.began, to.began))
+    and step.years.last == min(stated.last, min(from.ended, to.ended))
+}
+
 spec fn existed(known: Dossier, id: Id, year: Year) -> Bool {
   known.answers.get(Request { id }) is some(:page(page)) and page.began <= year <= page.ended
 }

@@ -158,6 +158,7 @@ spec fn Graph.is_true_edge(self, known: Dossier, from: Id, edge: Edge) -> Bool {
   Int(edge.to) < @nodes.size
     and if known.has_read(from) and known.has_read(@nodes[edge.to].id) {
       chain.is_usable(known, @step_along(from, edge))
+        and chain.has_all_its_years(known, @step_along(from, edge))
     }
 }
 
@@ -337,6 +338,7 @@ pub fn Graph.shortest_chain(self, known: Dossier, start: Id, goal: Id) -> List<S
 
   claim match result {
     some(steps) => chain.is_true_to_records(known, start, goal, steps)
+      and every step in steps { chain.has_all_its_years(known, step) }
     none => chain.none_between(known, start, goal)
   }
 

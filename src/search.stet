@@ -118,6 +118,7 @@ spec fn is_justified(outcome: Outcome, known: Dossier, first: Id, second: Id) ->
     :connected(start, goal, steps) => known.leads_to(first, start)
       and known.leads_to(second, goal)
       and chain.is_true_to_records(known, start, goal, steps)
+      and every step in steps { chain.has_all_its_years(known, step) }
     :unconnected => is_all_read(known, first, second)
     :out_of_requests => true
 

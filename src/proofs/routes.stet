@@ -27,6 +27,7 @@ spec fn Graph.is_way_back(
     })
     and (every step in steps {
       chain.is_usable(known, step)
+        and chain.has_all_its_years(known, step)
         and any later in position + 1..visits.size { @nodes[visits[later].node].id == step.to }
     })
     and (every i in 1..steps.size {
