@@ -180,3 +180,56 @@ pub fn World.leads(self, end: Size, unread: Set<Int>, avoids_huge: Bool) -> Set<
 
   Set.of(reached.keys().map(pair => pair.0)).intersection(unread)
 }
+
+// ## Reading the sentences back
+
+// A record's name is its key.
+fn thing_named(name: Str) -> Size {
+  things.find_where(each => each.cut('/').1 == name) else panic("nothing has that name")
+}
+
+fn years_in(words: [Str]) -> List<Int> {
+  (first, last) = match words {
+    ["in", year] => (year, year)
+    ["from", a, "to", b] | ["between", a, "and", b] => (a, b)
+    else => panic("those aren't years")
+  }
+
+  (low, high) = (first.to_int() else panic("not a year"), last.to_int() else panic("not a year"))
+  List.filled_by(high - low + 1, i => low + i)
+}
+
+// Whether a sentence such as "cup was made by ada in 3" says what the page that it cites does.
+pub fn World.states(self, sentence: Str, cited: Str) -> Bool {
+  words = sentence.words().list()
+  (subject, relation, target, dates) = match words {
+    [a, "was", "kept", "in", b, ..] => (a, "kept_in", b, words[5..])
+    [b, "was", verb, "by", a, ..] => (a, verb, b, words[5..])
+    [a, "belonged", "to", b, ..] => (a, "belonged_to", b, words[4..])
+    [a, "lived", "in", b, ..] => (a, "lived_in", b, words[4..])
+    [a, verb, b, ..] => (a, verb, b, words[3..])
+    else => return false
+  }
+
+  (record, some(page)) = cited.cut_text("?page=") else return false
+  listed = @facts.filter(each => things[each.lister] == record)
+  fact = listed.get((page.to_int() else return false) - 2) else return false
+  (a, b) = (thing_named(subject), thing_named(target))
+  only_that = World { ..self, facts: [fact] }
+  years = List
+    .filled_by(last_year + 1, year => Int(year))
+    .filter(year => only_that.links(a, b, year, false))
+  fact.relation == relation
+    and things[a].starts_with(if relation == "kept_in" { "objects/" } else { "people/" })
+    and not years.is_empty()
+    and if fact.span is none { dates.is_empty() } else { years_in(dates) == years }
+}
+
+// Whether "So ada and bram were both there in 3" is true of this venue, in each year that it gives.
+pub fn World.brought_together(self, sentence: Str, venue: Str) -> Bool {
+  words = sentence.words().list()
+  ["So", a, "and", b, "were", "both", "there", ..] = words else return false
+  a != b and years_in(words[7..]).all(year => {
+    [a, b].all(name => @links(thing_named(name), thing_named(venue), year, true))
+  })
+}

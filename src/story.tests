@@ -1,6 +1,8 @@
+import random
 import ./dossier { Answer }
 import ./routes { Graph }
 import ./sketch { fetched, id }
+import ./small_worlds { World }
 
 fn told(museum: Str) -> Text {
   known = fetched(museum)
@@ -37,6 +39,31 @@ test "each sentence reads onward, and names the record that states it" {
     Found with 9 requests.
 
     """
+}
+
+test "each sentence, read back, is true of the museum and of the page that it cites" (seed: u64) {
+  var rng = random.new(seed)
+  (start, goal) = (id("objects/a"), id("objects/z"))
+  for _ in 0..10 {
+    world = World.random(edit rng)
+    known = fetched(world.sketch())
+    steps = Graph.of(known).shortest_chain(known, start, goal) else continue
+    text = tell(Findings { outcome: :connected(start, goal, steps), known, requests_used: 9 })
+
+    var count = 0, meetings = 0
+    for line in text.lines() {
+      (sentence, some(cited)) = line.trim_suffix("]").cut_text(". [") else continue
+      if sentence.strip_prefix("{count + 1}. ") is some(statement) {
+        expect world.states(statement, cited)
+        count += 1
+      } else {
+        expect world.brought_together(sentence, steps[count - 1].from.key)
+        meetings += 1
+      }
+    }
+
+    expect count == steps.size and meetings == steps.count(step => step.to.kind.is_venue)
+  }
 }
 
 test period {
