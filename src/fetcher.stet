@@ -31,6 +31,7 @@ pub fn Fetcher.fetch(edit self, request: Request) -> Answer {
 
   // Every try is paid for.
   claim web.Http.send.calls.size <= old @requests_left - @requests_left
+  claim before web.Http.send(_, _, _) { web.Http.send.calls.size < old @requests_left }
   claim dossier.fits(request, result)
 
   // The answer is the server's own. It's only made up if that was busy, or had been given up on.

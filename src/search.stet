@@ -30,6 +30,7 @@ pub fn connect(take servers: Servers, first: Id, second: Id, allowance: RequestC
   // Whatever else the verdict is, the records that were read hold no chain.
   claim result.outcome is :connected(..) or holds_no_chain(result.known, first, second)
   claim web.Http.send.calls.size <= result.requests_used <= allowance
+  claim before web.Http.send(_, _, _) { web.Http.send.calls.size < allowance }
   claim if result.outcome is :out_of_requests { result.requests_used == allowance }
 
   // The dossier holds nothing but what was fetched, each under the request that it answered.
@@ -115,7 +116,8 @@ fn move_for_unread_end(known: Dossier, given: Id, end: Id) -> Move? {
 // What each verdict tells a visitor has to be so.
 spec fn is_justified(outcome: Outcome, known: Dossier, first: Id, second: Id) -> Bool {
   match outcome {
-    :connected(start, goal, steps) => known.leads_to(first, start)
+    :connected(start, goal, steps) => start.kind is :object
+      and known.leads_to(first, start)
       and known.leads_to(second, goal)
       and chain.is_true_to_records(known, start, goal, steps)
       and every step in steps { chain.has_all_its_years(known, step) }

@@ -10,10 +10,11 @@ const most_gaps_listed = 5
 
 pub fn tell(findings: Findings) -> Text {
   proved require if findings.outcome is :connected(start, goal, steps) {
-    chain.is_true_to_records(findings.known, start, goal, steps)
+    start.kind is :object and chain.is_true_to_records(findings.known, start, goal, steps)
   }
 
   claim wording.tells(result.bytes, findings)
+  claim never panics
 
   known = findings.known
   requests = findings.requests_used.with_noun("request", "requests")
@@ -56,9 +57,11 @@ fn gap_list(known: Dossier) -> Text {
 // ## The chain
 
 fn sentences(known: Dossier, steps: [Step]) -> Text {
-  proved require every step in steps { step.link.relation.joins(step.from.kind, step.to.kind) }
+  proved require steps.size > 0 and steps[0].from.kind is :object
+  proved require chain.is_true_to_records(known, steps[0].from, steps[steps.size - 1].to, steps)
 
   claim result.bytes == wording.lines(known, steps, steps.size)
+  claim never panics
 
   var text = ""
   for i, step in steps {
