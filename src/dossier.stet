@@ -67,14 +67,9 @@ pub fn Dossier.add(edit self, take request: Request, take answer: Answer) {
   }
 
   spec before = @answers
-  spec added = request
   @answers[request] = answer
   prove every other: Request {
     if is_promised(before, other) { is_promised(@answers, other) }
-  } by {
-    prove every n in 1..other.page {
-      pages_counted(@answers, other.id, n) >= pages_counted(before, other.id, n)
-    }
   }
 }
 
@@ -105,10 +100,8 @@ pub fn Dossier.resolve(self, id: Id) -> Id? {
   var current = id
   for hops in 0..=@answers.size {
     invariant current == @after_redirects(id, hops) and current.kind == id.kind
-    invariant every earlier in 0..hops { @has_moved(@after_redirects(id, earlier)) }
 
     some(:moved(next)) = @answers.get(Request { id: current }) else {
-      prove @leads_to(id, current)
       prove every end: Id {
         if @leads_to(id, end) { end == current }
       } by {
@@ -159,7 +152,6 @@ pub fn Dossier.unread_pages(self, id: Id, count: Size) -> List<Request> {
 
   var unread = List<Request>(), number: PageNumber = 1, last: PageNumber = 1
   while number <= last and unread.size < count {
-    invariant every request in unread { @wants(request) }
     invariant if unread.is_empty() {
       every n in 1..number { @answers.has(Request { id, page: n }) }
     }
@@ -275,13 +267,6 @@ pub fn Dossier.gaps(self) -> List<Gap> {
 
   var gaps = List<Gap>()
   for request, answer in @answers {
-    invariant every gap in gaps { @is_gap(gap.request) }
-    invariant every done, _ in @answers {
-      if not _rest.has(done) and @is_gap(done) {
-        any gap in gaps { gap.request == done }
-      }
-    }
-
     match answer {
       :page(_) => {}
       :moved(_) => if @resolve(request.id) is none {

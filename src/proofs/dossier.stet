@@ -6,11 +6,7 @@ pub proof fn leads_to_one(known: Dossier, id: Id, a: Id, b: Id) {
   require known.leads_to(id, a) and known.leads_to(id, b)
   claim a == b and a.kind == id.kind
 
-  prove every hops in 0..=known.answers.size {
-    known.after_redirects(id, hops).kind == id.kind
-  } by {
-    keeps_its_kind(known, id, hops)
-  }
+  prove every hops in 0..=known.answers.size { known.after_redirects(id, hops).kind == id.kind }
 
   prove every m in 0..=known.answers.size {
     every n in m..=known.answers.size {
@@ -18,23 +14,7 @@ pub proof fn leads_to_one(known: Dossier, id: Id, a: Id, b: Id) {
         known.after_redirects(id, n) == known.after_redirects(id, m)
       }
     }
-  } by {
-    stays_at_the_end(known, id, m, n)
   }
-}
-
-proof fn keeps_its_kind(known: Dossier, id: Id, hops: Int) {
-  claim known.after_redirects(id, hops).kind == id.kind
-
-  if hops > 0 { keeps_its_kind(known, id, hops - 1) }
-}
-
-proof fn stays_at_the_end(known: Dossier, id: Id, hops: Int, more_hops: Int) {
-  require 0 <= hops <= more_hops
-  require known.answers.get(Request { id: known.after_redirects(id, hops) }) is not some(:moved(_))
-  claim known.after_redirects(id, more_hops) == known.after_redirects(id, hops)
-
-  if more_hops > hops { stays_at_the_end(known, id, hops, more_hops - 1) }
 }
 
 proof fn too_many_hops_make_a_circle(known: Dossier, id: Id) {
@@ -66,12 +46,4 @@ proof fn is_within_the_count(known: Dossier, request: Request, last: PageNumber)
 pub proof fn all_is_read(known: Dossier) {
   require known.has_no_loose_ends() and not known.has_gap()
   claim known.leaves_nothing_unread()
-
-  prove every request, answer in known.answers {
-    if answer is :page(page) { known.has_asked_for_pages(request.id, page.pages) }
-  } by {
-    prove known.has_read(request.id)
-    prove not known.has_abandoned(request.id)
-    prove known.has_asked_for_all_pages(request.id)
-  }
 }
