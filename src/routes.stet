@@ -60,6 +60,7 @@ pub fn Graph.of(known: Dossier) -> Graph {
   graph
 }
 
+// Adds an edge each way, unless the dates rule the link out or its redirects lead nowhere.
 fn Graph.add_link(edit self, known: Dossier, near: NodeId, source: read Request, link: read Link) {
   from source, link
 
@@ -147,6 +148,7 @@ fn Graph.step_along(self, from: Id, edge: Edge) -> Step {
   Step { from, to: @nodes[edge.to].id, years: edge.years, source: edge.source, link: edge.link }
 }
 
+// No edge has been made up.
 pub spec fn Graph.has_only_true_edges(self, known: Dossier) -> Bool {
   every node in @nodes {
     every edge in node.edges { @is_true_edge(known, node.id, edge) }
@@ -171,25 +173,6 @@ pub spec fn Graph.has_every_step(self, known: Dossier) -> Bool {
     and every step: Step {
       if chain.is_usable(known, step) { @has_step(step) }
     }
-}
-
-spec fn Graph.has_node(self, id: Id) -> Bool {
-  any node in @nodes { node.id == id }
-}
-
-spec fn Graph.has_step(self, step: Step) -> Bool {
-  any node in @nodes {
-    node.id == step.from and any edge in node.edges {
-      @nodes[edge.to].id == step.to and edge.years.covers(step.years)
-    }
-  }
-}
-
-// Each id has the node of the record that it leads to, with that record's years.
-spec fn Graph.has_nodes_of(self, known: Dossier) -> Bool {
-  (every id, node in @by_id { known.resolve(id) == @nodes[node].id }) and every node in @nodes {
-    node.lifetime == (known.page(Request { id: node.id })?.lifetime() else records.all_time)
-  }
 }
 
 // ## Walking
@@ -218,14 +201,7 @@ pub fn Graph.walk(self, known: Dossier, start: Id, postpones: Bool) -> List<Visi
   var waiting = Heap<(Int, Int, Size)>()
   waiting.push((0, 0, 0), (a, b) => a < b)
   while waiting.pop((a, b) => a < b) is some((_, _, position)) {
-    invariant every each in visits { Int(each.node) < @nodes.size }
-    invariant @has_visit(visits, origin, records.all_time)
-    invariant @were_visited(reached, visits)
-    invariant if @has_only_true_edges(known) { @is_true_walk(known, start, visits) }
-    invariant every each in visits {
-      @nodes[each.node].id.kind.is_venue or reached[each.node].has(records.all_time)
-    }
-
+    invariant @is_walk_so_far(known, start, visits, reached)
     invariant every at, each in visits {
       is_waiting(waiting.items(), at) or @was_left_every_way(known, visits, each)
     }
@@ -236,15 +212,8 @@ pub fn Graph.walk(self, known: Dossier, start: Id, postpones: Bool) -> List<Visi
 
     stay = @stay_of(visit)
     for done, edge in node.edges {
-      invariant every each in visits { Int(each.node) < @nodes.size }
       invariant position < visits.size and identical(visits[position], visit)
-      invariant @has_visit(visits, origin, records.all_time)
-      invariant @were_visited(reached, visits)
-      invariant if @has_only_true_edges(known) { @is_true_walk(known, start, visits) }
-      invariant every each in visits {
-        @nodes[each.node].id.kind.is_venue or reached[each.node].has(records.all_time)
-      }
-
+      invariant @is_walk_so_far(known, start, visits, reached)
       invariant every at, each in visits {
         at == position
           or is_waiting(waiting.items(), at)
@@ -277,6 +246,7 @@ pub fn Graph.walk(self, known: Dossier, start: Id, postpones: Bool) -> List<Visi
   visits
 }
 
+// Returns the years that a link out of this visit has to overlap.
 fn Graph.stay_of(self, visit: Visit) -> Years {
   @stay(visit.node, visit.arrival?.edge.years else records.all_time)
 }
@@ -294,35 +264,6 @@ spec fn Graph.is_true_walk(self, known: Dossier, start: Id, visits: [Visit]) -> 
     and every at, visit in visits {
       @nodes[visit.node].id.kind.is_venue
         or every earlier in 0..at { visits[earlier].node != visit.node }
-    }
-}
-
-spec fn Graph.was_truly_reached(self, known: Dossier, start: Id, visits: [Visit], at: Int) -> Bool {
-  visit = visits[at]
-  Arrival { previous, edge } = visit.arrival else return @by_id.get(start) == visit.node
-  previous < at
-    and edge.to == visit.node
-    and known.has_read(@nodes[visits[previous].node].id)
-    and @is_true_edge(known, @nodes[visits[previous].node].id, edge)
-    and @stay_of(visits[previous]).overlap(edge.years) is not none
-}
-
-spec fn Graph.has_visit(self, visits: [Visit], node: NodeId, years: Years) -> Bool {
-  Int(node) < @nodes.size
-    and any visit in visits { visit.node == node and @stay_of(visit).covers(years) }
-}
-
-spec fn Graph.was_left_every_way(self, known: Dossier, visits: [Visit], visit: Visit) -> Bool {
-  Int(visit.node) < @nodes.size
-    and if known.has_read(@nodes[visit.node].id) {
-      every edge in @nodes[visit.node].edges { @was_followed(visits, @stay_of(visit), edge) }
-    }
-}
-
-spec fn Graph.was_followed(self, visits: [Visit], stay: Years, edge: Edge) -> Bool {
-  Int(edge.to) < @nodes.size
-    and if stay.overlap(edge.years) is not none {
-      @has_visit(visits, edge.to, @stay(edge.to, edge.years))
     }
 }
 

@@ -1,10 +1,91 @@
-// What the loops in routes.stet keep true, and a lemma about the walk.
+// The terms that the proofs of routes.stet use, and a lemma about the walk.
 part of routes
+
+// ## The graph
+
+spec fn Graph.has_node(self, id: Id) -> Bool {
+  any node in @nodes { node.id == id }
+}
+
+spec fn Graph.has_step(self, step: Step) -> Bool {
+  any node in @nodes {
+    node.id == step.from and any edge in node.edges {
+      @nodes[edge.to].id == step.to and edge.years.covers(step.years)
+    }
+  }
+}
+
+// Each id has the node of the record that it leads to, with that record's years.
+spec fn Graph.has_nodes_of(self, known: Dossier) -> Bool {
+  (every id, node in @by_id { known.resolve(id) == @nodes[node].id }) and every node in @nodes {
+    node.lifetime == (known.page(Request { id: node.id })?.lifetime() else records.all_time)
+  }
+}
 
 spec fn Graph.grew_from(self, earlier: Graph) -> Bool {
   earlier.nodes.size <= @nodes.size and every at, node in earlier.nodes {
     @nodes[at].id == node.id and @nodes[at].lifetime == node.lifetime
   }
+}
+
+// ## Walking
+
+spec fn Graph.was_truly_reached(self, known: Dossier, start: Id, visits: [Visit], at: Int) -> Bool {
+  visit = visits[at]
+  Arrival { previous, edge } = visit.arrival else return @by_id.get(start) == visit.node
+  previous < at
+    and edge.to == visit.node
+    and known.has_read(@nodes[visits[previous].node].id)
+    and @is_true_edge(known, @nodes[visits[previous].node].id, edge)
+    and @stay_of(visits[previous]).overlap(edge.years) is not none
+}
+
+spec fn Graph.has_visit(self, visits: [Visit], node: NodeId, years: Years) -> Bool {
+  Int(node) < @nodes.size
+    and any visit in visits { visit.node == node and @stay_of(visit).covers(years) }
+}
+
+spec fn Graph.was_left_every_way(self, known: Dossier, visits: [Visit], visit: Visit) -> Bool {
+  Int(visit.node) < @nodes.size
+    and if known.has_read(@nodes[visit.node].id) {
+      every edge in @nodes[visit.node].edges { @was_followed(visits, @stay_of(visit), edge) }
+    }
+}
+
+spec fn Graph.was_followed(self, visits: [Visit], stay: Years, edge: Edge) -> Bool {
+  Int(edge.to) < @nodes.size
+    and if stay.overlap(edge.years) is not none {
+      @has_visit(visits, edge.to, @stay(edge.to, edge.years))
+    }
+}
+
+spec fn is_waiting(waiting: [(Int, Int, Size)], position: Int) -> Bool {
+  any entry in waiting { entry.2 == position }
+}
+
+spec fn Graph.were_visited(self, reached: SideTable<NodeId, List<Years>>, visits: [Visit]) -> Bool {
+  reached.items.size == @nodes.size and every node: NodeId {
+    if Int(node) < @nodes.size {
+      every years in reached[node] { @has_visit(visits, node, years) }
+    }
+  }
+}
+
+// What holds throughout a walk. `reached` lists the years of each node's visits.
+spec fn Graph.is_walk_so_far(
+  self,
+  known: Dossier,
+  start: Id,
+  visits: [Visit],
+  reached: SideTable<NodeId, List<Years>>,
+) -> Bool {
+  @were_visited(reached, visits)
+    and (@by_id.get(start) is some(origin) and @has_visit(visits, origin, records.all_time))
+    and (every visit in visits {
+      Int(visit.node) < @nodes.size
+        and (@nodes[visit.node].id.kind.is_venue or reached[visit.node].has(records.all_time))
+    })
+    and if @has_only_true_edges(known) { @is_true_walk(known, start, visits) }
 }
 
 // `steps` are those of a true chain from the visit at `position` to `goal`, last first.
@@ -37,18 +118,6 @@ spec fn Graph.is_way_back(
     and every i, step in steps {
       step.to.kind.is_venue or every j in 0..i { steps[j].to != step.to }
     }
-}
-
-spec fn is_waiting(waiting: [(Int, Int, Size)], position: Int) -> Bool {
-  any entry in waiting { entry.2 == position }
-}
-
-spec fn Graph.were_visited(self, reached: SideTable<NodeId, List<Years>>, visits: [Visit]) -> Bool {
-  reached.items.size == @nodes.size and every node: NodeId {
-    if Int(node) < @nodes.size {
-      every years in reached[node] { @has_visit(visits, node, years) }
-    }
-  }
 }
 
 // A walk that overlooks no edge gets to where a true chain is after `count` steps, and to a venue
