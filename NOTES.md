@@ -17,6 +17,9 @@
 5. I'm never told that there's no connection because the requests ran out, or because a record
    couldn't be read.
 6. The servers never get more requests than I allowed.
+7. If the records that were read hold a chain, I'm shown one.
+8. I'm only told that an object doesn't exist, or that a record couldn't be read, when that's so.
+9. Each sentence says what its record does, and gives no year that the record doesn't.
 
 ## Other rules
 - A category is any record with many links, such as a city. It's huge if its first page's links
@@ -36,6 +39,6 @@
 - Requests go one at a time, and each has 5 s. After no answer, or a 429, 502, 503 or 504, a page
   gets up to three tries, and Retry-After is respected.
 - A server is left alone for the rest of a search once three pages in a row have used up their
-  tries, or it asks for a pause of over 10 s. The rest of a long record there isn't then listed page
-  by page.
+  tries, or it asks for a pause of over 10 s. A long record's remaining pages are then dropped, so
+  the count of what couldn't be read may leave some of them out.
 - Two ids for the same object are reported as the same object, with exit code 0.

@@ -54,20 +54,37 @@ The collection answers `GET /objects/KEY` and `/places/KEY`, and the register `/
 - An old id answers with an HTTP redirect to the new one, or with the record under its new `id`.
 
 ## What's proved and what's tested
-**Checked on every run.** A chain is checked against the fetched records before it's printed, and
-the program would crash rather than print one that failed. It's proved that the search returns no
-unchecked chain, and that in a chain that passes:
+**Proved of a chain.** Each chain is also checked again before it's printed, and it's proved that
+the check never refuses one.
 - The steps join the two objects, and each is a link on the fetched page that it names.
-- No person or object appears twice, even through a redirect.
-- Each step's years are within both ends' lifetimes.
+- No person or object appears twice, even through a redirect or a record served under an old id.
+- Each step's years are just those of its link in which both ends existed.
 - Two who meet at a workshop or a place were, by the records cited, both there in the same year.
+- The sentences give those steps' names, verbs, years and sources, in order, as src/wording.stet
+  spells them out.
 
-**Proved.**
-- A search makes no more HTTP calls than its allowance, and nothing else makes any.
-- A search ends with "no connection" only if both objects, and every page, link and redirect that
-  they lead to, were read without a failure. So running out of requests can't cause it.
+**Proved of the other verdicts.** None is given if the records that were read hold a chain.
+- "No connection" needs both objects, and every page, link and redirect that they lead to, to have
+  been read without a failure. So running out of requests can't cause it.
+- "No such object" needs a 404 or a 410 for that object, or for where it redirects.
+- "Some records couldn't be read" needs a page that was missing, failed or redirected in a circle.
+  Unless that's one of the two objects, the search has first tried all else that it could.
+- "The allowance ran out" needs all of it to have been counted as spent.
 
-**Only tested.** That a chain is found whenever the records read hold one, and is their shortest, is
-tested against a slow model on random museums. "No connection" relies on that too. Reading the
-replies, postponing huge records, retrying, the sentences and the exit codes are tested by examples,
-with simulated failures, and by running the built program against real sockets.
+**Proved of every run.**
+- It makes no more HTTP calls than its allowance.
+- Each page that it keeps is the one that a server sent, under its own id. A valid page in a 200
+  reply is never taken for a failure.
+- If it finishes a search and can print, it prints that verdict, and exits with that verdict's code.
+
+**Where the proofs stop.** They take a page to be what its JSON was parsed as, and a redirect to be
+what its Location was read as. They don't say that a search ends, or that it never crashes. Of the
+text for "no connection" and "not settled", they only cover the opening words.
+
+**Only tested.**
+- Against a slow model, on random museums with huge records, several redirects in a row and lost
+  records: that a chain is the shortest in the records read, that huge records are postponed, and
+  that a search ends with the verdict that's due.
+- By examples, with simulated failures, and by running the built program against real sockets:
+  the addresses that are called, parsing the replies, retrying, when a server is given up on, the
+  count of requests and the list of unread records that are printed, and wrong options or settings.
