@@ -54,6 +54,15 @@ test "owners of one object needn't have met, but each has to have lived when it 
   expect route("{museum} 1650-1699") == "none"
 }
 
+test "an object's maker wasn't born after it, unless a record dates their work" {
+  museum = "objects/a 1610-2000: made people/ada\nobjects/z: made people/ada\npeople/ada"
+  expect route("{museum} 1900-1980") == "none"
+  expect route("{museum} 1611-1680") == "none"
+  expect route("{museum} 1610-1680") == "ada z"
+  expect route("{museum.replace("2000: made", "2000: owned")} 1900-1980") == "ada z"
+  expect route("{museum.replace("ada\nobjects/z", "ada 1650\nobjects/z")} 1611-1680") == "ada z"
+}
+
 test "ids that redirect are one person, who has to have been read" {
   museum = "objects/a: made people/old\nobjects/z: made people/ada\npeople/old -> people/ada"
   expect route("{museum}\npeople/ada") == "ada z"
