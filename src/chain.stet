@@ -117,7 +117,8 @@ spec fn comes_from_its_source(known: Dossier, step: Step) -> Bool {
 }
 
 // Both ends have records of their own, so neither is another name for someone else. All the step's
-// years are within both lifetimes, and within the link's years if it has any.
+// years are within both lifetimes, and within the link's years if it has any. If a making has none,
+// all that dates it is the object's beginning.
 spec fn is_possible(known: Dossier, step: Step) -> Bool {
   existed(known, step.from, step.years.first)
     and existed(known, step.from, step.years.last)
@@ -125,7 +126,17 @@ spec fn is_possible(known: Dossier, step: Step) -> Bool {
     and existed(known, step.to, step.years.last)
     and if step.link.years is some(stated) {
       stated.first <= step.years.first and step.years.last <= stated.last
+    } else {
+      step.link.relation is not :made or saw_it_begin(known, step)
     }
+}
+
+// The person was alive in the year that the object began, if its record gives that year.
+spec fn saw_it_begin(known: Dossier, step: Step) -> Bool {
+  person = if step.from.kind is :person { step.from } else { step.to }
+  object = if step.from.kind is :person { step.to } else { step.from }
+  known.answers.get(Request { id: object }) is some(:page(page))
+    and (page.began == records.all_time.first or existed(known, person, page.began))
 }
 
 // The step's years are cut no further than the link and the two lifetimes call for. Otherwise it

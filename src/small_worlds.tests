@@ -10,6 +10,7 @@ pub const things: List<Text> = [
 
 const first_venue = 7
 const last_year = 6
+const unknown_year = -1
 pub const most_redirects = 3
 
 data Span { first: Int, last: Int }
@@ -122,8 +123,17 @@ fn Span.has(self, year: Int) -> Bool { @first <= year <= @last }
 fn World.links(self, a: Size, b: Size, year: Int, needs_date: Bool) -> Bool {
   @lives[a].has(year) and @lives[b].has(year) and @facts.any(fact => {
     ((fact.lister == a and fact.other == b) or (fact.lister == b and fact.other == a))
-      and if fact.span is some(span) { span.has(year) } else { not needs_date }
+      and if fact.span is some(span) {
+        span.has(year)
+      } else {
+        not needs_date and (fact.relation != "made" or @saw_it_begin(max(a, b), min(a, b)))
+      }
   })
+}
+
+fn World.saw_it_begin(self, person: Size, object: Size) -> Bool {
+  began = @lives[object].first
+  began == unknown_year or @lives[person].has(began)
 }
 
 // Returns 1 if these people or objects are linked directly, or 2 if they met somewhere.
@@ -156,7 +166,10 @@ pub fn World.fewest_steps(self, path: [Int] = [0]) -> Int? {
 // Returns what's known of the world before the `unread` records have been asked for.
 pub fn World.before_reading(self, unread: Set<Int>) -> World {
   var world = World { ..self, facts: @facts.filter(fact => not unread.has(fact.lister)) }
-  for thing in unread { world.lives[thing] = Span { first: 0, last: last_year } }
+  for thing in unread {
+    world.lives[thing] = Span { first: unknown_year, last: last_year }
+  }
+
   world
 }
 
