@@ -29,7 +29,8 @@
 - A link's years are cut down to both ends' lifetimes, and printed that way. If none are left, the
   link isn't used. Lifetimes come from `began` and `ended` alone.
 - One shared year is enough for a meeting. An undated link to a workshop or a place shows none. An
-  undated making or ownership is used if the two lifetimes overlap.
+  undated ownership is used if the two lifetimes overlap. So is an undated making, unless the maker
+  was born after the object began.
 - Two makers or owners of one object needn't have met, and the chain doesn't say that they did.
 - Records that the dates seem to rule out are read last, but before "no connection" is said, since a
   link may be listed at only one end. So in a large museum, "not settled" is far likelier.

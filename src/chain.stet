@@ -46,6 +46,7 @@ fn fits_lifetimes(known: Dossier, step: Step) -> Bool {
   from.lifetime().covers(step.years)
     and to.lifetime().covers(step.years)
     and (step.link.years else records.all_time).covers(step.years)
+    and not step.link.has_late_maker(step.from.kind, from.lifetime(), to.lifetime())
 }
 
 fn has_no_repeats(start: Id, steps: [Step]) -> Bool {

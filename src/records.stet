@@ -83,6 +83,14 @@ pub fn Relation.joins(self, a: Kind, b: Kind) -> Bool {
 
 pub data Link is Json { relation: Relation, to: Id, years: Years? }
 
+// An object outlives its maker, so lifetimes that overlap aren't enough for an undated making. The
+// maker has to have been born by the year that the object began, if that's known. `from` and `to`
+// are the two ends' lifetimes, in either order, and `from_kind` says which is which.
+pub fn Link.has_late_maker(self, from_kind: Kind, from: Years, to: Years) -> Bool {
+  (maker, object) = if from_kind is :person { (from, to) } else { (to, from) }
+  @relation is :made and @years is none and all_time.first < object.first < maker.first
+}
+
 pub type PageNumber = Int where 1 <= it
 
 // One page of a record. `pages` is how many the record has. `began` and `ended` are the years of a

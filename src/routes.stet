@@ -83,6 +83,7 @@ fn Graph.add_link(edit self, known: Dossier, near: NodeId, source: read Request,
   far = @node_for(known, link.to) else return
   lifetimes = @nodes[near].lifetime.overlap(@nodes[far].lifetime) else return
   years = lifetimes.overlap(link.years else records.all_time) else return
+  if link.has_late_maker(source.id.kind, @nodes[near].lifetime, @nodes[far].lifetime) { return }
   if link.years is none and link.relation.target.is_venue { return }
 
   @add_edge(near, Edge { to: far, years, source, link })
