@@ -106,6 +106,20 @@ test "a huge place isn't explored while there's another way, but is if there's n
   expect by_city.outcome is :connected(_, _, steps) and "{steps[1].source}" == "places/city?page=2"
 }
 
+test "a workshop whose record may date a membership is read before a huge place" {
+  crowd = List.filled_by(60, i => "lived_in people/p{i} 1700").join(", ")
+  museum = """
+    objects/a: kept_in places/city 1700, made people/ada
+    objects/z: made people/bram
+    people/ada: belonged_to workshops/forge
+    people/bram: belonged_to workshops/forge
+    workshops/forge: belonged_to people/ada 1700-1710, belonged_to people/bram 1710-1720
+    places/city: {crowd}
+    """
+  (findings, asked) = explore(answers(museum), 20)
+  expect findings.outcome is :connected(..) and asked.size == 6
+}
+
 // ## Against the model
 
 test "with enough requests, a chain is found exactly when the model has one" (seed: u64) {
