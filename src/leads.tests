@@ -80,16 +80,12 @@ test "the leads are the model's, and those past a huge record wait for the rest"
     asked = Set.of(requests.map(request => Int(things.find("{request}") else -1)))
 
     world = whole.before_reading(unread)
-    (from_a, from_z) = (world.leads(0, unread, false), world.leads(1, unread, false))
-    if from_a.has_any(from_z) {
-      expect asked == from_a.intersection(from_z)
-    } else if not from_a.is_empty() or not from_z.is_empty() {
-      expect from_a.union(from_z).has_all(asked)
-      for end, all in [from_a, from_z] {
-        nearby = world.leads(end, unread, avoids_huge: true)
-        expect asked.has_any(all) == not all.is_empty()
-        if not nearby.is_empty() { expect asked.intersection(all) == nearby }
-      }
+    shared = world.leads(0, unread).intersection(world.leads(1, unread))
+    next = world.next_leads(0, unread).union(world.next_leads(1, unread))
+    if not shared.is_empty() {
+      expect asked == shared
+    } else if not next.is_empty() {
+      expect asked == next
     }
   }
 }

@@ -173,25 +173,50 @@ pub fn World.before_reading(self, unread: Set<Int>) -> World {
   world
 }
 
-// Returns the `unread` records that a chain from `end` gets to, without going through one of those.
-pub fn World.leads(self, end: Size, unread: Set<Int>, avoids_huge: Bool) -> Set<Int> {
-  var reached = Set.of([(Int(end), 0)]), size = 0
+// Returns the records that a chain from `end` gets to, by way of at most `most_huge` huge ones. It
+// stops at one that's `unread`.
+fn World.reach(self, end: Size, unread: Set<Int>, most_huge: Int) -> Set<Int> {
+  var reached = Set.of([(Int(end), 0, 0)]), size = 0
   while reached.size > size {
     size = reached.size
-    for (here, arrived) in reached.keys() {
-      if unread.has(here) or (avoids_huge and here != end and @is_huge[here]) { continue }
+    for (here, arrived, huge) in reached.keys() {
+      if unread.has(here) { continue }
       for year in 0..=last_year {
         if here >= first_venue and year != arrived { continue }
         for next in 0..things.size {
-          if @links(here, next, year, max(here, next) >= first_venue) {
-            reached.add((next, if next >= first_venue { year } else { 0 }))
+          now_huge = huge + if @is_huge[next] and not unread.has(next) { 1 } else { 0 }
+          if now_huge <= most_huge and @links(here, next, year, max(here, next) >= first_venue) {
+            reached.add((next, if next >= first_venue { year } else { 0 }, now_huge))
           }
         }
       }
     }
   }
 
-  Set.of(reached.keys().map(pair => pair.0)).intersection(unread)
+  Set.of(reached.keys().map(state => state.0))
+}
+
+// Returns all the `unread` records that a chain from `end` gets to.
+pub fn World.leads(self, end: Size, unread: Set<Int>) -> Set<Int> {
+  @reach(end, unread, things.size).intersection(unread)
+}
+
+// Returns the `unread` records that `end` should try next. Before it goes through another huge
+// record, it tries those that it gets to, and then those that could date a link of one that it has.
+pub fn World.next_leads(self, end: Size, unread: Set<Int>) -> Set<Int> {
+  for most_huge in 0..=things.size {
+    reached = @reach(end, unread, most_huge)
+    if reached.has_any(unread) { return reached.intersection(unread) }
+
+    undated = @facts.filter(fact => {
+      fact.span is none and max(fact.lister, fact.other) >= first_venue and reached.has(fact.lister)
+    })
+
+    named = Set.of(undated.map(fact => Int(fact.other))).intersection(unread)
+    if not named.is_empty() { return named }
+  }
+
+  Set()
 }
 
 // ## Reading the sentences back
