@@ -25,7 +25,9 @@
 - A category is any record with many links, such as a city. It's huge if its first page's links
   times its pages come to more than 50. Its other pages, and all that's only reached through it, wait
   until that end of the search has no other leads. It can still be part of a chain.
-- The two ends take turns, but an unread record that both lead to is read first.
+- The two ends take turns, but an unread record that both lead to is read first. A record that's only
+  named by an undated link to a workshop or a place may give the years, so it's read after that end's
+  other leads, and before a huge record's.
 - A link's years are cut down to both ends' lifetimes, and printed that way. If none are left, the
   link isn't used. Lifetimes come from `began` and `ended` alone.
 - One shared year is enough for a meeting. An undated link to a workshop or a place shows none. An

@@ -55,14 +55,31 @@ fn shared_leads(known: Dossier, graph: Graph, near: [Visit], far: [Visit]) -> Li
 fn frontier(known: Dossier, graph: Graph, visits: [Visit], count: Size) -> List<Request> {
   claim every request in result { known.wants(request) }
 
-  var unread = Set<Request>(), seen = Set<NodeId>(), crowds = 0
-  for visit in visits.sorted_by(each => (each.crowds, each.steps)) {
-    if unread.size >= count or (visit.crowds > crowds and not unread.is_empty()) { break }
-    if seen.has(visit.node) { continue }
+  nearest_first = visits.sorted_by(each => (each.crowds, each.steps))
+  for tier in nearest_first.chunks_by(each => each.crowds) {
+    reached = Set.of(tier.map(visit => visit.node)).keys()
+    unread = unread_pages_of(known, graph, reached, count)
+    if not unread.is_empty() { return unread }
 
-    seen.add(visit.node)
-    crowds = visit.crowds
-    unread.extend(known.unread_pages(graph.nodes[visit.node].id, count - unread.size))
+    // Where a link has no years, the record at its other end may give them.
+    named = reached
+      .flat_map(node => graph.nodes[node].undated)
+      .filter(node => not graph.nodes[node].is_huge)
+    may_have_years = unread_pages_of(known, graph, named, count)
+    if not may_have_years.is_empty() { return may_have_years }
+  }
+
+  []
+}
+
+// Returns the first `count` unread pages of these records.
+fn unread_pages_of(known: Dossier, graph: Graph, nodes: [NodeId], count: Size) -> List<Request> {
+  claim every request in result { known.wants(request) }
+
+  var unread = Set<Request>()
+  for node in nodes {
+    if unread.size >= count { break }
+    unread.extend(known.unread_pages(graph.nodes[node].id, count - unread.size))
   }
 
   unread.keys()

@@ -51,6 +51,23 @@ test "a record's size includes the pages that haven't been read" {
     == Set.of([Request { id: id("people/ada") }])
 }
 
+test "an undated link is followed after the dated ones, and before a huge record" {
+  museum = """
+    objects/z
+    objects/a: kept_in places/big 1700, kept_in places/town, made people/ada
+    {city("big", 51)}
+    """
+  expect chosen(museum) == "ada"
+  expect chosen("{museum}\npeople/ada") == "town"
+
+  // If that turns out to be huge too, its other pages wait.
+  var known = fetched("{museum}\npeople/ada")
+  first_page = Request { id: id("places/town") }
+  known.add(first_page, sketch.answers("{city("town", 26)}\nplaces/town")[first_page])
+  expect choose(known, Graph.of(known), id("objects/a"), id("objects/z"), 1)
+    == Set.of([Request { id: id("people/big0") }])
+}
+
 test "someone who was there at another time is left till last" {
   museum = """
     objects/z

@@ -7,7 +7,14 @@ import ./records { Id, Link, Years }
 
 pub type NodeId = index of Graph.nodes
 
-pub data Node { id: Id, lifetime: Years, is_huge: Bool, edges: List<Edge> }
+// `undated` are the other ends of its links that can't show a meeting, for lack of years.
+pub data Node {
+  id: Id,
+  lifetime: Years,
+  is_huge: Bool,
+  edges: List<Edge> = [],
+  undated: List<NodeId> = [],
+}
 
 // `years` are the link's, cut down to both ends' lifetimes as far as those are known.
 pub data Edge { to: NodeId, years: Years, source: read Request, link: read Link }
@@ -60,7 +67,7 @@ pub fn Graph.of(known: Dossier) -> Graph {
   graph
 }
 
-// Adds an edge each way, unless the dates rule the link out or its redirects lead nowhere.
+// Adds an edge each way, unless the dates don't support the link or its redirects lead nowhere.
 fn Graph.add_link(edit self, known: Dossier, near: NodeId, source: read Request, link: read Link) {
   from source, link
 
@@ -84,7 +91,10 @@ fn Graph.add_link(edit self, known: Dossier, near: NodeId, source: read Request,
   lifetimes = @nodes[near].lifetime.overlap(@nodes[far].lifetime) else return
   years = lifetimes.overlap(link.years else records.all_time) else return
   if link.has_late_maker(source.id.kind, @nodes[near].lifetime, @nodes[far].lifetime) { return }
-  if link.years is none and link.relation.target.is_venue { return }
+  if link.years is none and link.relation.target.is_venue {
+    @nodes[near].undated.push(far)
+    return
+  }
 
   @add_edge(near, Edge { to: far, years, source, link })
   @add_edge(far, Edge { to: near, years, source, link })
@@ -136,7 +146,7 @@ fn Graph.node_for(edit self, known: Dossier, id: Id) -> NodeId? {
   if not @by_id.has(end) {
     page = known.page(Request { id: end })
     lifetime = page?.lifetime() else records.all_time
-    @nodes.push(Node { id: end, lifetime, is_huge: page?.is_huge() else false, edges: [] })
+    @nodes.push(Node { id: end, lifetime, is_huge: page?.is_huge() else false })
     @by_id[end] = NodeId.at(@nodes, @nodes.size - 1)
   }
 
