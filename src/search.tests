@@ -74,6 +74,24 @@ test "the search ends when a server stops answering partway through an endless r
   ]
 }
 
+test "a page whose tries are cut short by the allowance isn't called unreadable" {
+  var http = web.FakeHttp {
+    replies: [
+      web.reply(200, `{"id": "objects/a", "name": "A", "links": []}`),
+      web.reply(503),
+      web.reply(503),
+    ],
+  }
+
+  servers = Servers.at(fake_museum.address, fake_museum.address)
+  allowance = each(2, 3)
+  findings = with web.Http = edit http {
+    connect(servers, id("objects/a"), id("objects/z"), allowance)
+  }
+
+  expect findings.outcome is :out_of_requests and findings.known.gaps().is_empty()
+}
+
 test "two ids for one object need no steps" {
   (findings, _) = explore(answers("objects/a -> objects/z\nobjects/z: made people/ada"))
   expect findings.outcome == :connected(id("objects/z"), id("objects/z"), [])
