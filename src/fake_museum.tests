@@ -22,9 +22,11 @@ pub fn serve(answers: Map<Request, Answer>, target: Str) -> Served {
 pub const address: Url = "http://museum.example"
 
 // One that `hides_redirects` answers an old id with the record itself, if that's one redirect away.
+// It's too busy for the requests whose positions in `asked` are in `busy_at`.
 pub data FakeMuseum {
   answers: Map<Request, Answer>,
   hides_redirects: Bool = false,
+  busy_at: Set<Int> = Set(),
   asked: List<Text> = [],
 }
 
@@ -35,7 +37,10 @@ pub FakeMuseum is web.Http {
 
   fn send(edit self, url: Url, _via: web.Route, _request: web.Request) -> web.Http.send {
     target = Str(url).trim_prefix("{Str(address)}/")
+    is_busy = @busy_at.has(@asked.size)
     @asked.push(target)
+    if is_busy { return :ok(web.reply(503)) }
+
     var served = serve(@answers, target)
     if @hides_redirects and served.status == 301 {
       record = serve(@answers, served.location.trim_prefix("/"))

@@ -186,6 +186,30 @@ test "few requests or a broken page never turn a connection into none" (seed: u6
   }
 }
 
+test "any verdict but running out is the one that more requests would give" (seed: u64) {
+  var rng = random.new(seed)
+  museum = FakeMuseum {
+    answers: answers(World.random(edit rng).sketch()),
+    busy_at: Set.of(List.filled_by(rng.below(20), _ => Int(rng.below(30)))),
+  }
+
+  due = outcome_with(museum, 1000)
+  for _ in 0..5 {
+    match outcome_with(museum, rng.below(30)) {
+      :out_of_requests => {}
+      :connected(..) => expect due is :connected(..)
+      outcome => expect outcome == due
+    }
+  }
+}
+
+fn outcome_with(take museum: FakeMuseum, allowance: Size) -> Outcome {
+  servers = Servers.at(fake_museum.address, fake_museum.address)
+  with web.Http = take museum {
+    connect(servers, id("objects/a"), id("objects/z"), allowance).outcome
+  }
+}
+
 test "a record that can't be read has just the effect that the model gives it" (seed: u64) {
   var rng = random.new(seed)
   for _ in 0..5 {
