@@ -40,7 +40,8 @@
   redirects in a circle, to another server or to another kind of record. The search goes on without
   it. If no chain is found, the first five such records are listed.
 - Requests go one at a time, and each has 5 s. After no answer, or a 429, 502, 503 or 504, a page
-  gets up to three tries, and Retry-After is respected.
+  gets up to three tries, and Retry-After is respected. If the allowance runs out first, that's what
+  is reported, and the page isn't listed as unreadable.
 - A server is left alone for the rest of a search once three pages in a row have used up their
   tries, or it asks for a pause of over 10 s. A long record's remaining pages are then dropped, so
   the count of what couldn't be read may leave some of them out.

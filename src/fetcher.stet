@@ -26,21 +26,22 @@ pub fn Fetcher.new(take servers: Servers, allowance: RequestCount) -> Fetcher {
   Fetcher { servers, requests_left: allowance }
 }
 
-pub fn Fetcher.fetch(edit self, request: Request) -> Answer {
+// Returns none if the allowance runs out while the page is still owed a try.
+pub fn Fetcher.fetch(edit self, request: Request) -> Answer? {
   require @requests_left > 0
 
   // Every try is paid for.
   claim web.Http.send.calls.size <= old @requests_left - @requests_left
   claim before web.Http.send(_, _, _) { web.Http.send.calls.size < old @requests_left }
-  claim dossier.fits(request, result)
+  claim if result is some(answer) { dossier.fits(request, answer) } else { @requests_left == 0 }
 
   // The answer is the server's own. It's only made up if that was busy, or had been given up on.
   claim if (old @given_up).has(request.id.kind.server) {
-    result is :abandoned and Servers.ask never called
+    result is some(:abandoned) and Servers.ask never called
   } else {
     last Servers.ask(_, asked) returned reply and asked == request and match reply {
       :answered(answer) => result == answer
-      :busy(..) => result is :failed(_)
+      :busy(..) => result is none | some(:failed(_))
     }
   }
 
@@ -70,7 +71,10 @@ pub fn Fetcher.fetch(edit self, request: Request) -> Answer {
           @given_up.add(server)
         }
 
-        if @given_up.has(server) or @requests_left == 0 { return :failed(reason) }
+        if @given_up.has(server) { return :failed(reason) }
+        if @requests_left == 0 {
+          return if tries == most_tries { :failed(reason) } else { none }
+        }
 
         // This comes after the last try too, since the next page may be from the same server.
         if tasks.sleep(pause) is not :woke or tries == most_tries { return :failed(reason) }

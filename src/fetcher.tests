@@ -13,7 +13,7 @@ test "a busy server is tried again after the pause that it asks for, and each tr
 
   var pages = fetcher(9)
   began = Clock.monotonic()
-  with Http = edit http { expect pages.fetch(request("people/ada")) is :missing }
+  with Http = edit http { expect pages.fetch(request("people/ada")) is some(:missing) }
   expect pages.requests_left == 6 and 4250ms <= Clock.monotonic() - began < 5s
 }
 
@@ -21,10 +21,8 @@ test "a page gets three tries, or fewer if the allowance runs out" {
   allowance = each(1..=5)
   var http = web.FakeHttp { replies: List.filled(5, web.reply(503)) }
   var pages = fetcher(allowance)
-  with Http = edit http {
-    expect pages.fetch(request("people/ada")) == :failed("the register answered 503")
-  }
-
+  due: Answer? = if allowance < 3 { none } else { :failed("the register answered 503") }
+  with Http = edit http { expect pages.fetch(request("people/ada")) == due }
   expect http.sent.size == min(allowance, 3) and pages.requests_left == allowance - http.sent.size
 }
 
@@ -37,8 +35,8 @@ test "a server is left alone after three failed pages in a row, but the other on
   var pages = fetcher(99)
   with Http = edit http {
     for _ in 0..6 { _ = pages.fetch(request("people/ada")) }
-    expect pages.fetch(request("workshops/w")) is :abandoned
-    expect pages.fetch(request("objects/jug")) is :missing
+    expect pages.fetch(request("workshops/w")) is some(:abandoned)
+    expect pages.fetch(request("objects/jug")) is some(:missing)
   }
 
   expect http.sent.size == 17
@@ -49,7 +47,7 @@ test "a server that asks for a long pause is left alone" {
   var pages = fetcher(99)
   with Http = edit http {
     expect pages.fetch(request("people/ada")) == :failed("the register answered 429")
-    expect pages.fetch(request("people/bram")) is :abandoned
+    expect pages.fetch(request("people/bram")) is some(:abandoned)
   }
 
   expect http.sent.size == 1

@@ -34,7 +34,9 @@ pub fn connect(take servers: Servers, first: Id, second: Id, allowance: RequestC
   claim if result.outcome is :out_of_requests { result.requests_used == allowance }
 
   // The dossier holds nothing but what was fetched, each under the request that it answered.
-  claim before Dossier.add(_, request, answer) { last Fetcher.fetch(_, request) returned answer }
+  claim before Dossier.add(_, request, answer) {
+    last Fetcher.fetch(_, request) returned fetched and fetched == answer
+  }
 
   var known = Dossier.new(), fetcher = Fetcher.new(servers, allowance), is_firsts_turn = true
   loop {
@@ -57,7 +59,8 @@ pub fn connect(take servers: Servers, first: Id, second: Id, allowance: RequestC
       }
 
       if fetcher.requests_left == 0 { break }
-      known.add(request, fetcher.fetch(request))
+      answer = fetcher.fetch(request) else break
+      known.add(request, answer)
     }
 
     is_firsts_turn = not is_firsts_turn
