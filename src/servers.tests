@@ -43,8 +43,29 @@ test "a redirect names another record, and so does a record that has another id"
   expect asked("people/old", web.reply(200, ada)).0 == moved
 }
 
+test "a redirect on the same server is followed however its address is spelled" {
+  target = each(
+    "http://guild.example:80/v1/people/ada",
+    "HTTP://Guild.Example/v1/people/ada",
+    "/v1/people/ada#life",
+    "/v1/people/ada?from=old#life",
+    "/v1/people/%61da",
+  )
+  expect asked("people/old", with_header(301, "location", target)).0
+    == :answered(:moved(id("people/ada")))
+}
+
 test "a redirect can't leave the server, change the kind of record or split a record" {
-  target = each("http://other.example/v1/people/ada", "/people/ada", "../workshops/w", "/login")
+  target = each(
+    "http://other.example/v1/people/ada",
+    "http://guild.example:81/v1/people/ada",
+    "https://guild.example/v1/people/ada",
+    "/people/ada",
+    "/v1people/ada",
+    "/v1/people/%2e%2e%2fada",
+    "../workshops/w",
+    "/login",
+  )
   expect asked("people/old", with_header(302, "location", target)).0 is :answered(:failed(_))
   expect asked("people/old", web.reply(302)).0 is :answered(:failed(_))
   expect asked("workshops/w", web.reply(200, ada)).0 is :answered(:failed(_))
