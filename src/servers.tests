@@ -1,3 +1,4 @@
+import random
 import ./sketch { id }
 
 // Returns what comes of this reply, and the address that was called.
@@ -53,6 +54,31 @@ test "a redirect on the same server is followed however its address is spelled" 
   )
   expect asked("people/old", with_header(301, "location", target)).0
     == :answered(:moved(id("people/ada")))
+}
+
+// Returns one of the ways to write a record's address that RFC 3986 takes to be the same.
+fn spelled(edit rng: random.Rng, scheme: Str, key: Str) -> Text {
+  var address = "{scheme}://guild.example"
+  if rng.below(2) == 0 { address = address.upper_ascii() }
+  if rng.below(2) == 0 {
+    address.add(if scheme == "http" { ":80" } else { ":443" })
+  }
+
+  for byte in "/~v1/people/{key}".bytes {
+    is_escaped = byte != '/' and rng.below(8) == 0
+    address.add(if is_escaped { "%{Int(byte).hex(2)}" } else { "{Char(byte)}" })
+  }
+
+  address + ["", "?a=b/c", "#top", "?a#b?c"][rng.below(4)]
+}
+
+test "only the record and its server count in a redirect, and not their spelling" (seed: u64) {
+  var rng = random.new(seed)
+  (scheme, target_scheme) = (each("http", "https"), each("http", "https"))
+  headers = web.Headers.of([("location", spelled(edit rng, target_scheme, "a_b-1.2"))])
+  called = spelled(edit rng, scheme, "old")
+  due: Id? = if target_scheme == scheme { id("people/a_b-1.2") } else { none }
+  expect location(web.Response { status: 301, headers, url: called }) == due
 }
 
 test "a redirect can't leave the server, change the kind of record or split a record" {
