@@ -79,9 +79,20 @@ fn read_page(request: Request, body: [u8]) -> Answer {
 
 // Returns the record that a redirect names, unless it's anywhere but on the same server.
 fn location(response: web.Response) -> Id? {
-  server = try url.resolve(response.url, "../")
+  base = try url.resolve(response.url, "../")
   address = try url.resolve(response.url, try response.header("location"))
-  records.parse_id(try address.cut('?').0.strip_prefix(server))
+  (server, target) = (try url.parse(base), try url.parse(address))
+  if origin(target) != origin(server) { return none }
+
+  (server_path, path) = (try server.path.percent_decode(), try target.path.percent_decode())
+  records.parse_id(try path.strip_prefix(server_path))
+}
+
+// Returns the scheme, host and port, each in its one spelling.
+fn origin(address: url.Parts) -> (Text?, Text?, u16) {
+  scheme = address.normalized_scheme()
+  default_port: u16 = if scheme == "https" { 443 } else { 80 }
+  (scheme, address.normalized_host(), address.port else default_port)
 }
 
 fn redirect(request: Request, target: Id?) -> Answer {
