@@ -17,6 +17,15 @@ test "redirects that go round in a circle are a gap" {
   expect known.gaps().size == 2 and known.loose_ends(9).is_empty() and not known.is_complete()
 }
 
+test "many records that redirect to themselves are soon found to be gaps" {
+  var known = Dossier.new()
+  for i in 0..50_000 {
+    known.add(Request { id: id("people/p{i}") }, :moved(id("people/p{i}")))
+  }
+
+  expect known.gaps().size == 50_000
+}
+
 test "a dossier is complete once every link has been followed" {
   jug = "objects/jug: made people/ada, owned people/ada, kept_in places/harwick"
   expect listed(fetched(jug).loose_ends(9)) == "people/ada places/harwick"
