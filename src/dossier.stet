@@ -97,9 +97,22 @@ pub fn Dossier.resolve(self, id: Id) -> Id? {
   claim if result is none { @goes_in_a_circle(id) }
   claim @has_moved(id) or result == id
 
-  var current = id
+  // A circle comes back to `mark`, which moves up each time that the hops double (Brent's method).
+  var current = id, mark = id, marked_at = 0
   for hops in 0..=@answers.size {
     invariant current == @after_redirects(id, hops) and current.kind == id.kind
+    invariant 0 <= marked_at <= hops and mark == @after_redirects(id, marked_at)
+    invariant every earlier in 0..hops { @has_moved(@after_redirects(id, earlier)) }
+
+    if hops > marked_at and current == mark {
+      proof circle_has_no_end(self, id, marked_at, hops, @answers.size)
+      return none
+    }
+
+    if hops >= 2 * marked_at {
+      mark = current
+      marked_at = hops
+    }
 
     some(:moved(next)) = @answers.get(Request { id: current }) else {
       prove every end: Id {

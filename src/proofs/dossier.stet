@@ -17,6 +17,18 @@ pub proof fn leads_to_one(known: Dossier, id: Id, a: Id, b: Id) {
   }
 }
 
+// Once the redirects come back to an id, they repeat for any `count` of hops.
+proof fn circle_has_no_end(known: Dossier, id: Id, first: Int, again: Int, count: Int) {
+  require 0 <= first < again <= count
+  require known.after_redirects(id, first) == known.after_redirects(id, again)
+  require every hops in 0..again { known.has_moved(known.after_redirects(id, hops)) }
+  claim known.after_redirects(id, count) == known.after_redirects(id, count - (again - first))
+  claim every hops in 0..=count { known.has_moved(known.after_redirects(id, hops)) }
+  decreases count
+
+  if count > again { circle_has_no_end(known, id, first, again, count - 1) }
+}
+
 proof fn too_many_hops_make_a_circle(known: Dossier, id: Id) {
   require every hops in 0..=known.answers.size { known.has_moved(known.after_redirects(id, hops)) }
   claim known.goes_in_a_circle(id)
