@@ -38,6 +38,11 @@ pub fn connect(take servers: Servers, first: Id, second: Id, allowance: RequestC
     last Fetcher.fetch(_, request) returned fetched and fetched == answer
   }
 
+  // Nor is any answer left out of it, or a chain in the records read could be overlooked.
+  claim after Fetcher.fetch(_, request) returned fetched {
+    if fetched is some(answer) { Dossier.add(_, request, answer) called }
+  }
+
   var known = Dossier.new(), fetcher = Fetcher.new(servers, allowance), is_firsts_turn = true
   loop {
     invariant web.Http.send.calls.size <= allowance - fetcher.requests_left
