@@ -110,6 +110,19 @@ test "someone whose record is also served under an old id appears once" {
     and steps.map(step => "{step.to}") == ["people/ada", "objects/z"]
 }
 
+test "a record that's served under an old id is read again, since its own may be old too" {
+  var museum = answers("""
+    objects/a: made people/ada-f
+    objects/z: owned people/ada
+    people/ada-finch -> people/ada
+    people/ada
+    """)
+  stale_copy = records.Page { id: id("people/ada-finch"), name: "Ada", links: [] }
+  museum[Request { id: id("people/ada-f") }] = :page(stale_copy)
+  expect explore(museum).0.outcome is :connected(_, _, steps)
+    and steps.map(step => "{step.to}") == ["people/ada", "objects/z"]
+}
+
 test "a huge place isn't explored while there's another way, but is if there's none" {
   crowd = List.filled_by(60, i => "lived_in people/p{i} 1700").join(", ")
   museum = """
