@@ -6,7 +6,23 @@
   it may. If Ada overlapped with Bram at a workshop, and Bram later with Cleo, the chain can pass
   through Ada, Bram and Cleo. It never goes from Ada straight to Cleo.
 - **Which of two records that disagree is right?** Neither is preferred. A step needs one record
-  that states it, and names that record.
+  that states it, and names that record. So if a workshop has Ada there until 1745, she meets
+  someone who came in 1740, even if her own record says that she left in 1710.
+- **Does `made` always mean the first making?** A dated one is taken at its word, as it may be later
+  work. So an object with no `began` can be "owned from 1600 to 1610" and "made in 1800" in one
+  chain. If it always means the first, an object's life should start there.
+- **Do the servers list each link at both ends?** They needn't. But someone who lists both objects
+  is never found if nothing lists them, and the answer is then "No connection". The alternative is
+  to require both ends, which would also let many more searches settle.
+- **Can a long record change while it's read?** If a link is removed between two pages, another can
+  move back a page unseen, and "No connection" may be wrong. Only a version or a cursor would show
+  it.
+- **Should one flaw cost a whole page?** An unknown relation or `"ended": null` makes it unreadable,
+  which is reported. The alternative is to use the rest of it.
+- **Is the `id` in a record always its newest?** That isn't assumed, or one person could pass for
+  two. So a record that's served under an old id only counts as a redirect, and isn't read until
+  it's been fetched under its own. That costs a request, and if its own id gives a 404, it's
+  missing.
 
 ## Rules that must always hold
 1. Every step comes from a record that was fetched, and names that record.
@@ -17,17 +33,18 @@
 5. I'm never told that there's no connection because the requests ran out, or because a record
    couldn't be read.
 6. The servers never get more requests than I allowed.
-7. If the records that were read hold a chain, I'm shown one.
+7. If the records that were read hold a chain, I'm shown one. A chain needs the record of everyone
+   and everything in it.
 8. I'm only told that an object doesn't exist, or that a record couldn't be read, when that's so.
 9. Each sentence says what its record does, and gives no year that the record doesn't.
 
 ## Other rules
 - A category is any record with many links, such as a city. It's huge if its first page's links
-  times its pages come to more than 50. Its other pages, and all that's only reached through it, wait
-  until that end of the search has no other leads. It can still be part of a chain.
-- The two ends take turns, but an unread record that both lead to is read first. A record that's only
-  named by an undated link to a workshop or a place may give the years, so it's read after that end's
-  other leads, and before a huge record's.
+  times its pages come to more than 50. Its other pages, and all that's only reached through it,
+  wait until that end of the search has no other leads. It can still be part of a chain.
+- The two ends take turns, but an unread record that both lead to is read first. A record that's
+  only named by an undated link to a workshop or a place may give the years, so it's read after that
+  end's other leads, and before a huge record's.
 - A link's years are cut down to both ends' lifetimes, and printed that way. If none are left, the
   link isn't used. Lifetimes come from `began` and `ended` alone.
 - One shared year is enough for a meeting. An undated link to a workshop or a place shows none. An

@@ -58,23 +58,25 @@ The collection answers `GET /objects/KEY` and `/places/KEY`, and the register `/
 the check never refuses one.
 - The steps join the two objects, and each is a link on the fetched page that it names.
 - No person or object appears twice, even through a redirect or a record served under an old id.
-- Each step's years are just those of its link in which both ends existed.
+- Each step's years are just those of its link in which both ends existed. If a making has no
+  years, the maker was alive when the object began, where that's known.
 - Two who meet at a workshop or a place were, by the records cited, both there in the same year.
 - The sentences give those steps' names, verbs, years and sources, in order, as src/wording.stet
   spells them out.
 
-**Proved of the other verdicts.** None is given if the records that were read hold a chain.
+**Proved of the other verdicts.** None is given if the records that were read hold a chain. A
+record only counts as read once it's been fetched under its own id.
 - "No connection" needs both objects, and every page, link and redirect that they lead to, to have
   been read without a failure. So running out of requests can't cause it.
 - "No such object" needs a 404 or a 410 for that object, or for where it redirects.
 - "Some records couldn't be read" needs a page that was missing, failed or redirected in a circle.
-  Unless that's one of the two objects, the search has first tried all else that it could.
+  Unless that's one of the two objects, the search has first followed every other lead.
 - "The allowance ran out" needs all of it to have been counted as spent.
 
 **Proved of every run.**
-- It makes no more HTTP calls than its allowance.
-- Each page that it keeps is the one that a server sent, under its own id. A valid page in a 200
-  reply is never taken for a failure.
+- It makes no more HTTP calls than its allowance. That each call is one request is only tested.
+- Each page that it keeps is the one that a server sent, under its own id. A valid page of the
+  record that was asked for, in a 200 reply, is always kept.
 - If it finishes a search and can print, it prints that verdict, and exits with that verdict's code.
 
 **Where the proofs stop.** They take a page to be what its JSON was parsed as, and a redirect to be
@@ -85,6 +87,8 @@ text for "no connection" and "not settled", they only cover the opening words.
 - Against a slow model, on random museums with huge records, several redirects in a row and lost
   records: that a chain is the shortest in the records read, that huge records are postponed, and
   that a search ends with the verdict that's due.
+- On generated cases: that a small allowance changes no verdict except into "the allowance ran
+  out", and that a redirect is followed however its address is spelled.
 - By examples, with simulated failures, and by running the built program against real sockets:
   the addresses that are called, parsing the replies, retrying, when a server is given up on, the
   count of requests and the list of unread records that are printed, and wrong options or settings.
