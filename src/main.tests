@@ -4,6 +4,7 @@ import server/scenarios {
   set_peer_behavior,
 }
 import ./fake_museum
+import ./gallery { Gallery }
 import ./sketch
 
 with scenarios
@@ -31,13 +32,20 @@ const jug_to_clock = """
 
   """
 
-shared type Services { requests: Int = 0 }
+// They serve `museum`, unless a test has given them a gallery.
+shared type Services { requests: Int = 0, asked: Set<Text> = Set(), gallery: Gallery? = none }
+
+fn Services.show(edit self, take gallery: Gallery) { @gallery = gallery }
 
 Services is Peers {
   fn respond(edit self, request: PeerRequest) -> FakeResponse {
     @requests += 1
     ["GET", folder, key] = request.route else return FakeResponse { status: 400 }
     expect (request.peer == "collection") == (folder == "objects" or folder == "places")
+    @asked.add("{folder}/{key}")
+    if @gallery is some(gallery) and gallery.body("{folder}/{key}") is some(body) {
+      return FakeResponse { status: 200, body }
+    }
 
     target = "{folder}/{key}?page={request.query.get("page") else "1"}"
     served = fake_museum.serve(sketch.answers(museum), target)
@@ -122,5 +130,58 @@ test "a reply that's too large to take settles nothing" {
     set_peer_behavior("register", Behavior { body: " ".repeat(17 << 20) })
     run = run_command("Jug Clock")
     expect run.exit_code == 4 and run.stdout.contains("people/Bram: the reply is too large")
+  })
+}
+
+// ## Harmless and harmful entries
+
+fn vase_to_bowl(gallery: Gallery) -> CommandResult {
+  Peers.show(gallery)
+  run_command("vase bowl")
+}
+
+test "nulls and a link with an unknown relation don't change a chain" {
+  with_servers(() => {
+    var gallery = Gallery.new()
+    gallery.link("people/ada", "owned", "objects/bowl", "1795-1810")
+    plain = vase_to_bowl(gallery)
+    expect plain.exit_code == 0
+      and plain.stdout.lines()[2..5] == [
+        "1. The Vase was made by Ada in 1790. [objects/vase]",
+        "2. Ada owned the Bowl from 1795 to 1810. [objects/bowl]",
+        "",
+      ]
+
+    gallery.add_members("people/ada", `"began": null, "ended": null, "pages": null`)
+    expect vase_to_bowl(gallery) == plain
+
+    fair = `{"relation": "exhibited_at", "to": "fairs/Paris 1798", "years": "spring"}`
+    gallery.add_entry("people/ada", fair)
+    expect vase_to_bowl(gallery) == plain
+  })
+}
+
+test "a link with an unknown relation isn't followed, and doesn't prevent No connection" {
+  with_servers(() => {
+    var gallery = Gallery.new()
+    gallery.add_entry("people/ada", `{"relation": "taught", "to": "people/cleo"}`)
+    run = vase_to_bowl(gallery)
+    expect run.exit_code == 1 and not Peers.asked.has("people/cleo")
+  })
+}
+
+test "a faulty link of a known relation, or a link with none, makes its page unreadable" {
+  with_servers(() => {
+    var gallery = Gallery.new()
+    gallery.add_entry(
+      "people/ada",
+      each(
+        `{"relation": "owned", "to": "people/bram"}`,
+        `{"relation": null, "to": "objects/bowl"}`,
+        `{"to": "objects/bowl"}`,
+      ),
+    )
+    run = vase_to_bowl(gallery)
+    expect run.exit_code == 4 and run.stdout.contains("Couldn't read people/ada: it isn't a valid")
   })
 }

@@ -1,0 +1,49 @@
+// A few records that are written straight as JSON, so that a test can put anything in them.
+import json
+import ./sketch
+
+const names: List<(Text, Text)> = [
+  ("objects/vase", "the Vase"),
+  ("objects/jug", "the Jug"),
+  ("objects/bowl", "the Bowl"),
+  ("places/york", "York"),
+  ("people/ada", "Ada"),
+  ("people/bram", "Bram"),
+  ("people/cleo", "Cleo"),
+]
+
+data Record { members: List<Text>, links: List<Text> = [] }
+
+pub type Gallery { records: Map<Text, Record> = Map() }
+
+// Ada made the Vase in 1790 and the Jug in 1800, and Bram made the Bowl. Nothing has a lifetime.
+pub fn Gallery.new() -> Gallery {
+  var gallery = Gallery {}
+  for (id, name) in names {
+    gallery.records[id] = Record { members: ["\"id\": \"{id}\", \"name\": \"{name}\""] }
+  }
+
+  gallery.link("people/ada", "made", "objects/vase", "1790")
+  gallery.link("people/ada", "made", "objects/jug", "1800")
+  gallery.link("people/bram", "made", "objects/bowl")
+  gallery
+}
+
+// Lists a link at both its ends.
+pub fn Gallery.link(edit self, subject: Str, relation: Str, target: Str, years: Str = "") {
+  dates = if years.is_empty() { "" } else { ", \"years\": {json.encode(sketch.years(years))}" }
+  for (lister, other) in [(subject, target), (target, subject)] {
+    @add_entry(lister, "\{\"relation\": \"{relation}\", \"to\": \"{other}\"{dates}}")
+  }
+}
+
+// Adds this JSON to one record's links.
+pub fn Gallery.add_entry(edit self, id: Str, entry: Str) { @records[id].links.push(entry) }
+
+// Adds members such as `"began": 1590` to one record.
+pub fn Gallery.add_members(edit self, id: Str, members: Str) { @records[id].members.push(members) }
+
+pub fn Gallery.body(self, id: Str) -> Text? {
+  record = try @records.get(id)
+  "\{{record.members.join(", ")}, \"links\": [{record.links.join(", ")}]}"
+}
