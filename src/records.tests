@@ -1,3 +1,5 @@
+import random
+
 const ada = `
   {"id": "people/ada", "name": "Ada", "began": 1690, "ended": 1750, "pages": 2, "links": [
     {"relation": "made", "to": "objects/1921.4-a", "years": {"first": 1720, "last": 1721}},
@@ -38,6 +40,123 @@ test "a page that makes no sense is refused" {
   )
   expect parse_page(ada.replace(good, bad)) fails BadPage { .. }
 }
+
+// ## Pages that are drawn at random
+
+fn one_of(edit rng: random.Rng, choices: [Str]) -> Text { choices[rng.below(choices.size)] }
+
+// Writes a JSON object with these members, in any order. An empty one is left out.
+fn object_of(edit rng: random.Rng, members: [Text]) -> Text {
+  var present = members.filter(member => not member.is_empty())
+  rng.shuffle(edit present)
+  "\{{present.join(", ")}}"
+}
+
+// A value that's missing is either left out or null.
+fn member(edit rng: random.Rng, name: Str, value: Text?) -> Text {
+  if value is none and rng.below(2) == 0 { "" } else { "\"{name}\": {value else "null"}" }
+}
+
+fn any_value(edit rng: random.Rng) -> Text {
+  one_of(edit rng, [
+    "null",
+    "7",
+    "1e999",
+    `"spring"`,
+    `"objects/jug"`,
+    `"fairs/Paris 1798"`,
+    `"\ud800"`,
+    `{"first": 2, "last": 1}`,
+    `{"relation": "made", "a": 1, "a": 2}`,
+    "[".repeat(500) + "]".repeat(500),
+  ])
+}
+
+fn unknown_entry(edit rng: random.Rng) -> Text {
+  relation = one_of(edit rng, ["taught", "", "Made", "made ", "owned_by", "other", "unknown", "é"])
+  var members: List<Text> = ["\"relation\": \"{relation}\""]
+  for _ in 0..rng.below(4) {
+    members.push("\"{one_of(edit rng, ["to", "years", "note"])}\": {any_value(edit rng)}")
+  }
+
+  object_of(edit rng, members)
+}
+
+// Returns a link of any relation that a record of this kind can list, and its JSON's members.
+fn known_entry(edit rng: random.Rng, kind: Kind) -> (Link, [Text; 3]) {
+  relations = Relation.all.filter(each => each.subject == kind or each.target == kind)
+  relation = relations[rng.below(relations.size)]
+  other = if relation.subject == kind { relation.target } else { relation.subject }
+  years: Years? = if rng.below(2) == 0 {
+    Years { first: 1, last: Year(1 + rng.below(9)) }
+  } else {
+    none
+  }
+
+  link = Link { relation, to: Id { kind: other, key: "k{rng.below(9)}" }, years }
+  dates = member(edit rng, "years", years.map(each => json.encode(each)))
+  (link, ["\"relation\": \"{relation.name}\"", "\"to\": \"{link.to}\"", dates])
+}
+
+// Returns a link that might have been of a known relation, but can't be read.
+fn faulty_entry(edit rng: random.Rng, kind: Kind) -> Text {
+  [relation, to, years] = known_entry(edit rng, kind).1
+  members: List<Text> = match rng.below(7) {
+    0 => [member(edit rng, "relation", none), to, years]
+    1 => ["\"relation\": {one_of(edit rng, ["7", "true", `["made"]`, `{"made": 1}`])}", to, years]
+    2 => [relation, `"relation": "taught"`, to, years]
+    3 => [relation, member(edit rng, "to", none), years]
+    4 => [relation, "\"to\": \"{one_of(edit rng, [kind.folder, "fairs"])}/k\"", years]
+    5 => [relation, to, "\"years\": {one_of(edit rng, [`"spring"`, `{"first": 1, "last": null}`])}"]
+    else => return one_of(edit rng, ["null", `"taught"`, "[]"])
+  }
+
+  object_of(edit rng, members)
+}
+
+test "a page gives all its links of known relations, and is refused only for a flaw" (seed: u64) {
+  var rng = random.new(seed), links = List<Link>(), entries = List<Text>()
+  kind = Kind.all[rng.below(Kind.all.size)]
+  for _ in 0..rng.below(40) {
+    if rng.below(3) == 0 {
+      entries.push(unknown_entry(edit rng))
+    } else {
+      (link, members) = known_entry(edit rng, kind)
+      links.push(link)
+      entries.push(object_of(edit rng, members))
+    }
+  }
+
+  has_flaw = rng.below(3) == 0
+  if has_flaw {
+    entries.insert(rng.below(entries.size + 1), faulty_entry(edit rng, kind))
+  }
+
+  var members: List<Text> = [
+    "\"id\": \"{kind.folder}/k\"",
+    `"name": "K"`,
+    "\"links\": [{entries.join(", ")}]",
+  ]
+  var given = Map<Text, Int>()
+  for (name, number) in [("began", -5), ("ended", 20), ("pages", 3)] {
+    if rng.below(2) == 0 { given[name] = number }
+    members.push(member(edit rng, name, given.get(name).map(each => "{each}")))
+  }
+
+  body = object_of(edit rng, members)
+  if has_flaw {
+    expect parse_page(body) fails BadPage { .. }
+    return
+  }
+
+  page = parse_page(body)
+  expect page.links == links and page.pages == (given.get("pages") else 1)
+  expect page.lifetime().first == (given.get("began") else Year.min_value())
+  expect page.lifetime().last == (given.get("ended") else Year.max_value())
+  expect page.is_huge() == (entries.size * page.pages > 50)
+}
+
+// ## Ids and years
 
 test "an id can't name another path" {
   text = each("", "people", "people/", "people/.", "people/a/b", "people/a?b", "people/%61", "x/a")
