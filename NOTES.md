@@ -17,8 +17,6 @@
 - **Can a long record change while it's read?** If a link is removed between two pages, another can
   move back a page unseen, and "No connection" may be wrong. Only a version or a cursor would show
   it.
-- **Should one flaw cost a whole page?** An unknown relation or `"ended": null` makes it unreadable,
-  which is reported. The alternative is to use the rest of it.
 - **Is the `id` in a record always its newest?** That isn't assumed, or one person could pass for
   two. So a record that's served under an old id only counts as a redirect, and isn't read until
   it's been fetched under its own. That costs a request, and if its own id gives a 404, it's
@@ -37,11 +35,15 @@
    and everything in it.
 8. I'm only told that an object doesn't exist, or that a record couldn't be read, when that's so.
 9. Each sentence says what its record does, and gives no year that the record doesn't.
+10. A null in place of a missing value, or a relation that the program doesn't know, never costs me
+    the rest of a page.
+11. I'm never told "No connection" when a link of a known relation couldn't be read.
 
 ## Other rules
 - A category is any record with many links, such as a city. It's huge if its first page's links
-  times its pages come to more than 50. Its other pages, and all that's only reached through it,
-  wait until that end of the search has no other leads. It can still be part of a chain.
+  times its pages come to more than 50, counting links that are skipped. Its other pages, and all
+  that's only reached through it, wait until that end of the search has no other leads. It can still
+  be part of a chain.
 - The two ends take turns, but an unread record that both lead to is read first. A record that's
   only named by an undated link to a workshop or a place may give the years, so it's read after that
   end's other leads, and before a huge record's.
@@ -53,9 +55,11 @@
 - Two makers or owners of one object needn't have met, and the chain doesn't say that they did.
 - Records that the dates seem to rule out are read last, but before "no connection" is said, since a
   link may be listed at only one end. So in a large museum, "not settled" is far likelier.
-- A record can't be read if it's missing, invalid, has an unknown relation or a page over 16 MiB, or
-  redirects in a circle, to another server or to another kind of record. The search goes on without
-  it. If no chain is found, the first five such records are listed.
+- A record can't be read if it's missing, invalid or has a page over 16 MiB, or redirects in a
+  circle, to another server or to another kind of record. The search goes on without it. If no chain
+  is found, the first five such records are listed.
+- A relation is known only by its exact spelling, so a link with `Made` is skipped. A link that gives
+  `relation` twice is a flaw, and so is `"links": null`, since `links` can't be left out.
 - Requests go one at a time, and each has 5 s. After no answer, or a 429, 502, 503 or 504, a page
   gets up to three tries, and Retry-After is respected. If the allowance runs out first, that's what
   is reported, and the page isn't listed as unreadable.

@@ -46,10 +46,12 @@ The collection answers `GET /objects/KEY` and `/places/KEY`, and the register `/
     {"id": "people/ada-finch", "name": "Ada Finch", "began": 1694, "ended": 1731, "pages": 1,
      "links": [{"relation": "made", "to": "objects/heron-jug", "years": {"first": 1721, "last": 1721}}]}
 
-- `began`, `ended`, `pages` and `years` may be left out. Years include both ends, and are negative
-  for BC.
+- `began`, `ended`, `pages` and `years` may be left out or null. Years include both ends, and are
+  negative for BC.
 - A person `made` or `owned` an object, `belonged_to` a workshop or `lived_in` a place, and an
   object was `kept_in` a place. Either record may list the link, or both, under the same relation.
+- A link whose relation is any other text is skipped, whatever else it holds. Any other flaw makes
+  its page unreadable, including a link with no relation or a faulty link of a known one.
 - A long record's other pages are at `?page=2` and so on, in the same form.
 - An old id answers with an HTTP redirect to the new one, or with the record under its new `id`.
 

@@ -137,7 +137,9 @@ spec fn saw_it_begin(known: Dossier, step: Step) -> Bool {
   person = if step.from.kind is :person { step.from } else { step.to }
   object = if step.from.kind is :person { step.to } else { step.from }
   known.answers.get(Request { id: object }) is some(:page(page))
-    and (page.began == records.all_time.first or existed(known, person, page.began))
+    and if page.began is some(year) and year > records.all_time.first {
+      existed(known, person, year)
+    }
 }
 
 // The step's years are cut no further than the link and the two lifetimes call for. Otherwise it
@@ -145,13 +147,14 @@ spec fn saw_it_begin(known: Dossier, step: Step) -> Bool {
 pub spec fn has_all_its_years(known: Dossier, step: Step) -> Bool {
   some(:page(from)) = known.answers.get(Request { id: step.from }) else return false
   some(:page(to)) = known.answers.get(Request { id: step.to }) else return false
-  stated = step.link.years else records.all_time
-  step.years.first == max(stated.first, max(from.began, to.began))
-    and step.years.last == min(stated.last, min(from.ended, to.ended))
+  Years { first, last } = (step.link.years else records.all_time)
+  step.years.first == max(first, max(from.began else first, to.began else first))
+    and step.years.last == min(last, min(from.ended else last, to.ended else last))
 }
 
 spec fn existed(known: Dossier, id: Id, year: Year) -> Bool {
-  known.answers.get(Request { id }) is some(:page(page)) and page.began <= year <= page.ended
+  known.answers.get(Request { id }) is some(:page(page))
+    and (page.began else year) <= year <= (page.ended else year)
 }
 
 spec fn names_nobody_twice(start: Id, steps: [Step]) -> Bool {

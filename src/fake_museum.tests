@@ -1,10 +1,38 @@
 // Both servers, as README.md describes them, holding the records that a test gives them.
-import json
+import json { Json }
 import web
 import ./dossier { Answer, Request }
-import ./records
+import ./records { Id, Page, Year, Years }
 
 pub data Served { status: u16, location: Text = "", body: Text = "" }
+
+data ServedLink { relation: Text, to: Id, years: Years? }
+
+data ServedPage is Json {
+  id: Id,
+  name: Text,
+  began: Year?,
+  ended: Year?,
+  pages: Int,
+  links: List<ServedLink>,
+}
+
+fn body_of(page: Page) -> Text {
+  links = page.links.map(link => ServedLink {
+    relation: link.relation.name,
+    to: link.to,
+    years: link.years,
+  })
+
+  json.encode(ServedPage {
+    id: page.id,
+    name: page.name,
+    began: page.began,
+    ended: page.ended,
+    pages: page.pages,
+    links,
+  })
+}
 
 // `target` is a path without its first slash, such as "people/ada?page=2".
 pub fn serve(answers: Map<Request, Answer>, target: Str) -> Served {
@@ -12,7 +40,7 @@ pub fn serve(answers: Map<Request, Answer>, target: Str) -> Served {
   id = records.parse_id(path) else return Served { status: 400 }
   number = (page else "1").to_int() else return Served { status: 400 }
   match answers.get(Request { id, page: number }) else Answer.missing {
-    :page(found) => Served { status: 200, body: json.encode(found) }
+    :page(found) => Served { status: 200, body: body_of(found) }
     :moved(to) => Served { status: 301, location: "/{to}" }
     :missing => Served { status: 404 }
     :failed(_) | :abandoned => Served { status: 500 }

@@ -75,13 +75,11 @@ pub table Relation | subject: Kind | target: Kind {
   kept_in          | :object       | :place
 }
 
-pub Relation is Json
-
 pub fn Relation.joins(self, a: Kind, b: Kind) -> Bool {
   (a == @subject and b == @target) or (a == @target and b == @subject)
 }
 
-pub data Link is Json { relation: Relation, to: Id, years: Years? }
+pub data Link { relation: Relation, to: Id, years: Years? }
 
 // An object outlives its maker, so lifetimes that overlap aren't enough for an undated making. The
 // maker has to have been born by the year that the object began, if that's known. `from` and `to`
@@ -94,25 +92,67 @@ pub fn Link.has_late_maker(self, from_kind: Kind, from: Years, to: Years) -> Boo
 pub type PageNumber = Int where 1 <= it
 
 // One page of a record. `pages` is how many the record has. `began` and `ended` are the years of a
-// birth and a death, or the like, where they're known.
-pub data Page is Json {
+// birth and a death, or the like, where they're known. `skipped_links` counts the links that were
+// left out of `links`, as their relations are unknown.
+pub data Page {
   id: Id,
   name: Text,
-  began: Year = all_time.first,
-  ended: Year = all_time.last,
+  began: Year? = none,
+  ended: Year? = none,
   pages: PageNumber = 1,
   links: List<Link>,
-} where began <= ended, "ends before it begins"
+  skipped_links: Size = 0,
+} where (began else all_time.first) <= (ended else all_time.last)
 
-pub fn Page.lifetime(self) -> Years { Years { first: @began, last: @ended } }
+pub fn Page.lifetime(self) -> Years {
+  Years { first: @began else all_time.first, last: @ended else all_time.last }
+}
 
 const most_ordinary_links = 50
 
 // Judges a record's size by its first page, taking the others to be as long.
-pub fn Page.is_huge(self) -> Bool { @links.size > most_ordinary_links / @pages }
+pub fn Page.is_huge(self) -> Bool { @links.size + @skipped_links > most_ordinary_links / @pages }
 
 pub spec fn Page.has_sensible_links(self) -> Bool {
   every link in @links { link.relation.joins(@id.kind, link.to.kind) }
+}
+
+// ## Parsing
+
+// A page as a server writes it. Whatever may be left out may also be null.
+data SentPage is Json {
+  id: Id,
+  name: Text,
+  began: Year?,
+  ended: Year?,
+  pages: PageNumber?,
+  links: List<SentLink>,
+} where (began else all_time.first) <= (ended else all_time.last), "ends before it begins"
+
+// It has a case for each Relation. A link whose relation is any other text may hold anything.
+type SentLink =
+  | made(Tie)
+  | owned(Tie)
+  | belonged_to(Tie)
+  | lived_in(Tie)
+  | kept_in(Tie)
+  | unknown(json.Unknown)
+
+SentLink is Json { tag = :member("relation") }
+
+data Tie { to: Id, years: Years? }
+
+fn SentLink.known(self) -> Link? {
+  (relation, tie) = match self {
+    :made(tie) => (Relation.made, tie)
+    :owned(tie) => (Relation.owned, tie)
+    :belonged_to(tie) => (Relation.belonged_to, tie)
+    :lived_in(tie) => (Relation.lived_in, tie)
+    :kept_in(tie) => (Relation.kept_in, tie)
+    :unknown(_) => return none
+  }
+
+  Link { relation, to: tie.to, years: tie.years }
 }
 
 pub data BadPage { reason: Text }
@@ -120,13 +160,22 @@ pub data BadPage { reason: Text }
 pub fn parse_page(body: [u8]) -> Page {
   claim if succeeds { result.has_sensible_links() }
 
-  page = json.decode<Page>(body) catch e { fail BadPage { reason: "{e}" } }
-  if page.name.is_blank() { fail BadPage { reason: "it has no name" } }
-  for link in page.links {
-    if not link.relation.joins(page.id.kind, link.to.kind) {
+  sent = json.decode<SentPage>(body) catch e { fail BadPage { reason: "{e}" } }
+  if sent.name.is_blank() { fail BadPage { reason: "it has no name" } }
+  links = sent.links.filter_map(link => link.known())
+  for link in links {
+    if not link.relation.joins(sent.id.kind, link.to.kind) {
       fail BadPage { reason: "{link.relation.name} can't link it to {link.to}" }
     }
   }
 
-  page
+  Page {
+    id: sent.id,
+    name: sent.name,
+    began: sent.began,
+    ended: sent.ended,
+    pages: sent.pages else 1,
+    skipped_links: sent.links.size - links.size,
+    links,
+  }
 }

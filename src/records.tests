@@ -34,7 +34,7 @@ test "a page that makes no sense is refused" {
     (`"pages": 2`, `"pages": 0`),
     (`"Ada"`, `" "`),
     (`"links"`, `"ties"`),
-    ("lived_in", "visited"),
+    (`"lived_in"`, "null"),
     ("places/harwick", "people/harwick"),
     ("places/harwick", "places/.."),
   )

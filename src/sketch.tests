@@ -34,13 +34,13 @@ pub fn answers(text: Str) -> Map<Request, Answer> {
       continue
     }
 
-    lifetime = words.get(1).map(word => years(word)) else records.all_time
+    lifetime = words.get(1).map(word => years(word))
     lines_seen.increment(own_id)
     sketched[Request { id: own_id, page: lines_seen[own_id] }] = :page(Page {
       id: own_id,
       name: own_id.key,
-      began: lifetime.first,
-      ended: lifetime.last,
+      began: lifetime?.first,
+      ended: lifetime?.last,
       pages: lines.count(other => other.cut(':').0.words().first() == words[0]),
       links: (links else "").split(',').filter(part => not part.is_blank()).map(part => link(part)),
     })
