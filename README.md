@@ -51,7 +51,8 @@ The collection answers `GET /objects/KEY` and `/places/KEY`, and the register `/
 - A person `made` or `owned` an object, `belonged_to` a workshop or `lived_in` a place, and an
   object was `kept_in` a place. Either record may list the link, or both, under the same relation.
 - A link whose relation is any other text is skipped, whatever else it holds. Any other flaw makes
-  its page unreadable, including a link with no relation or a faulty link of a known one.
+  its page unreadable, including a link with no relation or a faulty link of a known one. If any
+  link was skipped, "No connection" gets a second line, which names one page that had such a link.
 - A long record's other pages are at `?page=2` and so on, in the same form.
 - An old id answers with an HTTP redirect to the new one, or with the record under its new `id`.
 
@@ -70,6 +71,7 @@ the check never refuses one.
 record only counts as read once it's been fetched under its own id.
 - "No connection" needs both objects, and every page, link and redirect that they lead to, to have
   been read without a failure. So running out of requests can't cause it.
+  It has its second line just when a page that was read had a link skipped, and names such a page.
 - "No such object" needs a 404 or a 410 for that object, or for where it redirects.
 - "Some records couldn't be read" needs a page that was missing, failed or redirected in a circle.
   Unless that's one of the two objects, the search has first followed every other lead.
@@ -83,7 +85,7 @@ record only counts as read once it's been fetched under its own id.
 
 **Where the proofs stop.** They take a page to be what its JSON was parsed as, and a redirect to be
 what its Location was read as. They don't say that a search ends, or that it never crashes. Of the
-text for "no connection" and "not settled", they only cover the opening words.
+text for "not settled", they only cover the opening words.
 
 **Only tested.**
 - Against a slow model, on random museums with huge records, several redirects in a row and lost

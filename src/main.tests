@@ -161,12 +161,16 @@ test "nulls and a link with an unknown relation don't change a chain" {
   })
 }
 
-test "a link with an unknown relation isn't followed, and doesn't prevent No connection" {
+test "a link with an unknown relation isn't followed, and No connection mentions it" {
   with_servers(() => {
     var gallery = Gallery.new()
+    plain = vase_to_bowl(gallery)
+    expect plain.stdout.starts_with("No connection.") and plain.stdout.lines().size == 1
+
     gallery.add_entry("people/ada", `{"relation": "taught", "to": "people/cleo"}`)
-    run = vase_to_bowl(gallery)
-    expect run.exit_code == 1 and not Peers.asked.has("people/cleo")
+    note = "Links with unknown relations were left out, such as one in people/ada.\n"
+    expect vase_to_bowl(gallery) == CommandResult { exit_code: 1, stdout: plain.stdout + note }
+    expect not Peers.asked.has("people/cleo")
   })
 }
 

@@ -26,7 +26,7 @@ pub fn tell(findings: Findings) -> Text {
     }
     :unconnected => {
       "No connection. Every record that either object leads to was read, with {requests}, and "
-        + "they hold no chain that their dates support.\n"
+        + "they hold no chain that their dates support.\n{skipped_links_note(known)}"
     }
     :out_of_requests => {
       "Not settled. The allowance of {requests} ran out, so there may still be a connection. "
@@ -38,6 +38,18 @@ pub fn tell(findings: Findings) -> Text {
     }
     :no_such_object(id) => "The collection has no object {id.key}.\n"
   }
+}
+
+fn skipped_links_note(known: Dossier) -> Text {
+  claim wording.owns_up_to_skipped_links(result.bytes, known)
+
+  for request, answer in known.answers {
+    if answer is :page(page) and page.skipped_links > 0 {
+      return "Links with unknown relations were left out, such as one in {request}.\n"
+    }
+  }
+
+  ""
 }
 
 fn gap_list(known: Dossier) -> Text {

@@ -87,3 +87,16 @@ test "only the first few gaps are listed" {
   expect lines.starts_with("Not settled.")
   expect lines.ends_with("people/p4: there's no such record\nCouldn't read 2 more.\n")
 }
+
+test "only No connection mentions a skipped link, and it cites that link's page" {
+  york = id("places/york")
+  page = records.Page { id: york, name: "York", pages: 2, links: [] }
+  var known = Dossier.new()
+  known.add(Request { id: york }, :page(page))
+  known.add(Request { id: york, page: 2 }, :page(records.Page { ..page, skipped_links: 1 }))
+  expect tell(Findings { outcome: :unconnected, known, requests_used: 2 }).lines()[1..]
+    == ["Links with unknown relations were left out, such as one in places/york?page=2."]
+
+  other = Findings { outcome: each(:out_of_requests, :unreadable), known, requests_used: 2 }
+  expect not tell(other).contains("unknown relations")
+}

@@ -6,9 +6,11 @@ import ./dossier { Dossier, Request }
 import ./records { Id, Year }
 import ./search { Findings }
 
-// A chain is told in full, with nothing added. Any other verdict is told by how it begins.
+// "Not settled" is told by how it begins. Any other verdict is told in full, with nothing added.
 pub spec fn tells(text: [u8], findings: Findings) -> Bool {
   known = findings.known
+  requests = decimal_with_commas(findings.requests_used)
+    + if findings.requests_used == 1 { " request".bytes } else { " requests".bytes }
   match findings.outcome {
     :connected(start, _, []) => {
       text
@@ -21,8 +23,6 @@ pub spec fn tells(text: [u8], findings: Findings) -> Bool {
     :connected(start, goal, steps) => {
       heading =
         "From ".bytes + name(known, start) + " to ".bytes + name(known, goal) + ":\n\n".bytes
-      requests = decimal_with_commas(findings.requests_used)
-        + if findings.requests_used == 1 { " request".bytes } else { " requests".bytes }
       text
         == heading
           + lines(known, steps, steps.size)
@@ -30,12 +30,33 @@ pub spec fn tells(text: [u8], findings: Findings) -> Bool {
           + requests
           + ".\n".bytes
     }
-    :unconnected => "No connection.".bytes.is_prefix_of(text)
+    :unconnected => {
+      verdict = "No connection. Every record that either object leads to was read, with ".bytes
+        + requests
+        + ", and they hold no chain that their dates support.\n".bytes
+      verdict.is_prefix_of(text) and owns_up_to_skipped_links(text[verdict.size..], known)
+    }
     :out_of_requests => "Not settled. The allowance of ".bytes.is_prefix_of(text)
     :unreadable => "Not settled. Some records couldn't be read".bytes.is_prefix_of(text)
     :no_such_object(id) =>
       text == "The collection has no object ".bytes + id.key.bytes + ".\n".bytes
   }
+}
+
+// If any page that was read had a link skipped, it's a line that names one. Otherwise it's empty.
+pub spec fn owns_up_to_skipped_links(text: [u8], known: Dossier) -> Bool {
+  if text.size == 0 {
+    return every request, _ in known.answers { not had_a_link_skipped(known, request) }
+  }
+
+  opening = "Links with unknown relations were left out, such as one in ".bytes
+  any request, _ in known.answers {
+    had_a_link_skipped(known, request) and text == opening + source(request) + ".\n".bytes
+  }
+}
+
+spec fn had_a_link_skipped(known: Dossier, request: Request) -> Bool {
+  known.answers.get(request) is some(:page(page)) and page.skipped_links > 0
 }
 
 // The lines for the first `count` steps.
