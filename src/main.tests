@@ -189,3 +189,107 @@ test "a faulty link of a known relation, or a link with none, makes its page unr
     expect run.exit_code == 4 and run.stdout.contains("Couldn't read people/ada: it isn't a valid")
   })
 }
+
+// ## An object's first making
+
+// Returns the chain's sentences without their numbers or sources, or none if there's no connection.
+fn sentences_for(gallery: Gallery) -> List<Text>? {
+  run = vase_to_bowl(gallery)
+  if run.exit_code == 1 and run.stdout.starts_with("No connection.") { return none }
+  expect run.exit_code == 0
+  run.stdout.lines().filter_map(line => {
+    (sentence, some(_)) = line.cut_text(" [") else return none
+    Text(sentence[3..])
+  })
+}
+
+// Returns the sentences of a chain that goes by Ada to the Jug, and by these to Bram.
+fn by_way_of_the_jug(middle: [Text]) -> List<Text> {
+  var sentences: List<Text> = ["The Vase was made by Ada in 1790.", "Ada made the Jug in 1800."]
+  sentences.extend(middle)
+  sentences + ["Bram made the Bowl."]
+}
+
+test "an object isn't owned before it's made, unless its began says so" {
+  with_servers(() => {
+    var gallery = Gallery.new()
+    gallery.link("people/bram", "owned", "objects/jug", "1600-1610")
+    expect sentences_for(gallery) is none
+
+    gallery.add_members("objects/jug", "\"began\": {each(1590, -2147483648)}")
+    expect sentences_for(gallery)
+      == by_way_of_the_jug(["The Jug was owned by Bram from 1600 to 1610."])
+  })
+}
+
+test "an ownership is cut to the earliest making" {
+  with_servers(() => {
+    var gallery = Gallery.new()
+    gallery.link("people/bram", "owned", "objects/jug", "1790-1810")
+    expect sentences_for(gallery)
+      == by_way_of_the_jug(["The Jug was owned by Bram from 1800 to 1810."])
+
+    gallery.link("people/cleo", "made", "objects/jug", "1795-1797")
+    expect sentences_for(gallery)
+      == by_way_of_the_jug(["The Jug was owned by Bram from 1795 to 1810."])
+  })
+}
+
+test "an object meets nobody before it's made" {
+  with_servers(() => {
+    var gallery = Gallery.new()
+    gallery.link("objects/jug", "kept_in", "places/york", "1600-1850")
+    var stayed = copy gallery
+    gallery.link("people/bram", "lived_in", "places/york", "1760-1799")
+    expect sentences_for(gallery) is none
+
+    stayed.link("people/bram", "lived_in", "places/york", "1760-1800")
+    expect sentences_for(stayed) == by_way_of_the_jug([
+      "The Jug was kept in York from 1800 to 1850.",
+      "Bram lived in York from 1760 to 1800.",
+      "So the Jug and Bram were both there in 1800.",
+    ])
+  })
+}
+
+test "an undated owner or maker has to have lived to see the first making" {
+  with_servers(() => {
+    relation = each("owned", "made")
+    var gallery = Gallery.new()
+    gallery.link("people/bram", relation, "objects/jug")
+    var lived_on = copy gallery
+    gallery.add_members("people/bram", `"ended": 1799`)
+    expect sentences_for(gallery) is none
+
+    lived_on.add_members("people/bram", `"ended": 1800`)
+    expect sentences_for(lived_on) == by_way_of_the_jug(["The Jug was {relation} by Bram."])
+  })
+}
+
+test "an undated maker wasn't born after the first making" {
+  with_servers(() => {
+    var gallery = Gallery.new()
+    gallery.link("people/bram", "made", "objects/jug")
+    gallery.add_members("people/bram", `"began": 1801`)
+    expect sentences_for(gallery) is none
+  })
+}
+
+test "an earlier making that's listed elsewhere is taken at its word" {
+  with_servers(() => {
+    var gallery = Gallery.new()
+    making = `{"relation": "made", "to": "objects/jug", "years": {"first": 1798, "last": 1798}}`
+    gallery.add_entry("people/bram", making)
+    expect sentences_for(gallery) == by_way_of_the_jug(["The Jug was made by Bram in 1798."])
+  })
+}
+
+test "an object that ended before its first making is still read, and can't have been owned" {
+  with_servers(() => {
+    var gallery = Gallery.new()
+    gallery.link("people/ada", "owned", "objects/jug", "1690")
+    gallery.link("people/bram", "owned", "objects/jug")
+    gallery.add_members("objects/jug", `"ended": 1700`)
+    expect sentences_for(gallery) is none
+  })
+}
