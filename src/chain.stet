@@ -121,10 +121,8 @@ spec fn comes_from_its_source(known: Dossier, step: Step) -> Bool {
 // years are within both lifetimes, and within the link's years if it has any. If a making has none,
 // all that dates it is the object's beginning.
 spec fn is_possible(known: Dossier, step: Step) -> Bool {
-  existed(known, step.from, step.years.first)
-    and existed(known, step.from, step.years.last)
-    and existed(known, step.to, step.years.first)
-    and existed(known, step.to, step.years.last)
+  both_existed(known, step, step.years.first)
+    and both_existed(known, step, step.years.last)
     and if step.link.years is some(stated) {
       stated.first <= step.years.first and step.years.last <= stated.last
     } else {
@@ -136,25 +134,35 @@ spec fn is_possible(known: Dossier, step: Step) -> Bool {
 spec fn saw_it_begin(known: Dossier, step: Step) -> Bool {
   person = if step.from.kind is :person { step.from } else { step.to }
   object = if step.from.kind is :person { step.to } else { step.from }
-  known.answers.get(Request { id: object }) is some(:page(page))
-    and if page.began is some(year) and year > records.all_time.first {
-      existed(known, person, year)
+  every year: Year {
+    if year > records.all_time.first
+        and existed(known, object, step.link, year)
+        and not existed(known, object, step.link, year - 1) {
+      existed(known, person, step.link, year)
     }
+  }
 }
 
 // The step's years are cut no further than the link and the two lifetimes call for. Otherwise it
 // might say "made in 1720" where the record only says "between 1720 and 1722".
 pub spec fn has_all_its_years(known: Dossier, step: Step) -> Bool {
-  some(:page(from)) = known.answers.get(Request { id: step.from }) else return false
-  some(:page(to)) = known.answers.get(Request { id: step.to }) else return false
-  Years { first, last } = (step.link.years else records.all_time)
-  step.years.first == max(first, max(from.began else first, to.began else first))
-    and step.years.last == min(last, min(from.ended else last, to.ended else last))
+  stated = step.link.years else records.all_time
+  (step.years.first == stated.first or not both_existed(known, step, step.years.first - 1))
+    and (step.years.last == stated.last or not both_existed(known, step, step.years.last + 1))
 }
 
-spec fn existed(known: Dossier, id: Id, year: Year) -> Bool {
-  known.answers.get(Request { id }) is some(:page(page))
-    and (page.began else year) <= year <= (page.ended else year)
+spec fn both_existed(known: Dossier, step: Step, year: Int) -> Bool {
+  existed(known, step.from, step.link, year) and existed(known, step.to, step.link, year)
+}
+
+// An object with no `began` didn't exist before its first making. But a link that's a dated making
+// is taken at its word.
+spec fn existed(known: Dossier, id: Id, link: Link, year: Int) -> Bool {
+  some(:page(page)) = known.answers.get(Request { id }) else return false
+  year <= (page.ended else year) and match page.began {
+    some(began) => began <= year
+    none => (link.relation is :made and link.years is not none) or not page.was_made_after(year)
+  }
 }
 
 spec fn names_nobody_twice(start: Id, steps: [Step]) -> Bool {
@@ -193,11 +201,35 @@ pub proof fn strangers_never_meet(known: Dossier, start: Id, goal: Id, steps: [S
 spec fn was_there(known: Dossier, step: Step, year: Year) -> Bool {
   step.link.years is some(stated)
     and stated.first <= year <= stated.last
-    and existed(known, step.from, year)
-    and existed(known, step.to, year)
+    and both_existed(known, step, year)
 }
 
-// The other harm: no two people or objects in a chain are really one. Their records give different
+// Nothing is owned or kept before it's made. If an object's first page dates any making and has no
+// `began`, one of its makings had started by the first year of each such step.
+pub proof fn nothing_is_had_before_its_made(
+  known: Dossier,
+  start: Id,
+  goal: Id,
+  steps: [Step],
+  step: Step,
+  object: Id,
+) {
+  require is_true_to_records(known, start, goal, steps) and steps.has(step)
+  require step.link.relation is :owned | :kept_in
+  require object.kind is :object and (object == step.from or object == step.to)
+  claim known.answers.get(Request { id: object }) is some(:page(page))
+    and if page.began is some(began) {
+      began <= step.years.first
+    } else if any link in page.links { link.relation is :made and link.years is not none } {
+      any link in page.links {
+        link.relation is :made and link.years is some(made) and made.first <= step.years.first
+      }
+    } else {
+      true
+    }
+}
+
+// No two people or objects in a chain are really one. Their records give different
 // ids for themselves, and no id redirects to both. Stop 0 is the start, and stop n is after n
 // steps.
 pub proof fn nobody_passes_for_two(

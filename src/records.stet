@@ -108,6 +108,15 @@ pub fn Page.lifetime(self) -> Years {
   Years { first: @began else all_time.first, last: @ended else all_time.last }
 }
 
+// It's an object's page that dates some makings, and they all start after this year.
+pub spec fn Page.was_made_after(self, year: Int) -> Bool {
+  @id.kind is :object
+    and (any link in @links { link.relation is :made and link.years is not none })
+    and every link in @links {
+      if link.relation is :made and link.years is some(made) { year < made.first }
+    }
+}
+
 const most_ordinary_links = 50
 
 // Judges a record's size by its first page, taking the others to be as long.

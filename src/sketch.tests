@@ -3,7 +3,7 @@
 //     people/ada 1690-1750: made objects/jug 1720, belonged_to workshops/forge 1710-1730
 //     people/ada-f -> people/ada
 //
-// A second line for the same id is that record's next page.
+// A second line for the same id is that record's next page. A lifetime of ?-1750 has no `began`.
 import ./dossier { Answer, Dossier, Request }
 import ./records { Id, Link, Page, Relation, Year, Years }
 
@@ -15,6 +15,12 @@ pub fn years(text: Str) -> Years {
 }
 
 fn year(text: Str) -> Year { Year(text.to_int() else panic("bad year")) }
+
+fn lifetime(text: Str) -> (Year?, Year?) {
+  if text.strip_prefix("?-") is some(ended) { return (none, year(ended)) }
+  Years { first, last } = years(text)
+  (first, last)
+}
 
 fn link(text: Str) -> Link {
   words = text.words().list()
@@ -34,13 +40,13 @@ pub fn answers(text: Str) -> Map<Request, Answer> {
       continue
     }
 
-    lifetime = words.get(1).map(word => years(word))
+    (began, ended) = words.get(1).map(word => lifetime(word)) else (none, none)
     lines_seen.increment(own_id)
     sketched[Request { id: own_id, page: lines_seen[own_id] }] = :page(Page {
       id: own_id,
       name: own_id.key,
-      began: lifetime?.first,
-      ended: lifetime?.last,
+      began,
+      ended,
       pages: lines.count(other => other.cut(':').0.words().first() == words[0]),
       links: (links else "").split(',').filter(part => not part.is_blank()).map(part => link(part)),
     })

@@ -8,6 +8,7 @@ pub const things: List<Text> = [
   "people/dov", "workshops/forge", "workshops/mill", "places/town",
 ]
 
+const first_person = 3
 const first_venue = 7
 const last_year = 6
 const unknown_year = -1
@@ -17,7 +18,7 @@ data Span { first: Int, last: Int }
 
 // The record of `lister` has this link, to an id that's this many redirects away from `other`. The
 // other may not have it.
-data Fact { lister: Size, other: Size, relation: Text, span: Span?, redirects: Int }
+data Fact { lister: Size, other: Size, relation: Text, span: Span?, redirects: Int, page: Int }
 
 pub type World { lives: List<Span>, is_huge: List<Bool>, facts: List<Fact> }
 
@@ -30,7 +31,9 @@ pub fn World.random(edit rng: random.Rng) -> World {
   var world = World { lives: [], is_huge: [], facts: [] }
   for _ in things {
     whole = Span { first: 0, last: last_year }
-    world.lives.push(if rng.below(4) == 0 { random_span(edit rng) } else { whole })
+    var life = if rng.below(4) == 0 { random_span(edit rng) } else { whole }
+    if rng.below(2) == 0 { life.first = unknown_year }
+    world.lives.push(life)
     world.is_huge.push(rng.below(5) == 0)
   }
 
@@ -48,17 +51,33 @@ pub fn World.random(edit rng: random.Rng) -> World {
     for (lister, other) in [(a, b), (b, a)] {
       if rng.below(4) == 0 { continue }
       redirects = if rng.below(3) == 0 { 1 + rng.below(most_redirects) } else { 0 }
-      world.facts.push(Fact { lister, other, relation, span, redirects })
+      page = world.page_for_next_fact(edit rng, lister, relation)
+      world.facts.push(Fact { lister, other, relation, span, redirects, page })
     }
   }
 
   world
 }
 
+// A fact has a new page to itself, or goes on the first, as makings mostly do. A first page with
+// more than two could make its record huge.
+fn World.page_for_next_fact(self, edit rng: random.Rng, lister: Size, relation: Str) -> Int {
+  has_room = @facts.count(fact => fact.lister == lister and fact.page == 1) < 2
+  if has_room and rng.below(4) < (if relation == "made" { 3 } else { 1 }) {
+    1
+  } else {
+    @pages(lister) + 1
+  }
+}
+
+fn World.pages(self, thing: Size) -> Int {
+  1 + @facts.count(fact => fact.lister == thing and fact.page > 1)
+}
+
 // Returns the id that's this many redirects away from a record.
 pub fn old_id(name: Str, redirects: Int) -> Text { name + "-old".repeat(redirects) }
 
-// Returns the records in the form that sketch.tests reads, with each fact on a page of its own.
+// Returns the records in the form that sketch.tests reads.
 pub fn World.sketch(self) -> Text {
   var text = ""
   for i, name in things {
@@ -66,21 +85,31 @@ pub fn World.sketch(self) -> Text {
       text.add("{old_id(name, hops + 1)} -> {old_id(name, hops)}\n")
     }
 
-    head = "{name} {@lives[i].first}-{@lives[i].last}"
-    facts = @facts.filter(each => each.lister == i)
-    text.add(if @is_huge[i] { @crowded_page(i, head, facts.size + 1) } else { "{head}\n" })
-    for fact in facts {
-      dates = if fact.span is some(span) { "{span.first}-{span.last}" } else { "" }
-      text.add("{head}: {fact.relation} {old_id(things[fact.other], fact.redirects)} {dates}\n")
+    began = if @lives[i].first == unknown_year { "?" } else { "{@lives[i].first}" }
+    for page in 1..=@pages(i) {
+      var links =
+        @facts.filter(fact => fact.lister == i and fact.page == page).map(fact => fact.sketch())
+      if @is_huge[i] and page == 1 {
+        (bystander, crowd) = @crowd(i)
+        text.add("{bystander}\n")
+        links.extend(crowd)
+      }
+
+      text.add("{name} {began}-{@lives[i].last}: {links.join(", ")}\n")
     }
   }
 
   text
 }
 
-// Returns a first page with just enough links to make its record huge. They all go to a bystander,
-// who has no other link and stays for one year, and so can't be what joins two others.
-fn World.crowded_page(self, thing: Size, head: Str, pages: Int) -> Text {
+fn Fact.sketch(self) -> Text {
+  dates = if @span is some(span) { "{span.first}-{span.last}" } else { "" }
+  "{@relation} {old_id(things[@other], @redirects)} {dates}"
+}
+
+// Returns a bystander, and just enough links to them to make this record huge. They have no other
+// link and stay for one year, and so can't be what joins two others.
+fn World.crowd(self, thing: Size) -> (Text, List<Text>) {
   (relation, folder) = match things[thing].cut('/').0 {
     "objects" => ("owned", "people")
     "people" => ("owned", "objects")
@@ -89,8 +118,8 @@ fn World.crowded_page(self, thing: Size, head: Str, pages: Int) -> Text {
   }
 
   bystander = "{folder}/bystander{thing}"
-  links = List.filled(50 / pages + 1, "{relation} {bystander} {@lives[thing].first}")
-  "{head}: {links.join(", ")}\n{bystander}\n"
+  count = 50 / @pages(thing) + 1 - @facts.count(fact => fact.lister == thing and fact.page == 1)
+  (bystander, List.filled(count, "{relation} {bystander} {@lives[thing].last}"))
 }
 
 // Returns the positions in `things` of the records that either object leads to.
@@ -121,19 +150,35 @@ pub fn World.without(self, lost: Size) -> World {
 fn Span.has(self, year: Int) -> Bool { @first <= year <= @last }
 
 fn World.links(self, a: Size, b: Size, year: Int, needs_date: Bool) -> Bool {
-  @lives[a].has(year) and @lives[b].has(year) and @facts.any(fact => {
-    ((fact.lister == a and fact.other == b) or (fact.lister == b and fact.other == a))
-      and if fact.span is some(span) {
-        span.has(year)
-      } else {
-        not needs_date and (fact.relation != "made" or @saw_it_begin(max(a, b), min(a, b)))
-      }
-  })
+  @facts.any(
+    fact => fact.joins(a, b) and not (needs_date and fact.span is none) and @allows(fact, year)
+  )
 }
 
-fn World.saw_it_begin(self, person: Size, object: Size) -> Bool {
-  began = @lives[object].first
-  began == unknown_year or @lives[person].has(began)
+fn Fact.joins(self, a: Size, b: Size) -> Bool {
+  (@lister == a and @other == b) or (@lister == b and @other == a)
+}
+
+fn Fact.is_dated_making(self) -> Bool { @relation == "made" and @span is not none }
+
+fn World.allows(self, fact: Fact, year: Int) -> Bool {
+  (a, b) = (min(fact.lister, fact.other), max(fact.lister, fact.other))
+  @lives[a].has(year)
+    and @lives[b].has(year)
+    and (fact.is_dated_making() or year >= @began(a))
+    and if fact.span is some(span) {
+      span.has(year)
+    } else {
+      fact.relation != "made" or @began(a) == unknown_year or @lives[b].has(@began(a))
+    }
+}
+
+// For an object with no `began`, it's the first year that a making on its first page gives.
+fn World.began(self, thing: Size) -> Int {
+  if @lives[thing].first != unknown_year or thing >= first_person { return @lives[thing].first }
+  makings =
+    @facts.filter(fact => fact.lister == thing and fact.page == 1 and fact.is_dated_making())
+  makings.filter_map(fact => fact.span?.first).min() else unknown_year
 }
 
 // Returns 1 if these people or objects are linked directly, or 2 if they met somewhere.
@@ -249,18 +294,21 @@ pub fn World.states(self, sentence: Str, cited: Str) -> Bool {
     else => return false
   }
 
-  (record, some(page)) = cited.cut_text("?page=") else return false
-  listed = @facts.filter(each => things[each.lister] == record)
-  fact = listed.get((page.to_int() else return false) - 2) else return false
+  (record, page) = cited.cut_text("?page=")
   (a, b) = (thing_named(subject), thing_named(target))
-  only_that = World { ..self, facts: [fact] }
-  years = List
-    .filled_by(last_year + 1, year => Int(year))
-    .filter(year => only_that.links(a, b, year, false))
-  fact.relation == relation
-    and things[a].starts_with(if relation == "kept_in" { "objects/" } else { "people/" })
-    and not years.is_empty()
-    and if fact.span is none { dates.is_empty() } else { years_in(dates) == years }
+  listed = @facts.filter(each => things[each.lister] == record and "{each.page}" == (page else "1"))
+  things[a].starts_with(if relation == "kept_in" { "objects/" } else { "people/" })
+    and listed.any(fact => {
+      years = List.filled_by(last_year + 1, year => Int(year)).filter(year => @allows(fact, year))
+      fact.relation == relation
+        and fact.joins(a, b)
+        and not years.is_empty()
+        and if fact.span is none {
+          dates.is_empty()
+        } else {
+          not dates.is_empty() and years_in(dates) == years
+        }
+    })
 }
 
 // Whether "So ada and bram were both there in 3" is true of this venue, in each year that it gives.
