@@ -8,9 +8,6 @@
 - **Which of two records that disagree is right?** Neither is preferred. A step needs one record
   that states it, and names that record. So if a workshop has Ada there until 1745, she meets
   someone who came in 1740, even if her own record says that she left in 1710.
-- **Does `made` always mean the first making?** A dated one is taken at its word, as it may be later
-  work. So an object with no `began` can be "owned from 1600 to 1610" and "made in 1800" in one
-  chain. If it always means the first, an object's life should start there.
 - **Do the servers list each link at both ends?** They needn't. But someone who lists both objects
   is never found if nothing lists them, and the answer is then "No connection". The alternative is
   to require both ends, which would also let many more searches settle.
@@ -38,6 +35,8 @@
 10. A null in place of a missing value, or a relation that the program doesn't know, never costs me
     the rest of a page.
 11. I'm never told "No connection" when a link of a known relation couldn't be read.
+12. Nothing is owned or kept before the first making that its own record's first page gives, unless
+    its `began` says so.
 
 ## Other rules
 - A category is any record with many links, such as a city. It's huge if its first page's links
@@ -48,7 +47,10 @@
   only named by an undated link to a workshop or a place may give the years, so it's read after that
   end's other leads, and before a huge record's.
 - A link's years are cut down to both ends' lifetimes, and printed that way. If none are left, the
-  link isn't used. Lifetimes come from `began` and `ended` alone.
+  link isn't used. Lifetimes come from a record's first page alone, so a `began` on a later one
+  doesn't count.
+- A dated making sets an object's first year even if it can't be a step itself, as when its maker
+  had died or can't be read. If the object `ended` before that year, only a dated making can be used.
 - One shared year is enough for a meeting. An undated link to a workshop or a place shows none. An
   undated ownership is used if the two lifetimes overlap. So is an undated making, unless the maker
   was born after the object began.

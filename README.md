@@ -56,6 +56,12 @@ The collection answers `GET /objects/KEY` and `/places/KEY`, and the register `/
 - A long record's other pages are at `?page=2` and so on, in the same form.
 - An old id answers with an HTTP redirect to the new one, or with the record under its new `id`.
 
+## Limits
+- The records can't say whether a making was the first. So if an object has no `began`, the earliest
+  year of the dated makings on the first page of its own record counts as its `began`, for every
+  link but a dated making. Makings that are listed only elsewhere don't set that year, and later
+  work can be mistaken for the first making.
+
 ## What's proved and what's tested
 **Proved of a chain.** Each chain is also checked again before it's printed, and it's proved that
 the check never refuses one.
@@ -63,6 +69,8 @@ the check never refuses one.
 - No person or object appears twice, even through a redirect or a record served under an old id.
 - Each step's years are just those of its link in which both ends existed. If a making has no
   years, the maker was alive when the object began, where that's known.
+- Nothing is owned or kept before its `began`, or if it has none, before the earliest dated making
+  on its first page.
 - Two who meet at a workshop or a place were, by the records cited, both there in the same year.
 - The sentences give those steps' names, verbs, years and sources, in order, as src/wording.stet
   spells them out.

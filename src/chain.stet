@@ -39,14 +39,16 @@ fn is_stated(known: Dossier, step: Step) -> Bool {
 }
 
 fn fits_lifetimes(known: Dossier, step: Step) -> Bool {
+  proved require step.link.relation.joins(step.from.kind, step.to.kind)
+
   claim result == is_possible(known, step)
 
-  from = known.page(Request { id: step.from }) else return false
-  to = known.page(Request { id: step.to }) else return false
-  from.lifetime().covers(step.years)
-    and to.lifetime().covers(step.years)
+  from = known.page(Request { id: step.from })?.lifetime().for_link(step.link) else return false
+  to = known.page(Request { id: step.to })?.lifetime().for_link(step.link) else return false
+  from.covers(step.years)
+    and to.covers(step.years)
     and (step.link.years else records.all_time).covers(step.years)
-    and not step.link.has_late_maker(step.from.kind, from.lifetime(), to.lifetime())
+    and not step.link.has_late_maker(step.from.kind, from, to)
 }
 
 fn has_no_repeats(start: Id, steps: [Step]) -> Bool {
@@ -130,17 +132,14 @@ spec fn is_possible(known: Dossier, step: Step) -> Bool {
     }
 }
 
-// The person was alive in the year that the object began, if its record gives that year.
+// The object wasn't already there before the person was born, unless it has no known beginning.
 spec fn saw_it_begin(known: Dossier, step: Step) -> Bool {
   person = if step.from.kind is :person { step.from } else { step.to }
   object = if step.from.kind is :person { step.to } else { step.from }
-  every year: Year {
-    if year > records.all_time.first
-        and existed(known, object, step.link, year)
-        and not existed(known, object, step.link, year - 1) {
-      existed(known, person, step.link, year)
-    }
-  }
+  some(:page(page)) = known.answers.get(Request { id: person }) else return false
+  born = page.began else return true
+  existed(known, object, step.link, records.all_time.first)
+    or not existed(known, object, step.link, born - 1)
 }
 
 // The step's years are cut no further than the link and the two lifetimes call for. Otherwise it

@@ -81,12 +81,28 @@ pub fn Relation.joins(self, a: Kind, b: Kind) -> Bool {
 
 pub data Link { relation: Relation, to: Id, years: Years? }
 
+// Returns the year that the work started, if it's a dated making.
+fn Link.start_of_making(self) -> Year? {
+  if @relation is :made { @years?.first } else { none }
+}
+
 // An object outlives its maker, so lifetimes that overlap aren't enough for an undated making. The
 // maker has to have been born by the year that the object began, if that's known. `from` and `to`
 // are the two ends' lifetimes, in either order, and `from_kind` says which is which.
 pub fn Link.has_late_maker(self, from_kind: Kind, from: Years, to: Years) -> Bool {
   (maker, object) = if from_kind is :person { (from, to) } else { (to, from) }
   @relation is :made and @years is none and all_time.first < object.first < maker.first
+}
+
+// `stated` is from a record's `began` to its `ended`. Only an object with no `began` can have a
+// `first_making`, which may even be after it ended.
+pub data Lifetime { stated: Years = all_time, first_making: Year? = none }
+
+// Returns the years that one end's lifetime leaves for this link, if there are any. A dated making
+// is taken at its word, and for any other link the first making counts as `began`.
+pub fn Lifetime.for_link(self, link: Link) -> Years? {
+  if link.start_of_making() is not none { return @stated }
+  @stated.overlap(Years { ..all_time, first: @first_making else all_time.first })
 }
 
 pub type PageNumber = Int where 1 <= it
@@ -104,8 +120,19 @@ pub data Page {
   skipped_links: Size = 0,
 } where (began else all_time.first) <= (ended else all_time.last)
 
-pub fn Page.lifetime(self) -> Years {
-  Years { first: @began else all_time.first, last: @ended else all_time.last }
+// A record's lifetime is that of its first page.
+pub fn Page.lifetime(self) -> Lifetime {
+  stated = Years { first: @began else all_time.first, last: @ended else all_time.last }
+  Lifetime { stated, first_making: if @began is none { @first_making() } else { none } }
+}
+
+fn Page.first_making(self) -> Year? {
+  claim every year: Int {
+    @was_made_after(year) == (result is some(made) and year < made)
+  }
+
+  if @id.kind is not :object { return none }
+  @links.filter_map(link => link.start_of_making()).min()
 }
 
 // It's an object's page that dates some makings, and they all start after this year.

@@ -10,7 +10,7 @@ const ada = `
 test "a page is read" {
   page = parse_page(ada)
   expect "{page.id}" == "people/ada" and page.name == "Ada" and page.pages == 2
-  expect page.lifetime() == Years { first: 1690, last: 1750 }
+  expect page.lifetime().stated == Years { first: 1690, last: 1750 }
   expect page.links == [
     Link {
       relation: :made,
@@ -23,7 +23,7 @@ test "a page is read" {
 
 test "a record with no dates may have existed at any time" {
   page = parse_page(`{"id": "places/harwick", "name": "Harwick", "links": []}`)
-  expect page.lifetime() == all_time and page.pages == 1
+  expect page.lifetime().stated == all_time and page.pages == 1
 }
 
 test "a page that makes no sense is refused" {
@@ -151,8 +151,8 @@ test "a page gives all its links of known relations, and is refused only for a f
 
   page = parse_page(body)
   expect page.links == links and page.pages == (given.get("pages") else 1)
-  expect page.lifetime().first == (given.get("began") else Year.min_value())
-  expect page.lifetime().last == (given.get("ended") else Year.max_value())
+  expect page.lifetime().stated.first == (given.get("began") else Year.min_value())
+  expect page.lifetime().stated.last == (given.get("ended") else Year.max_value())
   expect page.is_huge() == (entries.size * page.pages > 50)
 }
 

@@ -3,14 +3,14 @@ part proofs/routes
 
 import ./chain { Step }
 import ./dossier { Dossier, Request }
-import ./records { Id, Link, Years }
+import ./records { Id, Lifetime, Link, Years }
 
 pub type NodeId = index of Graph.nodes
 
 // `undated` are the other ends of its links that can't show a meeting, for lack of years.
 pub data Node {
   id: Id,
-  lifetime: Years,
+  lifetime: Lifetime,
   is_huge: Bool,
   edges: List<Edge> = [],
   undated: List<NodeId> = [],
@@ -88,9 +88,11 @@ fn Graph.add_link(edit self, known: Dossier, near: NodeId, source: read Request,
   }
 
   far = @node_for(known, link.to) else return
-  lifetimes = @nodes[near].lifetime.overlap(@nodes[far].lifetime) else return
+  near_years = @nodes[near].lifetime.for_link(link) else return
+  far_years = @nodes[far].lifetime.for_link(link) else return
+  lifetimes = near_years.overlap(far_years) else return
   years = lifetimes.overlap(link.years else records.all_time) else return
-  if link.has_late_maker(source.id.kind, @nodes[near].lifetime, @nodes[far].lifetime) { return }
+  if link.has_late_maker(source.id.kind, near_years, far_years) { return }
   if link.years is none and link.relation.target.is_venue {
     @nodes[near].undated.push(far)
     return
@@ -145,7 +147,7 @@ fn Graph.node_for(edit self, known: Dossier, id: Id) -> NodeId? {
   end = try known.resolve(id)
   if not @by_id.has(end) {
     page = known.page(Request { id: end })
-    lifetime = page?.lifetime() else records.all_time
+    lifetime = page?.lifetime() else Lifetime {}
     @nodes.push(Node { id: end, lifetime, is_huge: page?.is_huge() else false })
     @by_id[end] = NodeId.at(@nodes, @nodes.size - 1)
   }
