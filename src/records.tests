@@ -151,6 +151,7 @@ test "a page gives all its links of known relations, and is refused only for a f
 
   page = parse_page(body)
   expect page.links == links and page.pages == (given.get("pages") else 1)
+  expect page.skipped_links == entries.size - links.size
   expect page.lifetime().stated.first == (given.get("began") else Year.min_value())
   expect page.lifetime().stated.last == (given.get("ended") else Year.max_value())
   expect page.is_huge() == (entries.size * page.pages > 50)
