@@ -1,23 +1,7 @@
 # Notes
 
 ## Open questions
-- **What do the two servers look like?** SPEC.md gives no API, so README.md defines one.
-- **May a workshop or a place appear twice?** SPEC.md only forbids that of a person or an object, so
-  it may. If Ada overlapped with Bram at a workshop, and Bram later with Cleo, the chain can pass
-  through Ada, Bram and Cleo. It never goes from Ada straight to Cleo.
-- **Which of two records that disagree is right?** Neither is preferred. A step needs one record
-  that states it, and names that record. So if a workshop has Ada there until 1745, she meets
-  someone who came in 1740, even if her own record says that she left in 1710.
-- **Do the servers list each link at both ends?** They needn't. But someone who lists both objects
-  is never found if nothing lists them, and the answer is then "No connection". The alternative is
-  to require both ends, which would also let many more searches settle.
-- **Can a long record change while it's read?** If a link is removed between two pages, another can
-  move back a page unseen, and "No connection" may be wrong. Only a version or a cursor would show
-  it.
-- **Is the `id` in a record always its newest?** That isn't assumed, or one person could pass for
-  two. So a record that's served under an old id only counts as a redirect, and isn't read until
-  it's been fetched under its own. That costs a request, and if its own id gives a 404, it's
-  missing.
+None.
 
 ## Rules that must always hold
 1. Every step comes from a record that was fetched, and names that record.
@@ -54,6 +38,10 @@
 - One shared year is enough for a meeting. An undated link to a workshop or a place shows none. An
   undated ownership is used if the two lifetimes overlap. So is an undated making, unless the maker
   was born after the object began.
+- A workshop or a place may appear twice. If Ada overlapped with Bram at a workshop, and Bram later
+  with Cleo, the chain can pass through Ada, Bram and Cleo. It never goes from Ada straight to Cleo.
+- One record that states a step is enough, even if another disagrees. So if a workshop has Ada there
+  until 1745, she meets someone who came in 1740, even if her own record says that she left in 1710.
 - Two makers or owners of one object needn't have met, and the chain doesn't say that they did.
 - Records that the dates seem to rule out are read last, but before "no connection" is said, since a
   link may be listed at only one end. So in a large museum, "not settled" is far likelier.
@@ -62,6 +50,9 @@
   is found, the first five such records are listed.
 - A relation is known only by its exact spelling, so a link with `Made` is skipped. A link that gives
   `relation` twice is a flaw, and so is `"links": null`, since `links` can't be left out.
+- A record that's served under an old id only counts as a redirect, and is fetched again under its
+  own, or one person could pass for two. That costs a request, and if its own id gives a 404, it's
+  missing.
 - Requests go one at a time, and each has 5 s. After no answer, or a 429, 502, 503 or 504, a page
   gets up to three tries, and Retry-After is respected. If the allowance runs out first, that's what
   is reported, and the page isn't listed as unreadable.

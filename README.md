@@ -61,6 +61,15 @@ The collection answers `GET /objects/KEY` and `/places/KEY`, and the register `/
   year of the dated makings on the first page of its own record counts as its `began`, for every
   link but a dated making. Makings that are listed only elsewhere don't set that year, and later
   work can be mistaken for the first making.
+- "No connection" is about the records that the two objects lead to, so there are links that it
+  can't see:
+  - A link may be listed at one end only. Someone who lists both objects is never found if nothing
+    that was read lists them.
+  - Records are taken not to change during a search. If a long record loses a link between two of
+    its pages, another can move back a page unseen.
+  - A record that's served under an old id is fetched again under its own. A link that only the copy
+    under the old id has isn't used.
+  - A link with an unknown relation is never followed, so nothing that only it leads to is read.
 
 ## What's proved and what's tested
 **Proved of a chain.** Each chain is also checked again before it's printed, and it's proved that
@@ -100,7 +109,9 @@ text for "not settled", they only cover the opening words.
   records: that a chain is the shortest in the records read, that huge records are postponed, and
   that a search ends with the verdict that's due.
 - On generated cases: that a small allowance changes no verdict except into "the allowance ran
-  out", and that a redirect is followed however its address is spelled.
+  out", and that a redirect is followed however its address is spelled. Also that a page gives all
+  its links of known relations despite nulls and unknown relations, that the skipped ones are
+  counted, and that a faulty link makes it unreadable.
 - By examples, with simulated failures, and by running the built program against real sockets:
   the addresses that are called, parsing the replies, retrying, when a server is given up on, the
   count of requests and the list of unread records that are printed, and wrong options or settings.
