@@ -68,6 +68,13 @@ test "an undated link is followed after the dated ones, and before a huge record
     == Set.of([Request { id: id("people/big0") }])
 }
 
+test "an undated link is left till last if its object ended before its first making" {
+  museum =
+    "objects/z: owned people/bram\nobjects/a ?-1800: made people/ada 1800, kept_in places/town"
+  expect chosen("{museum}\npeople/ada") == "town bram"
+  expect chosen("{museum.replace("?-1800", "?-1799")}\npeople/ada") == "bram"
+}
+
 test "someone who was there at another time is left till last" {
   museum = """
     objects/z

@@ -254,7 +254,10 @@ pub fn World.next_leads(self, end: Size, unread: Set<Int>) -> Set<Int> {
     if reached.has_any(unread) { return reached.intersection(unread) }
 
     undated = @facts.filter(fact => {
-      fact.span is none and max(fact.lister, fact.other) >= first_venue and reached.has(fact.lister)
+      fact.span is none
+        and max(fact.lister, fact.other) >= first_venue
+        and reached.has(fact.lister)
+        and @began(fact.lister) <= @lives[fact.lister].last
     })
 
     named = Set.of(undated.map(fact => Int(fact.other))).intersection(unread)
