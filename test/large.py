@@ -1,5 +1,6 @@
 #!/usr/bin/env python3
 # Runs the built command on museums that take thousands of requests. SCALE multiplies their size.
+import json
 import os
 import pathlib
 import random
@@ -67,3 +68,25 @@ assert code == 3 and len(museum.requests) == 3000 * scale, story
 
 code, story = run("a long chain", generations(400 * scale), 10**18)
 assert code == 0 and story.count("were both there") == 400 * scale - 1, story
+
+# One page of nearly 16 MiB, the most that's taken. A's earliest making is its last known link.
+museum = two_objects()
+museum.add("people/p", "P", ended=None)
+museum.link("people/p", "made", "objects/z")
+museum.link("people/p", "owned", "objects/a", 1, 200_000)
+years = [{"first": n, "last": n} for n in range(150_000, 1000, -1)]
+links = [{"relation": "made", "to": "people/q", "years": each} for each in years]
+links += [{"relation": "taught"}] * 160_000
+page = json.dumps({"id": "objects/a", "name": "A", "links": links})
+assert 15 << 20 < len(page) < 16 << 20, len(page)
+respond = museum.respond
+
+
+def respond_with_the_page(target):
+    status, headers, body = respond(target)
+    return status, headers, page if target.endswith("objects/a") else body
+
+
+museum.respond = respond_with_the_page
+code, story = run("the largest page", museum, 200)
+assert code == 0 and "A was owned by P from 1001 to 200000." in story, story
