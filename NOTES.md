@@ -34,7 +34,7 @@ None.
   link isn't used. Lifetimes come from a record's first page alone, so a `began` on a later one
   doesn't count.
 - A dated making sets an object's first year even if it can't be a step itself, as when its maker
-  had died or can't be read. If the object `ended` before that year, only a dated making can be used.
+  had died or can't be read. If the object `ended` before that year, only a dated making is used.
 - One shared year is enough for a meeting. An undated link to a workshop or a place shows none. An
   undated ownership is used if the two lifetimes overlap. So is an undated making, unless the maker
   was born after the object began.
@@ -48,8 +48,8 @@ None.
 - A record can't be read if it's missing, invalid or has a page over 16 MiB, or redirects in a
   circle, to another server or to another kind of record. The search goes on without it. If no chain
   is found, the first five such records are listed.
-- A relation is known only by its exact spelling, so a link with `Made` is skipped. A link that gives
-  `relation` twice is a flaw, and so is `"links": null`, since `links` can't be left out.
+- A relation is known only by its exact spelling, so a link with `Made` is skipped. A link that
+  gives `relation` twice is a flaw, and so is `"links": null`, since `links` can't be left out.
 - A record that's served under an old id only counts as a redirect, and is fetched again under its
   own, or one person could pass for two. That costs a request, and if its own id gives a 404, it's
   missing.

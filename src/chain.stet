@@ -228,9 +228,8 @@ pub proof fn nothing_is_had_before_its_made(
     }
 }
 
-// No two people or objects in a chain are really one. Their records give different
-// ids for themselves, and no id redirects to both. Stop 0 is the start, and stop n is after n
-// steps.
+// No two people or objects in a chain are really one. Their records give different ids for
+// themselves, and no id redirects to both. Stop 0 is the start, and stop n is after n steps.
 pub proof fn nobody_passes_for_two(
   known: Dossier,
   start: Id,
