@@ -21,6 +21,10 @@ None.
 11. I'm never told "No connection" when a link of a known relation couldn't be read.
 12. Nothing is owned or kept before the first making that its own record's first page gives, unless
     its `began` says so.
+13. I'm never told "This is the shortest chain." when the records read hold a shorter one, or the
+    servers hold a shorter one whose links are all listed alike at both ends.
+14. With the same servers and allowance, `--shortest` never loses me a chain, or gives me a longer
+    one than I'd get without it.
 
 ## Other rules
 - A category is any record with many links, such as a city. It's huge if its first page's links
@@ -47,7 +51,7 @@ None.
   link may be listed at only one end. So in a large museum, "not settled" is far likelier.
 - A record can't be read if it's missing, invalid or has a page over 16 MiB, or redirects in a
   circle, to another server or to another kind of record. The search goes on without it. If no chain
-  is found, the first five such records are listed.
+  is found, or `--shortest` says that some couldn't be read, the first five such records are listed.
 - A relation is known only by its exact spelling, so a link with `Made` is skipped. A link that
   gives `relation` twice is a flaw, and so is `"links": null`, since `links` can't be left out.
 - A record that's served under an old id only counts as a redirect, and is fetched again under its
@@ -60,3 +64,18 @@ None.
   tries, or it asks for a pause of over 10 s. A long record's remaining pages are then dropped, so
   the count of what couldn't be read may leave some of them out.
 - Two ids for the same object are reported as the same object, with exit code 0.
+
+## Other rules of `--shortest`
+- Until it has a chain, it makes the same requests as without the option. Then it only asks for what
+  could be part of a shorter chain whose links are listed alike at both ends. So it doesn't follow a
+  link that one end is known to leave out, though the chain that's shown may use one.
+- An id that couldn't be read, even for a 404 or a circle of redirects, might still be an old id for
+  any record of its kind. So the other end's leads are read, in case one of them is that record.
+- What could still help is an unread id or page that such a chain would come to first, from either
+  object. An id that no such chain names is left alone.
+- An id that both ends name is read first, if it would make the chain shorter. Otherwise it works
+  from the end that has fewer requests left to make, nearest first. A huge record's other pages wait
+  for that end's other leads, and for the other end's if those take at most 50 requests. What a huge
+  record lists waits for its pages.
+- It looks again after every request, for the first 256. After that it looks less often, so up to one
+  request in 256 may come after the chain was settled.
