@@ -86,6 +86,9 @@ fn Link.start_of_making(self) -> Year? {
   if @relation is :made { @years?.first } else { none }
 }
 
+// A link to a workshop or a place can't show a meeting without years, so it can't be a step.
+pub fn Link.lacks_years(self) -> Bool { @years is none and @relation.target.is_venue }
+
 // An object outlives its maker, so lifetimes that overlap aren't enough for an undated making. The
 // maker has to have been born by the year that the object began, if that's known. `from` and `to`
 // are the two ends' lifetimes, in either order, and `from_kind` says which is which.
@@ -103,6 +106,14 @@ pub data Lifetime { stated: Years = all_time, first_making: Year? = none }
 pub fn Lifetime.for_link(self, link: Link) -> Years? {
   if link.start_of_making() is not none { return @stated }
   @stated.overlap(Years { ..all_time, first: @first_making else all_time.first })
+}
+
+// Returns the years of this link in which both its ends existed, unless their lifetimes rule it
+// out. `from_kind` is the kind of record that has the lifetime `from`.
+pub fn Link.years_between(self, from_kind: Kind, from: Lifetime, to: Lifetime) -> Years? {
+  (from_years, to_years) = (try from.for_link(self), try to.for_link(self))
+  if @has_late_maker(from_kind, from_years, to_years) { return none }
+  (try from_years.overlap(to_years)).overlap(@years else all_time)
 }
 
 pub type PageNumber = Int where 1 <= it

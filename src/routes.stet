@@ -88,12 +88,9 @@ fn Graph.add_link(edit self, known: Dossier, near: NodeId, source: read Request,
   }
 
   far = @node_for(known, link.to) else return
-  near_years = @nodes[near].lifetime.for_link(link) else return
-  far_years = @nodes[far].lifetime.for_link(link) else return
-  lifetimes = near_years.overlap(far_years) else return
-  years = lifetimes.overlap(link.years else records.all_time) else return
-  if link.has_late_maker(source.id.kind, near_years, far_years) { return }
-  if link.years is none and link.relation.target.is_venue {
+  years =
+    link.years_between(source.id.kind, @nodes[near].lifetime, @nodes[far].lifetime) else return
+  if link.lacks_years() {
     @nodes[near].undated.push(far)
     return
   }
