@@ -1,7 +1,7 @@
 // Everything that the servers have answered so far, kept as they gave it.
 part proofs/dossier
 
-import ./records { Id, Page, PageNumber }
+import ./records { Id, Lifetime, Page, PageNumber }
 
 pub data Request { id: Id, page: PageNumber = 1 }
 
@@ -80,6 +80,11 @@ pub fn Dossier.page(self, request: Request) -> read Page? {
   page
 }
 
+// A record that hasn't been read might have existed at any time.
+pub fn Dossier.lifetime_of(self, id: Id) -> Lifetime {
+  @page(Request { id })?.lifetime() else Lifetime {}
+}
+
 pub spec fn Dossier.has_read(self, id: Id) -> Bool {
   @answers.get(Request { id }) is some(:page(_))
 }
@@ -131,6 +136,13 @@ pub fn Dossier.resolve(self, id: Id) -> Id? {
   none
 }
 
+// Returns the record that `id` stands for, if that has been read. Any other id might still turn out
+// to be an old one, for any record of its kind.
+pub fn Dossier.record_for(self, id: Id) -> Id? {
+  end = try @resolve(id)
+  if @page(Request { id: end }) is none { none } else { end }
+}
+
 pub spec fn Dossier.leads_to(self, id: Id, end: Id) -> Bool {
   @answers.get(Request { id: end }) is not some(:moved(_))
     and any hops in 0..=@answers.size { @after_redirects(id, hops) == end }
@@ -153,6 +165,18 @@ spec fn Dossier.after_redirects(self, id: Id, hops: Int) -> Id {
 }
 
 // ## What's left to read
+
+// Whether every page of this record has been read, so that it lists nothing else.
+pub fn Dossier.has_read_all_of(self, id: Id) -> Bool {
+  var number: PageNumber = 1, last: PageNumber = 1
+  while number <= last {
+    page = @page(Request { id, page: number }) else return false
+    last = max(last, page.pages)
+    number += 1
+  }
+
+  true
+}
 
 // Returns the first `count` pages of a record that haven't been asked for. A record may grow while
 // it's read, so any of its pages can say that there are more.

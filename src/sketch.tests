@@ -55,9 +55,14 @@ pub fn answers(text: Str) -> Map<Request, Answer> {
   sketched
 }
 
-// Returns a dossier in which all of these records have been fetched.
-pub fn fetched(text: Str) -> Dossier {
+// Returns a dossier in which all of these records have been fetched. `unasked` and `failed` list
+// the exceptions, as in "people/ada places/york?page=2".
+pub fn fetched(text: Str, unasked: Str = "", failed: Str = "") -> Dossier {
   var known = Dossier.new()
-  for request, answer in answers(text) { known.add(request, answer) }
+  for request, answer in answers(text) {
+    if unasked.words().has("{request}") { continue }
+    known.add(request, if failed.words().has("{request}") { :failed("") } else { answer })
+  }
+
   known
 }

@@ -1,0 +1,69 @@
+// What the records that have been read might list, once all their pages and ids are known.
+import ./dossier { Dossier }
+import ./records { Id, Kind, Lifetime, Link, Relation, Years }
+
+// A link of a record that's been read, whose other end isn't known. Either it's listed, to an id
+// that hasn't been read, or it stands for any link of its relation on a page that hasn't. Then it
+// has the widest years, and its `to` means nothing.
+//
+// `lifetime` is the record's, and `years` are the link's, cut down to that.
+pub data Opening { record: Id, lifetime: Lifetime, link: Link, is_listed: Bool, years: Years }
+
+pub fn Opening.leads_to(self) -> Kind {
+  relation = @link.relation
+  if @record.kind == relation.subject { relation.target } else { relation.subject }
+}
+
+// `other` is none if the link's id hasn't been read.
+data Entry { record: Id, relation: Relation, years: Years?, other: Id? }
+
+// The `partial` records have a page that's unread or unreadable.
+pub type Listings {
+  entries: Set<Entry> = Set(),
+  partial: Set<Id> = Set(),
+  pub readonly openings: List<Opening> = [],
+}
+
+pub fn Listings.of(known: Dossier) -> Listings {
+  var listings = Listings {}
+  for source, answer in known.answers {
+    :page(page) = answer else continue
+    lifetime = known.lifetime_of(source.id)
+    if source.page == 1 and not known.has_read_all_of(source.id) {
+      listings.add_unread_pages(source.id, lifetime)
+    }
+
+    for link in page.links { listings.add_link(known, source.id, lifetime, link) }
+  }
+
+  listings
+}
+
+fn Listings.add_unread_pages(edit self, record: Id, lifetime: Lifetime) {
+  @partial.add(record)
+  for relation in Relation.all {
+    if record.kind != relation.subject and record.kind != relation.target { continue }
+    link = Link { relation, to: record, years: records.all_time }
+    @add_opening(record, lifetime, link, is_listed: false)
+  }
+}
+
+fn Listings.add_link(edit self, known: Dossier, record: Id, lifetime: Lifetime, link: Link) {
+  other = known.record_for(link.to)
+  if other is none { @add_opening(record, lifetime, link, is_listed: true) }
+  @entries.add(Entry { record, relation: link.relation, years: link.years, other })
+}
+
+// Leaves out a link that couldn't be a step, whatever is at its other end.
+fn Listings.add_opening(edit self, record: Id, lifetime: Lifetime, link: Link, is_listed: Bool) {
+  if link.lacks_years() { return }
+  years = link.years_between(record.kind, lifetime, Lifetime {}) else return
+  @openings.push(Opening { record, lifetime, link, is_listed, years })
+}
+
+// Whether `record` has been read, and might have a link to `other` with this one's relation and
+// years.
+pub fn Listings.might_list(self, record: Id, link: Link, other: Id) -> Bool {
+  entry = Entry { record, relation: link.relation, years: link.years, other }
+  @partial.has(record) or @entries.has(entry) or @entries.has(Entry { ..entry, other: none })
+}
