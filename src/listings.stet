@@ -61,9 +61,13 @@ fn Listings.add_opening(edit self, record: Id, lifetime: Lifetime, link: Link, i
   @openings.push(Opening { record, lifetime, link, is_listed, years })
 }
 
+pub fn Listings.might_both_list(self, one: Id, link: Link, other: Id) -> Bool {
+  @might_list(one, link, other) and @might_list(other, link, one)
+}
+
 // Whether `record` has been read, and might have a link to `other` with this one's relation and
 // years.
-pub fn Listings.might_list(self, record: Id, link: Link, other: Id) -> Bool {
+fn Listings.might_list(self, record: Id, link: Link, other: Id) -> Bool {
   entry = Entry { record, relation: link.relation, years: link.years, other }
   @partial.has(record) or @entries.has(entry) or @entries.has(Entry { ..entry, other: none })
 }

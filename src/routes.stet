@@ -3,6 +3,7 @@ part proofs/routes
 
 import ./chain { Step }
 import ./dossier { Dossier, Request }
+import ./listings { Listings }
 import ./records { Id, Lifetime, Link, Years }
 
 pub type NodeId = index of Graph.nodes
@@ -154,6 +155,18 @@ fn Graph.node_for(edit self, known: Dossier, id: Id) -> NodeId? {
   node
 }
 
+// Keeps the edges between records that have been read, unless either is known not to list the link.
+pub fn Graph.listed_at_both_ends(self, listed: Listings) -> Graph {
+  nodes = @nodes.map(node => Node {
+    ..node,
+    edges: node.edges.filter(
+      edge => listed.might_both_list(node.id, edge.link, @nodes[edge.to].id)
+    ),
+  })
+
+  Graph { nodes, by_id: @by_id }
+}
+
 fn Graph.step_along(self, from: Id, edge: Edge) -> Step {
   Step { from, to: @nodes[edge.to].id, years: edge.years, source: edge.source, link: edge.link }
 }
@@ -257,7 +270,7 @@ pub fn Graph.walk(self, known: Dossier, start: Id, postpones: Bool) -> List<Visi
 }
 
 // Returns the years that a link out of this visit has to overlap.
-fn Graph.stay_of(self, visit: Visit) -> Years {
+pub fn Graph.stay_of(self, visit: Visit) -> Years {
   @stay(visit.node, visit.arrival?.edge.years else records.all_time)
 }
 

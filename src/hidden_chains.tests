@@ -1,0 +1,121 @@
+// A slow model of the shortest chain that a dossier could turn out to hold, if every link of it is
+// listed alike at both ends. It tries every link between every two records, a year at a time, and
+// calls none of the program's code. It's for the years of small_worlds.tests.
+import ./dossier { Answer, Request }
+import ./records { Id, Kind, Page, Relation, Years }
+
+const last_year = 6
+
+// `other` is none if the link's id hasn't been read.
+data Listed { relation: Relation, years: Years?, other: Id? }
+
+// One with no `page` stands for all the unread records of its kind.
+data Record { kind: Kind, page: Page? = none, is_whole: Bool = false, links: List<Listed> = [] }
+
+fn record_read_for(answers: Map<Request, Answer>, id: Id) -> Id? {
+  var current = id
+  for _ in 0..=answers.size {
+    match answers.get(Request { id: current }) {
+      some(:page(_)) => return current
+      some(:moved(next)) => current = next
+      else => return none
+    }
+  }
+
+  none
+}
+
+fn records_in(answers: Map<Request, Answer>) -> List<Record> {
+  var found = Kind.all.map(kind => Record { kind })
+  for request, answer in answers {
+    :page(first) = answer else continue
+    if request.page > 1 { continue }
+
+    var links = Set<Listed>(), pages_read = 0
+    for number in 1..=first.pages {
+      some(:page(page)) = answers.get(Request { id: first.id, page: number }) else continue
+      pages_read += 1
+      for link in page.links {
+        other = record_read_for(answers, link.to)
+        links.add(Listed { relation: link.relation, years: link.years, other })
+      }
+    }
+
+    is_whole = pages_read == first.pages
+    found.push(Record { kind: first.id.kind, page: first, is_whole, links: links.keys() })
+  }
+
+  found
+}
+
+fn Record.might_list(self, relation: Relation, years: Years?, other: Record) -> Bool {
+  not @is_whole or @links.any(link => {
+    link.relation == relation
+      and link.years == years
+      and (link.other is none or link.other == other.page?.id)
+  })
+}
+
+fn Record.began(self, is_dated_making: Bool) -> Int? {
+  page = try @page
+  if page.began is some(began) { return Int(began) }
+  if is_dated_making or @kind is not :object { return none }
+  page.links
+    .filter(link => link.relation is :made)
+    .filter_map(link => link.years)
+    .map(years => Int(years.first))
+    .min()
+}
+
+fn Record.existed(self, year: Int, is_dated_making: Bool) -> Bool {
+  (@began(is_dated_making) else year) <= year and year <= (@page?.ended else last_year)
+}
+
+// Returns the years in which some link might join a subject to a target.
+fn years_linked(subject: Record, target: Record) -> Set<Int> {
+  var linked = Set<Int>()
+  for relation in Relation.all {
+    if relation.subject != subject.kind or relation.target != target.kind { continue }
+    var choices = (subject.links + target.links).map(link => link.years)
+    choices.push(Years { first: 0, last: last_year })
+    for years in Set.of(choices) {
+      if not subject.might_list(relation, years, target) { continue }
+      if not target.might_list(relation, years, subject) { continue }
+      if years is none and target.kind.is_venue { continue }
+      if years is none and relation is :made and target.began(false) is some(began) {
+        if began < (subject.began(false) else began) { continue }
+      }
+
+      is_dated_making = relation is :made and years is not none
+      for year in (years?.first else 0)..=(years?.last else last_year) {
+        if subject.existed(year, is_dated_making) and target.existed(year, is_dated_making) {
+          linked.add(year)
+        }
+      }
+    }
+  }
+
+  linked
+}
+
+// Whether there might be a chain of fewer steps than `length`. Both objects have been read.
+pub fn might_be_shorter(answers: Map<Request, Answer>, start: Id, goal: Id, length: Int) -> Bool {
+  all = records_in(answers)
+  linked = all.map(one => all.map(other => years_linked(one, other)))
+  position = all.find_where(record => record.page?.id == start) else panic("it hasn't been read")
+
+  // Where a chain may be, and for a venue, in which year.
+  var reached = Set.of([(Int(position), 0)])
+  for _ in 1..length {
+    for (here, arrived) in reached.keys() {
+      for next, record in all {
+        for year in linked[here][next].union(linked[next][here]) {
+          if all[here].kind.is_venue and year != arrived { continue }
+          reached.add((next, if record.kind.is_venue { year } else { 0 }))
+        }
+      }
+    }
+  }
+
+  reached.any(place => all[place.0].page?.id == goal)
+}

@@ -1,0 +1,133 @@
+// Whether what hasn't been read could hold a shorter chain, with each link listed at both its ends.
+//
+// Such a chain would follow known links from each object, as far as an opening. So it could exist
+// just if an opening on one side could be joined to one on the other, in few enough steps.
+import ./dossier { Dossier }
+import ./listings { Listings, Opening }
+import ./records { Id, Kind, Relation, Years }
+import ./routes { Graph }
+
+// A shorter chain might leave what's known at `record`, which is this many steps from one of the
+// two objects. It would go to the unread id `named`, or if that's none, by a page that hasn't been
+// read.
+pub data Doubt { record: Id, named: Id?, steps: Int }
+
+// Each object's side has doubts just if the other's does. If there are none, the chain is settled.
+pub data Doubts { from_start: List<Doubt>, from_goal: List<Doubt> }
+
+// `length` is the fewest steps of a chain in the records that have been read.
+pub fn doubts(known: Dossier, graph: Graph, start: Id, goal: Id, length: Int) -> Doubts {
+  listed = Listings.of(known)
+  two_ended = graph.listed_at_both_ends(listed)
+  near = Side.of(known, two_ended, listed, start)
+  far = Side.of(known, two_ended, listed, goal)
+  Doubts { from_start: near.doubts(far, length), from_goal: far.doubts(near, length) }
+}
+
+// ## One object's side
+
+// A chain can get to a record in this many steps, and leave by a link that overlaps these years.
+data Stay { steps: Int, years: Years }
+
+// An opening, and the fewest steps after which a chain could take it.
+data Exit { opening: read Opening, steps: Int }
+
+type Side { stays: Map<Id, List<Stay>>, exits: List<Exit> }
+
+fn Side.of(known: Dossier, graph: Graph, listed: Listings, object: Id) -> Side {
+  from listed
+
+  var stays = Map<Id, List<Stay>>()
+  for visit in graph.walk(known, object, postpones: false) {
+    stay = Stay { steps: visit.steps, years: graph.stay_of(visit) }
+    stays.get_or_insert(graph.nodes[visit.node].id, []).push(stay)
+  }
+
+  var exits = List<Exit>()
+  for opening in listed.openings {
+    steps = steps_to(stays, opening.record, opening.years) else continue
+    exits.push(Exit { opening, steps })
+  }
+
+  Side { stays, exits }
+}
+
+// Returns the fewest steps after which a chain could leave `record` by a link with these years.
+fn steps_to(stays: Map<Id, List<Stay>>, record: Id, years: Years) -> Int? {
+  var fewest: Int? = none
+  for stay in try stays.get(record) {
+    if stay.years.overlap(years) is not none { fewest = min(stay.steps, fewest else stay.steps) }
+  }
+
+  fewest
+}
+
+// Returns the exits that could be joined to one of the other side's, in fewer steps than `length`.
+fn Side.doubts(self, other: Side, length: Int) -> List<Doubt> {
+  // A city may give each side thousands of exits, so those that only differ in their years are
+  // ruled out together.
+  groups = other.exits.group_by(exit => exit.shape())
+  var found = List<Doubt>()
+  for exit in @exits {
+    could_be_joined = groups.any((shape, group) => {
+      fewest_steps_in_any_years(exit.shape(), shape) < length
+        and group.any(far_exit => @could_join(exit, other, far_exit, length))
+    })
+
+    if could_be_joined { found.push(exit.doubt()) }
+  }
+
+  found
+}
+
+fn Exit.doubt(self) -> Doubt {
+  named: Id? = if @opening.is_listed { @opening.link.to } else { none }
+  Doubt { record: @opening.record, named, steps: @steps }
+}
+
+// ## Joining two exits
+
+// All about an exit that doesn't depend on years.
+data Shape { steps: Int, relation: Relation, leads_to: Kind }
+
+fn Exit.shape(self) -> Shape {
+  Shape { steps: @steps, relation: @opening.link.relation, leads_to: @opening.leads_to() }
+}
+
+fn fewest_steps_in_any_years(near: Shape, far: Shape) -> Int {
+  between = if near.faces(far) { 1 } else { steps_across(near.leads_to, far.leads_to, true) }
+  near.steps + between + far.steps
+}
+
+// Whether the two could be the same link, seen from its two ends.
+fn Shape.faces(self, other: Shape) -> Bool {
+  @relation == other.relation and @leads_to != other.leads_to
+}
+
+fn Side.could_join(self, exit: Exit, other: Side, far_exit: Exit, length: Int) -> Bool {
+  (near, far) = (exit.opening, far_exit.opening)
+  share_a_year = near.years.overlap(far.years) is not none
+  between = steps_across(near.leads_to(), far.leads_to(), share_a_year)
+  if exit.steps + between + far_exit.steps < length { return true }
+
+  if not exit.shape().faces(far_exit.shape()) { return false }
+  years = years_as_one_link(near, far) else return false
+  before = steps_to(@stays, near.record, years) else return false
+  after = steps_to(other.stays, far.record, years) else return false
+  before + 1 + after < length
+}
+
+// Returns the fewest steps that take in two links, to unread records of these kinds. Those may be
+// one record, or else may list each other. If they can't, a person could join them.
+fn steps_across(one: Kind, other: Kind, links_share_a_year: Bool) -> Int {
+  if one == other and (links_share_a_year or not one.is_venue) { return 2 }
+  if Relation.all.any(relation => relation.joins(one, other)) { 3 } else { 4 }
+}
+
+// Two openings that face each other may be one link, if each end lists the other under an old id or
+// on a page that hasn't been read. Returns the years that it would have as a step.
+fn years_as_one_link(near: Opening, far: Opening) -> Years? {
+  if near.is_listed and far.is_listed and near.link.years != far.link.years { return none }
+  link = if near.is_listed { near.link } else { far.link }
+  link.years_between(near.record.kind, near.lifetime, far.lifetime)
+}
