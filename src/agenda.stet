@@ -1,0 +1,101 @@
+// Chooses what to ask for once there's a chain. Clearing up either object's doubts is enough to
+// settle it, so it works from the one where that looks cheaper.
+import ./dossier { Dossier, Request }
+import ./records { Id }
+import ./shortcuts { Doubt, Doubts }
+
+// This many requests at one end are worth making before paging through a huge record at the other.
+const few_requests = 50
+
+// Returns up to `count` requests that could help to find a chain of fewer steps than `length`, or
+// to rule one out. It returns none only if all that's in doubt has been asked for.
+pub fn choose(known: Dossier, doubts: Doubts, length: Int, count: Size) -> Set<Request> {
+  shared = shared_leads(known, doubts, length)
+  if not shared.is_empty() { return Set.of(shared.first_items(count)) }
+
+  one = Agenda.of(known, doubts.from_start, count)
+  other = Agenda.of(known, doubts.from_goal, count)
+  (cheaper, dearer) = if other.cost() < one.cost() { (other, one) } else { (one, other) }
+  if cheaper.ready.cost > 0 { return cheaper.ready.requests }
+  if 0 < dearer.ready.cost <= few_requests { return dearer.ready.requests }
+  if cheaper.paging.cost > 0 { return cheaper.paging.requests }
+  if dearer.ready.cost > 0 { dearer.ready.requests } else { dearer.paging.requests }
+}
+
+// Returns the unread ids that may well make a shorter chain, as both ends name them. Those that
+// would make the shortest come first.
+fn shared_leads(known: Dossier, doubts: Doubts, length: Int) -> List<Request> {
+  from_goal = steps_to_ids(known, doubts.from_goal)
+  var lengths = List<(Request, Int)>()
+  for request, steps in steps_to_ids(known, doubts.from_start) {
+    rest = from_goal.get(request) else continue
+    if steps + rest < length { lengths.push((request, steps + rest)) }
+  }
+
+  lengths.sorted_by(each => each.1).map(each => each.0)
+}
+
+fn steps_to_ids(known: Dossier, doubts: [Doubt]) -> Map<Request, Int> {
+  var fewest = Map<Request, Int>()
+  for doubt in doubts {
+    named = doubt.named else continue
+    request = request_for(known, named) else continue
+    steps = doubt.steps + 1
+    fewest[request] = min(steps, fewest.get(request) else steps)
+  }
+
+  fewest
+}
+
+// Returns none if it's been asked for, and couldn't be read.
+fn request_for(known: Dossier, named: Id) -> Request? {
+  end = try known.resolve(named)
+  if known.has_asked_for(end) { none } else { Request { id: end } }
+}
+
+// ## One object's side
+
+// `requests` are the first few of some, and `cost` is how many there are in all. Records may claim
+// any number of pages, so that needn't fit in an Int.
+data Work { requests: Set<Request> = Set(), cost: i128 = 0 }
+
+fn Work.add(edit self, requests: [Request], cost: Int, count: Size) {
+  @cost += cost
+  for request in requests {
+    if @requests.size < count { @requests.add(request) }
+  }
+}
+
+// `paging` is for huge records' other pages. The ids that those records list are `waiting` until
+// they've been paged through, since any page may name someone whom the other end does too.
+data Agenda { ready: Work = Work {}, paging: Work = Work {}, waiting: Size = 0 }
+
+fn Agenda.cost(self) -> i128 { @ready.cost + @paging.cost + @waiting }
+
+fn Agenda.of(known: Dossier, doubts: [Doubt], count: Size) -> Agenda {
+  var agenda = Agenda {}, seen = Set<Id>(), being_paged = Set<Id>()
+  for doubt in doubts.sorted_by(each => (each.steps, each.named is not none)) {
+    if doubt.named is some(named) {
+      request = request_for(known, named) else continue
+      if not seen.add(request.id) { continue }
+      if being_paged.has(doubt.record) {
+        agenda.waiting += 1
+      } else {
+        agenda.ready.add([request], 1, count)
+      }
+    } else if seen.add(doubt.record) {
+      pages = known.unread_pages(doubt.record, count)
+      next = pages.first() else continue
+      first = known.page(Request { id: doubt.record }) else panic("a doubt's record has been read")
+      cost = max(first.pages - next.page + 1, pages.size)
+      if first.is_huge() {
+        being_paged.add(doubt.record)
+        agenda.paging.add(pages, cost, count)
+      } else {
+        agenda.ready.add(pages, cost, count)
+      }
+    }
+  }
+
+  agenda
+}
