@@ -1,5 +1,6 @@
 // Reads records outward from two objects until they're joined, or there's a reason to stop.
 import web
+import ./agenda
 import ./chain { Step }
 import ./dossier { Dossier, Request }
 import ./fetcher { Fetcher, RequestCount }
@@ -7,6 +8,7 @@ import ./leads
 import ./records { Id }
 import ./routes { Graph }
 import ./servers { Servers }
+import ./shortcuts
 
 // `start` and `goal` are the two objects' ids after any redirects.
 pub type Outcome =
@@ -16,13 +18,28 @@ pub type Outcome =
   | unreadable  // There's nothing useful left to ask for, but the dossier has gaps.
   | no_such_object(Id)
 
-pub data Findings { outcome: Outcome, known: Dossier, requests_used: RequestCount }
+// How the search for a shorter chain ended.
+pub type Certainty = settled | out_of_requests | unreadable
+
+// There's only a `certainty` if the shortest chain was asked for, and one with steps was found.
+pub data Findings {
+  outcome: Outcome,
+  known: Dossier,
+  requests_used: RequestCount,
+  certainty: Certainty? = none,
+}
 
 // Each round reads more as the dossier grows, so that a long search isn't spent on planning. At
 // most one request in this many is then made after the one that completed the chain.
 const answers_per_extra_request = 16
 
-pub fn connect(take servers: Servers, first: Id, second: Id, allowance: RequestCount) -> Findings {
+pub fn connect(
+  take servers: Servers,
+  first: Id,
+  second: Id,
+  allowance: RequestCount,
+  wants_shortest: Bool = false,
+) -> Findings {
   proved require first.kind is :object and second.kind is :object
 
   claim is_justified(result.outcome, result.known, first, second)
@@ -49,6 +66,12 @@ pub fn connect(take servers: Servers, first: Id, second: Id, allowance: RequestC
 
     requests = match next_move(known, first, second, is_firsts_turn) {
       :ask(requests) => requests
+      :stop(:connected(start, goal, steps)) if wants_shortest and not steps.is_empty() => {
+        (shortest, certainty) = shorten(edit known, edit fetcher, start, goal)
+        outcome = Outcome.connected(start, goal, shortest)
+        requests_used = allowance - fetcher.requests_left
+        return Findings { outcome, known, requests_used, certainty }
+      }
       :stop(outcome) => {
         return Findings { outcome, known, requests_used: allowance - fetcher.requests_left }
       }
@@ -120,6 +143,53 @@ fn move_for_unread_end(known: Dossier, given: Id, end: Id) -> Move? {
     :moved(_) | :failed(_) | :abandoned => :stop(:unreadable)
   }
 }
+
+// ## Going on for the shortest chain
+
+// Any answer may settle a chain, so it plans again after every request. Only a long search makes
+// several at a time, one more for each time that it has made this many.
+const requests_per_extra_request = 256
+
+// Reads on from a dossier that holds a chain, until that's settled or it can't go on.
+fn shorten(
+  edit known: Dossier,
+  edit fetcher: Fetcher,
+  start: Id,
+  goal: Id,
+) -> (List<Step>, Certainty) {
+  left_at_first = fetcher.requests_left
+  loop {
+    (steps, helpful) = plan(known, start, goal)
+    requests = helpful else return (steps, :settled)
+    if requests.is_empty() { return (steps, :unreadable) }
+    if fetcher.requests_left == 0 { return (steps, :out_of_requests) }
+
+    // A round is measured in requests, as those for a server that's been given up on cost none.
+    round_size = 1 + (left_at_first - fetcher.requests_left) / requests_per_extra_request
+    left_after_round = max(fetcher.requests_left - round_size, 0)
+    for request in requests {
+      if fetcher.requests_left <= left_after_round { break }
+      answer = fetcher.fetch(request) else break
+      known.add(request, answer)
+    }
+  }
+}
+
+// Returns the shortest chain so far, and unless it's settled, what could still help.
+fn plan(known: Dossier, start: Id, goal: Id) -> (List<Step>, Set<Request>?) {
+  graph = Graph.of(known)
+  steps = graph.shortest_chain(known, start, goal) else panic("reading more never loses a chain")
+  if not chain.holds(known, start, goal, steps) { panic("the walk proposed a false chain") }
+
+  doubts = shortcuts.doubts(known, graph, start, goal, steps.size)
+  if doubts.from_start.is_empty() { return (steps, none) }
+
+  count = 1 + known.answers.size / answers_per_extra_request
+  requests = agenda.choose(known, doubts, steps.size, count)
+  (steps, requests)
+}
+
+// ## What the verdicts mean
 
 // What each verdict tells a visitor has to be so.
 spec fn is_justified(outcome: Outcome, known: Dossier, first: Id, second: Id) -> Bool {

@@ -1,8 +1,10 @@
 import random
 import ./dossier { Answer }
 import ./fake_museum { FakeMuseum }
+import ./hidden_chains
 import ./sketch { answers, id }
 import ./small_worlds { World, most_redirects, old_id, things }
+import ./tangles
 
 // Searches from objects/a to objects/z. Returns the findings, and what the servers were asked for.
 fn explore(
@@ -11,10 +13,13 @@ fn explore(
   first: Str = "objects/a",
   second: Str = "objects/z",
   hides_redirects: Bool = false,
+  wants_shortest: Bool = false,
 ) -> (Findings, List<Text>) {
   var http = FakeMuseum { answers: museum, hides_redirects }
   servers = Servers.at(fake_museum.address, fake_museum.address)
-  findings = with web.Http = edit http { connect(servers, id(first), id(second), allowance) }
+  findings = with web.Http = edit http {
+    connect(servers, id(first), id(second), allowance, wants_shortest)
+  }
 
   expect http.asked.size == findings.requests_used and Set.of(http.asked).size == http.asked.size
   (findings, http.asked)
@@ -286,4 +291,123 @@ test "the random museums have chains through huge records, and through redirects
   }
 
   expect through_huge >= 3 and through_redirects >= 3
+}
+
+// ## The shortest chain
+
+// The first chain is by Ada and Bram. A shorter one would need Cleo, whom only A names.
+const long_way_round = """
+  objects/a: made people/ada, owned people/cleo
+  objects/z: made people/bram, owned people/dov
+  people/ada: made objects/a, belonged_to workshops/forge 1700
+  people/bram: made objects/z, belonged_to workshops/forge 1700
+  people/cleo: owned objects/a, lived_in places/york 1700
+  people/dov: owned objects/z
+  workshops/forge
+  """
+
+test "a page whose tries are cut short by the allowance could still help" {
+  var http = FakeMuseum { answers: answers(long_way_round), busy_at: Set.of([5, 6]) }
+  servers = Servers.at(fake_museum.address, fake_museum.address)
+  findings = with web.Http = edit http {
+    connect(servers, id("objects/a"), id("objects/z"), 7, wants_shortest: true)
+  }
+
+  expect findings.certainty == :out_of_requests and findings.known.gaps().is_empty()
+}
+
+// Planning again for each of these would run past the test's time limit.
+test "the leads on a server that's been given up on are soon got through" {
+  crowd = List.filled_by(5000, i => "owned people/p{i}").join(", ")
+  museum = long_way_round
+    .replace("people/cleo\n", "people/cleo, {crowd}\n")
+    .replace("people/dov\n", "people/dov, {crowd.replace("/p", "/q")}\n")
+  var known = sketch.fetched(museum)
+  var fetcher = Fetcher.new(Servers.at(fake_museum.address, fake_museum.address), 200)
+  (steps, certainty) = with web.Http = web.FakeHttp {
+    replies: [web.reply(429, "", [("retry-after", "3600")])],
+  } {
+    shorten(edit known, edit fetcher, id("objects/a"), id("objects/z"))
+  }
+
+  expect steps.size == 4 and certainty == :unreadable and fetcher.requests_left == 199
+}
+
+// Up to three of its pages or ids can't be read.
+fn damaged(take museum: Map<Request, Answer>, edit rng: random.Rng) -> Map<Request, Answer> {
+  for _ in 0..rng.below(4) {
+    museum[museum.keys()[rng.below(museum.size)]] = [Answer.missing, :failed("")][rng.below(2)]
+  }
+
+  museum
+}
+
+fn random_museum(edit rng: random.Rng) -> Map<Request, Answer> {
+  answers(
+    if rng.below(4) == 0 { World.random(edit rng).sketch() } else { tangles.sketch(edit rng) }
+  )
+}
+
+test "asking for the shortest chain only adds to a search that found one" (seed: u64) {
+  var rng = random.new(seed)
+  for _ in 0..5 {
+    museum = damaged(random_museum(edit rng), edit rng)
+    allowance = rng.below(60)
+    (plain, asked_plainly) = explore(museum, allowance)
+    (findings, asked) = explore(museum, allowance, wants_shortest: true)
+    expect plain.certainty is none and asked.first_items(asked_plainly.size) == asked_plainly
+    if plain.outcome is :connected(_, _, first_found) {
+      expect findings.outcome is :connected(_, _, steps) and steps.size <= first_found.size
+      expect findings.certainty is not none and asked.size <= allowance
+    } else {
+      expect findings.outcome == plain.outcome and findings.certainty is none
+      expect asked == asked_plainly
+    }
+  }
+}
+
+test "the servers hold nothing shorter than a settled chain, that both ends list" (seed: u64) {
+  var rng = random.new(seed)
+  for _ in 0..5 {
+    whole = random_museum(edit rng)
+    museum = damaged(whole, edit rng)
+    (findings, _) = explore(museum, hides_redirects: rng.below(2) == 0, wants_shortest: true)
+    :connected(start, goal, steps) = findings.outcome else continue
+    match findings.certainty {
+      some(:settled) => expect not hidden_chains.might_be_shorter(whole, start, goal, steps.size)
+      else => expect findings.certainty == :unreadable and not findings.known.gaps().is_empty()
+    }
+  }
+}
+
+test "it goes on just until the model calls the chain settled, or it can't" (seed: u64) {
+  var rng = random.new(seed)
+  museum = damaged(random_museum(edit rng), edit rng)
+  (plain, _) = explore(museum)
+  if plain.outcome is not :connected(..) { return }
+
+  (last, _) = explore(museum, wants_shortest: true)
+  for allowance in plain.requests_used..=last.requests_used {
+    (findings, _) = explore(museum, allowance, wants_shortest: true)
+    :connected(start, goal, steps) = findings.outcome else panic("the chain was lost")
+    is_settled = not hidden_chains.might_be_shorter(findings.known.answers, start, goal, steps.size)
+    expect (findings.certainty == :settled) == is_settled
+    expect (findings.certainty == :out_of_requests) == (allowance < last.requests_used)
+  }
+}
+
+test "the random museums have chains that get shorter, and some that can't be settled" {
+  var rng = random.new(1), shortened = 0, unsettled = 0
+  for _ in 0..100 {
+    museum = damaged(random_museum(edit rng), edit rng)
+    :connected(_, _, first_found) = explore(museum).0.outcome else continue
+    (findings, _) = explore(museum, wants_shortest: true)
+    if findings.outcome is :connected(_, _, steps) and steps.size < first_found.size {
+      shortened += 1
+    }
+
+    if findings.certainty == :unreadable { unsettled += 1 }
+  }
+
+  expect shortened >= 3 and unsettled >= 3
 }

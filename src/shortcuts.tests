@@ -3,6 +3,7 @@ import ./dossier { Request }
 import ./hidden_chains
 import ./sketch { fetched, id }
 import ./small_worlds { World }
+import ./tangles
 
 // Returns the fewest steps that a chain from objects/a to objects/z might turn out to have.
 fn fewest_possible(museum: Str, unasked: Str = "", failed: Str = "") -> Int? {
@@ -59,10 +60,10 @@ test "a link that one end is known to leave out leads nowhere" {
 }
 
 // Returns a dossier that has both objects, and most of the other answers. A few have failed.
-fn partly_read(world: World, edit rng: random.Rng) -> Dossier {
+fn partly_read(museum: Str, edit rng: random.Rng) -> Dossier {
   var known = Dossier.new()
   rarity = 3 + rng.below(12)
-  for request, answer in sketch.answers(world.sketch()) {
+  for request, answer in sketch.answers(museum) {
     if request.page > 1 and known.page(Request { id: request.id }) is none { continue }
     is_an_end = "{request}" == "objects/a" or "{request}" == "objects/z"
     if is_an_end or rng.below(rarity) > 0 {
@@ -78,8 +79,8 @@ fn partly_read(world: World, edit rng: random.Rng) -> Dossier {
 test "there are doubts just when the model might hold a shorter chain" (seed: u64) {
   var rng = random.new(seed)
   (start, goal) = (id("objects/a"), id("objects/z"))
-  for _ in 0..3 {
-    known = partly_read(World.random(edit rng), edit rng)
+  for museum in [World.random(edit rng).sketch(), tangles.sketch(edit rng)] {
+    known = partly_read(museum, edit rng)
     graph = Graph.of(known)
     for length in 2..=(graph.shortest_chain(known, start, goal)?.size else 7) {
       found = doubts(known, graph, start, goal, length)
