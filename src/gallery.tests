@@ -1,11 +1,14 @@
 // A few records that are written straight as JSON, so that a test can put anything in them.
 import json
+import ./fake_museum { Served }
 import ./sketch
 
 const names: List<(Text, Text)> = [
   ("objects/vase", "the Vase"),
   ("objects/jug", "the Jug"),
   ("objects/bowl", "the Bowl"),
+  ("objects/cup", "the Cup"),
+  ("workshops/mill", "the Mill"),
   ("places/york", "York"),
   ("people/ada", "Ada"),
   ("people/bram", "Bram"),
@@ -14,15 +17,21 @@ const names: List<(Text, Text)> = [
 
 data Record { members: List<Text>, links: List<Text> = [] }
 
-pub type Gallery { records: Map<Text, Record> = Map() }
+pub type Gallery { records: Map<Text, Record> = Map(), replaced: Map<Text, Served> = Map() }
 
-// Ada made the Vase in 1790 and the Jug in 1800, and Bram made the Bowl. Nothing has a lifetime.
-pub fn Gallery.new() -> Gallery {
+// Nothing has a link or a lifetime.
+pub fn Gallery.unlinked() -> Gallery {
   var gallery = Gallery {}
   for (id, name) in names {
     gallery.records[id] = Record { members: ["\"id\": \"{id}\", \"name\": \"{name}\""] }
   }
 
+  gallery
+}
+
+// Ada made the Vase in 1790 and the Jug in 1800, and Bram made the Bowl. Nothing has a lifetime.
+pub fn Gallery.new() -> Gallery {
+  var gallery = Gallery.unlinked()
   gallery.link("people/ada", "made", "objects/vase", "1790")
   gallery.link("people/ada", "made", "objects/jug", "1800")
   gallery.link("people/bram", "made", "objects/bowl")
@@ -43,7 +52,14 @@ pub fn Gallery.add_entry(edit self, id: Str, entry: Str) { @records[id].links.pu
 // Adds members such as `"began": 1590` to one record.
 pub fn Gallery.add_members(edit self, id: Str, members: Str) { @records[id].members.push(members) }
 
-pub fn Gallery.body(self, id: Str) -> Text? {
+// Has an id answer with something other than a record.
+pub fn Gallery.replace(edit self, id: Str, take served: Served) { @replaced[id] = served }
+
+pub fn Gallery.serve(self, id: Str) -> Served? {
+  @replaced.get(id) else Served { status: 200, body: try @body(id) }
+}
+
+fn Gallery.body(self, id: Str) -> Text? {
   record = try @records.get(id)
   "\{{record.members.join(", ")}, \"links\": [{record.links.join(", ")}]}"
 }

@@ -1,4 +1,4 @@
-// this-to-that FIRST SECOND [--requests N]
+// this-to-that FIRST SECOND [--requests N] [--shortest]
 //
 // Finds a chain of makers, owners and places between two museum objects. COLLECTION_URL and
 // REGISTER_URL say where the two servers are.
@@ -19,9 +19,10 @@ claim never uses web.Http except [search.connect]
 
 // Finds a chain of makers, owners and places between two museum objects.
 data Options {
-  first: Key,                 // an object's key in the collection, such as heron-jug
-  second: Key,                // another object's key
+  first: Key,  // an object's key in the collection, such as heron-jug
+  second: Key,  // another object's key
   requests: Allowance = 200,  // the most requests to make, to both servers together
+  shortest: Bool,  // go on until no chain could be shorter, and say if one still might be
 }
 
 Options is cli.Cli {
@@ -48,9 +49,12 @@ fn configured_servers() -> Servers {
 fn main() -> u8 fails nothing {
   // It searches once, for what was asked.
   claim search.connect.calls.size <= 1
-  claim before search.connect(_, first, second, allowance) {
+  claim before search.connect(_, first, second, allowance, wants_shortest) {
     any cli.read<Options>(_, _, _, _, _) returned options {
-      first.key == options.first and second.key == options.second and allowance == options.requests
+      first.key == options.first
+        and second.key == options.second
+        and allowance == options.requests
+        and wants_shortest == options.shortest
     }
   }
 
@@ -78,7 +82,7 @@ fn main() -> u8 fails nothing {
 
   // The story lists the failures that matter, so the client needn't log each one.
   findings = with web.Http = client.new_pool(quiet: true) {
-    search.connect(servers, first, second, options.requests)
+    search.connect(servers, first, second, options.requests, options.shortest)
   }
 
   io.write_stdout(story.tell(findings)) catch e {

@@ -333,6 +333,42 @@ test "the leads on a server that's been given up on are soon got through" {
   expect steps.size == 4 and certainty == :unreadable and fetcher.requests_left == 199
 }
 
+// Returns the lines for a city that lists an object, then 300 people from before its time, and then
+// Cleo, at 40 links a page.
+fn city(key: Str, object: Str, cleo: Str) -> Text {
+  var links: List<Text> = ["kept_in objects/{object} 1700-1750"], lines = List<Text>()
+  for i in 0..300 {
+    links.push("lived_in people/{key}{i} 1600-1650")
+    lines.push("people/{key}{i}: lived_in places/{key} 1600-1650")
+  }
+
+  links.push("lived_in people/cleo {cleo}")
+  for page in links.chunks(40) { lines.push("places/{key}: {page.join(", ")}") }
+  lines.join("\n")
+}
+
+test "two cities are paged through if the shortest chain may be there" {
+  museum = answers("""
+    objects/a: made people/ada, kept_in places/york 1700-1750
+    people/ada: made objects/a, made objects/jug
+    objects/jug: made people/ada, owned people/dov
+    people/dov: owned objects/jug, owned objects/cup
+    objects/cup: owned people/dov, made people/bram
+    people/bram: made objects/cup, made objects/z
+    objects/z: made people/bram, kept_in places/leeds 1700-1750
+    people/cleo: lived_in places/york 1710-1720, lived_in places/leeds 1730-1740
+    {city("york", "a", "1710-1720")}
+    {city("leeds", "z", "1730-1740")}
+    """)
+  expect explore(museum).0.outcome is :connected(_, _, steps) and steps.size == 6
+
+  (findings, asked) = explore(museum, wants_shortest: true)
+  expect findings.outcome is :connected(_, _, steps)
+    and steps.map(step => "{step.to.key}") == ["york", "cleo", "leeds", "z"]
+  expect findings.certainty == :settled
+  expect not asked.any(each => each.starts_with("people/york") or each.starts_with("people/leeds"))
+}
+
 // Up to three of its pages or ids can't be read.
 fn damaged(take museum: Map<Request, Answer>, edit rng: random.Rng) -> Map<Request, Answer> {
   for _ in 0..rng.below(4) {

@@ -22,7 +22,7 @@ pub fn tell(findings: Findings) -> Text {
     :connected(start, _, []) => "Both of those are {name(known, start)}. [{start}]\n"
     :connected(start, goal, steps) => {
       "From {name(known, start)} to {name(known, goal)}:\n\n{sentences(known, steps)}\n"
-        + "Found with {requests}.\n"
+        + "Found with {requests}.\n{certainty_note(findings)}"
     }
     :unconnected => {
       "No connection. Every record that either object leads to was read, with {requests}, and "
@@ -37,6 +37,22 @@ pub fn tell(findings: Findings) -> Text {
         + gap_list(known)
     }
     :no_such_object(id) => "The collection has no object {id.key}.\n"
+  }
+}
+
+fn certainty_note(findings: Findings) -> Text {
+  claim wording.says_how_sure(result.bytes, findings)
+
+  match findings.certainty {
+    none => ""
+    some(:settled) => "This is the shortest chain.\n{skipped_links_note(findings.known)}"
+    some(:out_of_requests) => {
+      allowance = findings.requests_used.with_noun("request", "requests")
+      "There may be a shorter chain: the allowance of {allowance} ran out.\n"
+    }
+    some(:unreadable) => {
+      "There may be a shorter chain: some records couldn't be read.\n{gap_list(findings.known)}"
+    }
   }
 }
 

@@ -6,11 +6,11 @@ import ./dossier { Dossier, Request }
 import ./records { Id, Year }
 import ./search { Findings }
 
-// "Not settled" is told by how it begins. Any other verdict is told in full, with nothing added.
+// "Not settled" is told by how it begins, and a list of unreadable records is left out. Any other
+// verdict is told in full, with nothing added.
 pub spec fn tells(text: [u8], findings: Findings) -> Bool {
   known = findings.known
-  requests = decimal_with_commas(findings.requests_used)
-    + if findings.requests_used == 1 { " request".bytes } else { " requests".bytes }
+  requests = requests_used(findings)
   match findings.outcome {
     :connected(start, _, []) => {
       text
@@ -23,12 +23,9 @@ pub spec fn tells(text: [u8], findings: Findings) -> Bool {
     :connected(start, goal, steps) => {
       heading =
         "From ".bytes + name(known, start) + " to ".bytes + name(known, goal) + ":\n\n".bytes
-      text
-        == heading
-          + lines(known, steps, steps.size)
-          + "\nFound with ".bytes
-          + requests
-          + ".\n".bytes
+      story =
+        heading + lines(known, steps, steps.size) + "\nFound with ".bytes + requests + ".\n".bytes
+      story.is_prefix_of(text) and says_how_sure(text[story.size..], findings)
     }
     :unconnected => {
       verdict = "No connection. Every record that either object leads to was read, with ".bytes
@@ -40,6 +37,31 @@ pub spec fn tells(text: [u8], findings: Findings) -> Bool {
     :unreadable => "Not settled. Some records couldn't be read".bytes.is_prefix_of(text)
     :no_such_object(id) =>
       text == "The collection has no object ".bytes + id.key.bytes + ".\n".bytes
+  }
+}
+
+spec fn requests_used(findings: Findings) -> [u8] {
+  decimal_with_commas(findings.requests_used)
+    + if findings.requests_used == 1 { " request".bytes } else { " requests".bytes }
+}
+
+// What follows a chain.
+pub spec fn says_how_sure(text: [u8], findings: Findings) -> Bool {
+  match findings.certainty {
+    none => text.size == 0
+    some(:settled) => {
+      line = "This is the shortest chain.\n".bytes
+      line.is_prefix_of(text) and owns_up_to_skipped_links(text[line.size..], findings.known)
+    }
+    some(:out_of_requests) => {
+      text
+        == "There may be a shorter chain: the allowance of ".bytes
+          + requests_used(findings)
+          + " ran out.\n".bytes
+    }
+    some(:unreadable) => {
+      "There may be a shorter chain: some records couldn't be read.\n".bytes.is_prefix_of(text)
+    }
   }
 }
 

@@ -39,6 +39,14 @@ Found with 10 requests.
 assert len(museum.requests) == 10, museum.requests
 assert not any("citizen" in path or "?page" in path for path in museum.requests), museum.requests
 
+# The records around the Moon Clock settle it, so Great Harwick isn't paged through.
+for objects in "heron-jug moon-clock", "moon-clock heron-jug":
+    code, story = run(f"{objects} --shortest")
+    assert code == 0 and "\n6. " in story and "\n7. " not in story, story
+    count = len(museum.requests)
+    assert story.endswith(f"Found with {count} requests.\nThis is the shortest chain.\n"), story
+    assert count <= 20 and not any("?page" in path for path in museum.requests), museum.requests
+
 code, story = run("reed-flute salt-spoon")
 assert code == 1 and story.startswith("No connection."), story
 
