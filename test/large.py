@@ -22,10 +22,10 @@ def two_objects():
     return museum
 
 
-def run(title, museum, allowance):
+def run(title, museum, allowance, *options):
     settings = museum.serve(0)
     began = time.monotonic()
-    command = [os.environ["PROGRAM"], "a", "z", "--requests", str(allowance)]
+    command = [os.environ["PROGRAM"], "a", "z", "--requests", str(allowance), *options]
     done = subprocess.run(command, env={**os.environ, **settings}, capture_output=True, text=True)
     print(f"{title}: {len(museum.requests)} requests in {time.monotonic() - began:.1f} s")
     assert done.stderr == "", done.stderr
@@ -58,6 +58,27 @@ def generations(people):
     return museum
 
 
+def two_cities(people):
+    """Each object is in a city of its own. All that joins them is a chain of eight steps."""
+    museum = two_objects()
+    dice = random.Random(1)
+    for end in "az":
+        museum.add(f"places/{end}", "City")
+        museum.link(f"objects/{end}", "kept_in", f"places/{end}", 1600, 1900)
+        for n in range(people):
+            year = dice.randrange(1600, 1900)
+            museum.add(f"people/{end}{n}", f"P{n}")
+            museum.link(f"people/{end}{n}", "lived_in", f"places/{end}", year, year + dice.randrange(30))
+    objects = ["objects/a", "objects/b", "objects/c", "objects/d", "objects/z"]
+    for id in objects[1:-1]:
+        museum.add(id, "Thing")
+    for n in range(4):
+        museum.add(f"people/owner{n}", "Owner")
+        for id in objects[n : n + 2]:
+            museum.link(f"people/owner{n}", "owned", id)
+    return museum
+
+
 museum = city(4000 * scale)
 code, story = run("all of a city", museum, 10**18)
 assert code == 1 and len(museum.requests) == 3 + 4100 * scale, story
@@ -68,6 +89,15 @@ assert code == 3 and len(museum.requests) == 3000 * scale, story
 
 code, story = run("a long chain", generations(400 * scale), 10**18)
 assert code == 0 and story.count("were both there") == 400 * scale - 1, story
+
+code, story = run("a long chain, settled", generations(400 * scale), 10**18, "--shortest")
+assert code == 0 and story.endswith("This is the shortest chain.\n"), story
+
+# Only one city's people have to be read, to show that none of them knew the other's.
+museum = two_cities(3000 * scale)
+code, story = run("one of two cities", museum, 10**18, "--shortest")
+assert code == 0 and "\n8. " in story and story.endswith("This is the shortest chain.\n"), story
+assert len(museum.requests) < 3300 * scale, story
 
 # One page of nearly 16 MiB, the most that's taken. A's earliest making is its last known link.
 museum = two_objects()
