@@ -10,6 +10,8 @@ const few_requests = 50
 // Returns up to `count` requests that could help to find a chain of fewer steps than `length`, or
 // to rule one out. It returns none only if all that's in doubt has been asked for.
 pub fn choose(known: Dossier, doubts: Doubts, length: Int, count: Size) -> Set<Request> {
+  claim every request in result { known.wants(request) }
+
   shared = shared_leads(known, doubts, length)
   if not shared.is_empty() { return Set.of(shared.first_items(count)) }
 
@@ -25,6 +27,8 @@ pub fn choose(known: Dossier, doubts: Doubts, length: Int, count: Size) -> Set<R
 // Returns the unread ids that may well make a shorter chain, as both ends name them. Those that
 // would make the shortest come first.
 fn shared_leads(known: Dossier, doubts: Doubts, length: Int) -> List<Request> {
+  claim every request in result { known.wants(request) }
+
   from_goal = steps_to_ids(known, doubts.from_goal)
   var lengths = List<(Request, Int)>()
   for request, steps in steps_to_ids(known, doubts.from_start) {
@@ -36,6 +40,8 @@ fn shared_leads(known: Dossier, doubts: Doubts, length: Int) -> List<Request> {
 }
 
 fn steps_to_ids(known: Dossier, doubts: [Doubt]) -> Map<Request, Int> {
+  claim every request, _ in result { known.wants(request) }
+
   var fewest = Map<Request, Int>()
   for doubt in doubts {
     named = doubt.named else continue
@@ -60,6 +66,8 @@ fn request_for(known: Dossier, named: Id) -> Request? {
 data Work { requests: Set<Request> = Set(), cost: i128 = 0 }
 
 fn Work.add(edit self, requests: [Request], cost: Int, count: Size) {
+  claim every request in @requests { (old @requests).has(request) or requests.has(request) }
+
   @cost += cost
   for request in requests {
     if @requests.size < count { @requests.add(request) }
@@ -73,6 +81,9 @@ data Agenda { ready: Work = Work {}, paging: Work = Work {}, waiting: Size = 0 }
 fn Agenda.cost(self) -> i128 { @ready.cost + @paging.cost + @waiting }
 
 fn Agenda.of(known: Dossier, doubts: [Doubt], count: Size) -> Agenda {
+  claim every request in result.ready.requests { known.wants(request) }
+  claim every request in result.paging.requests { known.wants(request) }
+
   var agenda = Agenda {}, seen = Set<Id>(), being_paged = Set<Id>()
   for doubt in doubts.sorted_by(each => (each.steps, each.named is not none)) {
     if doubt.named is some(named) {

@@ -57,7 +57,7 @@ pub fn Dossier.new() -> Dossier { Dossier { answers: Map() } }
 pub fn Dossier.add(edit self, take request: Request, take answer: Answer) {
   proved require @wants(request) and fits(request, answer)
 
-  claim @answers.get(old request) == old answer
+  claim @answers.get(old request) == old answer and @answers.size == old @answers.size + 1
   claim every other: Request {
     other == old request or @answers.get(other) == (old @answers).get(other)
   }
@@ -70,6 +70,14 @@ pub fn Dossier.add(edit self, take request: Request, take answer: Answer) {
   @answers[request] = answer
   prove every other: Request {
     if is_promised(before, other) { is_promised(@answers, other) }
+  }
+}
+
+// `later` has all its pages and redirects, and at least as many answers. It may have anything in
+// place of a failure.
+pub spec fn Dossier.grows_into(self, later: Dossier) -> Bool {
+  @answers.size <= later.answers.size and every request, answer in @answers {
+    if answer is :page(_) | :moved(_) { later.answers.get(request) == answer }
   }
 }
 

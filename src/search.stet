@@ -67,7 +67,10 @@ pub fn connect(
     requests = match next_move(known, first, second, is_firsts_turn) {
       :ask(requests) => requests
       :stop(:connected(start, goal, steps)) if wants_shortest and not steps.is_empty() => {
+        spec before = known
         (shortest, certainty) = shorten(edit known, edit fetcher, start, goal)
+        proof dossier.still_leads_to(before, known, first, start)
+        proof dossier.still_leads_to(before, known, second, goal)
         outcome = Outcome.connected(start, goal, shortest)
         requests_used = allowance - fetcher.requests_left
         return Findings { outcome, known, requests_used, certainty }
@@ -157,8 +160,26 @@ fn shorten(
   start: Id,
   goal: Id,
 ) -> (List<Step>, Certainty) {
+  proved require start.kind is :object and goal.kind is :object and known.has_read(start)
+
+  claim (old known).grows_into(known)
+  claim is_shown_truly(known, start, goal, result.0)
+  claim web.Http.send.calls.size <= old fetcher.requests_left - fetcher.requests_left
+  claim before web.Http.send(_, _, _) { web.Http.send.calls.size < old fetcher.requests_left }
+  claim if result.1 is :out_of_requests { fetcher.requests_left == 0 }
+  claim before Dossier.add(_, request, answer) {
+    last Fetcher.fetch(_, request) returned fetched and fetched == answer
+  }
+
+  claim after Fetcher.fetch(_, request) returned fetched {
+    if fetched is some(answer) { Dossier.add(_, request, answer) called }
+  }
+
   left_at_first = fetcher.requests_left
   loop {
+    invariant web.Http.send.calls.size <= left_at_first - fetcher.requests_left
+    invariant (old known).grows_into(known)
+
     (steps, helpful) = plan(known, start, goal)
     requests = helpful else return (steps, :settled)
     if requests.is_empty() { return (steps, :unreadable) }
@@ -168,6 +189,12 @@ fn shorten(
     round_size = 1 + (left_at_first - fetcher.requests_left) / requests_per_extra_request
     left_after_round = max(fetcher.requests_left - round_size, 0)
     for request in requests {
+      invariant web.Http.send.calls.size <= left_at_first - fetcher.requests_left
+      invariant (old known).grows_into(known)
+      invariant every later in requests {
+        if _rest.has(later) { known.wants(later) }
+      }
+
       if fetcher.requests_left <= left_after_round { break }
       answer = fetcher.fetch(request) else break
       known.add(request, answer)
@@ -177,6 +204,14 @@ fn shorten(
 
 // Returns the shortest chain so far, and unless it's settled, what could still help.
 fn plan(known: Dossier, start: Id, goal: Id) -> (List<Step>, Set<Request>?) {
+  proved require start.kind is :object and goal.kind is :object and known.has_read(start)
+
+  claim chain.holds never returned false
+  claim is_shown_truly(known, start, goal, result.0)
+  claim if result.1 is some(requests) {
+    every request in requests { known.wants(request) }
+  }
+
   graph = Graph.of(known)
   steps = graph.shortest_chain(known, start, goal) else panic("reading more never loses a chain")
   if not chain.holds(known, start, goal, steps) { panic("the walk proposed a false chain") }
@@ -197,8 +232,7 @@ spec fn is_justified(outcome: Outcome, known: Dossier, first: Id, second: Id) ->
     :connected(start, goal, steps) => start.kind is :object
       and known.leads_to(first, start)
       and known.leads_to(second, goal)
-      and chain.is_true_to_records(known, start, goal, steps)
-      and every step in steps { chain.has_all_its_years(known, step) }
+      and is_shown_truly(known, start, goal, steps)
     :unconnected => is_all_read(known, first, second)
     :out_of_requests => true
 
@@ -209,6 +243,11 @@ spec fn is_justified(outcome: Outcome, known: Dossier, first: Id, second: Id) ->
       and known.resolve(given) is some(end)
       and known.answers.get(Request { id: end }) is some(:missing)
   }
+}
+
+spec fn is_shown_truly(known: Dossier, start: Id, goal: Id, steps: [Step]) -> Bool {
+  chain.is_true_to_records(known, start, goal, steps)
+    and every step in steps { chain.has_all_its_years(known, step) }
 }
 
 spec fn holds_no_chain(known: Dossier, first: Id, second: Id) -> Bool {

@@ -17,6 +17,29 @@ pub proof fn leads_to_one(known: Dossier, id: Id, a: Id, b: Id) {
   }
 }
 
+// Reading more doesn't change which record an id stands for, once that has been read.
+pub proof fn still_leads_to(known: Dossier, later: Dossier, id: Id, end: Id) {
+  require known.grows_into(later) and known.leads_to(id, end) and known.has_read(end)
+  claim later.leads_to(id, end)
+
+  prove every hops in 0..=known.answers.size {
+    if known.after_redirects(id, hops) == end { later.leads_to(id, end) }
+  } by {
+    takes_the_same_hops(known, later, id, hops)
+  }
+}
+
+proof fn takes_the_same_hops(known: Dossier, later: Dossier, id: Id, hops: Int) {
+  require known.grows_into(later) and hops >= 0
+
+  spec here = known.after_redirects(id, hops)
+  claim if known.has_read(here) or known.has_moved(here) { later.after_redirects(id, hops) == here }
+
+  decreases hops
+
+  if hops > 0 { takes_the_same_hops(known, later, id, hops - 1) }
+}
+
 // Once the redirects come back to an id, they repeat for any `count` of hops.
 proof fn circle_has_no_end(known: Dossier, id: Id, first: Int, again: Int, count: Int) {
   require 0 <= first < again <= count
