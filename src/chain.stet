@@ -96,6 +96,12 @@ pub spec fn none_between(known: Dossier, start: Id, goal: Id) -> Bool {
   every steps: List<Step> { not is_true_to_records(known, start, goal, steps) }
 }
 
+pub spec fn none_shorter(known: Dossier, start: Id, goal: Id, length: Int) -> Bool {
+  every steps: List<Step> {
+    if is_true_to_records(known, start, goal, steps) { steps.size >= length }
+  }
+}
+
 // Whether a step could be part of a true chain. One to or from a venue needs dates for its meeting.
 pub spec fn is_usable(known: Dossier, step: Step) -> Bool {
   comes_from_its_source(known, step)
@@ -103,7 +109,13 @@ pub spec fn is_usable(known: Dossier, step: Step) -> Bool {
     and if step.from.kind.is_venue or step.to.kind.is_venue { step.link.years is not none }
 }
 
-spec fn runs_between(start: Id, goal: Id, steps: [Step]) -> Bool {
+// The second step leaves from where the first arrives, and if that's a venue, they share a year.
+pub spec fn follows_on(first: Step, second: Step) -> Bool {
+  first.to == second.from
+    and if second.from.kind.is_venue { first.years.overlap(second.years) is not none }
+}
+
+pub spec fn runs_between(start: Id, goal: Id, steps: [Step]) -> Bool {
   if steps.size == 0 { return start == goal }
   steps[0].from == start
     and steps[steps.size - 1].to == goal
@@ -179,6 +191,31 @@ spec fn meetings_share_a_year(steps: [Step]) -> Bool {
         and steps[i].link.years is not none
         and steps[i - 1].years.first <= steps[i].years.last
         and steps[i].years.first <= steps[i - 1].years.last
+    }
+  }
+}
+
+pub proof fn has_usable_steps(known: Dossier, start: Id, goal: Id, steps: [Step]) {
+  require start.kind is :object and goal.kind is :object
+  require is_true_to_records(known, start, goal, steps)
+  claim every i in 0..steps.size { is_usable(known, steps[i]) }
+  claim every i in 1..steps.size { follows_on(steps[i - 1], steps[i]) }
+}
+
+// A chain stays true as more is read.
+pub proof fn stays_true(known: Dossier, later: Dossier, start: Id, goal: Id, steps: [Step]) {
+  require known.grows_into(later) and is_true_to_records(known, start, goal, steps)
+  claim is_true_to_records(later, start, goal, steps)
+
+  prove every step in steps {
+    comes_from_its_source(later, step) and is_possible(later, step)
+  } by {
+    if known.leads_to(step.link.to, step.to) {
+      dossier.still_leads_to(known, later, step.link.to, step.to)
+    }
+
+    if known.leads_to(step.link.to, step.from) {
+      dossier.still_leads_to(known, later, step.link.to, step.from)
     }
   }
 }

@@ -215,6 +215,7 @@ pub data Visit { node: NodeId, crowds: Int, steps: Int, arrival: Arrival? }
 pub fn Graph.walk(self, known: Dossier, start: Id, postpones: Bool) -> List<Visit> {
   claim @is_whole_walk(known, start, result)
   claim if @has_only_true_edges(known) { @is_true_walk(known, start, result) }
+  claim postpones or @is_direct_walk(known, start, result)
 
   origin = @by_id.get(start) else return []
   var visits: List<Visit> = [Visit { node: origin, crowds: 0, steps: 0, arrival: none }]
@@ -229,7 +230,16 @@ pub fn Graph.walk(self, known: Dossier, start: Id, postpones: Bool) -> List<Visi
       is_waiting(waiting.items(), at) or @was_left_every_way(known, visits, each)
     }
 
+    invariant postpones or is_breadth_first(visits, waiting.items())
+    invariant @by_id.get(start) == visits[0].node
+      and visits[0].steps == 0
+      and visits[0].arrival is none
+    invariant postpones or every at, each in visits {
+      is_waiting(waiting.items(), at) or @was_left_at_once(known, visits, each)
+    }
+
     visit = visits[position]
+    prove postpones or is_on_one_level(visits, waiting.items(), visit.steps)
     node = @nodes[visit.node]
     if known.page(Request { id: node.id }) is none { continue }
 
@@ -244,6 +254,14 @@ pub fn Graph.walk(self, known: Dossier, start: Id, postpones: Bool) -> List<Visi
       }
 
       invariant every i in 0..done { @was_followed(visits, stay, node.edges[i]) }
+      invariant @by_id.get(start) == visits[0].node
+        and visits[0].steps == 0
+        and visits[0].arrival is none
+      invariant postpones or is_breadth_first(visits, waiting.items())
+      invariant postpones or is_on_one_level(visits, waiting.items(), visit.steps)
+      invariant postpones or every at, each in visits {
+        at == position or is_waiting(waiting.items(), at) or @was_left_at_once(known, visits, each)
+      }
 
       if stay.overlap(edge.years) is none { continue }
       next_stay = @stay(edge.to, edge.years)
@@ -263,7 +281,12 @@ pub fn Graph.walk(self, known: Dossier, start: Id, postpones: Bool) -> List<Visi
       }
 
       prove @has_visit(visits, edge.to, next_stay)
+      prove every each in before {
+        if @was_left_at_once(known, before, each) { @was_left_at_once(known, visits, each) }
+      }
     }
+
+    prove postpones or @was_left_at_once(known, visits, visit)
   }
 
   visits
@@ -278,6 +301,12 @@ pub fn Graph.stay_of(self, visit: Visit) -> Years {
 spec fn Graph.is_whole_walk(self, known: Dossier, start: Id, visits: [Visit]) -> Bool {
   (if @by_id.get(start) is some(origin) { @has_visit(visits, origin, records.all_time) })
     and every visit in visits { @was_left_every_way(known, visits, visit) }
+}
+
+// No visit took more steps than it had to.
+pub spec fn Graph.is_direct_walk(self, known: Dossier, start: Id, visits: [Visit]) -> Bool {
+  (if @by_id.get(start) is some(origin) { @has_visit_within(visits, origin, records.all_time, 0) })
+    and every visit in visits { @was_left_at_once(known, visits, visit) }
 }
 
 // Each visit was reached by a true edge from an earlier one, and only a venue has more than one.
@@ -295,6 +324,28 @@ fn Graph.stay(self, node: NodeId, arrived: Years) -> Years {
   if @nodes[node].id.kind.is_venue { arrived } else { records.all_time }
 }
 
+// The graph has an edge for each of these steps, which follow on from `start` through records that
+// have been read. Unlike a chain, they may name someone twice, and needn't cite the right pages.
+pub spec fn Graph.has_route(self, known: Dossier, start: Id, steps: [Step]) -> Bool {
+  (every step in steps { known.has_read(step.from) and @has_step(step) })
+    and (steps.size == 0 or steps[0].from == start)
+    and every i in 1..steps.size { chain.follows_on(steps[i - 1], steps[i]) }
+}
+
+pub spec fn Graph.has_no_route_under(
+  self,
+  known: Dossier,
+  start: Id,
+  goal: Id,
+  length: Int,
+) -> Bool {
+  every steps: List<Step> {
+    if @has_route(known, start, steps) and chain.runs_between(start, goal, steps) {
+      steps.size >= length
+    }
+  }
+}
+
 // Returns a chain with the fewest steps that the records read so far allow.
 pub fn Graph.shortest_chain(self, known: Dossier, start: Id, goal: Id) -> List<Step>? {
   proved require @has_every_step(known) and @has_only_true_edges(known) and known.has_read(start)
@@ -306,6 +357,11 @@ pub fn Graph.shortest_chain(self, known: Dossier, start: Id, goal: Id) -> List<S
     none => chain.none_between(known, start, goal)
   }
 
+  claim if result is some(steps) {
+    chain.none_shorter(known, start, goal, steps.size)
+      and @has_no_route_under(known, start, goal, steps.size)
+  }
+
   if known.page(Request { id: goal }) is none { return none }
   visits = @walk(known, start, postpones: false)
   prove every steps: List<Step> {
@@ -313,13 +369,30 @@ pub fn Graph.shortest_chain(self, known: Dossier, start: Id, goal: Id) -> List<S
       any visit in visits { @nodes[visit.node].id == goal }
     }
   } by {
-    walk_follows_chain(self, known, visits, start, goal, steps, steps.size)
+    chain_is_a_route(self, known, start, goal, steps)
+    walk_keeps_up(self, known, visits, start, steps, steps.size)
   }
 
   var position = try visits.find_where(visit => @nodes[visit.node].id == goal)
+  spec length = visits[position].steps
+  prove every route: List<Step> {
+    if @has_route(known, start, route) and chain.runs_between(start, goal, route) {
+      length <= route.size
+    }
+  } by {
+    walk_keeps_up(self, known, visits, start, route, route.size)
+  }
+
+  prove every steps: List<Step> {
+    if chain.is_true_to_records(known, start, goal, steps) { length <= steps.size }
+  } by {
+    chain_is_a_route(self, known, start, goal, steps)
+  }
+
   var steps = List<Step>()
   while visits[position].arrival is some(Arrival { previous, edge }) {
     invariant position < visits.size and @is_way_back(known, visits, goal, position, steps)
+    invariant steps.size + visits[position].steps == length
 
     steps.push(@step_along(@nodes[visits[previous].node].id, edge))
     position = previous

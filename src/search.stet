@@ -50,6 +50,12 @@ pub fn connect(
   claim before web.Http.send(_, _, _) { web.Http.send.calls.size < allowance }
   claim if result.outcome is :out_of_requests { result.requests_used == allowance }
 
+  // Going on never loses the chain that it would have stopped at, or ends with a longer one.
+  claim last next_move returned move
+    and if move is :stop(:connected(_, _, first_found)) {
+      result.outcome is :connected(_, _, steps) and steps.size <= first_found.size
+    }
+
   // The dossier holds nothing but what was fetched, each under the request that it answered.
   claim before Dossier.add(_, request, answer) {
     last Fetcher.fetch(_, request) returned fetched and fetched == answer
@@ -69,6 +75,7 @@ pub fn connect(
       :stop(:connected(start, goal, steps)) if wants_shortest and not steps.is_empty() => {
         spec before = known
         (shortest, certainty) = shorten(edit known, edit fetcher, start, goal)
+        proof chain.stays_true(before, known, start, goal, steps)
         proof dossier.still_leads_to(before, known, first, start)
         proof dossier.still_leads_to(before, known, second, goal)
         outcome = Outcome.connected(start, goal, shortest)
@@ -160,7 +167,8 @@ fn shorten(
   start: Id,
   goal: Id,
 ) -> (List<Step>, Certainty) {
-  proved require start.kind is :object and goal.kind is :object and known.has_read(start)
+  proved require start.kind is :object and goal.kind is :object
+  proved require not chain.none_between(known, start, goal)
 
   claim (old known).grows_into(known)
   claim is_shown_truly(known, start, goal, result.0)
@@ -179,6 +187,14 @@ fn shorten(
   loop {
     invariant web.Http.send.calls.size <= left_at_first - fetcher.requests_left
     invariant (old known).grows_into(known)
+
+    prove every steps: List<Step> {
+      if chain.is_true_to_records(old known, start, goal, steps) {
+        not chain.none_between(known, start, goal)
+      }
+    } by {
+      chain.stays_true(old known, known, start, goal, steps)
+    }
 
     (steps, helpful) = plan(known, start, goal)
     requests = helpful else return (steps, :settled)
@@ -204,9 +220,10 @@ fn shorten(
 
 // Returns the shortest chain so far, and unless it's settled, what could still help.
 fn plan(known: Dossier, start: Id, goal: Id) -> (List<Step>, Set<Request>?) {
-  proved require start.kind is :object and goal.kind is :object and known.has_read(start)
+  proved require start.kind is :object and goal.kind is :object
+  proved require not chain.none_between(known, start, goal)
 
-  claim chain.holds never returned false
+  claim chain.holds never returned false and Graph.shortest_chain never returned none
   claim is_shown_truly(known, start, goal, result.0)
   claim if result.1 is some(requests) {
     every request in requests { known.wants(request) }
@@ -247,6 +264,7 @@ spec fn is_justified(outcome: Outcome, known: Dossier, first: Id, second: Id) ->
 
 spec fn is_shown_truly(known: Dossier, start: Id, goal: Id, steps: [Step]) -> Bool {
   chain.is_true_to_records(known, start, goal, steps)
+    and chain.none_shorter(known, start, goal, steps.size)
     and every step in steps { chain.has_all_its_years(known, step) }
 }
 

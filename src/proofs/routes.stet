@@ -1,4 +1,4 @@
-// The terms that the proofs of routes.stet use, and a lemma about the walk.
+// The terms that the proofs of routes.stet use, and lemmas about the walk.
 part of routes
 
 // ## The graph
@@ -32,8 +32,10 @@ spec fn Graph.grew_from(self, earlier: Graph) -> Bool {
 
 spec fn Graph.was_truly_reached(self, known: Dossier, start: Id, visits: [Visit], at: Int) -> Bool {
   visit = visits[at]
-  Arrival { previous, edge } = visit.arrival else return @by_id.get(start) == visit.node
+  Arrival { previous, edge } =
+    visit.arrival else return @by_id.get(start) == visit.node and visit.steps == 0
   previous < at
+    and visit.steps == visits[previous].steps + 1
     and edge.to == visit.node
     and known.has_read(@nodes[visits[previous].node].id)
     and @is_true_edge(known, @nodes[visits[previous].node].id, edge)
@@ -57,6 +59,48 @@ spec fn Graph.was_followed(self, visits: [Visit], stay: Years, edge: Edge) -> Bo
     and if stay.overlap(edge.years) is not none {
       @has_visit(visits, edge.to, @stay(edge.to, edge.years))
     }
+}
+
+pub spec fn Graph.has_visit_within(
+  self,
+  visits: [Visit],
+  node: NodeId,
+  years: Years,
+  steps: Int,
+) -> Bool {
+  Int(node) < @nodes.size and any visit in visits {
+    visit.node == node and @stay_of(visit).covers(years) and visit.steps <= steps
+  }
+}
+
+// All that it leads to was visited within one more step.
+spec fn Graph.was_left_at_once(self, known: Dossier, visits: [Visit], visit: Visit) -> Bool {
+  Int(visit.node) < @nodes.size
+    and if known.has_read(@nodes[visit.node].id) {
+      every edge in @nodes[visit.node].edges {
+        Int(edge.to) < @nodes.size
+          and if @stay_of(visit).overlap(edge.years) is not none {
+            @has_visit_within(visits, edge.to, @stay(edge.to, edge.years), visit.steps + 1)
+          }
+      }
+    }
+}
+
+// The nearest of the waiting visits is next, and none has gone more than one step beyond that.
+spec fn is_breadth_first(visits: [Visit], waiting: [(Int, Int, Size)]) -> Bool {
+  is_heap(waiting, (a, b) => a < b)
+    and (every visit in visits { visit.crowds == 0 })
+    and every entry in waiting {
+      entry.0 == 0
+        and entry.2 < visits.size
+        and entry.1 == visits[entry.2].steps
+        and every visit in visits { visit.steps <= entry.1 + 1 }
+    }
+}
+
+spec fn is_on_one_level(visits: [Visit], waiting: [(Int, Int, Size)], steps: Int) -> Bool {
+  (every visit in visits { visit.steps <= steps + 1 })
+    and every entry in waiting { steps <= entry.1 }
 }
 
 spec fn is_waiting(waiting: [(Int, Int, Size)], position: Int) -> Bool {
@@ -120,42 +164,49 @@ spec fn Graph.is_way_back(
     }
 }
 
-// A walk that overlooks no edge gets to where a true chain is after `count` steps, and to a venue
-// for all the years that the chain is there.
-proof fn walk_follows_chain(
+// A direct walk gets to where a route is after `count` steps in no more than that, and to a venue
+// for all the years that the route is there.
+pub proof fn walk_keeps_up(
   graph: Graph,
   known: Dossier,
   visits: [Visit],
   start: Id,
-  goal: Id,
   steps: [Step],
   count: Int,
 ) {
-  require graph.has_every_step(known) and graph.is_whole_walk(known, start, visits)
-  require start.kind is :object and goal.kind is :object
-  require chain.is_true_to_records(known, start, goal, steps) and 0 <= count <= steps.size
+  require graph.is_direct_walk(known, start, visits) and graph.has_node(start)
+  require start.kind is :object
+  require graph.has_route(known, start, steps) and 0 <= count <= steps.size
 
   spec here = if count == 0 { start } else { steps[count - 1].to }
   spec years = if here.kind.is_venue { steps[count - 1].years } else { records.all_time }
   claim graph.by_id.get(here) is some(node)
     and graph.nodes[node].id == here
-    and graph.has_visit(visits, node, years)
+    and graph.has_visit_within(visits, node, years, count)
 
-  if count == 0 {
-    prove graph.has_node(start)
-  } else {
-    walk_follows_chain(graph, known, visits, start, goal, steps, count - 1)
+  if count > 0 {
+    walk_keeps_up(graph, known, visits, start, steps, count - 1)
     step = steps[count - 1]
-    prove chain.is_usable(known, step)
     prove graph.has_step(step)
+    prove count == 1 or chain.follows_on(steps[count - 2], step)
     if graph.by_id.get(step.from) is some(from) {
       prove any edge in graph.nodes[from].edges {
         graph.nodes[edge.to].id == step.to and edge.years.covers(step.years)
       }
 
       prove any visit in visits {
-        visit.node == from and graph.stay_of(visit).overlap(step.years) is not none
+        visit.node == from
+          and visit.steps < count
+          and graph.stay_of(visit).overlap(step.years) is not none
       }
     }
   }
+}
+
+pub proof fn chain_is_a_route(graph: Graph, known: Dossier, start: Id, goal: Id, steps: [Step]) {
+  require graph.has_every_step(known) and start.kind is :object and goal.kind is :object
+  require chain.is_true_to_records(known, start, goal, steps)
+  claim graph.has_route(known, start, steps)
+
+  chain.has_usable_steps(known, start, goal, steps)
 }
