@@ -109,6 +109,15 @@ pub spec fn is_usable(known: Dossier, step: Step) -> Bool {
     and if step.from.kind.is_venue or step.to.kind.is_venue { step.link.years is not none }
 }
 
+// As far as their lifetimes are known, its two ends could have had this step.
+pub spec fn fits_what_is_read(known: Dossier, step: Step) -> Bool {
+  (from, to) = (known.lifetime_of(step.from), known.lifetime_of(step.to))
+  step.link.relation.joins(step.from.kind, step.to.kind)
+    and not step.link.lacks_years()
+    and step.link.years_between(step.from.kind, from, to) is some(years)
+    and years.covers(step.years)
+}
+
 // The second step leaves from where the first arrives, and if that's a venue, they share a year.
 pub spec fn follows_on(first: Step, second: Step) -> Bool {
   first.to == second.from

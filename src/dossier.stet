@@ -1,7 +1,7 @@
 // Everything that the servers have answered so far, kept as they gave it.
 part proofs/dossier
 
-import ./records { Id, Lifetime, Page, PageNumber }
+import ./records { Id, Lifetime, Link, Page, PageNumber }
 
 pub data Request { id: Id, page: PageNumber = 1 }
 
@@ -176,14 +176,44 @@ spec fn Dossier.after_redirects(self, id: Id, hops: Int) -> Id {
 
 // Whether every page of this record has been read, so that it lists nothing else.
 pub fn Dossier.has_read_all_of(self, id: Id) -> Bool {
+  claim result == @has_every_page(id)
+
   var number: PageNumber = 1, last: PageNumber = 1
   while number <= last {
+    invariant every n in 1..number { 0 < pages_counted(@answers, id, n) <= last }
+    invariant last == 1 or any earlier in 1..number { pages_counted(@answers, id, earlier) == last }
+
     page = @page(Request { id, page: number }) else return false
     last = max(last, page.pages)
     number += 1
   }
 
+  prove every request, _ in @answers {
+    if request.id == id { request.page <= last }
+  } by {
+    is_within_the_count(self, request, last)
+  }
+
   true
+}
+
+pub spec fn Dossier.has_every_page(self, id: Id) -> Bool {
+  @has_read(id) and every request, answer in @answers {
+    if request.id == id and answer is :page(page) {
+      every number in 1..=page.pages { pages_counted(@answers, id, number) > 0 }
+    }
+  }
+}
+
+// A page of `record` has a link to `other`, under any of its ids, with this one's relation and
+// years.
+pub spec fn Dossier.lists(self, record: Id, link: Link, other: Id) -> Bool {
+  any source, _ in @answers { source.id == record and @page_lists(source, link, other) }
+}
+
+pub spec fn Dossier.page_lists(self, source: Request, link: Link, other: Id) -> Bool {
+  @answers.get(source) is some(:page(page))
+    and any each in page.links { each.is_like(link) and @leads_to(each.to, other) }
 }
 
 // Returns the first `count` pages of a record that haven't been asked for. A record may grow while

@@ -1,6 +1,9 @@
 // What the records that have been read might list, once all their pages and ids are known.
-import ./dossier { Dossier }
-import ./records { Id, Kind, Lifetime, Link, Relation, Years }
+part proofs/listings
+
+import ./chain { Step }
+import ./dossier { Dossier, Request }
+import ./records { Id, Kind, Lifetime, Link, Page, Relation, Years }
 
 // A link of a record that's been read, whose other end isn't known. Either it's listed, to an id
 // that hasn't been read, or it stands for any link of its relation on a page that hasn't. Then it
@@ -25,21 +28,51 @@ pub type Listings {
 }
 
 pub fn Listings.of(known: Dossier) -> Listings {
+  claim result.covers(known)
+
   var listings = Listings {}
   for source, answer in known.answers {
+    invariant every done, its_answer in known.answers {
+      if not _rest.has(done) and its_answer is :page(page) {
+        listings.covers_page(known, done, page)
+      }
+    }
+
     :page(page) = answer else continue
     lifetime = known.lifetime_of(source.id)
+    spec before = listings
     if source.page == 1 and not known.has_read_all_of(source.id) {
       listings.add_unread_pages(source.id, lifetime)
     }
 
-    for link in page.links { listings.add_link(known, source.id, lifetime, link) }
+    for at, link in page.links {
+      invariant listings.grew_from(before)
+      invariant source.page > 1
+        or known.has_every_page(source.id)
+        or listings.covers_unread_pages(source.id, lifetime)
+      invariant every i in 0..at {
+        listings.covers_link(known, source.id, lifetime, page.links[i])
+      }
+
+      listings.add_link(known, source.id, lifetime, link)
+    }
+
+    prove listings.covers_page(known, source, page)
+    prove every done, its_answer in known.answers {
+      if its_answer is :page(its_page) and before.covers_page(known, done, its_page) {
+        listings.covers_page(known, done, its_page)
+      }
+    } by {
+      still_covers(before, listings, known, done)
+    }
   }
 
   listings
 }
 
 fn Listings.add_unread_pages(edit self, record: Id, lifetime: Lifetime) {
+  claim @grew_from(old self) and @covers_unread_pages(record, lifetime)
+
   @partial.add(record)
   for relation in Relation.all {
     if record.kind != relation.subject and record.kind != relation.target { continue }
@@ -49,6 +82,8 @@ fn Listings.add_unread_pages(edit self, record: Id, lifetime: Lifetime) {
 }
 
 fn Listings.add_link(edit self, known: Dossier, record: Id, lifetime: Lifetime, link: Link) {
+  claim @grew_from(old self) and @covers_link(known, record, lifetime, link)
+
   other = known.record_for(link.to)
   if other is none { @add_opening(record, lifetime, link, is_listed: true) }
   @entries.add(Entry { record, relation: link.relation, years: link.years, other })
@@ -56,6 +91,8 @@ fn Listings.add_link(edit self, known: Dossier, record: Id, lifetime: Lifetime, 
 
 // Leaves out a link that couldn't be a step, whatever is at its other end.
 fn Listings.add_opening(edit self, record: Id, lifetime: Lifetime, link: Link, is_listed: Bool) {
+  claim @grew_from(old self) and @has_opening(record, lifetime, link, is_listed)
+
   if link.lacks_years() { return }
   years = link.years_between(record.kind, lifetime, Lifetime {}) else return
   @openings.push(Opening { record, lifetime, link, is_listed, years })
@@ -67,7 +104,24 @@ pub fn Listings.might_both_list(self, one: Id, link: Link, other: Id) -> Bool {
 
 // Whether `record` has been read, and might have a link to `other` with this one's relation and
 // years.
-fn Listings.might_list(self, record: Id, link: Link, other: Id) -> Bool {
+pub fn Listings.might_list(self, record: Id, link: Link, other: Id) -> Bool {
   entry = Entry { record, relation: link.relation, years: link.years, other }
   @partial.has(record) or @entries.has(entry) or @entries.has(Entry { ..entry, other: none })
+}
+
+// ## Nothing is left out
+
+pub spec fn Listings.covers(self, known: Dossier) -> Bool {
+  every source, answer in known.answers {
+    if answer is :page(page) { @covers_page(known, source, page) }
+  }
+}
+
+// A step from a record that's been read could be what this opening turns out to be.
+pub spec fn Opening.admits(self, known: Dossier, step: Step) -> Bool {
+  @record == step.from
+    and @lifetime == known.lifetime_of(step.from)
+    and @link.relation == step.link.relation
+    and (if @is_listed { @link.years == step.link.years } else { @link.years == records.all_time })
+    and @years.covers(step.years)
 }

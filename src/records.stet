@@ -81,6 +81,10 @@ pub fn Relation.joins(self, a: Kind, b: Kind) -> Bool {
 
 pub data Link { relation: Relation, to: Id, years: Years? }
 
+pub spec fn Link.is_like(self, other: Link) -> Bool {
+  @relation == other.relation and @years == other.years
+}
+
 // Returns the year that the work started, if it's a dated making.
 fn Link.start_of_making(self) -> Year? {
   if @relation is :made { @years?.first } else { none }

@@ -78,6 +78,23 @@ proof fn is_within_the_count(known: Dossier, request: Request, last: PageNumber)
   }
 }
 
+// A record that's been read in full can't turn out to have another page.
+pub proof fn has_no_other_page(known: Dossier, later: Dossier, request: Request) {
+  require known.grows_into(later)
+    and known.has_every_page(request.id)
+    and later.answers.has(request)
+  claim known.answers.get(request) is some(:page(_))
+  decreases request.page
+
+  prove every n in 1..request.page {
+    if later.answers.has(Request { id: request.id, page: n }) {
+      known.answers.get(Request { id: request.id, page: n }) is some(:page(_))
+    }
+  } by {
+    has_no_other_page(known, later, Request { id: request.id, page: n })
+  }
+}
+
 pub proof fn all_is_read(known: Dossier) {
   require known.has_no_loose_ends() and not known.has_gap()
   claim known.leaves_nothing_unread()
