@@ -102,6 +102,24 @@ pub spec fn none_shorter(known: Dossier, start: Id, goal: Id, length: Int) -> Bo
   }
 }
 
+// The records that were read hold no chain of fewer steps than `length`. Nor could the rest, with
+// each link listed alike at both its ends, whatever they turned out to say.
+pub spec fn is_settled(known: Dossier, start: Id, goal: Id, length: Int) -> Bool {
+  none_shorter(known, start, goal, length) and every later: Dossier {
+    every steps: List<Step> {
+      if known.grows_into(later) and is_two_ended(later, start, goal, steps) {
+        steps.size >= length
+      }
+    }
+  }
+}
+
+pub spec fn is_two_ended(known: Dossier, start: Id, goal: Id, steps: [Step]) -> Bool {
+  is_true_to_records(known, start, goal, steps) and every step in steps {
+    known.lists(step.from, step.link, step.to) and known.lists(step.to, step.link, step.from)
+  }
+}
+
 // Whether a step could be part of a true chain. One to or from a venue needs dates for its meeting.
 pub spec fn is_usable(known: Dossier, step: Step) -> Bool {
   comes_from_its_source(known, step)

@@ -117,7 +117,8 @@ fn Graph.add_edge(edit self, from: NodeId, take edge: Edge) {
   claim every step: Step {
     if step.from == @nodes[from].id
         and step.to == @nodes[(old edge).to].id
-        and (old edge).years.covers(step.years) {
+        and (old edge).years.covers(step.years)
+        and (old edge).link.is_like(step.link) {
       @has_step(step)
     }
   }
@@ -157,6 +158,13 @@ fn Graph.node_for(edit self, known: Dossier, id: Id) -> NodeId? {
 
 // Keeps the edges between records that have been read, unless either is known not to list the link.
 pub fn Graph.listed_at_both_ends(self, listed: Listings) -> Graph {
+  claim every id: Id { result.has_node(id) == @has_node(id) }
+  claim every step: Step {
+    if @has_step(step) and listed.might_both_list(step.from, step.link, step.to) {
+      result.has_step(step)
+    }
+  }
+
   nodes = @nodes.map(node => Node {
     ..node,
     edges: node.edges.filter(

@@ -50,6 +50,18 @@ pub fn connect(
   claim before web.Http.send(_, _, _) { web.Http.send.calls.size < allowance }
   claim if result.outcome is :out_of_requests { result.requests_used == allowance }
 
+  // It says how sure it is just when that was asked for, and what it says is so.
+  claim (result.certainty is not none)
+    == (wants_shortest and result.outcome is :connected(_, _, steps) and steps.size > 0)
+  claim if result.outcome is :connected(start, goal, steps)
+      and result.certainty is some(certainty) {
+    match certainty {
+      :settled => chain.is_settled(result.known, start, goal, steps.size)
+      :out_of_requests => result.requests_used == allowance
+      :unreadable => true
+    }
+  }
+
   // Going on never loses the chain that it would have stopped at, or ends with a longer one.
   claim last next_move returned move
     and if move is :stop(:connected(_, _, first_found)) {
@@ -174,6 +186,7 @@ fn shorten(
   claim is_shown_truly(known, start, goal, result.0)
   claim web.Http.send.calls.size <= old fetcher.requests_left - fetcher.requests_left
   claim before web.Http.send(_, _, _) { web.Http.send.calls.size < old fetcher.requests_left }
+  claim if result.1 is :settled { chain.is_settled(known, start, goal, result.0.size) }
   claim if result.1 is :out_of_requests { fetcher.requests_left == 0 }
   claim before Dossier.add(_, request, answer) {
     last Fetcher.fetch(_, request) returned fetched and fetched == answer
@@ -225,8 +238,9 @@ fn plan(known: Dossier, start: Id, goal: Id) -> (List<Step>, Set<Request>?) {
 
   claim chain.holds never returned false and Graph.shortest_chain never returned none
   claim is_shown_truly(known, start, goal, result.0)
-  claim if result.1 is some(requests) {
-    every request in requests { known.wants(request) }
+  claim match result.1 {
+    none => chain.is_settled(known, start, goal, result.0.size)
+    some(requests) => every request in requests { known.wants(request) }
   }
 
   graph = Graph.of(known)

@@ -2,6 +2,9 @@
 //
 // Such a chain would follow known links from each object, as far as an opening. So it could exist
 // just if an opening on one side could be joined to one on the other, in few enough steps.
+part proofs/shortcuts
+
+import ./chain { Step }
 import ./dossier { Dossier }
 import ./listings { Listings, Opening }
 import ./records { Id, Kind, Relation, Years }
@@ -17,10 +20,27 @@ pub data Doubts { from_start: List<Doubt>, from_goal: List<Doubt> }
 
 // `length` is the fewest steps of a chain in the records that have been read.
 pub fn doubts(known: Dossier, graph: Graph, start: Id, goal: Id, length: Int) -> Doubts {
+  proved require start.kind is :object and goal.kind is :object
+  proved require known.has_read(start) and known.has_read(goal) and graph.has_every_step(known)
+  proved require chain.none_shorter(known, start, goal, length)
+  proved require graph.has_no_route_under(known, start, goal, length)
+
+  claim if result.from_start.is_empty() { chain.is_settled(known, start, goal, length) }
+
   listed = Listings.of(known)
   two_ended = graph.listed_at_both_ends(listed)
   near = Side.of(known, two_ended, listed, start)
   far = Side.of(known, two_ended, listed, goal)
+  prove every later: Dossier {
+    every steps: List<Step> {
+      if known.grows_into(later) and chain.is_two_ended(later, start, goal, steps) {
+        steps.size >= length or near.is_close_to(far, length)
+      }
+    }
+  } by {
+    no_chain_is_missed(known, graph, two_ended, listed, near, far, later, start, goal, length)
+  }
+
   Doubts { from_start: near.doubts(far, length), from_goal: far.doubts(near, length) }
 }
 
@@ -37,14 +57,29 @@ type Side { stays: Map<Id, List<Stay>>, exits: List<Exit> }
 fn Side.of(known: Dossier, graph: Graph, listed: Listings, object: Id) -> Side {
   from listed
 
+  proved require object.kind is :object and graph.has_node(object)
+
+  claim result.is_complete(known, graph, listed, object)
+
   var stays = Map<Id, List<Stay>>()
-  for visit in graph.walk(known, object, postpones: false) {
+  visits = graph.walk(known, object, postpones: false)
+  for at, visit in visits {
+    invariant every i in 0..at { has_stay_for(stays, graph, visits[i]) }
+
     stay = Stay { steps: visit.steps, years: graph.stay_of(visit) }
     stays.get_or_insert(graph.nodes[visit.node].id, []).push(stay)
   }
 
+  prove every steps: List<Step> {
+    if graph.has_route(known, object, steps) { keeps_up_with(stays, object, steps) }
+  } by {
+    routes.walk_keeps_up(graph, known, visits, object, steps, steps.size)
+  }
+
   var exits = List<Exit>()
-  for opening in listed.openings {
+  for at, opening in listed.openings {
+    invariant every i in 0..at { has_exit_for(stays, exits, listed.openings[i]) }
+
     steps = steps_to(stays, opening.record, opening.years) else continue
     exits.push(Exit { opening, steps })
   }
@@ -54,6 +89,10 @@ fn Side.of(known: Dossier, graph: Graph, listed: Listings, object: Id) -> Side {
 
 // Returns the fewest steps after which a chain could leave `record` by a link with these years.
 fn steps_to(stays: Map<Id, List<Stay>>, record: Id, years: Years) -> Int? {
+  claim every steps: Int {
+    if can_leave(stays, record, years, steps) { result is some(fewest) and fewest <= steps }
+  }
+
   var fewest: Int? = none
   for stay in try stays.get(record) {
     if stay.years.overlap(years) is not none { fewest = min(stay.steps, fewest else stay.steps) }
@@ -64,11 +103,19 @@ fn steps_to(stays: Map<Id, List<Stay>>, record: Id, years: Years) -> Int? {
 
 // Returns the exits that could be joined to one of the other side's, in fewer steps than `length`.
 fn Side.doubts(self, other: Side, length: Int) -> List<Doubt> {
+  claim if result.is_empty() { not @is_close_to(other, length) }
+
   // A city may give each side thousands of exits, so those that only differ in their years are
   // ruled out together.
   groups = other.exits.group_by(exit => exit.shape())
   var found = List<Doubt>()
-  for exit in @exits {
+  for at, exit in @exits {
+    invariant if found.is_empty() {
+      every i in 0..at {
+        every far_exit in other.exits { not @joins(@exits[i], other, far_exit, length) }
+      }
+    }
+
     could_be_joined = groups.any((shape, group) => {
       fewest_steps_in_any_years(exit.shape(), shape) < length
         and group.any(far_exit => @could_join(exit, other, far_exit, length))
@@ -105,6 +152,8 @@ fn Shape.faces(self, other: Shape) -> Bool {
 }
 
 fn Side.could_join(self, exit: Exit, other: Side, far_exit: Exit, length: Int) -> Bool {
+  claim if @joins(exit, other, far_exit, length) { result }
+
   (near, far) = (exit.opening, far_exit.opening)
   share_a_year = near.years.overlap(far.years) is not none
   between = steps_across(near.leads_to(), far.leads_to(), share_a_year)

@@ -3,14 +3,16 @@ part of routes
 
 // ## The graph
 
-spec fn Graph.has_node(self, id: Id) -> Bool {
+pub spec fn Graph.has_node(self, id: Id) -> Bool {
   any node in @nodes { node.id == id }
 }
 
-spec fn Graph.has_step(self, step: Step) -> Bool {
+pub spec fn Graph.has_step(self, step: Step) -> Bool {
   any node in @nodes {
     node.id == step.from and any edge in node.edges {
-      @nodes[edge.to].id == step.to and edge.years.covers(step.years)
+      @nodes[edge.to].id == step.to
+        and edge.years.covers(step.years)
+        and edge.link.is_like(step.link)
     }
   }
 }
