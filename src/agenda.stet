@@ -11,6 +11,10 @@ const few_requests = 50
 // to rule one out. It returns none only if all that's in doubt has been asked for.
 pub fn choose(known: Dossier, doubts: Doubts, length: Int, count: Size) -> Set<Request> {
   claim every request in result { known.wants(request) }
+  claim if count > 0 and result.is_empty() {
+    every doubt in doubts.from_start { was_asked_about(known, doubt) }
+      and every doubt in doubts.from_goal { was_asked_about(known, doubt) }
+  }
 
   shared = shared_leads(known, doubts, length)
   if not shared.is_empty() { return Set.of(shared.first_items(count)) }
@@ -22,6 +26,25 @@ pub fn choose(known: Dossier, doubts: Doubts, length: Int, count: Size) -> Set<R
   if 0 < dearer.ready.cost <= few_requests { return dearer.ready.requests }
   if cheaper.paging.cost > 0 { return cheaper.paging.requests }
   if dearer.ready.cost > 0 { dearer.ready.requests } else { dearer.paging.requests }
+}
+
+pub spec fn was_asked_about(known: Dossier, doubt: Doubt) -> Bool {
+  match doubt.named {
+    some(id) => if known.resolve(id) is some(end) { known.has_asked_for(end) }
+    none => known.has_no_page_to_ask_for(doubt.record)
+  }
+}
+
+// A doubt only outlasts being asked about if something couldn't be read.
+pub proof fn is_left_by_a_gap(known: Dossier, doubt: Doubt) {
+  require doubt.is_real(known) and was_asked_about(known, doubt)
+  claim known.has_gap()
+
+  if doubt.named is some(id) {
+    prove known.is_gap(Request { id: known.resolve(id) else id })
+  } else {
+    dossier.lacks_a_page_for_a_gap(known, doubt.record)
+  }
 }
 
 // Returns the unread ids that may well make a shorter chain, as both ends name them. Those that
@@ -65,8 +88,14 @@ fn request_for(known: Dossier, named: Id) -> Request? {
 // any number of pages, so that needn't fit in an Int.
 data Work { requests: Set<Request> = Set(), cost: i128 = 0 }
 
+spec fn Work.is_sound(self) -> Bool { @cost == 0 or (@cost > 0 and not @requests.is_empty()) }
+
 fn Work.add(edit self, requests: [Request], cost: Int, count: Size) {
   claim every request in @requests { (old @requests).has(request) or requests.has(request) }
+  claim @cost == old @cost + cost
+  claim if not (old @requests).is_empty() or (count > 0 and not requests.is_empty()) {
+    not @requests.is_empty()
+  }
 
   @cost += cost
   for request in requests {
@@ -83,9 +112,21 @@ fn Agenda.cost(self) -> i128 { @ready.cost + @paging.cost + @waiting }
 fn Agenda.of(known: Dossier, doubts: [Doubt], count: Size) -> Agenda {
   claim every request in result.ready.requests { known.wants(request) }
   claim every request in result.paging.requests { known.wants(request) }
+  claim if count > 0 { result.ready.is_sound() and result.paging.is_sound() }
+  claim if count > 0 and result.ready.cost == 0 and result.paging.cost == 0 {
+    every doubt in doubts { was_asked_about(known, doubt) }
+  }
 
   var agenda = Agenda {}, seen = Set<Id>(), being_paged = Set<Id>()
-  for doubt in doubts.sorted_by(each => (each.steps, each.named is not none)) {
+  nearest_first = doubts.sorted_by(each => (each.steps, each.named is not none))
+  for at, doubt in nearest_first {
+    invariant if count > 0 { agenda.ready.is_sound() and agenda.paging.is_sound() }
+    invariant if count > 0 and agenda.ready.cost == 0 and agenda.paging.cost == 0 {
+      being_paged.is_empty()
+        and (every id in seen { known.has_no_page_to_ask_for(id) and known.has_asked_for(id) })
+        and every i in 0..at { was_asked_about(known, nearest_first[i]) }
+    }
+
     if doubt.named is some(named) {
       request = request_for(known, named) else continue
       if not seen.add(request.id) { continue }

@@ -223,7 +223,7 @@ pub spec fn Dossier.page_lists(self, source: Request, link: Link, other: Id) -> 
 // would end the search of a record that claims to be endless.
 pub fn Dossier.unread_pages(self, id: Id, count: Size) -> List<Request> {
   claim every request in result { @wants(request) }
-  claim if count > 0 and result.is_empty() { @has_abandoned(id) or @has_asked_for_all_pages(id) }
+  claim if count > 0 and result.is_empty() { @has_no_page_to_ask_for(id) }
 
   var unread = List<Request>(), number: PageNumber = 1, last: PageNumber = 1
   while number <= last and unread.size < count {
@@ -260,6 +260,10 @@ pub fn Dossier.unread_pages(self, id: Id, count: Size) -> List<Request> {
   }
 
   unread
+}
+
+pub spec fn Dossier.has_no_page_to_ask_for(self, id: Id) -> Bool {
+  @has_abandoned(id) or (@has_asked_for(id) and @has_asked_for_all_pages(id))
 }
 
 spec fn Dossier.has_asked_for_all_pages(self, id: Id) -> Bool {

@@ -29,9 +29,11 @@ pub type Listings {
 
 pub fn Listings.of(known: Dossier) -> Listings {
   claim result.covers(known)
+  claim every opening in result.openings { opening.is_open(known) }
 
   var listings = Listings {}
   for source, answer in known.answers {
+    invariant every opening in listings.openings { opening.is_open(known) }
     invariant every done, its_answer in known.answers {
       if not _rest.has(done) and its_answer is :page(page) {
         listings.covers_page(known, done, page)
@@ -47,6 +49,7 @@ pub fn Listings.of(known: Dossier) -> Listings {
 
     for at, link in page.links {
       invariant listings.grew_from(before)
+      invariant every opening in listings.openings { opening.is_open(known) }
       invariant source.page > 1
         or known.has_every_page(source.id)
         or listings.covers_unread_pages(source.id, lifetime)
@@ -72,6 +75,9 @@ pub fn Listings.of(known: Dossier) -> Listings {
 
 fn Listings.add_unread_pages(edit self, record: Id, lifetime: Lifetime) {
   claim @grew_from(old self) and @covers_unread_pages(record, lifetime)
+  claim every opening in @openings {
+    (old @openings).has(opening) or (opening.record == record and not opening.is_listed)
+  }
 
   @partial.add(record)
   for relation in Relation.all {
@@ -83,6 +89,7 @@ fn Listings.add_unread_pages(edit self, record: Id, lifetime: Lifetime) {
 
 fn Listings.add_link(edit self, known: Dossier, record: Id, lifetime: Lifetime, link: Link) {
   claim @grew_from(old self) and @covers_link(known, record, lifetime, link)
+  claim every opening in @openings { (old @openings).has(opening) or opening.is_open(known) }
 
   other = known.record_for(link.to)
   if other is none { @add_opening(record, lifetime, link, is_listed: true) }
@@ -109,7 +116,15 @@ pub fn Listings.might_list(self, record: Id, link: Link, other: Id) -> Bool {
   @partial.has(record) or @entries.has(entry) or @entries.has(Entry { ..entry, other: none })
 }
 
-// ## Nothing is left out
+// ## Nothing is made up or left out
+
+pub spec fn Opening.is_open(self, known: Dossier) -> Bool {
+  if @is_listed {
+    known.record_for(@link.to) is none
+  } else {
+    known.has_read(@record) and not known.has_every_page(@record)
+  }
+}
 
 pub spec fn Listings.covers(self, known: Dossier) -> Bool {
   every source, answer in known.answers {

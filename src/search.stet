@@ -58,7 +58,7 @@ pub fn connect(
     match certainty {
       :settled => chain.is_settled(result.known, start, goal, steps.size)
       :out_of_requests => result.requests_used == allowance
-      :unreadable => true
+      :unreadable => result.known.has_gap()
     }
   }
 
@@ -187,6 +187,7 @@ fn shorten(
   claim web.Http.send.calls.size <= old fetcher.requests_left - fetcher.requests_left
   claim before web.Http.send(_, _, _) { web.Http.send.calls.size < old fetcher.requests_left }
   claim if result.1 is :settled { chain.is_settled(known, start, goal, result.0.size) }
+  claim if result.1 is :unreadable { known.has_gap() }
   claim if result.1 is :out_of_requests { fetcher.requests_left == 0 }
   claim before Dossier.add(_, request, answer) {
     last Fetcher.fetch(_, request) returned fetched and fetched == answer
@@ -240,7 +241,8 @@ fn plan(known: Dossier, start: Id, goal: Id) -> (List<Step>, Set<Request>?) {
   claim is_shown_truly(known, start, goal, result.0)
   claim match result.1 {
     none => chain.is_settled(known, start, goal, result.0.size)
-    some(requests) => every request in requests { known.wants(request) }
+    some(requests) => (known.has_gap() or not requests.is_empty())
+      and every request in requests { known.wants(request) }
   }
 
   graph = Graph.of(known)
@@ -252,6 +254,10 @@ fn plan(known: Dossier, start: Id, goal: Id) -> (List<Step>, Set<Request>?) {
 
   count = 1 + known.answers.size / answers_per_extra_request
   requests = agenda.choose(known, doubts, steps.size, count)
+  prove if requests.is_empty() { known.has_gap() } by {
+    agenda.is_left_by_a_gap(known, doubts.from_start[0])
+  }
+
   (steps, requests)
 }
 

@@ -15,6 +15,13 @@ import ./routes { Graph }
 // read.
 pub data Doubt { record: Id, named: Id?, steps: Int }
 
+pub spec fn Doubt.is_real(self, known: Dossier) -> Bool {
+  match @named {
+    some(id) => known.record_for(id) is none
+    none => known.has_read(@record) and not known.has_every_page(@record)
+  }
+}
+
 // Each object's side has doubts just if the other's does. If there are none, the chain is settled.
 pub data Doubts { from_start: List<Doubt>, from_goal: List<Doubt> }
 
@@ -26,6 +33,7 @@ pub fn doubts(known: Dossier, graph: Graph, start: Id, goal: Id, length: Int) ->
   proved require graph.has_no_route_under(known, start, goal, length)
 
   claim if result.from_start.is_empty() { chain.is_settled(known, start, goal, length) }
+  claim every doubt in result.from_start { doubt.is_real(known) }
 
   listed = Listings.of(known)
   two_ended = graph.listed_at_both_ends(listed)
@@ -60,6 +68,7 @@ fn Side.of(known: Dossier, graph: Graph, listed: Listings, object: Id) -> Side {
   proved require object.kind is :object and graph.has_node(object)
 
   claim result.is_complete(known, graph, listed, object)
+  claim every exit in result.exits { listed.openings.has(exit.opening) }
 
   var stays = Map<Id, List<Stay>>()
   visits = graph.walk(known, object, postpones: false)
@@ -104,6 +113,9 @@ fn steps_to(stays: Map<Id, List<Stay>>, record: Id, years: Years) -> Int? {
 // Returns the exits that could be joined to one of the other side's, in fewer steps than `length`.
 fn Side.doubts(self, other: Side, length: Int) -> List<Doubt> {
   claim if result.is_empty() { not @is_close_to(other, length) }
+  claim every doubt in result {
+    any exit in @exits { doubt == exit.doubt() }
+  }
 
   // A city may give each side thousands of exits, so those that only differ in their years are
   // ruled out together.
