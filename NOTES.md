@@ -77,5 +77,5 @@ None.
   from the end that has fewer requests left to make, nearest first. A huge record's other pages wait
   for that end's other leads, and for the other end's if those take at most 50 requests. What a huge
   record lists waits for its pages.
-- It looks again after every request, for the first 256. After that it looks less often, so up to one
-  request in 256 may come after the chain was settled.
+- Once it has a chain, it looks again after each of the next 256 requests. After that it looks less
+  often, so up to one request in 256 may come after the chain was settled.

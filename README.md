@@ -26,9 +26,19 @@ It prints:
 
     Found with 10 requests.
 
-The search stops at the first chain that it finds, so one through unread records may be shorter.
 `--requests N` sets the allowance for both servers together, which is 200 by default. Each page,
 redirect and retry counts.
+
+The search stops at the first chain that it finds, so one through unread records may be shorter.
+With `--shortest` it goes on from there, within the same allowance, and shows a chain with the fewest
+numbered steps in the records read. The exit code is still 0, and one of these lines follows
+"Found with N requests.":
+
+| Line | Meaning |
+|-|-|
+| This is the shortest chain. | It's *settled*, as Limits explains. If any link was skipped, a line says so |
+| There may be a shorter chain: the allowance of 200 requests ran out. | Something that could help is still to be asked for |
+| There may be a shorter chain: some records couldn't be read. | Nothing that could help is left to ask for. The unreadable records are listed |
 
 | Exit code | Meaning | In the demo |
 |-|-|-|
@@ -52,7 +62,8 @@ The collection answers `GET /objects/KEY` and `/places/KEY`, and the register `/
   object was `kept_in` a place. Either record may list the link, or both, under the same relation.
 - A link whose relation is any other text is skipped, whatever else it holds. Any other flaw makes
   its page unreadable, including a link with no relation or a faulty link of a known one. If any
-  link was skipped, "No connection" gets a second line, which names one page that had such a link.
+  link was skipped, "No connection" and "This is the shortest chain." get another line, which names
+  one page that had such a link.
 - A long record's other pages are at `?page=2` and so on, in the same form.
 - An old id answers with an HTTP redirect to the new one, or with the record under its new `id`.
 
@@ -70,11 +81,18 @@ The collection answers `GET /objects/KEY` and `/places/KEY`, and the register `/
   - A record that's served under an old id is fetched again under its own. A link that only the copy
     under the old id has isn't used.
   - A link with an unknown relation is never followed, so nothing that only it leads to is read.
+- A link may be listed at one end only, so being certain of the shortest chain would mean reading
+  everything. A chain is settled when the records read hold no shorter one, and the rest can't hold a
+  shorter one whose every link is listed at both its ends, with the same relation and years, under any
+  of their ids. A page that's unread or unreadable might list anything, and an id that hasn't been
+  read might be an old id for another. So a shorter chain can still be missed if one of its links is
+  listed at one end only, or differently at the two.
 
 ## What's proved and what's tested
 **Proved of a chain.** Each chain is also checked again before it's printed, and it's proved that
 the check never refuses one.
 - The steps join the two objects, and each is a link on the fetched page that it names.
+- The records that were read hold no shorter one.
 - No person or object appears twice, even through a redirect or a record served under an old id.
 - Each step's years are just those of its link in which both ends existed. If a making has no
   years, the maker was alive when the object began, where that's known.
@@ -83,6 +101,16 @@ the check never refuses one.
 - Two who meet at a workshop or a place were, by the records cited, both there in the same year.
 - The sentences give those steps' names, verbs, years and sources, in order, as src/wording.stet
   spells them out.
+
+**Proved of `--shortest`.** All of the above still holds.
+- One of the three lines follows just when the option was given and the chain has steps.
+- "This is the shortest chain." needs the chain to be settled, whatever the unread and unreadable
+  pages and ids would have said. The pages and redirects that were read are taken not to change. The
+  line about skipped links follows just when a page that was read had one.
+- It never loses the first chain that it found, or ends with a longer one.
+- "The allowance ran out" needs all of it to have been counted as spent, and "some records couldn't
+  be read" needs a page that was missing, failed or redirected in a circle. That the chain is then
+  really unsettled, and whether anything could still help, are only tested.
 
 **Proved of the other verdicts.** None is given if the records that were read hold a chain. A
 record only counts as read once it's been fetched under its own id.
@@ -102,12 +130,16 @@ record only counts as read once it's been fetched under its own id.
 
 **Where the proofs stop.** They take a page to be what its JSON was parsed as, and a redirect to be
 what its Location was read as. They don't say that a search ends, or that it never crashes. Of the
-text for "not settled", they only cover the opening words.
+text for "not settled", they only cover the opening words, and they cover no list of unread records.
 
 **Only tested.**
 - Against a slow model, on random museums with huge records, several redirects in a row and lost
   records: that a chain is the shortest in the records read, that huge records are postponed, and
   that a search ends with the verdict that's due.
+- Of `--shortest`, on random museums: that it first makes the requests that it would without the
+  option, so that its first chain is the same, and that an answer with no chain doesn't change. Against
+  a slow model, that it says a chain is settled, and stops, as soon as that's so. Which records it asks
+  for, and that it spares a city when it can, are tested by examples.
 - On generated cases: that a small allowance changes no verdict except into "the allowance ran
   out", and that a redirect is followed however its address is spelled. Also that a page gives all
   its links of known relations despite nulls and unknown relations, that the skipped ones are
