@@ -30,8 +30,8 @@ It prints:
 redirect and retry counts.
 
 The search stops at the first chain that it finds, so one through unread records may be shorter.
-With `--shortest` it goes on from there, within the same allowance, and shows a chain with the fewest
-numbered steps in the records read. The exit code is still 0, and one of these lines follows
+With `--shortest` it goes on from there, within the same allowance, and shows a chain with the
+fewest numbered steps in the records read. The exit code is still 0, and one of these lines follows
 "Found with N requests.":
 
 | Line | Meaning |
@@ -82,11 +82,11 @@ The collection answers `GET /objects/KEY` and `/places/KEY`, and the register `/
     under the old id has isn't used.
   - A link with an unknown relation is never followed, so nothing that only it leads to is read.
 - A link may be listed at one end only, so being certain of the shortest chain would mean reading
-  everything. A chain is settled when the records read hold no shorter one, and the rest can't hold a
-  shorter one whose every link is listed at both its ends, with the same relation and years, under any
-  of their ids. A page that's unread or unreadable might list anything, and an id that hasn't been
-  read might be an old id for another. So a shorter chain can still be missed if one of its links is
-  listed at one end only, or differently at the two.
+  everything. A chain is settled when the records read hold no shorter one, and the rest can't hold
+  a shorter one whose every link is listed at both its ends, with the same relation and years, under
+  any of their ids. A page that's unread or unreadable might list anything, and an id that hasn't
+  been read might be an old id for another. So a shorter chain can still be missed if one of its
+  links is listed at one end only, or differently at the two.
 
 ## What's proved and what's tested
 **Proved of a chain.** Each chain is also checked again before it's printed, and it's proved that
@@ -137,9 +137,9 @@ text for "not settled", they only cover the opening words, and they cover no lis
   records: that a chain is the shortest in the records read, that huge records are postponed, and
   that a search ends with the verdict that's due.
 - Of `--shortest`, on random museums: that it first makes the requests that it would without the
-  option, so that its first chain is the same, and that an answer with no chain doesn't change. Against
-  a slow model, that it says a chain is settled, and stops, as soon as that's so. Which records it asks
-  for, and that it spares a city when it can, are tested by examples.
+  option, so that its first chain is the same, and that an answer with no chain doesn't change.
+  Against a slow model, that it says a chain is settled, and stops, as soon as that's so. Which
+  records it asks for, and that it spares a city when it can, are tested by examples.
 - On generated cases: that a small allowance changes no verdict except into "the allowance ran
   out", and that a redirect is followed however its address is spelled. Also that a page gives all
   its links of known relations despite nulls and unknown relations, that the skipped ones are

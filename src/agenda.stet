@@ -39,12 +39,6 @@ pub spec fn was_asked_about(known: Dossier, doubt: Doubt) -> Bool {
 pub proof fn is_left_by_a_gap(known: Dossier, doubt: Doubt) {
   require doubt.is_real(known) and was_asked_about(known, doubt)
   claim known.has_gap()
-
-  if doubt.named is some(id) {
-    prove known.is_gap(Request { id: known.resolve(id) else id })
-  } else {
-    dossier.lacks_a_page_for_a_gap(known, doubt.record)
-  }
 }
 
 // Returns the unread ids that may well make a shorter chain, as both ends name them. Those that

@@ -382,6 +382,8 @@ pub fn Graph.shortest_chain(self, known: Dossier, start: Id, goal: Id) -> List<S
   }
 
   var position = try visits.find_where(visit => @nodes[visit.node].id == goal)
+
+  // The walk is breadth first, so no route gets to the goal sooner, and every chain is a route.
   spec length = visits[position].steps
   prove every route: List<Step> {
     if @has_route(known, start, route) and chain.runs_between(start, goal, route) {

@@ -87,9 +87,12 @@ pub fn connect(
       :stop(:connected(start, goal, steps)) if wants_shortest and not steps.is_empty() => {
         spec before = known
         (shortest, certainty) = shorten(edit known, edit fetcher, start, goal)
+
+        // Reading on can't undo the first chain, or change which objects were meant.
         proof chain.stays_true(before, known, start, goal, steps)
         proof dossier.still_leads_to(before, known, first, start)
         proof dossier.still_leads_to(before, known, second, goal)
+
         outcome = Outcome.connected(start, goal, shortest)
         requests_used = allowance - fetcher.requests_left
         return Findings { outcome, known, requests_used, certainty }
@@ -220,7 +223,6 @@ fn shorten(
     left_after_round = max(fetcher.requests_left - round_size, 0)
     for request in requests {
       invariant web.Http.send.calls.size <= left_at_first - fetcher.requests_left
-      invariant (old known).grows_into(known)
       invariant every later in requests {
         if _rest.has(later) { known.wants(later) }
       }

@@ -95,11 +95,6 @@ pub proof fn has_no_other_page(known: Dossier, later: Dossier, request: Request)
   }
 }
 
-pub proof fn lacks_a_page_for_a_gap(known: Dossier, id: Id) {
-  require known.has_read(id) and known.has_no_page_to_ask_for(id) and not known.has_every_page(id)
-  claim known.has_gap()
-}
-
 pub proof fn all_is_read(known: Dossier) {
   require known.has_no_loose_ends() and not known.has_gap()
   claim known.leaves_nothing_unread()

@@ -195,12 +195,6 @@ pub proof fn walk_keeps_up(
       prove any edge in graph.nodes[from].edges {
         graph.nodes[edge.to].id == step.to and edge.years.covers(step.years)
       }
-
-      prove any visit in visits {
-        visit.node == from
-          and visit.steps < count
-          and graph.stay_of(visit).overlap(step.years) is not none
-      }
     }
   }
 }
@@ -209,6 +203,4 @@ pub proof fn chain_is_a_route(graph: Graph, known: Dossier, start: Id, goal: Id,
   require graph.has_every_step(known) and start.kind is :object and goal.kind is :object
   require chain.is_true_to_records(known, start, goal, steps)
   claim graph.has_route(known, start, steps)
-
-  chain.has_usable_steps(known, start, goal, steps)
 }

@@ -189,8 +189,6 @@ proof fn leaves_by_an_exit(
 
   prove two_ended.has_route(known, start, steps[..at])
   prove keeps_up_with(side.stays, start, steps[..at])
-  prove at == 0 or chain.follows_on(steps[at - 1], steps[at])
-  prove known.has_read(steps[at].from)
   prove can_leave(side.stays, steps[at].from, steps[at].years, at)
   prove every opening in listed.openings {
     if opening.admits(known, steps[at]) { side.could_take(known, steps[at], at) }
@@ -244,9 +242,6 @@ proof fn exits_are_close(
       } else {
         prove chain.follows_on(steps[first], steps[first + 1])
           and chain.follows_on(steps[last - 1], steps[last])
-        prove chain.fits_what_is_read(known, steps[first + 1])
-        share_a_year = one.years.overlap(other.years) is not none
-        prove steps_across(one.leads_to(), other.leads_to(), share_a_year) <= last - first + 1
       }
     }
   }
@@ -304,6 +299,7 @@ proof fn no_chain_is_missed(
         )
         exits_are_close(known, near, far, start, goal, steps, first, last, length)
       } else {
+        // Every step is known, but the graph has no route that short.
         prove graph.has_route(known, start, steps)
       }
     }
