@@ -1,7 +1,10 @@
 # Notes
 
 ## Open questions
-None.
+- Should `--skip-huge` ever show a chain through a huge record? The first page that shows a record
+  to be huge can also complete a chain through it. Rule 7 says that I'm then shown a chain, and the
+  ticket doesn't lift that rule. So if no other chain is found, that one is shown, with a line that
+  says so. If "Not settled" would be better there, rule 7 needs an exception.
 
 ## Rules that must always hold
 1. Every step comes from a record that was fetched, and names that record.
@@ -10,7 +13,7 @@ None.
    goes for any two people or objects at a place.
 4. Nobody makes, owns or joins anything in a year when one of the two didn't exist.
 5. I'm never told that there's no connection because the requests ran out, or because a record
-   couldn't be read.
+   couldn't be read or was left out.
 6. The servers never get more requests than I allowed.
 7. If the records that were read hold a chain, I'm shown one. A chain needs the record of everyone
    and everything in it.
@@ -25,12 +28,14 @@ None.
     servers hold a shorter one whose links are all listed alike at both ends.
 14. With the same servers and allowance, `--shortest` never loses me a chain, or gives me a longer
     one than I'd get without it.
+15. With `--skip-huge`, no request is spent on a later page of a huge record, other than my two
+    objects.
 
 ## Other rules
 - A category is any record with many links, such as a city. It's huge if its first page's links
   times its pages come to more than 50, counting links that are skipped. Its other pages, and all
   that's only reached through it, wait until that end of the search has no other leads. It can still
-  be part of a chain.
+  be part of a chain. `--skip-huge` leaves it out instead.
 - The two ends take turns, but an unread record that both lead to is read first. A record that's
   only named by an undated link to a workshop or a place may give the years, so it's read after that
   end's other leads, and before a huge record's.
@@ -79,3 +84,15 @@ None.
   record lists waits for its pages.
 - Once it has a chain, it looks again after each of the next 256 requests. After that it looks less
   often, so up to one request in 256 may come after the chain was settled.
+
+## Other rules of `--skip-huge`
+- A huge record of any kind is left out, under all its ids, unless it's one of my two objects. Only
+  its first page is asked for, and nothing that only it leads to.
+- A chain through a huge record is a last resort, for when the requests or the other leads have run
+  out. It's the shortest in the records read, and `--shortest` adds nothing to that answer.
+- With no chain at all, it's only "No connection" if leaving records out left nothing unread.
+  Otherwise it's "Not settled". A spent allowance or an unreadable record is given as the reason
+  before a huge record is.
+- `--shortest` stops once no chain without a huge record could be shorter. It makes no request just
+  to rule out one through a huge record, and only says "This is the shortest chain." if what it has
+  read does that too.
