@@ -97,6 +97,17 @@ pub spec fn Dossier.has_read(self, id: Id) -> Bool {
   @answers.get(Request { id }) is some(:page(_))
 }
 
+// Returns the records whose first pages show them to be huge, apart from these two.
+pub fn Dossier.huge_records_except(self, start: Id, goal: Id) -> Set<Id> {
+  var huge = Set<Id>()
+  for request, answer in @answers {
+    if request.page > 1 or request.id == start or request.id == goal { continue }
+    if answer is :page(page) and page.is_huge() { huge.add(request.id) }
+  }
+
+  huge
+}
+
 // ## Redirects
 
 // Returns the id at the end of the known redirects from `id`, which may not have been fetched yet.
@@ -272,8 +283,9 @@ spec fn Dossier.has_asked_for_all_pages(self, id: Id) -> Bool {
   }
 }
 
-// Returns the first `count` requests that an answer points to, and that haven't been made.
-pub fn Dossier.loose_ends(self, count: Size) -> List<Request> {
+// Returns the first `count` requests that an answer points to, and that haven't been made. The
+// records that are `left_out` point to nothing.
+pub fn Dossier.loose_ends(self, count: Size, left_out: Set<Id> = Set()) -> List<Request> {
   claim every request in result { @wants(request) }
   claim if count > 0 and result.is_empty() { @has_no_loose_ends() }
 
@@ -287,6 +299,7 @@ pub fn Dossier.loose_ends(self, count: Size) -> List<Request> {
     }
 
     if unread.size >= count { break }
+    if left_out.has(request.id) { continue }
     match answer {
       :page(page) => {
         if request.page == 1 { unread.extend(@unread_pages(request.id, count)) }

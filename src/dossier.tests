@@ -51,3 +51,29 @@ test "every page is wanted, even if the record grows or claims to be endless" {
   known.add(Request { id: city, page: 2 }, :page(endless))
   expect listed(known.loose_ends(2)) == "places/city?page=3 places/city?page=4"
 }
+
+test "a record is huge by its first page, and the two objects never count" {
+  many = "owned people/ada, ".repeat(26)
+  known = fetched("""
+    objects/a: {many}{many}
+    objects/z: {many}{many}
+    objects/two-pages: {many}
+    objects/two-pages
+    objects/one-page: {many}
+    objects/long-tail
+    objects/long-tail: {many}{many}
+    """)
+  expect known.huge_records_except(id("objects/a"), id("objects/z"))
+    == Set.of([id("objects/two-pages")])
+}
+
+test "a record that's left out has no loose ends" {
+  museum = """
+    places/york: lived_in people/ada, lived_in people/bram
+    places/york
+    objects/jug: made people/bram
+    """
+  known = fetched(museum, unasked: "places/york?page=2")
+  expect listed(known.loose_ends(9)) == "places/york?page=2 people/ada people/bram"
+  expect listed(known.loose_ends(9, Set.of([id("places/york")]))) == "people/bram"
+}

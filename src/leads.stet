@@ -4,7 +4,8 @@ import ./records { Id }
 import ./routes { Graph, NodeId, Visit }
 
 // Returns up to `count` requests that haven't been made, taking turns between the two ends and
-// beginning with `near`. It returns none only when there's nothing left to ask for.
+// beginning with `near`. It returns none only when there's nothing left to ask for, except by way
+// of the records that the graph leaves out.
 pub fn choose(known: Dossier, graph: Graph, near: Id, far: Id, count: Size) -> Set<Request> {
   claim every request in result { known.wants(request) }
   claim if count > 0 and result.is_empty() { known.has_no_loose_ends() }
@@ -27,7 +28,7 @@ pub fn choose(known: Dossier, graph: Graph, near: Id, far: Id, count: Size) -> S
 
   // The dates seem to rule out what's left. But a link may be listed at only one of its ends, so
   // these have to be read too before anyone is told that there's no connection.
-  Set.of(known.loose_ends(count))
+  Set.of(known.loose_ends(count, graph.left_out))
 }
 
 // Returns the unread records that both ends lead to, since any of them may complete a chain. Those

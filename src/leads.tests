@@ -75,6 +75,22 @@ test "an undated link is left till last if its object ended before its first mak
   expect chosen("{museum.replace("?-1800", "?-1799")}\npeople/ada") == "bram"
 }
 
+test "nothing is asked for by way of a record that's left out, even as a last resort" {
+  museum = """
+    objects/z
+    objects/a: kept_in places/big {each("1700", "1800", "")}, made people/big7
+    {city("big", 51)}
+    places/big
+    people/big7
+    """
+  for (unasked, due) in [("people/big7", "people/big7"), ("", "")] {
+    known = fetched(museum, "places/big?page=2 {unasked}")
+    graph = Graph.of(known, left_out: Set.of([id("places/big")]))
+    requests = choose(known, graph, id("objects/a"), id("objects/z"), 9)
+    expect requests.map(request => "{request}").join(" ") == due
+  }
+}
+
 test "someone who was there at another time is left till last" {
   museum = """
     objects/z

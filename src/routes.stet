@@ -20,7 +20,13 @@ pub data Node {
 // `years` are the link's, cut down to both ends' lifetimes as far as those are known.
 pub data Edge { to: NodeId, years: Years, source: read Request, link: read Link }
 
-pub type Graph { pub readonly nodes: List<Node> = [], by_id: Map<Id, NodeId> = Map() }
+// The records that are `left_out` have no nodes, so nothing leads to them or through them.
+pub type Graph {
+  pub readonly left_out: Set<Id>,
+  pub readonly nodes: List<Node> = [],
+  by_id: Map<Id, NodeId> = Map(),
+}
+  claim every node in @nodes { not @left_out.has(node.id) }
   claim every _, node in @by_id { Int(node) < @nodes.size }
   claim every node in @nodes {
     every edge in node.edges { Int(edge.to) < @nodes.size }
@@ -28,10 +34,10 @@ pub type Graph { pub readonly nodes: List<Node> = [], by_id: Map<Id, NodeId> = M
   claim every at, node in @nodes { @by_id.get(node.id) is some(found) and Int(found) == at }
 
 // A link can be followed both ways, whichever of its two records lists it.
-pub fn Graph.of(known: Dossier) -> Graph {
+pub fn Graph.of(known: Dossier, left_out: Set<Id> = Set()) -> Graph {
   claim result.has_every_step(known) and result.has_only_true_edges(known)
 
-  var graph = Graph {}
+  var graph = Graph { left_out }
   for source, answer in known.answers {
     invariant graph.has_nodes_of(known) and graph.has_only_true_edges(known)
     invariant every id: Id {
@@ -68,7 +74,7 @@ pub fn Graph.of(known: Dossier) -> Graph {
   graph
 }
 
-// Adds an edge each way, unless the dates don't support the link or its redirects lead nowhere.
+// Adds an edge each way, unless the dates don't support the link or its other end gets no node.
 fn Graph.add_link(edit self, known: Dossier, near: NodeId, source: read Request, link: read Link) {
   from source, link
 
@@ -126,7 +132,8 @@ fn Graph.add_edge(edit self, from: NodeId, take edge: Edge) {
   @nodes[from].edges.push(edge)
 }
 
-// Ids that redirect to the same record get the same node, and a circle of redirects gets none.
+// Ids that redirect to the same record get the same node. A circle of redirects gets none, and nor
+// does a record that's left out.
 fn Graph.node_for(edit self, known: Dossier, id: Id) -> NodeId? {
   proved require @has_nodes_of(known)
 
@@ -144,6 +151,7 @@ fn Graph.node_for(edit self, known: Dossier, id: Id) -> NodeId? {
 
   if @by_id.get(id) is some(node) { return node }
   end = try known.resolve(id)
+  if @left_out.has(end) { return none }
   if not @by_id.has(end) {
     page = known.page(Request { id: end })
     lifetime = page?.lifetime() else Lifetime {}
@@ -172,7 +180,7 @@ pub fn Graph.listed_at_both_ends(self, listed: Listings) -> Graph {
     ),
   })
 
-  Graph { nodes, by_id: @by_id }
+  Graph { left_out: @left_out, nodes, by_id: @by_id }
 }
 
 fn Graph.step_along(self, from: Id, edge: Edge) -> Step {

@@ -1,10 +1,11 @@
 import ./sketch { fetched, id }
 
 // Returns the keys along the chain from objects/a to objects/z.
-fn route(museum: Str) -> Text {
+fn route(museum: Str, left_out: Str = "") -> Text {
   known = fetched(museum)
   (start, goal) = (id("objects/a"), id("objects/z"))
-  steps = Graph.of(known).shortest_chain(known, start, goal) else return "none"
+  graph = Graph.of(known, Set.of(left_out.words().map(word => id(word))))
+  steps = graph.shortest_chain(known, start, goal) else return "none"
   expect chain.holds(known, start, goal, steps)
   steps.map(step => "{step.to.key}").join(" ")
 }
@@ -73,4 +74,15 @@ test "ids that redirect are one person, who has to have been read" {
 test "the shorter of two chains is chosen" {
   museum = colleagues("1700, owned objects/z", "1700")
   expect route(museum) == "ada z"
+}
+
+test "no chain passes through a record that's left out, under any id, whoever lists the link" {
+  dov = each(
+    "people/dov: owned objects/a, owned objects/z",
+    "people/dov\npeople/old -> people/dov\nobjects/a: owned people/old\nobjects/z: owned people/old",
+  )
+  museum = "{colleagues("1700", "1700")}\n{dov}"
+  expect route(museum) == "dov z"
+  expect route(museum, left_out: "people/dov") == "ada forge bram z"
+  expect route(museum, left_out: "people/dov workshops/forge") == "none"
 }
