@@ -37,6 +37,7 @@ table exit_code(outcome: Outcome) -> u8 {
   :no_such_object(_) => 2
   :out_of_requests   => 3
   :unreadable        => 4
+  :huge_left_out     => 6
 }
 
 fn configured_servers() -> Servers {
@@ -69,6 +70,7 @@ fn main() -> u8 fails nothing {
         :no_such_object(_) => result == 2
         :out_of_requests => result == 3
         :unreadable => result == 4
+        :huge_left_out => result == 6
       }
   }
 

@@ -15,7 +15,8 @@ pub type Outcome =
   | connected(start: Id, goal: Id, steps: List<Step>)
   | unconnected
   | out_of_requests
-  | unreadable  // There's nothing useful left to ask for, but the dossier has gaps.
+  | unreadable     // There's nothing useful left to ask for, but the dossier has gaps.
+  | huge_left_out  // All that's left to read is by way of huge records.
   | no_such_object(Id)
 
 // How the search for a shorter chain ended.
@@ -39,6 +40,7 @@ pub fn connect(
   second: Id,
   allowance: RequestCount,
   wants_shortest: Bool = false,
+  skips_huge: Bool = false,
 ) -> Findings {
   proved require first.kind is :object and second.kind is :object
 
@@ -82,7 +84,7 @@ pub fn connect(
   loop {
     invariant web.Http.send.calls.size <= allowance - fetcher.requests_left
 
-    requests = match next_move(known, first, second, is_firsts_turn) {
+    requests = match next_move(known, first, second, is_firsts_turn, skips_huge) {
       :ask(requests) => requests
       :stop(:connected(start, goal, steps)) if wants_shortest and not steps.is_empty() => {
         spec before = known
@@ -122,7 +124,13 @@ pub fn connect(
 
 type Move = ask(Set<Request>) | stop(Outcome)
 
-fn next_move(known: Dossier, first: Id, second: Id, is_firsts_turn: Bool) -> Move {
+fn next_move(
+  known: Dossier,
+  first: Id,
+  second: Id,
+  is_firsts_turn: Bool,
+  skips_huge: Bool = false,
+) -> Move {
   proved require first.kind is :object and second.kind is :object
 
   // The check below is a second line of defense, and never stops the program.
@@ -141,7 +149,7 @@ fn next_move(known: Dossier, first: Id, second: Id, is_firsts_turn: Bool) -> Mov
   if move_for_unread_end(known, first, start) is some(move) { return move }
   if move_for_unread_end(known, second, goal) is some(move) { return move }
 
-  graph = Graph.of(known)
+  graph = Graph.of(known, left_out(known, start, goal, skips_huge))
   if graph.shortest_chain(known, start, goal) is some(steps) {
     if not chain.holds(known, start, goal, steps) { panic("the walk proposed a false chain") }
     return :stop(:connected(start, goal, steps))
@@ -153,9 +161,14 @@ fn next_move(known: Dossier, first: Id, second: Id, is_firsts_turn: Bool) -> Mov
   if not requests.is_empty() { return :ask(requests) }
 
   if not known.gaps().is_empty() { return :stop(:unreadable) }
+  if skips_huge and not known.loose_ends(1).is_empty() { return :stop(:huge_left_out) }
 
   proof dossier.all_is_read(known)
   :stop(:unconnected)
+}
+
+fn left_out(known: Dossier, start: Id, goal: Id, skips_huge: Bool) -> Set<Id> {
+  if skips_huge { known.huge_records_except(start, goal) } else { Set() }
 }
 
 // No chain can be shown without the records of both its ends. Returns none once `end` has been
@@ -273,7 +286,7 @@ spec fn is_justified(outcome: Outcome, known: Dossier, first: Id, second: Id) ->
       and known.leads_to(second, goal)
       and is_shown_truly(known, start, goal, steps)
     :unconnected => is_all_read(known, first, second)
-    :out_of_requests => true
+    :out_of_requests | :huge_left_out => true
 
     // A gap only ends the search if it's one of the two objects, or there's nothing else to try.
     :unreadable => known.has_gap()

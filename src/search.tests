@@ -14,11 +14,12 @@ fn explore(
   second: Str = "objects/z",
   hides_redirects: Bool = false,
   wants_shortest: Bool = false,
+  skips_huge: Bool = false,
 ) -> (Findings, List<Text>) {
   var http = FakeMuseum { answers: museum, hides_redirects }
   servers = Servers.at(fake_museum.address, fake_museum.address)
   findings = with web.Http = edit http {
-    connect(servers, id(first), id(second), allowance, wants_shortest)
+    connect(servers, id(first), id(second), allowance, wants_shortest, skips_huge)
   }
 
   expect http.asked.size == findings.requests_used and Set.of(http.asked).size == http.asked.size
@@ -446,4 +447,83 @@ test "the random museums have chains that get shorter, and some that can't be se
   }
 
   expect shortened >= 3 and unsettled >= 3
+}
+
+// ## Leaving out huge records
+
+// A is kept in a city, which lists these on its first page, and Bram on its second.
+fn with_a_city(museum: Str, first_page: Str) -> Map<Request, Answer> {
+  answers("""
+    {museum.replace("objects/a:", "objects/a: kept_in places/city 1700,")}
+    places/city: {first_page}
+    places/city: lived_in people/bram 1700
+    """)
+}
+
+test "a huge record that's left out unread never leads to No connection" {
+  strangers = colleagues.replace("1710-1720", "1711-1720")
+  crowd = List.filled_by(26, i => "lived_in people/p{i} 1700").join(", ")
+  var museum = with_a_city(strangers, crowd)
+  (findings, asked) = explore(museum, skips_huge: true)
+  expect findings.outcome is :huge_left_out and findings.known.gaps().is_empty()
+  expect asked.size == 7 and asked.has("places/city")
+  expect explore(museum, 6, skips_huge: true).0.outcome is :out_of_requests
+
+  museum[Request { id: id("workshops/forge") }] = :failed("")
+  expect explore(museum, skips_huge: true).0.outcome is :unreadable
+}
+
+test "there's still no connection if leaving out a huge record left nothing unread" {
+  museum = """
+    objects/a: kept_in places/city 1700
+    objects/z
+    places/city: {"kept_in objects/a 1700, ".repeat(51)}
+    """
+  expect explore(answers(museum), skips_huge: true).0.outcome is :unconnected
+}
+
+test "the two objects are never left out, even if they were given by old ids" {
+  owners = "owned people/dov, ".repeat(51)
+  museum = """
+    objects/old -> objects/a
+    objects/older -> objects/z
+    objects/a: {owners}
+    objects/a: made people/ada
+    objects/z: {owners.replace("dov", "eli")}
+    objects/z: made people/ada
+    people/ada
+    """
+  (findings, _) = explore(answers(museum), 200, "objects/old", "objects/older", skips_huge: true)
+  expect findings.outcome is :connected(_, _, steps) and steps.size == 2
+}
+
+test "it finds a chain without a huge record just when the model has one" (seed: u64) {
+  var rng = random.new(seed)
+  for _ in 0..5 {
+    world = World.random(edit rng)
+    (findings, asked) = explore(
+      answers(world.sketch()),
+      first: old_id("objects/a", rng.below(most_redirects + 1)),
+      second: old_id("objects/z", rng.below(most_redirects + 1)),
+      hides_redirects: rng.below(2) == 0,
+      skips_huge: true,
+    )
+
+    huge = world.huge_things().map(thing => things[thing])
+    avoids_huge =
+      findings.outcome is :connected(_, _, steps) and not steps.any(step => huge.has("{step.to}"))
+    expect avoids_huge == (world.without_huge().discoverable().fewest_steps() is not none)
+    if findings.outcome is :unconnected { expect world.discoverable().fewest_steps() is none }
+
+    // It never asks for a huge record's other pages, or for what only those records lead to.
+    named = world.without_huge().named()
+    for thing, name in things {
+      if huge.has(name) {
+        expect not asked.any(each => each.starts_with("{name}?"))
+        expect not asked.any(each => each.ends_with("/bystander{thing}"))
+      }
+
+      if not named.has(thing) { expect not asked.any(each => each.starts_with(name)) }
+    }
+  }
 }

@@ -147,6 +147,18 @@ pub fn World.without(self, lost: Size) -> World {
   world
 }
 
+// Returns the positions of the huge records, apart from the two objects.
+pub fn World.huge_things(self) -> List<Size> {
+  List.filled_by(things.size, thing => Size(thing)).filter(thing => thing > 1 and @is_huge[thing])
+}
+
+// Returns the world in which those records lead nowhere, and can't be in a chain.
+pub fn World.without_huge(self) -> World {
+  var world = copy self
+  for thing in @huge_things() { world = world.without(thing) }
+  world
+}
+
 fn Span.has(self, year: Int) -> Bool { @first <= year <= @last }
 
 fn World.links(self, a: Size, b: Size, year: Int, needs_date: Bool) -> Bool {

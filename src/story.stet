@@ -36,6 +36,10 @@ pub fn tell(findings: Findings) -> Text {
       "Not settled. Some records couldn't be read, so there may still be a connection.\n"
         + gap_list(known)
     }
+    :huge_left_out => {
+      "Not settled. Huge records were left out, so there may still be a connection. "
+        + "Try without --skip-huge.\n"
+    }
     :no_such_object(id) => "The collection has no object {id.key}.\n"
   }
 }

@@ -35,6 +35,7 @@ pub spec fn tells(text: [u8], findings: Findings) -> Bool {
     }
     :out_of_requests => "Not settled. The allowance of ".bytes.is_prefix_of(text)
     :unreadable => "Not settled. Some records couldn't be read".bytes.is_prefix_of(text)
+    :huge_left_out => "Not settled. Huge records were left out".bytes.is_prefix_of(text)
     :no_such_object(id) =>
       text == "The collection has no object ".bytes + id.key.bytes + ".\n".bytes
   }
