@@ -22,12 +22,17 @@ pub type Outcome =
 // How the search for a shorter chain ended.
 pub type Certainty = settled | out_of_requests | unreadable
 
-// There's only a `certainty` if the shortest chain was asked for, and one with steps was found.
+// Why no chain without a huge record was found.
+pub type Shortfall = no_other_leads | out_of_requests | unreadable
+
+// There's only a `certainty` if the shortest chain was asked for, and one with steps was found. A
+// chain that was a last resort has a `shortfall` instead.
 pub data Findings {
   outcome: Outcome,
   known: Dossier,
   requests_used: RequestCount,
   certainty: Certainty? = none,
+  shortfall: Shortfall? = none,
 }
 
 // Each round reads more as the dossier grows, so that a long search isn't spent on planning. At
@@ -100,12 +105,14 @@ pub fn connect(
         return Findings { outcome, known, requests_used, certainty }
       }
       :stop(outcome) => {
-        return Findings { outcome, known, requests_used: allowance - fetcher.requests_left }
+        findings = Findings { outcome, known, requests_used: allowance - fetcher.requests_left }
+        return if skips_huge { with_last_resort(findings, first, second) } else { findings }
       }
     }
 
     if fetcher.requests_left == 0 {
-      return Findings { outcome: :out_of_requests, known, requests_used: allowance }
+      findings = Findings { outcome: :out_of_requests, known, requests_used: allowance }
+      return if skips_huge { with_last_resort(findings, first, second) } else { findings }
     }
 
     for request in requests {
@@ -120,6 +127,23 @@ pub fn connect(
 
     is_firsts_turn = not is_firsts_turn
   }
+}
+
+// The first page that showed a record to be huge may have completed a chain through it. If no other
+// was found, that one isn't kept from the visitor.
+fn with_last_resort(take findings: Findings, first: Id, second: Id) -> Findings {
+  proved require first.kind is :object and second.kind is :object
+
+  shortfall: Shortfall = match findings.outcome {
+    :connected(..) | :no_such_object(_) => return findings
+    :unconnected | :huge_left_out => :no_other_leads
+    :out_of_requests => :out_of_requests
+    :unreadable => :unreadable
+  }
+
+  move = next_move(findings.known, first, second, is_firsts_turn: true, skips_huge: false)
+  :stop(:connected(start, goal, steps)) = move else return findings
+  Findings { ..findings, outcome: :connected(start, goal, steps), shortfall }
 }
 
 type Move = ask(Set<Request>) | stop(Outcome)

@@ -482,6 +482,25 @@ test "there's still no connection if leaving out a huge record left nothing unre
   expect explore(answers(museum), skips_huge: true).0.outcome is :unconnected
 }
 
+test "a chain through a huge record's first page is a last resort, and the reason is given" {
+  crowd = List.filled_by(26, i => "lived_in people/p{i} 1700").join(", ")
+  first_page = "lived_in people/bram 1700, {crowd}"
+  (by_forge, _) = explore(with_a_city(colleagues, first_page), skips_huge: true)
+  expect by_forge.outcome is :connected(_, _, steps) and steps.size == 4
+  expect by_forge.shortfall is none
+
+  var museum = with_a_city(colleagues.replace("1710-1720", "1711-1720"), first_page)
+  shortfall = each(Shortfall.all)
+  if shortfall is :unreadable { museum[Request { id: id("workshops/forge") }] = :failed("") }
+  allowance = if shortfall is :out_of_requests { 6 } else { 200 }
+  (findings, asked) =
+    explore(museum, allowance, wants_shortest: each(false, true), skips_huge: true)
+  expect findings.outcome is :connected(_, _, steps)
+    and steps.map(step => "{step.to.key}") == ["city", "bram", "z"]
+  expect findings.shortfall == shortfall and findings.certainty is none
+  expect asked.size == min(allowance, 7)
+}
+
 test "the two objects are never left out, even if they were given by old ids" {
   owners = "owned people/dov, ".repeat(51)
   museum = """
@@ -513,6 +532,8 @@ test "it finds a chain without a huge record just when the model has one" (seed:
     avoids_huge =
       findings.outcome is :connected(_, _, steps) and not steps.any(step => huge.has("{step.to}"))
     expect avoids_huge == (world.without_huge().discoverable().fewest_steps() is not none)
+    expect (findings.shortfall is not none)
+      == (findings.outcome is :connected(..) and not avoids_huge)
     if findings.outcome is :unconnected { expect world.discoverable().fewest_steps() is none }
 
     // It never asks for a huge record's other pages, or for what only those records lead to.

@@ -22,7 +22,7 @@ pub fn tell(findings: Findings) -> Text {
     :connected(start, _, []) => "Both of those are {name(known, start)}. [{start}]\n"
     :connected(start, goal, steps) => {
       "From {name(known, start)} to {name(known, goal)}:\n\n{sentences(known, steps)}\n"
-        + "Found with {requests}.\n{certainty_note(findings)}"
+        + "Found with {requests}.\n{closing_note(findings)}"
     }
     :unconnected => {
       "No connection. Every record that either object leads to was read, with {requests}, and "
@@ -42,6 +42,24 @@ pub fn tell(findings: Findings) -> Text {
     }
     :no_such_object(id) => "The collection has no object {id.key}.\n"
   }
+}
+
+fn closing_note(findings: Findings) -> Text {
+  claim wording.closes_a_chain(result.bytes, findings)
+
+  shortfall = findings.shortfall else return certainty_note(findings)
+  why: Text = match shortfall {
+    :no_other_leads => "Every other lead was followed.\n"
+    :out_of_requests => {
+      allowance = findings.requests_used.with_noun("request", "requests")
+      "There may be one that doesn't: the allowance of {allowance} ran out.\n"
+    }
+    :unreadable => {
+      "There may be one that doesn't: some records couldn't be read.\n{gap_list(findings.known)}"
+    }
+  }
+
+  "This chain passes through a huge record. {why}"
 }
 
 fn certainty_note(findings: Findings) -> Text {

@@ -100,3 +100,21 @@ test "only No connection mentions a skipped link, and it cites that link's page"
   other = Findings { outcome: each(:out_of_requests, :unreadable), known, requests_used: 2 }
   expect not tell(other).contains("unknown relations")
 }
+
+test "a last resort says that it passes through a huge record, and why" {
+  known = fetched(
+    "objects/a: made people/ada\nobjects/z: made people/ada\npeople/ada\npeople/bram",
+    failed: "people/bram",
+  )
+  (start, goal) = (id("objects/a"), id("objects/z"))
+  steps = Graph.of(known).shortest_chain(known, start, goal) else panic("no chain")
+  plain = Findings { outcome: :connected(start, goal, steps), known, requests_used: 9 }
+  opening = "{tell(plain)}This chain passes through a huge record."
+  expect tell(Findings { ..plain, shortfall: :no_other_leads })
+    == "{opening} Every other lead was followed.\n"
+  expect tell(Findings { ..plain, shortfall: :out_of_requests })
+    == "{opening} There may be one that doesn't: the allowance of 9 requests ran out.\n"
+  expect tell(Findings { ..plain, shortfall: :unreadable })
+    == "{opening} There may be one that doesn't: some records couldn't be read.\n"
+      + "Couldn't read people/bram: \n"
+}

@@ -25,7 +25,7 @@ pub spec fn tells(text: [u8], findings: Findings) -> Bool {
         "From ".bytes + name(known, start) + " to ".bytes + name(known, goal) + ":\n\n".bytes
       story =
         heading + lines(known, steps, steps.size) + "\nFound with ".bytes + requests + ".\n".bytes
-      story.is_prefix_of(text) and says_how_sure(text[story.size..], findings)
+      story.is_prefix_of(text) and closes_a_chain(text[story.size..], findings)
     }
     :unconnected => {
       verdict = "No connection. Every record that either object leads to was read, with ".bytes
@@ -47,6 +47,26 @@ spec fn requests_used(findings: Findings) -> [u8] {
 }
 
 // What follows a chain.
+pub spec fn closes_a_chain(text: [u8], findings: Findings) -> Bool {
+  opening = "This chain passes through a huge record. ".bytes
+  match findings.shortfall {
+    none => says_how_sure(text, findings)
+    some(:no_other_leads) => text == opening + "Every other lead was followed.\n".bytes
+    some(:out_of_requests) => {
+      text
+        == opening
+          + "There may be one that doesn't: the allowance of ".bytes
+          + requests_used(findings)
+          + " ran out.\n".bytes
+    }
+    some(:unreadable) => {
+      (
+        opening + "There may be one that doesn't: some records couldn't be read.\n".bytes
+      ).is_prefix_of(text)
+    }
+  }
+}
+
 pub spec fn says_how_sure(text: [u8], findings: Findings) -> Bool {
   match findings.certainty {
     none => text.size == 0
