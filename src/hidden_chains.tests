@@ -98,9 +98,22 @@ fn years_linked(subject: Record, target: Record) -> Set<Int> {
   linked
 }
 
+// Whether this is the first page of a record that --skip-huge leaves out.
+pub fn is_skipped(page: Page, start: Id, goal: Id) -> Bool {
+  page.id != start and page.id != goal and (page.links.size + page.skipped_links) * page.pages > 50
+}
+
 // Whether there might be a chain of fewer steps than `length`. Both objects have been read.
-pub fn might_be_shorter(answers: Map<Request, Answer>, start: Id, goal: Id, length: Int) -> Bool {
-  all = records_in(answers)
+pub fn might_be_shorter(
+  answers: Map<Request, Answer>,
+  start: Id,
+  goal: Id,
+  length: Int,
+  skips_huge: Bool = false,
+) -> Bool {
+  all = records_in(answers).filter(
+    record => not (skips_huge and record.page is some(page) and is_skipped(page, start, goal))
+  )
   linked = all.map(one => all.map(other => years_linked(one, other)))
   position = all.find_where(record => record.page?.id == start) else panic("it hasn't been read")
 

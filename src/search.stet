@@ -20,7 +20,11 @@ pub type Outcome =
   | no_such_object(Id)
 
 // How the search for a shorter chain ended.
-pub type Certainty = settled | out_of_requests | unreadable
+pub type Certainty =
+  | settled
+  | settled_without_huge  // A shorter chain would have to pass through a huge record.
+  | out_of_requests
+  | unreadable
 
 // Why no chain without a huge record was found.
 pub type Shortfall = no_other_leads | out_of_requests | unreadable
@@ -64,6 +68,7 @@ pub fn connect(
       and result.certainty is some(certainty) {
     match certainty {
       :settled => chain.is_settled(result.known, start, goal, steps.size)
+      :settled_without_huge => skips_huge
       :out_of_requests => result.requests_used == allowance
       :unreadable => result.known.has_gap()
     }
@@ -93,7 +98,7 @@ pub fn connect(
       :ask(requests) => requests
       :stop(:connected(start, goal, steps)) if wants_shortest and not steps.is_empty() => {
         spec before = known
-        (shortest, certainty) = shorten(edit known, edit fetcher, start, goal)
+        (shortest, certainty) = shorten(edit known, edit fetcher, start, goal, skips_huge)
 
         // Reading on can't undo the first chain, or change which objects were meant.
         proof chain.stays_true(before, known, start, goal, steps)
@@ -218,6 +223,7 @@ fn shorten(
   edit fetcher: Fetcher,
   start: Id,
   goal: Id,
+  skips_huge: Bool = false,
 ) -> (List<Step>, Certainty) {
   proved require start.kind is :object and goal.kind is :object
   proved require not chain.none_between(known, start, goal)
@@ -250,8 +256,12 @@ fn shorten(
       chain.stays_true(old known, known, start, goal, steps)
     }
 
-    (steps, helpful) = plan(known, start, goal)
-    requests = helpful else return (steps, :settled)
+    (steps, helpful) = plan(known, start, goal, skips_huge)
+    requests = helpful else {
+      is_settled = not skips_huge or is_settled_with_huge(known, start, goal, steps.size)
+      return (steps, if is_settled { :settled } else { :settled_without_huge })
+    }
+
     if requests.is_empty() { return (steps, :unreadable) }
     if fetcher.requests_left == 0 { return (steps, :out_of_requests) }
 
@@ -272,7 +282,7 @@ fn shorten(
 }
 
 // Returns the shortest chain so far, and unless it's settled, what could still help.
-fn plan(known: Dossier, start: Id, goal: Id) -> (List<Step>, Set<Request>?) {
+fn plan(known: Dossier, start: Id, goal: Id, skips_huge: Bool) -> (List<Step>, Set<Request>?) {
   proved require start.kind is :object and goal.kind is :object
   proved require not chain.none_between(known, start, goal)
 
@@ -284,7 +294,7 @@ fn plan(known: Dossier, start: Id, goal: Id) -> (List<Step>, Set<Request>?) {
       and every request in requests { known.wants(request) }
   }
 
-  graph = Graph.of(known)
+  graph = Graph.of(known, left_out(known, start, goal, skips_huge))
   steps = graph.shortest_chain(known, start, goal) else panic("reading more never loses a chain")
   if not chain.holds(known, start, goal, steps) { panic("the walk proposed a false chain") }
 
@@ -298,6 +308,15 @@ fn plan(known: Dossier, start: Id, goal: Id) -> (List<Step>, Set<Request>?) {
   }
 
   (steps, requests)
+}
+
+// Whether no chain could have fewer steps than `length`, even through a huge record.
+fn is_settled_with_huge(known: Dossier, start: Id, goal: Id, length: Int) -> Bool {
+  proved require start.kind is :object and goal.kind is :object
+  proved require not chain.none_between(known, start, goal)
+
+  (steps, helpful) = plan(known, start, goal, skips_huge: false)
+  steps.size == length and helpful is none
 }
 
 // ## What the verdicts mean

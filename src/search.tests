@@ -548,3 +548,87 @@ test "it finds a chain without a huge record just when the model has one" (seed:
     }
   }
 }
+
+// Repeating its links makes one record in four huge, wherever it is.
+fn crowded_museum(edit rng: random.Rng) -> Map<Request, Answer> {
+  var museum = damaged(random_museum(edit rng), edit rng)
+  for request in museum.keys() {
+    :page(page) = museum[request] else continue
+    if request.page > 1 or page.links.is_empty() or rng.below(4) > 0 { continue }
+    links = page.links + List.filled(50, page.links[0])
+    museum[request] = :page(records.Page { ..page, links })
+  }
+
+  museum
+}
+
+test "with huge records left out, it goes on just until the model has no other doubt" (seed: u64) {
+  var rng = random.new(seed)
+  museum = crowded_museum(edit rng)
+  (plain, asked_plainly) = explore(museum, skips_huge: true)
+  (last, asked) = explore(museum, wants_shortest: true, skips_huge: true)
+  expect asked.first_items(asked_plainly.size) == asked_plainly
+  if plain.outcome is not :connected(..) or plain.shortfall is not none {
+    expect last.outcome == plain.outcome and last.certainty is none and asked == asked_plainly
+    return
+  }
+
+  for allowance in plain.requests_used..=last.requests_used {
+    (findings, _) = explore(museum, allowance, wants_shortest: true, skips_huge: true)
+    :connected(start, goal, steps) = findings.outcome else panic("the chain was lost")
+    (known, length) = (findings.known, steps.size)
+    expect plain.outcome is :connected(_, _, first_found) and length <= first_found.size
+    for request, answer in known.answers {
+      if request.page == 1
+          and answer is :page(page)
+          and hidden_chains.is_skipped(page, start, goal) {
+        expect not steps.any(step => step.to == page.id)
+        expect not asked.any(each => each.starts_with("{page.id}?"))
+      }
+    }
+
+    due: Certainty = if hidden_chains.might_be_shorter(known.answers, start, goal, length, true) {
+      if allowance < last.requests_used { :out_of_requests } else { :unreadable }
+    } else if hidden_chains.might_be_shorter(known.answers, start, goal, length)
+        or Graph.of(known).shortest_chain(known, start, goal)?.size != length {
+      :settled_without_huge
+    } else {
+      :settled
+    }
+
+    expect findings.certainty == due
+    expect (due is :out_of_requests) == (allowance < last.requests_used)
+  }
+}
+
+test "the random museums have chains that are only settled without huge records, and others" {
+  var rng = random.new(1), seen = Map<Text, Int>()
+  for _ in 0..200 {
+    museum = crowded_museum(edit rng)
+    (findings, _) = explore(museum, wants_shortest: true, skips_huge: true)
+    seen.increment(findings.certainty?.name else findings.shortfall?.name else "no chain")
+  }
+
+  for name in ["settled", "settled_without_huge", "unreadable", "no_other_leads"] {
+    expect (seen.get(name) else 0) >= 3
+  }
+}
+
+test "a search that comes across no huge record is the same with the option" (seed: u64) {
+  var rng = random.new(seed)
+  for _ in 0..5 {
+    museum = damaged(random_museum(edit rng), edit rng)
+    (allowance, wants_shortest) = (rng.below(60), rng.below(2) == 0)
+    (plain, asked_plainly) = explore(museum, allowance, wants_shortest: wants_shortest)
+    met_one = plain.known.answers.any((request, answer) => {
+      request.page == 1
+        and answer is :page(page)
+        and hidden_chains.is_skipped(page, id("objects/a"), id("objects/z"))
+    })
+
+    if met_one { continue }
+    (findings, asked) = explore(museum, allowance, wants_shortest: wants_shortest, skips_huge: true)
+    expect findings.outcome == plain.outcome and findings.certainty == plain.certainty
+    expect findings.shortfall is none and asked == asked_plainly
+  }
+}

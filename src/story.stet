@@ -68,6 +68,10 @@ fn certainty_note(findings: Findings) -> Text {
   match findings.certainty {
     none => ""
     some(:settled) => "This is the shortest chain.\n{skipped_links_note(findings.known)}"
+    some(:settled_without_huge) => {
+      "There may be a shorter chain, but only through a huge record.\n"
+        + skipped_links_note(findings.known)
+    }
     some(:out_of_requests) => {
       allowance = findings.requests_used.with_noun("request", "requests")
       "There may be a shorter chain: the allowance of {allowance} ran out.\n"

@@ -74,6 +74,10 @@ pub spec fn says_how_sure(text: [u8], findings: Findings) -> Bool {
       line = "This is the shortest chain.\n".bytes
       line.is_prefix_of(text) and owns_up_to_skipped_links(text[line.size..], findings.known)
     }
+    some(:settled_without_huge) => {
+      line = "There may be a shorter chain, but only through a huge record.\n".bytes
+      line.is_prefix_of(text) and owns_up_to_skipped_links(text[line.size..], findings.known)
+    }
     some(:out_of_requests) => {
       text
         == "There may be a shorter chain: the allowance of ".bytes
