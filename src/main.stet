@@ -1,4 +1,4 @@
-// this-to-that FIRST SECOND [--requests N] [--shortest]
+// this-to-that FIRST SECOND [--requests N] [--shortest] [--skip-huge]
 //
 // Finds a chain of makers, owners and places between two museum objects. COLLECTION_URL and
 // REGISTER_URL say where the two servers are.
@@ -23,6 +23,8 @@ data Options {
   second: Key,  // another object's key
   requests: Allowance = 200,  // the most requests to make, to both servers together
   shortest: Bool,  // go on until no chain could be shorter, and say if one still might be
+  // leave out records of over 50 links, such as cities, other than the two objects
+  skip_huge: Bool,
 }
 
 Options is cli.Cli {
@@ -50,12 +52,13 @@ fn configured_servers() -> Servers {
 fn main() -> u8 fails nothing {
   // It searches once, for what was asked.
   claim search.connect.calls.size <= 1
-  claim before search.connect(_, first, second, allowance, wants_shortest) {
+  claim before search.connect(_, first, second, allowance, wants_shortest, skips_huge) {
     any cli.read<Options>(_, _, _, _, _) returned options {
       first.key == options.first
         and second.key == options.second
         and allowance == options.requests
         and wants_shortest == options.shortest
+        and skips_huge == options.skip_huge
     }
   }
 
@@ -84,7 +87,7 @@ fn main() -> u8 fails nothing {
 
   // The story lists the failures that matter, so the client needn't log each one.
   findings = with web.Http = client.new_pool(quiet: true) {
-    search.connect(servers, first, second, options.requests, options.shortest)
+    search.connect(servers, first, second, options.requests, options.shortest, options.skip_huge)
   }
 
   io.write_stdout(story.tell(findings)) catch e {

@@ -39,6 +39,9 @@ Found with 10 requests.
 assert len(museum.requests) == 10, museum.requests
 assert not any("citizen" in path or "?page" in path for path in museum.requests), museum.requests
 
+assert run("heron-jug moon-clock --skip-huge") == (0, story)
+assert not any("citizen" in path or "?page" in path for path in museum.requests), museum.requests
+
 # The records around the Moon Clock settle it, so Great Harwick isn't paged through.
 for objects in "heron-jug moon-clock", "moon-clock heron-jug":
     code, story = run(f"{objects} --shortest")
@@ -49,6 +52,12 @@ for objects in "heron-jug moon-clock", "moon-clock heron-jug":
 
 code, story = run("reed-flute salt-spoon")
 assert code == 1 and story.startswith("No connection."), story
+assert run("reed-flute salt-spoon --skip-huge") == (1, story) and len(museum.requests) == 5
+
+# Only Great Harwick is left to read, so this stops well short of the allowance.
+code, story = run("heron-jug reed-flute --skip-huge")
+assert code == 6 and story.startswith("Not settled. Huge records were left out"), story
+assert not any("citizen" in path or "?page" in path for path in museum.requests), museum.requests
 
 code, story = run("heron-jug reed-flute")
 assert code == 3 and story.startswith("Not settled.") and len(museum.requests) == 200, story
