@@ -23,8 +23,7 @@ data Options {
   second: Key,  // another object's key
   requests: Allowance = 200,  // the most requests to make, to both servers together
   shortest: Bool,  // go on until no chain could be shorter, and say if one still might be
-  // leave out records of over 50 links, such as cities, other than the two objects
-  skip_huge: Bool,
+  skip_huge: Bool,  // leave out huge records, such as cities, and look for a chain through none
 }
 
 Options is cli.Cli {

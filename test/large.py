@@ -23,6 +23,7 @@ def two_objects():
 
 
 def run(title, museum, allowance, *options):
+    museum.requests.clear()
     settings = museum.serve(0)
     began = time.monotonic()
     command = [os.environ["PROGRAM"], "a", "z", "--requests", str(allowance), *options]
@@ -79,6 +80,18 @@ def two_cities(people):
     return museum
 
 
+def dealers(people):
+    """Object A's owners are all huge, as each of them owned 60 other objects."""
+    museum = two_objects()
+    for n in range(60):
+        museum.add(f"objects/o{n}", "Thing")
+    for n in range(people):
+        museum.add(f"people/p{n}", f"P{n}")
+        for id in ["objects/a", *(f"objects/o{other}" for other in range(60))]:
+            museum.link(f"people/p{n}", "owned", id)
+    return museum
+
+
 museum = city(4000 * scale)
 code, story = run("all of a city", museum, 10**18)
 assert code == 1 and len(museum.requests) == 3 + 4100 * scale, story
@@ -98,6 +111,14 @@ museum = two_cities(3000 * scale)
 code, story = run("one of two cities", museum, 10**18, "--shortest")
 assert code == 0 and "\n8. " in story and story.endswith("This is the shortest chain.\n"), story
 assert len(museum.requests) < 3300 * scale, story
+
+code, story = run("round two cities", two_cities(3000 * scale), 10**18, "--shortest", "--skip-huge")
+assert code == 0 and "\n8. " in story and "\nFound with 11 requests.\n" in story, story
+assert story.endswith("There may be a shorter chain, but only through a huge record.\n"), story
+
+museum = dealers(2000 * scale)
+code, story = run("many huge records", museum, 10**18, "--skip-huge")
+assert code == 6 and len(museum.requests) == 1 + 2050 * scale, story
 
 # One page of nearly 16 MiB, the most that's taken. A's earliest making is its last known link.
 museum = two_objects()
@@ -120,3 +141,4 @@ def respond_with_the_page(target):
 museum.respond = respond_with_the_page
 code, story = run("the largest page", museum, 200)
 assert code == 0 and "A was owned by P from 1001 to 200000." in story, story
+assert run("the largest page, kept", museum, 200, "--skip-huge") == (code, story)
