@@ -11,6 +11,7 @@ const few_requests = 50
 // to rule one out. It returns none only if all that's in doubt has been asked for.
 pub fn choose(known: Dossier, doubts: Doubts, length: Int, count: Size) -> Set<Request> {
   claim every request in result { known.wants(request) }
+  claim every request in result { request.page == 1 or doubts.are_about(request.id) }
   claim if count > 0 and result.is_empty() {
     every doubt in doubts.from_start { was_asked_about(known, doubt) }
       and every doubt in doubts.from_goal { was_asked_about(known, doubt) }
@@ -44,7 +45,7 @@ pub proof fn is_left_by_a_gap(known: Dossier, doubt: Doubt) {
 // Returns the unread ids that may well make a shorter chain, as both ends name them. Those that
 // would make the shortest come first.
 fn shared_leads(known: Dossier, doubts: Doubts, length: Int) -> List<Request> {
-  claim every request in result { known.wants(request) }
+  claim every request in result { known.wants(request) and request.page == 1 }
 
   from_goal = steps_to_ids(known, doubts.from_goal)
   var lengths = List<(Request, Int)>()
@@ -57,7 +58,7 @@ fn shared_leads(known: Dossier, doubts: Doubts, length: Int) -> List<Request> {
 }
 
 fn steps_to_ids(known: Dossier, doubts: [Doubt]) -> Map<Request, Int> {
-  claim every request, _ in result { known.wants(request) }
+  claim every request, _ in result { known.wants(request) and request.page == 1 }
 
   var fewest = Map<Request, Int>()
   for doubt in doubts {
@@ -84,6 +85,10 @@ data Work { requests: Set<Request> = Set(), cost: i128 = 0 }
 
 spec fn Work.is_sound(self) -> Bool { @cost == 0 or (@cost > 0 and not @requests.is_empty()) }
 
+spec fn Work.only_pages_through(self, doubts: [Doubt]) -> Bool {
+  every request in @requests { request.page == 1 or shortcuts.is_about(doubts, request.id) }
+}
+
 fn Work.add(edit self, requests: [Request], cost: Int, count: Size) {
   claim every request in @requests { (old @requests).has(request) or requests.has(request) }
   claim @cost == old @cost + cost
@@ -106,6 +111,7 @@ fn Agenda.cost(self) -> i128 { @ready.cost + @paging.cost + @waiting }
 fn Agenda.of(known: Dossier, doubts: [Doubt], count: Size) -> Agenda {
   claim every request in result.ready.requests { known.wants(request) }
   claim every request in result.paging.requests { known.wants(request) }
+  claim result.ready.only_pages_through(doubts) and result.paging.only_pages_through(doubts)
   claim if count > 0 { result.ready.is_sound() and result.paging.is_sound() }
   claim if count > 0 and result.ready.cost == 0 and result.paging.cost == 0 {
     every doubt in doubts { was_asked_about(known, doubt) }
@@ -114,6 +120,7 @@ fn Agenda.of(known: Dossier, doubts: [Doubt], count: Size) -> Agenda {
   var agenda = Agenda {}, seen = Set<Id>(), being_paged = Set<Id>()
   nearest_first = doubts.sorted_by(each => (each.steps, each.named is not none))
   for at, doubt in nearest_first {
+    invariant agenda.ready.only_pages_through(doubts) and agenda.paging.only_pages_through(doubts)
     invariant if count > 0 { agenda.ready.is_sound() and agenda.paging.is_sound() }
     invariant if count > 0 and agenda.ready.cost == 0 and agenda.paging.cost == 0 {
       being_paged.is_empty()

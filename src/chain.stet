@@ -92,22 +92,49 @@ pub spec fn is_true_to_records(known: Dossier, start: Id, goal: Id, steps: [Step
     and meetings_share_a_year(steps)
 }
 
-pub spec fn none_between(known: Dossier, start: Id, goal: Id) -> Bool {
-  every steps: List<Step> { not is_true_to_records(known, start, goal, steps) }
+pub spec fn Step.avoids(self, left_out: Set<Id>) -> Bool {
+  not left_out.has(@from) and not left_out.has(@to)
 }
 
-pub spec fn none_shorter(known: Dossier, start: Id, goal: Id, length: Int) -> Bool {
+pub spec fn avoids(steps: [Step], left_out: Set<Id>) -> Bool {
+  every step in steps { step.avoids(left_out) }
+}
+
+// This and the next two are only about the chains that avoid the records that are `left_out`.
+pub spec fn none_between(known: Dossier, start: Id, goal: Id, left_out: Set<Id>) -> Bool {
   every steps: List<Step> {
-    if is_true_to_records(known, start, goal, steps) { steps.size >= length }
+    not (is_true_to_records(known, start, goal, steps) and avoids(steps, left_out))
+  }
+}
+
+pub spec fn none_shorter(
+  known: Dossier,
+  start: Id,
+  goal: Id,
+  length: Int,
+  left_out: Set<Id>,
+) -> Bool {
+  every steps: List<Step> {
+    if is_true_to_records(known, start, goal, steps) and avoids(steps, left_out) {
+      steps.size >= length
+    }
   }
 }
 
 // The records that were read hold no chain of fewer steps than `length`. Nor could the rest, with
 // each link listed alike at both its ends, whatever they turned out to say.
-pub spec fn is_settled(known: Dossier, start: Id, goal: Id, length: Int) -> Bool {
-  none_shorter(known, start, goal, length) and every later: Dossier {
+pub spec fn is_settled(
+  known: Dossier,
+  start: Id,
+  goal: Id,
+  length: Int,
+  left_out: Set<Id>,
+) -> Bool {
+  none_shorter(known, start, goal, length, left_out) and every later: Dossier {
     every steps: List<Step> {
-      if known.grows_into(later) and is_two_ended(later, start, goal, steps) {
+      if known.grows_into(later)
+          and is_two_ended(later, start, goal, steps)
+          and avoids(steps, left_out) {
         steps.size >= length
       }
     }

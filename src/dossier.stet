@@ -99,13 +99,26 @@ pub spec fn Dossier.has_read(self, id: Id) -> Bool {
 
 // Returns the records whose first pages show them to be huge, apart from these two.
 pub fn Dossier.huge_records_except(self, start: Id, goal: Id) -> Set<Id> {
+  claim every id: Id {
+    result.has(id) == (@shows_huge(id) and id != start and id != goal)
+  }
+
   var huge = Set<Id>()
   for request, answer in @answers {
+    invariant every id: Id {
+      huge.has(id)
+        == (@shows_huge(id) and id != start and id != goal and not _rest.has(Request { id }))
+    }
+
     if request.page > 1 or request.id == start or request.id == goal { continue }
     if answer is :page(page) and page.is_huge() { huge.add(request.id) }
   }
 
   huge
+}
+
+pub spec fn Dossier.shows_huge(self, id: Id) -> Bool {
+  @answers.get(Request { id }) is some(:page(page)) and page.is_huge()
 }
 
 // ## Redirects
@@ -233,7 +246,7 @@ pub spec fn Dossier.page_lists(self, source: Request, link: Link, other: Id) -> 
 // The pages after an abandoned one aren't wanted. They'd use none of the allowance, so nothing
 // would end the search of a record that claims to be endless.
 pub fn Dossier.unread_pages(self, id: Id, count: Size) -> List<Request> {
-  claim every request in result { @wants(request) }
+  claim every request in result { @wants(request) and request.id == id }
   claim if count > 0 and result.is_empty() { @has_no_page_to_ask_for(id) }
 
   var unread = List<Request>(), number: PageNumber = 1, last: PageNumber = 1
@@ -287,14 +300,16 @@ spec fn Dossier.has_asked_for_all_pages(self, id: Id) -> Bool {
 // records that are `left_out` point to nothing.
 pub fn Dossier.loose_ends(self, count: Size, left_out: Set<Id> = Set()) -> List<Request> {
   claim every request in result { @wants(request) }
-  claim if count > 0 and result.is_empty() { @has_no_loose_ends() }
+  claim every request in result { request.page == 1 or not left_out.has(request.id) }
+  claim if count > 0 and result.is_empty() { @has_no_loose_ends(left_out) }
 
   var unread = Set<Request>()
   for request, answer in @answers {
     invariant every each in unread { @wants(each) }
+    invariant every each in unread { each.page == 1 or not left_out.has(each.id) }
     invariant if unread.is_empty() {
       every done, its_answer in @answers {
-        if not _rest.has(done) { @has_followed(done, its_answer) }
+        if not _rest.has(done) and not left_out.has(done.id) { @has_followed(done, its_answer) }
       }
     }
 
@@ -306,6 +321,7 @@ pub fn Dossier.loose_ends(self, count: Size, left_out: Set<Id> = Set()) -> List<
         spec was_empty = unread.is_empty()
         for at, link in page.links {
           invariant every each in unread { @wants(each) }
+          invariant every each in unread { each.page == 1 or not left_out.has(each.id) }
           invariant if unread.is_empty() {
             was_empty and every i in 0..at { @has_asked_for(page.links[i].to) }
           }
@@ -333,8 +349,8 @@ spec fn Dossier.has_followed(self, request: Request, answer: Answer) -> Bool {
 pub fn Dossier.has_asked_for(self, id: Id) -> Bool { @answers.has(Request { id }) }
 
 // Every link, redirect and page that an answer points to has been asked for, whatever came of it.
-pub spec fn Dossier.has_no_loose_ends(self) -> Bool {
-  every request, answer in @answers { @has_followed(request, answer) }
+pub spec fn Dossier.has_no_loose_ends(self, left_out: Set<Id>) -> Bool {
+  every request, answer in @answers { left_out.has(request.id) or @has_followed(request, answer) }
 }
 
 spec fn Dossier.has_asked_for_pages(self, id: Id, last: PageNumber) -> Bool {

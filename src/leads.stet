@@ -8,7 +8,8 @@ import ./routes { Graph, NodeId, Visit }
 // of the records that the graph leaves out.
 pub fn choose(known: Dossier, graph: Graph, near: Id, far: Id, count: Size) -> Set<Request> {
   claim every request in result { known.wants(request) }
-  claim if count > 0 and result.is_empty() { known.has_no_loose_ends() }
+  claim every request in result { request.page == 1 or not graph.left_out.has(request.id) }
+  claim if count > 0 and result.is_empty() { known.has_no_loose_ends(graph.left_out) }
 
   from_near = graph.walk(known, near, postpones: true)
   from_far = graph.walk(known, far, postpones: true)
@@ -34,7 +35,7 @@ pub fn choose(known: Dossier, graph: Graph, near: Id, far: Id, count: Size) -> S
 // Returns the unread records that both ends lead to, since any of them may complete a chain. Those
 // that would make the shortest come first.
 fn shared_leads(known: Dossier, graph: Graph, near: [Visit], far: [Visit]) -> List<Request> {
-  claim every request in result { known.wants(request) }
+  claim every request in result { known.wants(request) and request.page == 1 }
 
   var steps_from_far = Map<NodeId, Int>(), lengths = Map<NodeId, Int>()
   for visit in far { _ = steps_from_far.get_or_insert(visit.node, visit.steps) }
@@ -54,7 +55,7 @@ fn shared_leads(known: Dossier, graph: Graph, near: [Visit], far: [Visit]) -> Li
 // Returns one end's nearest unread pages. A huge record's other pages, and all that's only reached
 // through it, wait until this end has nothing else.
 fn frontier(known: Dossier, graph: Graph, visits: [Visit], count: Size) -> List<Request> {
-  claim every request in result { known.wants(request) }
+  claim every request in result { known.wants(request) and not graph.left_out.has(request.id) }
 
   nearest_first = visits.sorted_by(each => (each.crowds, each.steps))
   for tier in nearest_first.chunks_by(each => each.crowds) {
@@ -75,7 +76,7 @@ fn frontier(known: Dossier, graph: Graph, visits: [Visit], count: Size) -> List<
 
 // Returns the first `count` unread pages of these records.
 fn unread_pages_of(known: Dossier, graph: Graph, nodes: [NodeId], count: Size) -> List<Request> {
-  claim every request in result { known.wants(request) }
+  claim every request in result { known.wants(request) and not graph.left_out.has(request.id) }
 
   var unread = Set<Request>()
   for node in nodes {

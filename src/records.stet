@@ -162,7 +162,11 @@ pub spec fn Page.was_made_after(self, year: Int) -> Bool {
 const most_ordinary_links = 50
 
 // Judges a record's size by its first page, taking the others to be as long.
-pub fn Page.is_huge(self) -> Bool { @links.size + @skipped_links > most_ordinary_links / @pages }
+pub fn Page.is_huge(self) -> Bool {
+  claim result == ((@links.size + @skipped_links) * @pages > 50)
+
+  @links.size + @skipped_links > most_ordinary_links / @pages
+}
 
 pub spec fn Page.has_sensible_links(self) -> Bool {
   every link in @links { link.relation.joins(@id.kind, link.to.kind) }

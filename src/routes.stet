@@ -35,17 +35,23 @@ pub type Graph {
 
 // A link can be followed both ways, whichever of its two records lists it.
 pub fn Graph.of(known: Dossier, left_out: Set<Id> = Set()) -> Graph {
+  claim identical(result.left_out, left_out)
   claim result.has_every_step(known) and result.has_only_true_edges(known)
 
   var graph = Graph { left_out }
   for source, answer in known.answers {
+    invariant identical(graph.left_out, left_out)
     invariant graph.has_nodes_of(known) and graph.has_only_true_edges(known)
     invariant every id: Id {
-      if known.has_read(id) and not _rest.has(Request { id }) { graph.has_node(id) }
+      if known.has_read(id) and not left_out.has(id) and not _rest.has(Request { id }) {
+        graph.has_node(id)
+      }
     }
 
     invariant every step: Step {
-      if chain.is_usable(known, step) and not _rest.has(step.source) { graph.has_step(step) }
+      if chain.is_usable(known, step) and step.avoids(left_out) and not _rest.has(step.source) {
+        graph.has_step(step)
+      }
     }
 
     :page(page) = answer else continue
@@ -61,6 +67,7 @@ pub fn Graph.of(known: Dossier, left_out: Set<Id> = Set()) -> Graph {
 
       invariant every step: Step {
         if chain.is_usable(known, step)
+            and step.avoids(left_out)
             and step.source == source
             and page.links[..at].has(step.link) {
           graph.has_step(step)
@@ -89,7 +96,10 @@ fn Graph.add_link(edit self, known: Dossier, near: NodeId, source: read Request,
   }
 
   claim every step: Step {
-    if chain.is_usable(known, step) and step.source == source and step.link == link {
+    if chain.is_usable(known, step)
+        and step.avoids(@left_out)
+        and step.source == source
+        and step.link == link {
       @has_step(step)
     }
   }
@@ -146,7 +156,7 @@ fn Graph.node_for(edit self, known: Dossier, id: Id) -> NodeId? {
   claim if result is some(node) {
     Int(node) < @nodes.size and known.resolve(id) == @nodes[node].id
   } else {
-    known.resolve(id) is none
+    if known.resolve(id) is some(end) { @left_out.has(end) }
   }
 
   if @by_id.get(id) is some(node) { return node }
@@ -166,6 +176,7 @@ fn Graph.node_for(edit self, known: Dossier, id: Id) -> NodeId? {
 
 // Keeps the edges between records that have been read, unless either is known not to list the link.
 pub fn Graph.listed_at_both_ends(self, listed: Listings) -> Graph {
+  claim identical(result.left_out, @left_out)
   claim every id: Id { result.has_node(id) == @has_node(id) }
   claim every step: Step {
     if @has_step(step) and listed.might_both_list(step.from, step.link, step.to) {
@@ -203,14 +214,14 @@ spec fn Graph.is_true_edge(self, known: Dossier, from: Id, edge: Edge) -> Bool {
     }
 }
 
-// No step that the records allow has been left out.
+// It lacks no step that the records allow, apart from those of the records that it leaves out.
 pub spec fn Graph.has_every_step(self, known: Dossier) -> Bool {
   @has_nodes_of(known)
     and (every id: Id {
-      if known.has_read(id) { @has_node(id) }
+      if known.has_read(id) and not @left_out.has(id) { @has_node(id) }
     })
     and every step: Step {
-      if chain.is_usable(known, step) { @has_step(step) }
+      if chain.is_usable(known, step) and step.avoids(@left_out) { @has_step(step) }
     }
 }
 
@@ -365,23 +376,24 @@ pub spec fn Graph.has_no_route_under(
 // Returns a chain with the fewest steps that the records read so far allow.
 pub fn Graph.shortest_chain(self, known: Dossier, start: Id, goal: Id) -> List<Step>? {
   proved require @has_every_step(known) and @has_only_true_edges(known) and known.has_read(start)
-  proved require start.kind is :object and goal.kind is :object
+  proved require start.kind is :object and goal.kind is :object and not @left_out.has(start)
 
   claim match result {
     some(steps) => chain.is_true_to_records(known, start, goal, steps)
+      and chain.avoids(steps, @left_out)
       and every step in steps { chain.has_all_its_years(known, step) }
-    none => chain.none_between(known, start, goal)
+    none => chain.none_between(known, start, goal, @left_out)
   }
 
   claim if result is some(steps) {
-    chain.none_shorter(known, start, goal, steps.size)
+    chain.none_shorter(known, start, goal, steps.size, @left_out)
       and @has_no_route_under(known, start, goal, steps.size)
   }
 
   if known.page(Request { id: goal }) is none { return none }
   visits = @walk(known, start, postpones: false)
   prove every steps: List<Step> {
-    if chain.is_true_to_records(known, start, goal, steps) {
+    if chain.is_true_to_records(known, start, goal, steps) and chain.avoids(steps, @left_out) {
       any visit in visits { @nodes[visit.node].id == goal }
     }
   } by {
@@ -402,7 +414,9 @@ pub fn Graph.shortest_chain(self, known: Dossier, start: Id, goal: Id) -> List<S
   }
 
   prove every steps: List<Step> {
-    if chain.is_true_to_records(known, start, goal, steps) { length <= steps.size }
+    if chain.is_true_to_records(known, start, goal, steps) and chain.avoids(steps, @left_out) {
+      length <= steps.size
+    }
   } by {
     chain_is_a_route(self, known, start, goal, steps)
   }
@@ -410,6 +424,7 @@ pub fn Graph.shortest_chain(self, known: Dossier, start: Id, goal: Id) -> List<S
   var steps = List<Step>()
   while visits[position].arrival is some(Arrival { previous, edge }) {
     invariant position < visits.size and @is_way_back(known, visits, goal, position, steps)
+    invariant chain.avoids(steps, @left_out)
     invariant steps.size + visits[position].steps == length
 
     steps.push(@step_along(@nodes[visits[previous].node].id, edge))

@@ -53,25 +53,60 @@ pub fn connect(
 ) -> Findings {
   proved require first.kind is :object and second.kind is :object
 
-  claim is_justified(result.outcome, result.known, first, second)
+  claim is_justified(
+    result.outcome,
+    result.known,
+    first,
+    second,
+    skips_huge and result.shortfall is none,
+  )
 
   // Whatever else the verdict is, the records that were read hold no chain.
-  claim result.outcome is :connected(..) or holds_no_chain(result.known, first, second)
+  claim result.outcome is :connected(..) or holds_no_chain(result.known, first, second, false)
   claim web.Http.send.calls.size <= result.requests_used <= allowance
   claim before web.Http.send(_, _, _) { web.Http.send.calls.size < allowance }
   claim if result.outcome is :out_of_requests { result.requests_used == allowance }
 
   // It says how sure it is just when that was asked for, and what it says is so.
   claim (result.certainty is not none)
-    == (wants_shortest and result.outcome is :connected(_, _, steps) and steps.size > 0)
+    == (wants_shortest
+      and result.shortfall is none
+      and result.outcome is :connected(_, _, steps)
+      and steps.size > 0)
   claim if result.outcome is :connected(start, goal, steps)
       and result.certainty is some(certainty) {
     match certainty {
-      :settled => chain.is_settled(result.known, start, goal, steps.size)
+      :settled => chain.is_settled(result.known, start, goal, steps.size, Set())
       :settled_without_huge => skips_huge
+        and chain.is_settled(
+          result.known,
+          start,
+          goal,
+          steps.size,
+          left_out(result.known, start, goal, true),
+        )
       :out_of_requests => result.requests_used == allowance
       :unreadable => result.known.has_gap()
     }
+  }
+
+  // A last resort does pass through a huge record, as all the chains in the records read do.
+  claim if result.shortfall is some(shortfall) {
+    skips_huge
+      and result.outcome is :connected(_, _, steps)
+      and steps.size > 0
+      and holds_no_chain(result.known, first, second, true)
+      and match shortfall {
+        :no_other_leads =>
+          has_no_leads(result.known, first, second, true) and not result.known.has_gap()
+        :out_of_requests => result.requests_used == allowance
+        :unreadable => result.known.has_gap()
+      }
+  }
+
+  // No request is spent on a later page of a huge record, other than the two objects.
+  claim if skips_huge {
+    every Fetcher.fetch(_, request) returned _ { spares_huge(result.known, first, second, request) }
   }
 
   // Going on never loses the chain that it would have stopped at, or ends with a longer one.
@@ -93,6 +128,9 @@ pub fn connect(
   var known = Dossier.new(), fetcher = Fetcher.new(servers, allowance), is_firsts_turn = true
   loop {
     invariant web.Http.send.calls.size <= allowance - fetcher.requests_left
+    invariant if skips_huge {
+      every Fetcher.fetch(_, request) returned _ { spares_huge(known, first, second, request) }
+    }
 
     requests = match next_move(known, first, second, is_firsts_turn, skips_huge) {
       :ask(requests) => requests
@@ -101,7 +139,8 @@ pub fn connect(
         (shortest, certainty) = shorten(edit known, edit fetcher, start, goal, skips_huge)
 
         // Reading on can't undo the first chain, or change which objects were meant.
-        proof chain.stays_true(before, known, start, goal, steps)
+        proof still_has_a_chain(before, known, start, goal, skips_huge)
+        proof still_spares_huge(before, known, first, second)
         proof dossier.still_leads_to(before, known, first, start)
         proof dossier.still_leads_to(before, known, second, goal)
 
@@ -120,7 +159,13 @@ pub fn connect(
       return if skips_huge { with_last_resort(findings, first, second) } else { findings }
     }
 
+    spec planned_from = known
     for request in requests {
+      invariant planned_from.grows_into(known)
+      invariant if skips_huge {
+        every Fetcher.fetch(_, asked) returned _ { spares_huge(planned_from, first, second, asked) }
+      }
+
       invariant every later in requests {
         if _rest.has(later) { known.wants(later) }
       }
@@ -130,6 +175,7 @@ pub fn connect(
       known.add(request, answer)
     }
 
+    proof still_spares_huge(planned_from, known, first, second)
     is_firsts_turn = not is_firsts_turn
   }
 }
@@ -164,13 +210,17 @@ fn next_move(
 
   // The check below is a second line of defense, and never stops the program.
   claim chain.holds never returned false
-  claim result is :stop(:connected(..)) or holds_no_chain(known, first, second)
+  claim result is :stop(:connected(..)) or holds_no_chain(known, first, second, skips_huge)
   claim if result is :stop(outcome) {
-    is_justified(outcome, known, first, second) and outcome is not :out_of_requests
+    is_justified(outcome, known, first, second, skips_huge) and outcome is not :out_of_requests
   }
 
   claim if result is :ask(requests) {
     not requests.is_empty() and every request in requests { known.wants(request) }
+  }
+
+  claim if skips_huge and result is :ask(requests) {
+    every request in requests { spares_huge(known, first, second, request) }
   }
 
   start = known.resolve(first) else return :stop(:unreadable)
@@ -190,13 +240,19 @@ fn next_move(
   if not requests.is_empty() { return :ask(requests) }
 
   if not known.gaps().is_empty() { return :stop(:unreadable) }
-  if skips_huge and not known.loose_ends(1).is_empty() { return :stop(:huge_left_out) }
+  if not graph.left_out.is_empty() and not known.loose_ends(1).is_empty() {
+    return :stop(:huge_left_out)
+  }
 
   proof dossier.all_is_read(known)
   :stop(:unconnected)
 }
 
 fn left_out(known: Dossier, start: Id, goal: Id, skips_huge: Bool) -> Set<Id> {
+  claim every id: Id {
+    result.has(id) == (skips_huge and known.shows_huge(id) and id != start and id != goal)
+  }
+
   if skips_huge { known.huge_records_except(start, goal) } else { Set() }
 }
 
@@ -226,13 +282,27 @@ fn shorten(
   skips_huge: Bool = false,
 ) -> (List<Step>, Certainty) {
   proved require start.kind is :object and goal.kind is :object
-  proved require not chain.none_between(known, start, goal)
+  proved require not chain.none_between(
+    known,
+    start,
+    goal,
+    left_out(known, start, goal, skips_huge),
+  )
 
   claim (old known).grows_into(known)
-  claim is_shown_truly(known, start, goal, result.0)
+  claim is_shown_truly(known, start, goal, result.0, skips_huge)
   claim web.Http.send.calls.size <= old fetcher.requests_left - fetcher.requests_left
   claim before web.Http.send(_, _, _) { web.Http.send.calls.size < old fetcher.requests_left }
-  claim if result.1 is :settled { chain.is_settled(known, start, goal, result.0.size) }
+  claim if result.1 is :settled { chain.is_settled(known, start, goal, result.0.size, Set()) }
+  claim if result.1 is :settled_without_huge {
+    skips_huge
+      and chain.is_settled(known, start, goal, result.0.size, left_out(known, start, goal, true))
+  }
+
+  claim if skips_huge {
+    every Fetcher.fetch(_, request) returned _ { may_be_asked_for(known, start, goal, request) }
+  }
+
   claim if result.1 is :unreadable { known.has_gap() }
   claim if result.1 is :out_of_requests { fetcher.requests_left == 0 }
   claim before Dossier.add(_, request, answer) {
@@ -248,13 +318,11 @@ fn shorten(
     invariant web.Http.send.calls.size <= left_at_first - fetcher.requests_left
     invariant (old known).grows_into(known)
 
-    prove every steps: List<Step> {
-      if chain.is_true_to_records(old known, start, goal, steps) {
-        not chain.none_between(known, start, goal)
-      }
-    } by {
-      chain.stays_true(old known, known, start, goal, steps)
+    invariant if skips_huge {
+      every Fetcher.fetch(_, request) returned _ { may_be_asked_for(known, start, goal, request) }
     }
+
+    proof still_has_a_chain(old known, known, start, goal, skips_huge)
 
     (steps, helpful) = plan(known, start, goal, skips_huge)
     requests = helpful else {
@@ -268,7 +336,15 @@ fn shorten(
     // A round is measured in requests, as those for a server that's been given up on cost none.
     round_size = 1 + (left_at_first - fetcher.requests_left) / requests_per_extra_request
     left_after_round = max(fetcher.requests_left - round_size, 0)
+    spec planned_from = known
     for request in requests {
+      invariant planned_from.grows_into(known)
+      invariant if skips_huge {
+        every Fetcher.fetch(_, asked) returned _ {
+          may_be_asked_for(planned_from, start, goal, asked)
+        }
+      }
+
       invariant web.Http.send.calls.size <= left_at_first - fetcher.requests_left
       invariant every later in requests {
         if _rest.has(later) { known.wants(later) }
@@ -284,12 +360,22 @@ fn shorten(
 // Returns the shortest chain so far, and unless it's settled, what could still help.
 fn plan(known: Dossier, start: Id, goal: Id, skips_huge: Bool) -> (List<Step>, Set<Request>?) {
   proved require start.kind is :object and goal.kind is :object
-  proved require not chain.none_between(known, start, goal)
+  proved require not chain.none_between(
+    known,
+    start,
+    goal,
+    left_out(known, start, goal, skips_huge),
+  )
 
   claim chain.holds never returned false and Graph.shortest_chain never returned none
-  claim is_shown_truly(known, start, goal, result.0)
+  claim is_shown_truly(known, start, goal, result.0, skips_huge)
+  claim if skips_huge and result.1 is some(requests) {
+    every request in requests { may_be_asked_for(known, start, goal, request) }
+  }
+
   claim match result.1 {
-    none => chain.is_settled(known, start, goal, result.0.size)
+    none =>
+      chain.is_settled(known, start, goal, result.0.size, left_out(known, start, goal, skips_huge))
     some(requests) => (known.has_gap() or not requests.is_empty())
       and every request in requests { known.wants(request) }
   }
@@ -313,7 +399,9 @@ fn plan(known: Dossier, start: Id, goal: Id, skips_huge: Bool) -> (List<Step>, S
 // Whether no chain could have fewer steps than `length`, even through a huge record.
 fn is_settled_with_huge(known: Dossier, start: Id, goal: Id, length: Int) -> Bool {
   proved require start.kind is :object and goal.kind is :object
-  proved require not chain.none_between(known, start, goal)
+  proved require not chain.none_between(known, start, goal, Set())
+
+  claim if result { chain.is_settled(known, start, goal, length, Set()) }
 
   (steps, helpful) = plan(known, start, goal, skips_huge: false)
   steps.size == length and helpful is none
@@ -322,34 +410,75 @@ fn is_settled_with_huge(known: Dossier, start: Id, goal: Id, length: Int) -> Boo
 // ## What the verdicts mean
 
 // What each verdict tells a visitor has to be so.
-spec fn is_justified(outcome: Outcome, known: Dossier, first: Id, second: Id) -> Bool {
+spec fn is_justified(
+  outcome: Outcome,
+  known: Dossier,
+  first: Id,
+  second: Id,
+  skips_huge: Bool,
+) -> Bool {
   match outcome {
     :connected(start, goal, steps) => start.kind is :object
       and known.leads_to(first, start)
       and known.leads_to(second, goal)
-      and is_shown_truly(known, start, goal, steps)
+      and is_shown_truly(known, start, goal, steps, skips_huge)
     :unconnected => is_all_read(known, first, second)
-    :out_of_requests | :huge_left_out => true
+    :out_of_requests => true
+    :huge_left_out => has_no_leads(known, first, second, skips_huge)
+      and not known.has_gap()
+      and known.resolve(first) is some(start)
+      and known.resolve(second) is some(goal)
+      and not left_out(known, start, goal, skips_huge).is_empty()
 
     // A gap only ends the search if it's one of the two objects, or there's nothing else to try.
     :unreadable => known.has_gap()
-      and (is_unreadable(known, first) or is_unreadable(known, second) or known.has_no_loose_ends())
+      and (is_unreadable(known, first)
+        or is_unreadable(known, second)
+        or has_no_leads(known, first, second, skips_huge))
     :no_such_object(given) => (given == first or given == second)
       and known.resolve(given) is some(end)
       and known.answers.get(Request { id: end }) is some(:missing)
   }
 }
 
-spec fn is_shown_truly(known: Dossier, start: Id, goal: Id, steps: [Step]) -> Bool {
+spec fn is_shown_truly(
+  known: Dossier,
+  start: Id,
+  goal: Id,
+  steps: [Step],
+  skips_huge: Bool,
+) -> Bool {
   chain.is_true_to_records(known, start, goal, steps)
-    and chain.none_shorter(known, start, goal, steps.size)
+    and chain.avoids(steps, left_out(known, start, goal, skips_huge))
+    and chain.none_shorter(known, start, goal, steps.size, left_out(known, start, goal, skips_huge))
     and every step in steps { chain.has_all_its_years(known, step) }
 }
 
-spec fn holds_no_chain(known: Dossier, first: Id, second: Id) -> Bool {
+spec fn holds_no_chain(known: Dossier, first: Id, second: Id, skips_huge: Bool) -> Bool {
   if known.resolve(first) is some(start) and known.resolve(second) is some(goal) {
-    chain.none_between(known, start, goal)
+    chain.none_between(known, start, goal, left_out(known, start, goal, skips_huge))
   }
+}
+
+spec fn has_no_leads(known: Dossier, first: Id, second: Id, skips_huge: Bool) -> Bool {
+  known.resolve(first) is some(start)
+    and known.resolve(second) is some(goal)
+    and known.has_no_loose_ends(left_out(known, start, goal, skips_huge))
+}
+
+spec fn spares_huge(known: Dossier, first: Id, second: Id, request: Request) -> Bool {
+  request.page == 1
+    or (known.record_for(first) is some(start)
+      and known.record_for(second) is some(goal)
+      and may_be_asked_for(known, start, goal, request))
+}
+
+// A later page has to be of one of the two objects, or of a record that's known not to be huge.
+spec fn may_be_asked_for(known: Dossier, start: Id, goal: Id, request: Request) -> Bool {
+  request.page == 1
+    or request.id == start
+    or request.id == goal
+    or (known.has_read(request.id) and not known.shows_huge(request.id))
 }
 
 spec fn is_all_read(known: Dossier, first: Id, second: Id) -> Bool {
@@ -361,4 +490,32 @@ spec fn is_all_read(known: Dossier, first: Id, second: Id) -> Bool {
 spec fn is_unreadable(known: Dossier, object: Id) -> Bool {
   end = known.resolve(object) else return true
   known.answers.get(Request { id: end }) is some(:failed(_) | :abandoned)
+}
+
+// Reading more doesn't change which of the records that were read are huge.
+proof fn still_spares_huge(known: Dossier, later: Dossier, first: Id, second: Id) {
+  require known.grows_into(later)
+  claim every request: Request {
+    if spares_huge(known, first, second, request) { spares_huge(later, first, second, request) }
+  }
+
+  if known.record_for(first) is some(start) and known.record_for(second) is some(goal) {
+    dossier.still_leads_to(known, later, first, start)
+    dossier.still_leads_to(known, later, second, goal)
+  }
+}
+
+proof fn still_has_a_chain(known: Dossier, later: Dossier, start: Id, goal: Id, skips_huge: Bool) {
+  require known.grows_into(later)
+
+  spec then = left_out(known, start, goal, skips_huge)
+  spec now = left_out(later, start, goal, skips_huge)
+  claim every steps: List<Step> {
+    if chain.is_true_to_records(known, start, goal, steps) and chain.avoids(steps, then) {
+      chain.is_true_to_records(later, start, goal, steps) and chain.avoids(steps, now)
+    }
+  } by {
+    chain.stays_true(known, later, start, goal, steps)
+    prove every step in steps { known.has_read(step.from) and known.has_read(step.to) }
+  }
 }

@@ -25,15 +25,29 @@ pub spec fn Doubt.is_real(self, known: Dossier) -> Bool {
 // Each object's side has doubts just if the other's does. If there are none, the chain is settled.
 pub data Doubts { from_start: List<Doubt>, from_goal: List<Doubt> }
 
-// `length` is the fewest steps of a chain in the records that have been read.
+pub spec fn Doubts.are_about(self, record: Id) -> Bool {
+  is_about(@from_start, record) or is_about(@from_goal, record)
+}
+
+pub spec fn is_about(doubts: [Doubt], record: Id) -> Bool {
+  any doubt in doubts { doubt.record == record }
+}
+
+// `length` is the fewest steps of a chain in the records that have been read. No chain counts that
+// passes through a record which the graph leaves out.
 pub fn doubts(known: Dossier, graph: Graph, start: Id, goal: Id, length: Int) -> Doubts {
   proved require start.kind is :object and goal.kind is :object
   proved require known.has_read(start) and known.has_read(goal) and graph.has_every_step(known)
-  proved require chain.none_shorter(known, start, goal, length)
+  proved require not graph.left_out.has(start) and not graph.left_out.has(goal)
+  proved require chain.none_shorter(known, start, goal, length, graph.left_out)
   proved require graph.has_no_route_under(known, start, goal, length)
 
-  claim if result.from_start.is_empty() { chain.is_settled(known, start, goal, length) }
+  claim if result.from_start.is_empty() {
+    chain.is_settled(known, start, goal, length, graph.left_out)
+  }
+
   claim every doubt in result.from_start { doubt.is_real(known) }
+  claim every record in graph.left_out { not result.are_about(record) }
 
   listed = Listings.of(known)
   two_ended = graph.listed_at_both_ends(listed)
@@ -41,7 +55,9 @@ pub fn doubts(known: Dossier, graph: Graph, start: Id, goal: Id, length: Int) ->
   far = Side.of(known, two_ended, listed, goal)
   prove every later: Dossier {
     every steps: List<Step> {
-      if known.grows_into(later) and chain.is_two_ended(later, start, goal, steps) {
+      if known.grows_into(later)
+          and chain.is_two_ended(later, start, goal, steps)
+          and chain.avoids(steps, graph.left_out) {
         steps.size >= length or near.is_close_to(far, length)
       }
     }
@@ -69,10 +85,12 @@ fn Side.of(known: Dossier, graph: Graph, listed: Listings, object: Id) -> Side {
 
   claim result.is_complete(known, graph, listed, object)
   claim every exit in result.exits { listed.openings.has(exit.opening) }
+  claim every exit in result.exits { not graph.left_out.has(exit.opening.record) }
 
   var stays = Map<Id, List<Stay>>()
   visits = graph.walk(known, object, postpones: false)
   for at, visit in visits {
+    invariant every record, _ in stays { not graph.left_out.has(record) }
     invariant every i in 0..at { has_stay_for(stays, graph, visits[i]) }
 
     stay = Stay { steps: visit.steps, years: graph.stay_of(visit) }
@@ -98,6 +116,7 @@ fn Side.of(known: Dossier, graph: Graph, listed: Listings, object: Id) -> Side {
 
 // Returns the fewest steps after which a chain could leave `record` by a link with these years.
 fn steps_to(stays: Map<Id, List<Stay>>, record: Id, years: Years) -> Int? {
+  claim result is none or stays.has(record)
   claim every steps: Int {
     if can_leave(stays, record, years, steps) { result is some(fewest) and fewest <= steps }
   }

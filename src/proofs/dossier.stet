@@ -96,6 +96,6 @@ pub proof fn has_no_other_page(known: Dossier, later: Dossier, request: Request)
 }
 
 pub proof fn all_is_read(known: Dossier) {
-  require known.has_no_loose_ends() and not known.has_gap()
+  require known.has_no_loose_ends(Set()) and not known.has_gap()
   claim known.leaves_nothing_unread()
 }

@@ -25,9 +25,11 @@ spec fn Graph.has_nodes_of(self, known: Dossier) -> Bool {
 }
 
 spec fn Graph.grew_from(self, earlier: Graph) -> Bool {
-  earlier.nodes.size <= @nodes.size and every at, node in earlier.nodes {
-    @nodes[at].id == node.id and @nodes[at].lifetime == node.lifetime
-  }
+  identical(@left_out, earlier.left_out)
+    and earlier.nodes.size <= @nodes.size
+    and every at, node in earlier.nodes {
+      @nodes[at].id == node.id and @nodes[at].lifetime == node.lifetime
+    }
 }
 
 // ## Walking
@@ -202,5 +204,6 @@ pub proof fn walk_keeps_up(
 pub proof fn chain_is_a_route(graph: Graph, known: Dossier, start: Id, goal: Id, steps: [Step]) {
   require graph.has_every_step(known) and start.kind is :object and goal.kind is :object
   require chain.is_true_to_records(known, start, goal, steps)
+    and chain.avoids(steps, graph.left_out)
   claim graph.has_route(known, start, steps)
 }

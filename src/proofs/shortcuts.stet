@@ -122,7 +122,7 @@ proof fn fits_both_ways(known: Dossier, later: Dossier, step: Step) {
 // A link that one end is known to list is an edge, either way.
 proof fn is_known_if_listed(known: Dossier, graph: Graph, step: Step) {
   require graph.has_every_step(known) and chain.fits_what_is_read(known, step)
-  require known.has_read(step.from) and known.has_read(step.to)
+  require known.has_read(step.from) and known.has_read(step.to) and step.avoids(graph.left_out)
   require known.lists(step.from, step.link, step.to)
   claim is_known(known, graph, step)
 
@@ -153,7 +153,7 @@ proof fn step_is_foreseen(
   later: Dossier,
   step: Step,
 ) {
-  require graph.has_every_step(known) and listed.covers(known)
+  require graph.has_every_step(known) and listed.covers(known) and step.avoids(graph.left_out)
   require keeps_two_ended_steps(graph, two_ended, listed) and known.grows_into(later)
   require chain.fits_what_is_read(known, step) and chain.fits_what_is_read(known, flipped(step))
   require later.lists(step.from, step.link, step.to) and later.lists(step.to, step.link, step.from)
@@ -266,7 +266,9 @@ proof fn no_chain_is_missed(
   require near.is_complete(known, two_ended, listed, start)
   require far.is_complete(known, two_ended, listed, goal)
   claim every steps: List<Step> {
-    if known.grows_into(later) and chain.is_two_ended(later, start, goal, steps) {
+    if known.grows_into(later)
+        and chain.is_two_ended(later, start, goal, steps)
+        and chain.avoids(steps, graph.left_out) {
       steps.size >= length or near.is_close_to(far, length)
     }
   } by {
