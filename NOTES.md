@@ -91,8 +91,8 @@
 - A chain through a huge record is a last resort, for when the requests or the other leads have run
   out. It's the shortest in the records read, and `--shortest` adds nothing to that answer.
 - With no chain at all, it's only "No connection" if leaving records out left nothing unread.
-  Otherwise it's "Not settled". A spent allowance or an unreadable record is given as the reason
-  before a huge record is.
+  Otherwise it's "Not settled". Huge records are only given as the reason once every other lead has
+  been followed without a failure.
 - `--shortest` stops once no chain without a huge record could be shorter. It makes no request just
   to rule out one through a huge record, and only says "This is the shortest chain." if what it has
   read does that too.

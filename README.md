@@ -40,6 +40,17 @@ fewest numbered steps in the records read. The exit code is still 0, and one of 
 | There may be a shorter chain: the allowance of 200 requests ran out. | Something that could help is still to be asked for |
 | There may be a shorter chain: some records couldn't be read. | Nothing that could help is left to ask for. The unreadable records are listed |
 
+`--skip-huge` leaves out huge records, such as a city or a dealer, and looks for a chain that passes
+through none. A record is huge if its first page's links times its pages come to more than 50. That
+page costs a request, but its other pages aren't asked for, nor anything that only it leads to. The
+two objects are never left out. It works with the other options, and one of these lines may follow
+"Found with N requests.":
+
+| Line | Meaning |
+|-|-|
+| There may be a shorter chain, but only through a huge record. | With `--shortest`, it's settled among the chains that pass through none, but not among all. If any link was skipped, a line says so |
+| This chain passes through a huge record. … | A *last resort*: no other was found, and the first pages that were read hold this one. The line goes on to say that every other lead was followed, that the allowance ran out, or that some records couldn't be read. `--shortest` adds no line of its own |
+
 | Exit code | Meaning | In the demo |
 |-|-|-|
 | 0 | Here is a chain | `heron-jug fox-locket` |
@@ -48,6 +59,7 @@ fewest numbered steps in the records read. The exit code is still 0, and one of 
 | 3 | Not settled: the requests ran out | `heron-jug moon-clock --requests 5` |
 | 4 | Not settled: some records couldn't be read | any two, with the server stopped |
 | 5 | The answer couldn't be printed | |
+| 6 | Not settled: all that's left to read is by way of huge records | `heron-jug reed-flute --skip-huge` |
 
 ## The servers
 The collection answers `GET /objects/KEY` and `/places/KEY`, and the register `/people/KEY` and
@@ -92,7 +104,8 @@ The collection answers `GET /objects/KEY` and `/places/KEY`, and the register `/
 **Proved of a chain.** Each chain is also checked again before it's printed, and it's proved that
 the check never refuses one.
 - The steps join the two objects, and each is a link on the fetched page that it names.
-- The records that were read hold no shorter one.
+- The records that were read hold no shorter one. With `--skip-huge` they may, through a huge
+  record, unless the chain is a last resort.
 - No person or object appears twice, even through a redirect or a record served under an old id.
 - Each step's years are just those of its link in which both ends existed. If a making has no
   years, the maker was alive when the object began, where that's known.
@@ -103,7 +116,8 @@ the check never refuses one.
   spells them out.
 
 **Proved of `--shortest`.** All of the above still holds.
-- One of the three lines follows just when the option was given and the chain has steps.
+- A line on how sure it is follows just when the option was given, and the chain has steps and isn't
+  a last resort.
 - "This is the shortest chain." needs the chain to be settled, whatever the unread and unreadable
   pages and ids would have said. The pages and redirects that were read are taken not to change. The
   line about skipped links follows just when a page that was read had one.
@@ -112,6 +126,13 @@ the check never refuses one.
   be read" needs a page that was missing, failed or redirected in a circle. That the chain is then
   really unsettled, and whether anything could still help, are only tested.
 
+**Proved of `--skip-huge`.**
+- It never asks for a later page of a huge record, other than the two objects.
+- A chain passes through no huge record, unless its line says that it does. Then it does, the
+  records that were read hold no chain without one, and the reason that's given is so.
+- "Only through a huge record" needs the chain to be settled among those that pass through none.
+  That it's then really unsettled among all of them is only tested.
+
 **Proved of the other verdicts.** None is given if the records that were read hold a chain. A
 record only counts as read once it's been fetched under its own id.
 - "No connection" needs both objects, and every page, link and redirect that they lead to, to have
@@ -119,7 +140,10 @@ record only counts as read once it's been fetched under its own id.
   It has its second line just when a page that was read had a link skipped, and names such a page.
 - "No such object" needs a 404 or a 410 for that object, or for where it redirects.
 - "Some records couldn't be read" needs a page that was missing, failed or redirected in a circle.
-  Unless that's one of the two objects, the search has first followed every other lead.
+  Unless that's one of the two objects, the search has first followed every other lead, apart from
+  those of records that were left out.
+- "Huge records were left out" needs one to have been, and every other lead to have been followed
+  without a failure.
 - "The allowance ran out" needs all of it to have been counted as spent.
 
 **Proved of every run.**
@@ -140,6 +164,10 @@ text for "not settled", they only cover the opening words, and they cover no lis
   option, so that its first chain is the same, and that an answer with no chain doesn't change.
   Against a slow model, that it says a chain is settled, and stops, as soon as that's so. Which
   records it asks for, and that it spares a city when it can, are tested by examples.
+- Of `--skip-huge`, on random museums: that it asks for nothing that only a huge record leads to,
+  and that a search which meets none makes the same requests and ends the same way. Against slow
+  models, that it finds a chain without one just when there is one to find, and that `--shortest`
+  stops as soon as that's settled.
 - On generated cases: that a small allowance changes no verdict except into "the allowance ran
   out", and that a redirect is followed however its address is spelled. Also that a page gives all
   its links of known relations despite nulls and unknown relations, that the skipped ones are
