@@ -104,57 +104,65 @@ The collection answers `GET /objects/KEY` and `/places/KEY`, and the register `/
 **Proved of a chain.** Each chain is also checked again before it's printed, and it's proved that
 the check never refuses one.
 - The steps join the two objects, and each is a link on the fetched page that it names.
-- The records that were read hold no shorter one. With `--skip-huge` they may, through a huge
-  record, unless the chain is a last resort.
+- The records that were read hold no shorter chain. With `--skip-huge`, they may hold a shorter one
+  through a huge record, unless the chain is a last resort.
 - No person or object appears twice, even through a redirect or a record served under an old id.
 - Each step's years are just those of its link in which both ends existed. If a making has no
   years, the maker was alive when the object began, where that's known.
 - Nothing is owned or kept before its `began`, or if it has none, before the earliest dated making
-  on its first page.
+  on its first page. Other makings don't count, even one in the same chain (see Limits).
 - Two who meet at a workshop or a place were, by the records cited, both there in the same year.
 - The sentences give those steps' names, verbs, years and sources, in order, as src/wording.stet
   spells them out.
 
 **Proved of `--shortest`.** All of the above still holds.
-- A line on how sure it is follows just when the option was given, and the chain has steps and isn't
-  a last resort.
-- "This is the shortest chain." needs the chain to be settled, whatever the unread and unreadable
-  pages and ids would have said. The pages and redirects that were read are taken not to change. The
-  line about skipped links follows just when a page that was read had one.
+- A chain gets a line on whether it's the shortest just when the option was given. A last resort
+  gets none, and nor do two ids for one object.
+- "This is the shortest chain." is only said if the chain is settled, as Limits explains, whatever
+  the unread and unreadable records would have said. What was read is taken not to change.
 - It never loses the first chain that it found, or ends with a longer one.
-- "The allowance ran out" needs all of it to have been counted as spent, and "some records couldn't
-  be read" needs a page that was missing, failed or redirected in a circle. That the chain is then
-  really unsettled, and whether anything could still help, are only tested.
 
 **Proved of `--skip-huge`.**
 - It never asks for a later page of a huge record, other than the two objects.
-- A chain passes through no huge record, unless its line says that it does. Then it does, the
-  records that were read hold no chain without one, and the reason that's given is so.
-- "Only through a huge record" needs the chain to be settled among those that pass through none.
-  That it's then really unsettled among all of them is only tested.
+- A chain passes through a huge record just when its line says so. The records that were read then
+  hold no chain without one.
+- "Only through a huge record" is only said if the chain is settled among those that pass through
+  none.
+- "Every other lead was followed" and "Huge records were left out" are only said if there was a
+  huge record, and all that the other records lead to was read without a failure.
 
-**Proved of the other verdicts.** None is given if the records that were read hold a chain. A
-record only counts as read once it's been fetched under its own id.
-- "No connection" needs both objects, and every page, link and redirect that they lead to, to have
-  been read without a failure. So running out of requests can't cause it.
-  It has its second line just when a page that was read had a link skipped, and names such a page.
-- "No such object" needs a 404 or a 410 for that object, or for where it redirects.
-- "Some records couldn't be read" needs a page that was missing, failed or redirected in a circle.
-  Unless that's one of the two objects, the search has first followed every other lead, apart from
-  those of records that were left out.
-- "Huge records were left out" needs one to have been, and every other lead to have been followed
-  without a failure.
-- "The allowance ran out" needs all of it to have been counted as spent.
+**Proved of an answer with no chain.** It's never given if the records that were read hold a chain.
+A record only counts as read once it's been fetched under its own id.
+- "No connection" is only said once both objects, and every page, link and redirect that they lead
+  to, have been read without a failure. So running out of requests can't cause it. Limits lists the
+  links that it can't see.
+- "The collection has no object" is only said after a 404 or a 410 for that object, or for where it
+  redirects.
+- A record that can't be read doesn't end the search while there are other leads, unless it's one of
+  the two objects. Leads that `--skip-huge` leaves out don't count. Nor do those on a server that
+  has been given up on, which are never asked for, so three failing records in a row can hide a
+  chain. When it gives up on a server is only tested.
 
 **Proved of every run.**
 - It makes no more HTTP calls than its allowance. That each call is one request is only tested.
+- It only says that the allowance ran out once its own count of requests has reached it.
+- It only says that some records couldn't be read if a page was missing, failed, redirected in a
+  circle or was on a server that had been given up on.
+- The line about skipped links follows "No connection" or a settled chain just when a page that was
+  read had such a link, and it names such a page.
 - Each page that it keeps is the one that a server sent, under its own id. A valid page of the
-  record that was asked for, in a 200 reply, is always kept.
+  record that was asked for is always kept, if it arrives whole in a 200 reply. One that takes over
+  5 s, or is over 16 MiB, doesn't count as having arrived.
 - If it finishes a search and can print, it prints that verdict, and exits with that verdict's code.
 
-**Where the proofs stop.** They take a page to be what its JSON was parsed as, and a redirect to be
-what its Location was read as. They don't say that a search ends, or that it never crashes. Of the
-text for "not settled", they only cover the opening words, and they cover no list of unread records.
+**Where the proofs stop.**
+- They take a page to be what its JSON was parsed as, and a redirect to be what its Location was
+  read as.
+- They don't say that a search ends, that it spends its requests well, or that it never crashes.
+- When it says "There may be a shorter chain", they don't say that the chain is really unsettled, or
+  whether anything could still help.
+- Of the text for "Not settled", they only cover the opening words, and they cover no list of unread
+  records.
 
 **Only tested.**
 - Against a slow model, on random museums with huge records, several redirects in a row and lost
