@@ -83,3 +83,51 @@ and the question is from one to the other. Items 1, 2, 4 and 5 follow from rules
 
 One blemish: when a reply's body is too slow, the reason given is "the call's timeout (10 s by
 default) ran out". The limit is 5 s, and can't be changed.
+
+## 2027-01-09, of 6aa1c57
+No new bug was found. The code hasn't changed since the review above, so its bug 1 and its questions
+still stand. This one looked where that one didn't, again with the built program over real sockets.
+
+### What was tried
+- **Faults that pass.** 300 random museums, where a fifth of the pages first hung up or answered 429,
+  502, 503 or 504, once or twice. Each answer was the one without faults, each try was counted, and
+  Retry-After was respected. Also rate limits, outages of 1 to 5 s, and a register that stays down.
+- **Changing one argument.** 150 questions in museums of 600 to 3,000 people, under the four
+  combinations of the options and five allowances. A larger allowance only added requests, and never
+  lost a chain. Lengths and verdicts agreed with a separate model, and each numbered sentence was
+  read back against the records and the page that it cites.
+- **How well `--skip-huge` spends its requests.** Over 40 questions it made 8,361, where a plain
+  search from both ends would make about 8,600.
+- **Connections.** HTTPS with a trusted and an untrusted certificate, IPv6, HTTP/1.0, chunks, 103, a
+  byte-order mark, addresses with a query or no path, signals, and several runs at once.
+- **Text.** Keys with dots or of 20,000 letters, names that reverse or break a line, and unknown
+  members that hold deep or odd JSON.
+- **Speed, in other shapes.** A city of 20,000 listed in four orders, all of a museum of 30,000
+  people, and 40 unpaged cities of 20,000 each. None took over 17 s of CPU.
+
+### For the owner to decide
+These were all seen, and none breaks a rule in README.md or NOTES.md. The numbers go on from above.
+
+9. **A rate limit with no Retry-After loses records for good.** A page's three tries take only
+   0.75 s, and it's never asked for again. Let the demo's server answer 429 after 8 requests in each
+   second. Then `heron-jug moon-clock`, which needs 10, loses the Lantern Works and spends all 200.
+   After 27 s it's exit 3, with "Try a larger --requests". With `Retry-After: 1` it finds the chain
+   in 1 s.
+10. **A search has no time limit, and prints nothing while it waits.** In the demo, let two of every
+    three later pages of Great Harwick hang. The server is never given up on, since that takes three
+    in a row. `heron-jug reed-flute` was stopped after 580 s, with 139 of its 200 requests made.
+11. **An object can be owned before it's made, even when its first page dates the making.** Both ends
+    say that Ada made the Jug between 1700 and 1750, and she was born in 1730. The chain has "Ada made
+    Jug between 1730 and 1750", and then "Jug was owned by Bram from 1700 to 1705". Unlike item 1,
+    nothing is missing from the Jug's record: its first year is taken before the making is cut to
+    her life.
+12. **A person with only one date can live for centuries.** Ada was born in 1694, has no `ended`, and
+    has an undated ownership of the Radio, which began in 1950. The chain has "Vase was made by Ada in
+    1720", "Ada owned Radio" and "Radio was made by Bram in 1950". Likewise, with only `"ended": 1750`
+    she can be the undated maker of a jug that began in 1400.
+13. **A server that ignores `?page=` gets a wrong "No connection".** The Vase and the Bowl each list 45
+    owners and then Ada, who made both. If page 1 is served again for page 2, as by a cache that drops
+    the query, it's exit 1 with "Every record that either object leads to was read". The server is at
+    fault, but nothing warns that two pages were the same.
+
+One blemish: only a leading "the" gets a capital, so a step can read "1. a silver spoon was made by".
