@@ -21,6 +21,7 @@ pub type Gallery {
   records: Map<Text, Record> = Map(),
   replaced: Map<Text, Served> = Map(),
   pub links_per_page: Int? = none,
+  pub always_sends_page_1: Bool = false,
 }
 
 // Nothing has a link or a lifetime.
@@ -69,7 +70,8 @@ pub fn Gallery.use_old_id(edit self, lister: Str, id: Str, old_id: Str) {
 }
 
 pub fn Gallery.serve(self, id: Str, page: Int) -> Served? {
-  @replaced.get(id) else Served { status: 200, body: try @body(id, page) }
+  sent = if @always_sends_page_1 { 1 } else { page }
+  @replaced.get(id) else Served { status: 200, body: try @body(id, sent) }
 }
 
 fn Gallery.body(self, id: Str, page: Int) -> Text? {

@@ -608,3 +608,61 @@ test "whatever fails, a city's other pages and people aren't asked for" {
     expect not run.stdout.contains("No connection") and not run.stdout.contains(is_shortest)
   })
 }
+
+// ## A server that repeats a page
+
+// Adds 45 owners to an object, which fill its first page and begin its second.
+fn add_owners(edit gallery: Gallery, key: Str, lists_first_again: Bool = false) {
+  gallery.links_per_page = 40
+  for i in 0..45 {
+    if i == 40 and lists_first_again {
+      gallery.add_entry("objects/{key}", "\{\"relation\": \"owned\", \"to\": \"people/{key}0\"}")
+    }
+
+    gallery.add_record("people/{key}{i}", "Owner")
+    gallery.link("people/{key}{i}", "owned", "objects/{key}")
+  }
+}
+
+test "a page that repeats the first is unreadable, and doesn't lead to No connection" {
+  with_servers(() => {
+    var gallery = Gallery.unlinked()
+    gallery.always_sends_page_1 = true
+    for key in ["vase", "bowl"] {
+      add_owners(edit gallery, key)
+      gallery.link("people/ada", "made", "objects/{key}")
+    }
+
+    stdout = "Not settled. Some records couldn't be read, so there may still be a connection.\n"
+      + "Couldn't read objects/vase?page=2: it repeats page 1\n"
+      + "Couldn't read objects/bowl?page=2: it repeats page 1\n"
+    expect vase_to_bowl(gallery) == CommandResult { exit_code: 4, stdout }
+  })
+}
+
+test "a server that only sends first pages still gives a chain that's on them" {
+  with_servers(() => {
+    var gallery = Gallery.unlinked()
+    gallery.always_sends_page_1 = true
+    for key in ["vase", "bowl"] {
+      gallery.link("people/ada", "made", "objects/{key}")
+      add_owners(edit gallery, key)
+    }
+
+    expect sentences_for(gallery) == ["The Vase was made by Ada.", "Ada made the Bowl."]
+  })
+}
+
+test "a page that only begins as the first does is read" {
+  with_servers(() => {
+    var gallery = Gallery.unlinked()
+    for key in ["vase", "bowl"] {
+      add_owners(edit gallery, key, lists_first_again: true)
+      gallery.link("people/ada", "made", "objects/{key}")
+    }
+
+    expect sentences_for(gallery) == ["The Vase was made by Ada.", "Ada made the Bowl."]
+    expect vase_to_bowl(gallery).stdout.lines()[2]
+      == "1. The Vase was made by Ada. [objects/vase?page=2]"
+  })
+}
