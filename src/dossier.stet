@@ -24,6 +24,7 @@ pub data Gap { request: Request, reason: Text }
 pub type Dossier { pub readonly answers: Map<Request, Answer> }
   claim every request, answer in @answers { fits(request, answer) }
   claim every request, _ in @answers { is_promised(@answers, request) }
+  claim every request, answer in @answers { not repeats_page_1(@answers, request, answer) }
 
 // A page is kept only under its own id, or one person could pass for two. A redirect moves a whole
 // record, to another of the same kind.
@@ -45,6 +46,16 @@ spec fn is_promised(answers: Map<Request, Answer>, request: Request) -> Bool {
 
 spec fn pages_counted(answers: Map<Request, Answer>, id: Id, number: PageNumber) -> Int {
   if answers.get(Request { id, page: number }) is some(:page(page)) { page.pages } else { 0 }
+}
+
+// A server that ignores `?page=` sends the first page again. That mustn't count as read, since the
+// page that was asked for might list anything.
+spec fn repeats_page_1(answers: Map<Request, Answer>, request: Request, answer: Answer) -> Bool {
+  request.page > 1
+    and answer is :page(page)
+    and page.links.size > 0
+    and answers.get(Request { id: request.id }) is some(:page(first))
+    and page.links == first.links
 }
 
 // Nothing is asked for twice, so no answer is ever replaced.

@@ -232,6 +232,26 @@ test "few requests or a broken page never turn a connection into none" (seed: u6
   }
 }
 
+test "a first page that's sent in place of another settles no more than a failure" (seed: u64) {
+  var rng = random.new(seed)
+  for _ in 0..5 {
+    whole = random_museum(edit rng)
+    var repeating = copy whole, failing = copy whole
+    for request in whole.keys() {
+      :page(first) = whole[Request { id: request.id }] else continue
+      if request.page == 1 or first.links.is_empty() or rng.below(2) == 0 { continue }
+      repeating[request] = :page(first)
+      failing[request] = :failed("")
+    }
+
+    (wants_shortest, skips_huge) = (rng.below(2) == 0, rng.below(2) == 0)
+    (findings, asked) = explore(repeating, wants_shortest: wants_shortest, skips_huge: skips_huge)
+    (due, due_asked) = explore(failing, wants_shortest: wants_shortest, skips_huge: skips_huge)
+    expect findings.outcome == due.outcome and findings.certainty == due.certainty
+    expect findings.shortfall == due.shortfall and asked == due_asked
+  }
+}
+
 test "any verdict but running out is the one that more requests would give" (seed: u64) {
   var rng = random.new(seed)
   museum = FakeMuseum {
