@@ -30,6 +30,7 @@
     one than I'd get without it.
 15. With `--skip-huge`, no request is spent on a later page of a huge record, other than my two
     objects.
+16. A page that only repeats its record's first page never counts as read.
 
 ## Other rules
 - A category is any record with many links, such as a city. It's huge if its first page's links

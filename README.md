@@ -76,7 +76,9 @@ The collection answers `GET /objects/KEY` and `/places/KEY`, and the register `/
   its page unreadable, including a link with no relation or a faulty link of a known one. If any
   link was skipped, "No connection" and "This is the shortest chain." get another line, which names
   one page that had such a link.
-- A long record's other pages are at `?page=2` and so on, in the same form.
+- A long record's other pages are at `?page=2` and so on, in the same form. One is unreadable if it
+  has any links of known relations, and they're just those of the first page, in the same order. The
+  reason given is `it repeats page 1`.
 - An old id answers with an HTTP redirect to the new one, or with the record under its new `id`.
 
 ## Limits
@@ -90,6 +92,9 @@ The collection answers `GET /objects/KEY` and `/places/KEY`, and the register `/
     that was read lists them.
   - Records are taken not to change during a search. If a long record loses a link between two of
     its pages, another can move back a page unseen.
+  - A server that sends the wrong page is only noticed if that repeats the first page's links of
+    known relations. It isn't if the first page has none, if they come in another order, or if it's
+    another page that's repeated. And a real page with just those links is taken for a repeat.
   - A record that's served under an old id is fetched again under its own. A link that only the copy
     under the old id has isn't used.
   - A link with an unknown relation is never followed, so nothing that only it leads to is read.
@@ -146,13 +151,14 @@ A record only counts as read once it's been fetched under its own id.
 **Proved of every run.**
 - It makes no more HTTP calls than its allowance. That each call is one request is only tested.
 - It only says that the allowance ran out once its own count of requests has reached it.
-- It only says that some records couldn't be read if a page was missing, failed, redirected in a
-  circle or was on a server that had been given up on.
+- It only says that some records couldn't be read if a page was missing, failed, repeated page 1,
+  redirected in a circle or was on a server that had been given up on.
+- A later page that repeats its record's first page never counts as read.
 - The line about skipped links follows "No connection" or a settled chain just when a page that was
   read had such a link, and it names such a page.
 - Each page that it keeps is the one that a server sent, under its own id. A valid page of the
-  record that was asked for is always kept, if it arrives whole in a 200 reply. One that takes over
-  5 s, or is over 16 MiB, doesn't count as having arrived.
+  record that was asked for is always kept, if it arrives whole in a 200 reply and isn't such a
+  repeat. One that takes over 5 s, or is over 16 MiB, doesn't count as having arrived.
 - If it finishes a search and can print, it prints that verdict, and exits with that verdict's code.
 
 **Where the proofs stop.**

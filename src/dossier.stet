@@ -1,4 +1,5 @@
-// Everything that the servers have answered so far, kept as they gave it.
+// Everything that the servers have answered so far. It's kept as they gave it, except that a repeat
+// of a record's first page is kept as a failure.
 part proofs/dossier
 
 import ./records { Id, Lifetime, Link, Page, PageNumber }
@@ -68,7 +69,13 @@ pub fn Dossier.new() -> Dossier { Dossier { answers: Map() } }
 pub fn Dossier.add(edit self, take request: Request, take answer: Answer) {
   proved require @wants(request) and fits(request, answer)
 
-  claim @answers.get(old request) == old answer and @answers.size == old @answers.size + 1
+  claim @answers.size == old @answers.size + 1
+  claim if repeats_page_1(old @answers, old request, old answer) {
+    @answers.get(old request) is some(:failed(_))
+  } else {
+    @answers.get(old request) == old answer
+  }
+
   claim every other: Request {
     other == old request or @answers.get(other) == (old @answers).get(other)
   }
@@ -77,8 +84,13 @@ pub fn Dossier.add(edit self, take request: Request, take answer: Answer) {
     if other != old request and (old self).wants(other) { @wants(other) }
   }
 
+  is_repeat = request.page > 1
+    and answer is :page(page)
+    and not page.links.is_empty()
+    and @page(Request { id: request.id })?.links == page.links
+
   spec before = @answers
-  @answers[request] = answer
+  @answers[request] = if is_repeat { :failed("it repeats page 1") } else { answer }
   prove every other: Request {
     if is_promised(before, other) { is_promised(@answers, other) }
   }

@@ -52,6 +52,22 @@ test "every page is wanted, even if the record grows or claims to be endless" {
   expect listed(known.loose_ends(2)) == "places/city?page=3 places/city?page=4"
 }
 
+test "a later page is a repeat if it has just the first one's links, in the same order" {
+  (ada, bram) = ("owned people/ada 1700", "made people/bram")
+  (second, third, due) = each(
+    ("{ada}, {bram}", "", "objects/jug?page=2"),
+    (ada, "{ada}, {bram}", "objects/jug?page=3"),
+    ("{bram}, {ada}", "{bram}, {ada}", ""),
+    ("{ada}, {bram}, {bram}", "{ada}-1701, {bram}", ""),
+  )
+  known = fetched("objects/jug: {ada}, {bram}\nobjects/jug: {second}\nobjects/jug: {third}")
+  expect listed(known.gaps().map(gap => gap.request)) == due
+}
+
+test "a page with no links is never a repeat" {
+  expect fetched("objects/jug\nobjects/jug").is_complete()
+}
+
 test "a record is huge by its first page, and the two objects never count" {
   many = "owned people/ada, ".repeat(26)
   known = fetched("""

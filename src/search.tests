@@ -201,6 +201,8 @@ test "with enough requests, a chain is found exactly when the model has one" (se
         and steps.size >= fewest
         and start == id("objects/a")
         and goal == id("objects/z")
+    } else if world.discoverable().repeats_a_page() {
+      expect outcome is :unreadable
     } else {
       expect outcome is :unconnected
     }
@@ -291,7 +293,7 @@ test "a record that can't be read has just the effect that the model gives it" (
       expect outcome == :no_such_object(id(things[lost]))
     } else if world.without(lost).discoverable().fewest_steps() is not none {
       expect outcome is :connected(..)
-    } else if world.named().has(lost) {
+    } else if world.named().has(lost) or world.discoverable().repeats_a_page() {
       expect outcome is :unreadable
     } else {
       expect outcome is :unconnected

@@ -52,7 +52,11 @@ pub fn World.random(edit rng: random.Rng) -> World {
       if rng.below(4) == 0 { continue }
       redirects = if rng.below(3) == 0 { 1 + rng.below(most_redirects) } else { 0 }
       page = world.page_for_next_fact(edit rng, lister, relation)
-      world.facts.push(Fact { lister, other, relation, span, redirects, page })
+      fact = Fact { lister, other, relation, span, redirects, page }
+      world.facts.push(fact)
+      if rng.below(30) == 0 {
+        world.facts.push(Fact { ..fact, page: world.pages(lister) + 1 })
+      }
     }
   }
 
@@ -72,6 +76,15 @@ fn World.page_for_next_fact(self, edit rng: random.Rng, lister: Size, relation: 
 
 fn World.pages(self, thing: Size) -> Int {
   1 + @facts.count(fact => fact.lister == thing and fact.page > 1)
+}
+
+// Whether a later page has just the links of its record's first page, which makes it unreadable. A
+// later page has one link, and a huge record's first page has its crowd too.
+pub fn World.repeats_a_page(self) -> Bool {
+  @facts.any(later => {
+    first_page = @facts.filter(fact => fact.lister == later.lister and fact.page == 1)
+    later.page > 1 and not @is_huge[later.lister] and first_page == [Fact { ..later, page: 1 }]
+  })
 }
 
 // Returns the id that's this many redirects away from a record.
