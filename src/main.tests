@@ -666,3 +666,59 @@ test "a page that only begins as the first does is read" {
       == "1. The Vase was made by Ada. [objects/vase?page=2]"
   })
 }
+
+// ## A person with only one date
+
+// Ada made the Vase and Bram made the Bowl, both with no years.
+fn two_makers() -> Gallery {
+  var gallery = Gallery.unlinked()
+  gallery.link("people/ada", "made", "objects/vase")
+  gallery.link("people/bram", "made", "objects/bowl")
+  gallery
+}
+
+// Returns the second of the four steps by way of the Jug, which Bram owned, if there's a chain.
+fn ada_and_the_jug(life: Str, relation: Str, jug_began: Int, years: Str = "") -> Text? {
+  var gallery = two_makers()
+  gallery.add_members("people/ada", life)
+  gallery.add_members("objects/jug", "\"began\": {jug_began}")
+  gallery.link("people/ada", relation, "objects/jug", years)
+  gallery.link("people/bram", "owned", "objects/jug")
+  sentences = try sentences_for(gallery)
+  expect sentences.size == 4
+  sentences[1]
+}
+
+test "someone with only a birth has no undated link more than 110 years after it" {
+  with_servers(() => {
+    born = `"began": 1694`
+    expect ada_and_the_jug(born, "owned", 1950) is none
+    expect ada_and_the_jug(born, "owned", 1805) is none
+    expect ada_and_the_jug(born, "owned", 1804) == "Ada owned the Jug."
+    expect ada_and_the_jug(`"began": 1694, "ended": 1810`, "owned", 1805) == "Ada owned the Jug."
+    expect ada_and_the_jug(born, "owned", 1805, "1805-1810")
+      == "Ada owned the Jug from 1805 to 1810."
+  })
+}
+
+test "someone with only a death has no undated link more than 110 years before it" {
+  with_servers(() => {
+    died = `"ended": 1750`
+    expect ada_and_the_jug(died, "made", 1400) is none
+    expect ada_and_the_jug(died, "made", 1639) is none
+    expect ada_and_the_jug(died, "made", 1640) == "Ada made the Jug."
+    expect ada_and_the_jug(died, "owned", 1400) == "Ada owned the Jug."
+  })
+}
+
+test "the 110 years don't count a year 0, and may run past the last year there is" {
+  with_servers(() => {
+    expect ada_and_the_jug(`"began": -50`, "owned", 62) is none
+    expect ada_and_the_jug(`"began": -50`, "owned", 61) == "Ada owned the Jug."
+    expect ada_and_the_jug(`"ended": 110`, "made", -2) is none
+    expect ada_and_the_jug(`"ended": 110`, "made", -1) == "Ada made the Jug."
+    expect ada_and_the_jug(`"began": -2147483648`, "owned", 1950) is none
+    expect ada_and_the_jug(`"began": 2147483640`, "owned", 2147483647) == "Ada owned the Jug."
+    expect ada_and_the_jug(`"ended": -2147483640`, "made", -2147483647) == "Ada made the Jug."
+  })
+}
