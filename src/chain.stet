@@ -203,9 +203,15 @@ spec fn saw_it_begin(known: Dossier, step: Step) -> Bool {
   person = if step.from.kind is :person { step.from } else { step.to }
   object = if step.from.kind is :person { step.to } else { step.from }
   some(:page(page)) = known.answers.get(Request { id: person }) else return false
-  born = page.began else return true
-  existed(known, object, step.link, records.all_time.first)
-    or not existed(known, object, step.link, born - 1)
+  existed(known, object, step.link, records.all_time.first) or every year: Year {
+    if existed(known, object, step.link, year) {
+      match (page.began, page.ended) {
+        (some(born), _) => born <= year
+        (none, some(died)) => years_from(year, died) <= 110
+        (none, none) => true
+      }
+    }
+  }
 }
 
 // The step's years are cut no further than the link and the two lifetimes call for. Otherwise it
@@ -221,13 +227,25 @@ spec fn both_existed(known: Dossier, step: Step, year: Int) -> Bool {
 }
 
 // An object with no `began` didn't exist before its first making. But a link that's a dated making
-// is taken at its word.
+// is taken at its word. For an undated link, a person with only one date existed for no more than
+// 110 years from it.
 spec fn existed(known: Dossier, id: Id, link: Link, year: Int) -> Bool {
   some(:page(page)) = known.answers.get(Request { id }) else return false
-  year <= (page.ended else year) and match page.began {
+  is_too_far_off = id.kind is :person and link.years is none and match (page.began, page.ended) {
+    (some(born), none) => years_from(born, year) > 110
+    (none, some(died)) => years_from(year, died) > 110
+    else => false
+  }
+
+  not is_too_far_off and year <= (page.ended else year) and match page.began {
     some(began) => began <= year
     none => (link.relation is :made and link.years is not none) or not page.was_made_after(year)
   }
+}
+
+// There's no year 0, so it's one year from 1 BC to AD 1.
+spec fn years_from(earlier: Int, later: Int) -> Int {
+  later - earlier - if earlier < 0 < later { 1 } else { 0 }
 }
 
 spec fn names_nobody_twice(start: Id, steps: [Step]) -> Bool {
@@ -316,6 +334,34 @@ pub proof fn nothing_is_had_before_its_made(
       }
     } else {
       true
+    }
+}
+
+// No undated step needs someone with only one known date to have lived over 110 years, to reach the
+// object's time or to make it. A beginning in the earliest year there is counts as unknown.
+pub proof fn nobody_lives_for_centuries(
+  known: Dossier,
+  start: Id,
+  goal: Id,
+  steps: [Step],
+  step: Step,
+) {
+  require start.kind is :object and goal.kind is :object
+  require is_true_to_records(known, start, goal, steps)
+  require steps.has(step) and step.link.years is none
+
+  spec person = if step.from.kind is :person { step.from } else { step.to }
+  spec object = if step.from.kind is :person { step.to } else { step.from }
+  claim person.kind is :person and object.kind is :object
+  claim known.answers.get(Request { id: person }) is some(:page(life))
+    and known.answers.get(Request { id: object }) is some(:page(thing))
+    and match (life.began, life.ended) {
+      (some(born), none) => years_from(born, thing.began else born) <= 110
+      (none, some(died)) => years_from(thing.ended else died, died) <= 110
+        and if step.link.relation is :made and thing.began is some(began) {
+          began == records.all_time.first or years_from(began, died) <= 110
+        }
+      else => true
     }
 }
 

@@ -2,9 +2,10 @@
 // listed alike at both ends. It tries every link between every two records, a year at a time, and
 // calls none of the program's code. It's for the years of small_worlds.tests.
 import ./dossier { Answer, Request }
-import ./records { Id, Kind, Page, Relation, Years }
+import ./records { Id, Kind, Page, Relation, Year, Years }
+import ./small_worlds { last_year, on_the_calendar }
 
-const last_year = 6
+const calendar: List<Year> = List.filled_by(last_year + 1, year => Year(on_the_calendar(year)))
 
 // `other` is none if the link's id hasn't been read.
 data Listed { relation: Relation, years: Years?, other: Id? }
@@ -56,19 +57,27 @@ fn Record.might_list(self, relation: Relation, years: Years?, other: Record) -> 
   })
 }
 
-fn Record.began(self, is_dated_making: Bool) -> Int? {
+// This and `ended` give the year that counts for a link with this relation and these years.
+fn Record.began(self, relation: Relation, years: Years?) -> Int? {
   page = try @page
   if page.began is some(began) { return Int(began) }
-  if is_dated_making or @kind is not :object { return none }
+  if @kind is :person and years is none { return Int(try page.ended) - 110 }
+  if (relation is :made and years is not none) or @kind is not :object { return none }
   page.links
     .filter(link => link.relation is :made)
     .filter_map(link => link.years)
-    .map(years => Int(years.first))
+    .map(made => Int(made.first))
     .min()
 }
 
-fn Record.existed(self, year: Int, is_dated_making: Bool) -> Bool {
-  (@began(is_dated_making) else year) <= year and year <= (@page?.ended else last_year)
+fn Record.ended(self, years: Years?) -> Int? {
+  page = try @page
+  if page.ended is some(ended) { return Int(ended) }
+  if @kind is :person and years is none { Int(try page.began) + 110 } else { none }
+}
+
+fn Record.existed(self, year: Int, relation: Relation, years: Years?) -> Bool {
+  (@began(relation, years) else year) <= year <= (@ended(years) else year)
 }
 
 // Returns the years in which some link might join a subject to a target.
@@ -77,18 +86,18 @@ fn years_linked(subject: Record, target: Record) -> Set<Int> {
   for relation in Relation.all {
     if relation.subject != subject.kind or relation.target != target.kind { continue }
     var choices = (subject.links + target.links).map(link => link.years)
-    choices.push(Years { first: 0, last: last_year })
+    choices.push(Years { first: calendar[0], last: calendar[last_year] })
     for years in Set.of(choices) {
       if not subject.might_list(relation, years, target) { continue }
       if not target.might_list(relation, years, subject) { continue }
       if years is none and target.kind.is_venue { continue }
-      if years is none and relation is :made and target.began(false) is some(began) {
-        if began < (subject.began(false) else began) { continue }
+      if years is none and relation is :made and target.began(relation, years) is some(began) {
+        if began < (subject.began(relation, years) else began) { continue }
       }
 
-      is_dated_making = relation is :made and years is not none
-      for year in (years?.first else 0)..=(years?.last else last_year) {
-        if subject.existed(year, is_dated_making) and target.existed(year, is_dated_making) {
+      for year in calendar {
+        if year < (years?.first else year) or year > (years?.last else year) { continue }
+        if subject.existed(year, relation, years) and target.existed(year, relation, years) {
           linked.add(year)
         }
       }

@@ -3,7 +3,8 @@
 //     people/ada 1690-1750: made objects/jug 1720, belonged_to workshops/forge 1710-1730
 //     people/ada-f -> people/ada
 //
-// A second line for the same id is that record's next page. A lifetime of ?-1750 has no `began`.
+// A second line for the same id is that record's next page. A lifetime of ?-1750 has no `began`,
+// and one of 1690-? has no `ended`.
 import ./dossier { Answer, Dossier, Request }
 import ./records { Id, Link, Page, Relation, Year, Years }
 
@@ -17,9 +18,12 @@ pub fn years(text: Str) -> Years {
 fn year(text: Str) -> Year { Year(text.to_int() else panic("bad year")) }
 
 fn lifetime(text: Str) -> (Year?, Year?) {
-  if text.strip_prefix("?-") is some(ended) { return (none, year(ended)) }
-  Years { first, last } = years(text)
-  (first, last)
+  (began, ended) = text.cut('-')
+  (year_if_known(began), year_if_known(ended else began))
+}
+
+fn year_if_known(text: Str) -> Year? {
+  if text == "?" { none } else { year(text) }
 }
 
 fn link(text: Str) -> Link {

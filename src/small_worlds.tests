@@ -10,9 +10,17 @@ pub const things: List<Text> = [
 
 const first_person = 3
 const first_venue = 7
-const last_year = 6
-const unknown_year = -1
 pub const most_redirects = 3
+
+// The model numbers its years from 0, and the records have them this far apart, so that a few of
+// them span more than a life.
+pub const last_year = 6
+const years_apart = 55
+const longest_life = 110 / years_apart
+const unknown_start = -1
+const unknown_end = last_year + 1
+
+pub fn on_the_calendar(year: Int) -> Int { 1500 + year * years_apart }
 
 data Span { first: Int, last: Int }
 
@@ -32,7 +40,8 @@ pub fn World.random(edit rng: random.Rng) -> World {
   for _ in things {
     whole = Span { first: 0, last: last_year }
     var life = if rng.below(4) == 0 { random_span(edit rng) } else { whole }
-    if rng.below(2) == 0 { life.first = unknown_year }
+    if rng.below(2) == 0 { life.first = unknown_start }
+    if rng.below(3) == 0 { life.last = unknown_end }
     world.lives.push(life)
     world.is_huge.push(rng.below(5) == 0)
   }
@@ -98,7 +107,6 @@ pub fn World.sketch(self) -> Text {
       text.add("{old_id(name, hops + 1)} -> {old_id(name, hops)}\n")
     }
 
-    began = if @lives[i].first == unknown_year { "?" } else { "{@lives[i].first}" }
     for page in 1..=@pages(i) {
       var links =
         @facts.filter(fact => fact.lister == i and fact.page == page).map(fact => fact.sketch())
@@ -108,7 +116,7 @@ pub fn World.sketch(self) -> Text {
         links.extend(crowd)
       }
 
-      text.add("{name} {began}-{@lives[i].last}: {links.join(", ")}\n")
+      text.add("{name} {@lives[i].sketch()}: {links.join(", ")}\n")
     }
   }
 
@@ -116,8 +124,13 @@ pub fn World.sketch(self) -> Text {
 }
 
 fn Fact.sketch(self) -> Text {
-  dates = if @span is some(span) { "{span.first}-{span.last}" } else { "" }
-  "{@relation} {old_id(things[@other], @redirects)} {dates}"
+  "{@relation} {old_id(things[@other], @redirects)} {@span?.sketch() else ""}"
+}
+
+fn Span.sketch(self) -> Text {
+  first = if @first == unknown_start { "?" } else { "{on_the_calendar(@first)}" }
+  last = if @last == unknown_end { "?" } else { "{on_the_calendar(@last)}" }
+  "{first}-{last}"
 }
 
 // Returns a bystander, and just enough links to them to make this record huge. They have no other
@@ -132,7 +145,8 @@ fn World.crowd(self, thing: Size) -> (Text, List<Text>) {
 
   bystander = "{folder}/bystander{thing}"
   count = 50 / @pages(thing) + 1 - @facts.count(fact => fact.lister == thing and fact.page == 1)
-  (bystander, List.filled(count, "{relation} {bystander} {@lives[thing].last}"))
+  year = on_the_calendar(min(@lives[thing].last, last_year))
+  (bystander, List.filled(count, "{relation} {bystander} {year}"))
 }
 
 // Returns the positions in `things` of the records that either object leads to.
@@ -188,22 +202,33 @@ fn Fact.is_dated_making(self) -> Bool { @relation == "made" and @span is not non
 
 fn World.allows(self, fact: Fact, year: Int) -> Bool {
   (a, b) = (min(fact.lister, fact.other), max(fact.lister, fact.other))
-  @lives[a].has(year)
-    and @lives[b].has(year)
+  @life_for(fact, a).has(year)
+    and @life_for(fact, b).has(year)
     and (fact.is_dated_making() or year >= @began(a))
     and if fact.span is some(span) {
       span.has(year)
     } else {
-      fact.relation != "made" or @began(a) == unknown_year or @lives[b].has(@began(a))
+      fact.relation != "made" or @began(a) == unknown_start or @life_for(fact, b).has(@began(a))
     }
+}
+
+// For an undated link, a person with only one date lived for 110 years.
+fn World.life_for(self, fact: Fact, thing: Size) -> Span {
+  Span { first, last } = @lives[thing]
+  if fact.span is not none or thing < first_person or thing >= first_venue { return @lives[thing] }
+  match (first == unknown_start, last == unknown_end) {
+    (false, true) => Span { first, last: first + longest_life }
+    (true, false) => Span { first: last - longest_life, last }
+    else => Span { first, last }
+  }
 }
 
 // For an object with no `began`, it's the first year that a making on its first page gives.
 fn World.began(self, thing: Size) -> Int {
-  if @lives[thing].first != unknown_year or thing >= first_person { return @lives[thing].first }
+  if @lives[thing].first != unknown_start or thing >= first_person { return @lives[thing].first }
   makings =
     @facts.filter(fact => fact.lister == thing and fact.page == 1 and fact.is_dated_making())
-  makings.filter_map(fact => fact.span?.first).min() else unknown_year
+  makings.filter_map(fact => fact.span?.first).min() else unknown_start
 }
 
 // Returns 1 if these people or objects are linked directly, or 2 if they met somewhere.
@@ -237,7 +262,7 @@ pub fn World.fewest_steps(self, path: [Int] = [0]) -> Int? {
 pub fn World.before_reading(self, unread: Set<Int>) -> World {
   var world = World { ..self, facts: @facts.filter(fact => not unread.has(fact.lister)) }
   for thing in unread {
-    world.lives[thing] = Span { first: unknown_year, last: last_year }
+    world.lives[thing] = Span { first: unknown_start, last: unknown_end }
   }
 
   world
@@ -307,10 +332,16 @@ fn years_in(words: [Str]) -> List<Int> {
   }
 
   (low, high) = (first.to_int() else panic("not a year"), last.to_int() else panic("not a year"))
-  List.filled_by(high - low + 1, i => low + i)
+  (from, to) = (from_the_calendar(low), from_the_calendar(high))
+  List.filled_by(to - from + 1, i => from + i)
 }
 
-// Whether a sentence such as "cup was made by ada in 3" says what the page that it cites does.
+fn from_the_calendar(year: Int) -> Int {
+  List.filled_by(last_year + 1, each => on_the_calendar(each)).find(year)
+    else panic("no record gives that year")
+}
+
+// Whether a sentence such as "cup was made by ada in 1555" says what the page that it cites does.
 pub fn World.states(self, sentence: Str, cited: Str) -> Bool {
   words = sentence.words().list()
   (subject, relation, target, dates) = match words {
@@ -339,7 +370,7 @@ pub fn World.states(self, sentence: Str, cited: Str) -> Bool {
     })
 }
 
-// Whether "So ada and bram were both there in 3" is true of this venue, in each year that it gives.
+// Whether "So ada and bram were both there in 1555" is true of this venue, in each year it gives.
 pub fn World.brought_together(self, sentence: Str, venue: Str) -> Bool {
   words = sentence.words().list()
   ["So", a, "and", b, "were", "both", "there", ..] = words else return false

@@ -2,10 +2,20 @@
 // their links are listed alike at both ends, so they have several long ways from A to Z.
 import random
 import ./records { Kind, Relation }
+import ./small_worlds { last_year, on_the_calendar }
 
 fn random_years(edit rng: random.Rng) -> Text {
   first = rng.below(3)
-  "{first}-{first + rng.below(5)}"
+  "{on_the_calendar(first)}-{on_the_calendar(first + rng.below(5))}"
+}
+
+fn random_life(edit rng: random.Rng) -> Text {
+  match rng.below(10) {
+    0 => random_years(edit rng)
+    1 => "{on_the_calendar(0)}-?"
+    2..=5 => "?-{on_the_calendar(last_year)}"
+    else => "?-?"
+  }
 }
 
 data Tie { relation: Relation, one: Text, other: Text }
@@ -43,7 +53,7 @@ pub fn sketch(edit rng: random.Rng) -> Text {
 
   var text = ""
   for id, links in listed {
-    life = if rng.below(10) == 0 { random_years(edit rng) } else { "?-6" }
+    life = random_life(edit rng)
     text.add("{id}-old -> {id}\n{id} {life}: ")
 
     // Repeating a link makes a record huge. Those on the shortest route are, so it's found late.
