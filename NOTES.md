@@ -31,6 +31,7 @@
 15. With `--skip-huge`, no request is spent on a later page of a huge record, other than my two
     objects.
 16. A page that only repeats its record's first page never counts as read.
+17. No undated step needs someone with only one known date to have lived over 110 years.
 
 ## Other rules
 - A category is any record with many links, such as a city. It's huge if its first page's links
@@ -47,7 +48,8 @@
   had died or can't be read. If the object `ended` before that year, only a dated making is used.
 - One shared year is enough for a meeting. An undated link to a workshop or a place shows none. An
   undated ownership is used if the two lifetimes overlap. So is an undated making, unless the maker
-  was born after the object began.
+  was born after the object began. For that, a `began` of -2147483648 counts as unknown.
+- The 110 years for a person with one date skip the year 0, so from 50 BC they end in 61.
 - A workshop or a place may appear twice. If Ada overlapped with Bram at a workshop, and Bram later
   with Cleo, the chain can pass through Ada, Bram and Cleo. It never goes from Ada straight to Cleo.
 - One record that states a step is enough, even if another disagrees. So if a workshop has Ada there

@@ -86,6 +86,11 @@ The collection answers `GET /objects/KEY` and `/places/KEY`, and the register `/
   year of the dated makings on the first page of its own record counts as its `began`, for every
   link but a dated making. Makings that are listed only elsewhere don't set that year, and later
   work can be mistaken for the first making.
+- The records can't say how long someone lived if they have only one date. So for an undated link, a
+  person with only `began` counts as having ended 110 years later, and one with only `ended` as
+  having begun 110 years earlier. That year is never printed, and the real life may have been much
+  shorter. Dated links, people with both dates or neither, and other kinds of record have no such
+  limit, so they can still span centuries.
 - "No connection" is about the records that the two objects lead to, so there are links that it
   can't see:
   - A link may be listed at one end only. Someone who lists both objects is never found if nothing
@@ -114,6 +119,7 @@ the check never refuses one.
 - No person or object appears twice, even through a redirect or a record served under an old id.
 - Each step's years are just those of its link in which both ends existed. If a making has no
   years, the maker was alive when the object began, where that's known.
+- No undated step needs someone with only one known date to have lived over 110 years.
 - Nothing is owned or kept before its `began`, or if it has none, before the earliest dated making
   on its first page. Other makings don't count, even one in the same chain (see Limits).
 - Two who meet at a workshop or a place were, by the records cited, both there in the same year.

@@ -203,15 +203,14 @@ spec fn saw_it_begin(known: Dossier, step: Step) -> Bool {
   person = if step.from.kind is :person { step.from } else { step.to }
   object = if step.from.kind is :person { step.to } else { step.from }
   some(:page(page)) = known.answers.get(Request { id: person }) else return false
-  existed(known, object, step.link, records.all_time.first) or every year: Year {
-    if existed(known, object, step.link, year) {
-      match (page.began, page.ended) {
-        (some(born), _) => born <= year
-        (none, some(died)) => years_from(year, died) <= 110
-        (none, none) => true
-      }
-    }
+  year_before_birth = match (page.began, page.ended) {
+    (some(born), _) => born - 1
+    (none, some(died)) => if years_from(died - 111, died) > 110 { died - 111 } else { died - 112 }
+    (none, none) => return true
   }
+
+  existed(known, object, step.link, records.all_time.first)
+    or not existed(known, object, step.link, year_before_birth)
 }
 
 // The step's years are cut no further than the link and the two lifetimes call for. Otherwise it
@@ -274,6 +273,23 @@ pub proof fn has_usable_steps(known: Dossier, start: Id, goal: Id, steps: [Step]
   claim every i in 1..steps.size { follows_on(steps[i - 1], steps[i]) }
 }
 
+// Cutting a link down to its two ends' lifetimes leaves just the years that the rules allow.
+pub proof fn lifetimes_keep_the_rules(known: Dossier, step: Step) {
+  require known.has_read(step.from) and known.has_read(step.to)
+  require step.link.relation.joins(step.from.kind, step.to.kind)
+
+  spec left = step.link.years_between(
+    step.from.kind,
+    known.lifetime_of(step.from),
+    known.lifetime_of(step.to),
+  )
+
+  claim is_possible(known, step) == (left is some(years) and years.covers(step.years))
+  claim if left == step.years { has_all_its_years(known, step) }
+
+  prove fits_lifetimes(known, step) == (left is some(years) and years.covers(step.years))
+}
+
 // A chain stays true as more is read.
 pub proof fn stays_true(known: Dossier, later: Dossier, start: Id, goal: Id, steps: [Step]) {
   require known.grows_into(later) and is_true_to_records(known, start, goal, steps)
@@ -282,6 +298,9 @@ pub proof fn stays_true(known: Dossier, later: Dossier, start: Id, goal: Id, ste
   prove every step in steps {
     comes_from_its_source(later, step) and is_possible(later, step)
   } by {
+    prove later.answers.get(Request { id: step.from })
+      == known.answers.get(Request { id: step.from })
+    prove later.answers.get(Request { id: step.to }) == known.answers.get(Request { id: step.to })
     if known.leads_to(step.link.to, step.to) {
       dossier.still_leads_to(known, later, step.link.to, step.to)
     }

@@ -63,6 +63,14 @@ pub fn Years.overlap(self, other: Years) -> Years? {
 
 pub fn Years.covers(self, other: Years) -> Bool { @first <= other.first and other.last <= @last }
 
+// Returns the year that's this many later, or earlier if `count` is negative. There's no year 0 to
+// count, and nothing is dated beyond the ends of `all_time`.
+fn moved_by(year: Year, count: i32) -> Year {
+  var moved = Int(year) + count
+  if year < 0 <= moved { moved += 1 } else if moved <= 0 < year { moved -= 1 }
+  Year(moved.clamp(all_time.first, all_time.last))
+}
+
 // ## Records
 
 // Each relation joins two kinds of record, and reads from its subject to its target, whichever of
@@ -101,15 +109,21 @@ pub fn Link.has_late_maker(self, from_kind: Kind, from: Years, to: Years) -> Boo
   @relation is :made and @years is none and all_time.first < object.first < maker.first
 }
 
-// `stated` is from a record's `began` to its `ended`. Only an object with no `began` can have a
-// `first_making`, which may even be after it ended.
-pub data Lifetime { stated: Years = all_time, first_making: Year? = none }
+// `stated` is from a record's `began` to its `ended`. `presumed` is what counts for an undated
+// link, and is only shorter for a person with just one of those dates. Only an object with no
+// `began` can have a `first_making`, which may even be after it ended.
+pub data Lifetime {
+  stated: Years = all_time,
+  presumed: Years = all_time,
+  first_making: Year? = none,
+} where stated.covers(presumed)
 
 // Returns the years that one end's lifetime leaves for this link, if there are any. A dated making
 // is taken at its word, and for any other link the first making counts as `began`.
 pub fn Lifetime.for_link(self, link: Link) -> Years? {
   if link.start_of_making() is not none { return @stated }
-  @stated.overlap(Years { ..all_time, first: @first_making else all_time.first })
+  years = if link.years is none { @presumed } else { @stated }
+  years.overlap(Years { ..all_time, first: @first_making else all_time.first })
 }
 
 // Returns the years of this link in which both its ends existed, unless their lifetimes rule it
@@ -135,10 +149,18 @@ pub data Page {
   skipped_links: Size = 0,
 } where (began else all_time.first) <= (ended else all_time.last)
 
+const longest_life = 110
+
 // A record's lifetime is that of its first page.
 pub fn Page.lifetime(self) -> Lifetime {
   stated = Years { first: @began else all_time.first, last: @ended else all_time.last }
-  Lifetime { stated, first_making: if @began is none { @first_making() } else { none } }
+  presumed = match (@id.kind, @began, @ended) {
+    (:person, some(born), none) => Years { ..stated, last: moved_by(born, longest_life) }
+    (:person, none, some(died)) => Years { ..stated, first: moved_by(died, -longest_life) }
+    else => stated
+  }
+
+  Lifetime { stated, presumed, first_making: if @began is none { @first_making() } else { none } }
 }
 
 fn Page.first_making(self) -> Year? {

@@ -105,11 +105,23 @@ fn Graph.add_link(edit self, known: Dossier, near: NodeId, source: read Request,
   }
 
   far = @node_for(known, link.to) else return
+  prove every step: Step {
+    if chain.is_usable(known, step) { chain.fits_what_is_read(known, step) }
+  } by {
+    chain.lifetimes_keep_the_rules(known, step)
+  }
+
   years =
     link.years_between(source.id.kind, @nodes[near].lifetime, @nodes[far].lifetime) else return
   if link.lacks_years() {
     @nodes[near].undated.push(far)
     return
+  }
+
+  spec out = Step { from: source.id, to: @nodes[far].id, years, source, link }
+  proof if known.has_read(out.to) {
+    chain.lifetimes_keep_the_rules(known, out)
+    chain.lifetimes_keep_the_rules(known, Step { ..out, from: out.to, to: out.from })
   }
 
   @add_edge(near, Edge { to: far, years, source, link })

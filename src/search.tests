@@ -457,7 +457,7 @@ test "it goes on just until the model calls the chain settled, or it can't" (see
 
 test "the random museums have chains that get shorter, and some that can't be settled" {
   var rng = random.new(1), shortened = 0, unsettled = 0
-  for _ in 0..100 {
+  for _ in 0..200 {
     museum = damaged(random_museum(edit rng), edit rng)
     :connected(_, _, first_found) = explore(museum).0.outcome else continue
     (findings, _) = explore(museum, wants_shortest: true)
