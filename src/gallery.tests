@@ -44,12 +44,16 @@ pub fn Gallery.new() -> Gallery {
   gallery
 }
 
-// Lists a link at both its ends.
+// Lists a link at both its ends. Its `years` are as in "1700-1710", or a JSON object.
 pub fn Gallery.link(edit self, subject: Str, relation: Str, target: Str, years: Str = "") {
-  dates = if years.is_empty() { "" } else { ", \"years\": {json.encode(sketch.years(years))}" }
+  dates = if years.is_empty() { "" } else { ", \"years\": {as_json(years)}" }
   for (lister, other) in [(subject, target), (target, subject)] {
     @add_entry(lister, "\{\"relation\": \"{relation}\", \"to\": \"{other}\"{dates}}")
   }
+}
+
+fn as_json(years: Str) -> Text {
+  if years.starts_with("\{") { years } else { json.encode(sketch.years(years)) }
 }
 
 // Adds this JSON to one record's links.

@@ -722,3 +722,72 @@ test "the 110 years don't count a year 0, and may run past the last year there i
     expect ada_and_the_jug(`"ended": -2147483640`, "made", -2147483647) == "Ada made the Jug."
   })
 }
+
+// ## Missing years
+
+fn at_the_mill(ada: Str = "1700-1710", bram: Str = "1705-1720") -> Gallery {
+  var gallery = two_makers()
+  gallery.link("people/ada", "belonged_to", "workshops/mill", ada)
+  gallery.link("people/bram", "belonged_to", "workshops/mill", bram)
+  gallery
+}
+
+test "a link with only one of its years is for that year alone" {
+  with_servers(() => {
+    years = each(
+      `{"first": 1700, "last": null}`,
+      `{"first": 1700}`,
+      `{"first": null, "last": 1700}`,
+      `{"first": 1700, "last": 0}`,
+    )
+    expect sentences_for(at_the_mill(years, "1690-1720")) == [
+      "The Vase was made by Ada.",
+      "Ada belonged to the Mill in 1700.",
+      "Bram belonged to the Mill from 1690 to 1720.",
+      "So Ada and Bram were both there in 1700.",
+      "Bram made the Bowl.",
+    ]
+    expect sentences_for(at_the_mill(years, "1701-1720")) is none
+  })
+}
+
+test "years that end before they begin are still a flaw" {
+  with_servers(() => {
+    run = vase_to_bowl(at_the_mill(`{"first": 1710, "last": 1700}`, "1690-1720"))
+    expect run.exit_code == 4 and run.stdout.contains("ends before it begins")
+  })
+}
+
+test "a link with neither of its years is undated" {
+  with_servers(() => {
+    years = each(`{"first": 0, "last": 0}`, `{"first": null, "last": null}`, "\{}")
+    expect sentences_for(at_the_mill(years, years)) is none
+
+    var gallery = two_makers()
+    gallery.link("people/ada", "owned", "objects/bowl", years)
+    expect sentences_for(gallery) == ["The Vase was made by Ada.", "Ada owned the Bowl."]
+  })
+}
+
+const met_at_the_mill = """
+  From the Vase to the Bowl:
+
+  1. The Vase was made by Ada. [objects/vase]
+  2. Ada belonged to the Mill from 1700 to 1710. [people/ada]
+  3. Bram belonged to the Mill from 1705 to 1720. [people/bram]
+     So Ada and Bram were both there from 1705 to 1710. [people/ada, people/bram]
+  4. Bram made the Bowl. [objects/bowl]
+
+  """
+
+test "a 0 for began or ended counts as left out" {
+  with_servers(() => {
+    var gallery = at_the_mill()
+    expect vase_to_bowl(gallery) == found(met_at_the_mill, 5)
+
+    gallery.add_members("people/ada", each(`"began": 1680, "ended": 0`, `"began": 0, "ended": 0`))
+    expect vase_to_bowl(gallery) == found(met_at_the_mill, 5)
+    expect ada_and_the_jug(`"began": 1694, "ended": 0`, "owned", 1805) is none
+    expect ada_and_the_jug(`"began": 0, "ended": 1750`, "made", 1639) is none
+  })
+}
