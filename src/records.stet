@@ -46,13 +46,13 @@ pub fn parse_id(text: Str) -> Id? {
 
 // ## Years
 
-// A negative year is BC.
-pub type Year = i32
+// A negative year is BC. There's no year 0, so no sentence can give one.
+pub type Year = i32 where it != 0
 
 // Both ends are included.
 pub data Years is Json { first: Year, last: Year } where first <= last, "ends before it begins"
 
-pub const all_time = Years { first: Year.min_value(), last: Year.max_value() }
+pub const all_time = Years { first: i32.min_value(), last: i32.max_value() }
 
 // Returns the years that are in both, or none if there aren't any.
 pub fn Years.overlap(self, other: Years) -> Years? {

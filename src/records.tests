@@ -57,6 +57,24 @@ fn member(edit rng: random.Rng, name: Str, value: Text?) -> Text {
   if value is none and rng.below(2) == 0 { "" } else { "\"{name}\": {value else "null"}" }
 }
 
+// A year that's missing may also be 0.
+fn year_member(edit rng: random.Rng, name: Str, year: Year?) -> Text {
+  if year is none and rng.below(3) == 0 { return "\"{name}\": 0" }
+  member(edit rng, name, year.map(each => "{each}"))
+}
+
+// Writes a link's years in any of the ways that mean the same.
+fn years_member(edit rng: random.Rng, years: Years?) -> Text {
+  if years is none and rng.below(2) == 0 { return member(edit rng, "years", none) }
+  var first = years?.first, last = years?.last
+  if first == last and rng.below(3) > 0 {
+    if rng.below(2) == 0 { first = none } else { last = none }
+  }
+
+  ends = [year_member(edit rng, "first", first), year_member(edit rng, "last", last)]
+  "\"years\": {object_of(edit rng, ends)}"
+}
+
 fn any_value(edit rng: random.Rng) -> Text {
   one_of(edit rng, [
     "null",
@@ -87,15 +105,24 @@ fn known_entry(edit rng: random.Rng, kind: Kind) -> (Link, [Text; 3]) {
   relations = Relation.all.filter(each => each.subject == kind or each.target == kind)
   relation = relations[rng.below(relations.size)]
   other = if relation.subject == kind { relation.target } else { relation.subject }
-  years: Years? = if rng.below(2) == 0 {
-    Years { first: 1, last: Year(1 + rng.below(9)) }
-  } else {
-    none
-  }
-
+  ends = List.filled_by(2, _ => Year([-2, -1, 1, 9][rng.below(4)])).sorted()
+  years: Years? = if rng.below(2) == 0 { Years { first: ends[0], last: ends[1] } } else { none }
   link = Link { relation, to: Id { kind: other, key: "k{rng.below(9)}" }, years }
-  dates = member(edit rng, "years", years.map(each => json.encode(each)))
+  dates = years_member(edit rng, years)
   (link, ["\"relation\": \"{relation.name}\"", "\"to\": \"{link.to}\"", dates])
+}
+
+fn faulty_years(edit rng: random.Rng) -> Text {
+  one_of(edit rng, [
+    "0",
+    "[]",
+    `"spring"`,
+    `{"first": 2, "last": 1}`,
+    `{"first": "1", "last": null}`,
+    `{"first": 0, "last": 1.5}`,
+    `{"last": 99999999999}`,
+    `{"first": null, "first": 1}`,
+  ])
 }
 
 // Returns a link that might have been of a known relation, but can't be read.
@@ -107,7 +134,7 @@ fn faulty_entry(edit rng: random.Rng, kind: Kind) -> Text {
     2 => [relation, `"relation": "taught"`, to, years]
     3 => [relation, member(edit rng, "to", none), years]
     4 => [relation, "\"to\": \"{one_of(edit rng, [kind.folder, "fairs"])}/k\"", years]
-    5 => [relation, to, "\"years\": {one_of(edit rng, [`"spring"`, `{"first": 1, "last": null}`])}"]
+    5 => [relation, to, "\"years\": {faulty_years(edit rng)}"]
     else => return one_of(edit rng, ["null", `"taught"`, "[]"])
   }
 
@@ -137,11 +164,15 @@ test "a page gives all its links of known relations, and is refused only for a f
     `"name": "K"`,
     "\"links\": [{entries.join(", ")}]",
   ]
-  var given = Map<Text, Int>()
-  for (name, number) in [("began", -5), ("ended", 20), ("pages", 3)] {
-    if rng.below(2) == 0 { given[name] = number }
-    members.push(member(edit rng, name, given.get(name).map(each => "{each}")))
+  var given = Map<Text, Year>()
+  (began, ended) = [(-20, -5), (-5, 20), (5, 20)][rng.below(3)]
+  for (name, year) in [("began", began), ("ended", ended)] {
+    if rng.below(2) == 0 { given[name] = Year(year) }
+    members.push(year_member(edit rng, name, given.get(name)))
   }
+
+  pages: Int? = if rng.below(2) == 0 { 3 } else { none }
+  members.push(member(edit rng, "pages", pages.map(each => "{each}")))
 
   body = object_of(edit rng, members)
   if has_flaw {
@@ -150,10 +181,10 @@ test "a page gives all its links of known relations, and is refused only for a f
   }
 
   page = parse_page(body)
-  expect page.links == links and page.pages == (given.get("pages") else 1)
+  expect page.links == links and page.pages == (pages else 1)
   expect page.skipped_links == entries.size - links.size
-  expect page.lifetime().stated.first == (given.get("began") else Year.min_value())
-  expect page.lifetime().stated.last == (given.get("ended") else Year.max_value())
+  expect page.lifetime().stated.first == (given.get("began") else i32.min_value())
+  expect page.lifetime().stated.last == (given.get("ended") else i32.max_value())
   expect page.is_huge() == (entries.size * page.pages > 50)
 }
 
