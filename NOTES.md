@@ -32,6 +32,7 @@
     objects.
 16. A page that only repeats its record's first page never counts as read.
 17. No undated step needs someone with only one known date to have lived over 110 years.
+18. A year that's null, left out or 0 never costs me a page, and no sentence gives a year 0.
 
 ## Other rules
 - A category is any record with many links, such as a city. It's huge if its first page's links

@@ -69,7 +69,9 @@ The collection answers `GET /objects/KEY` and `/places/KEY`, and the register `/
      "links": [{"relation": "made", "to": "objects/heron-jug", "years": {"first": 1721, "last": 1721}}]}
 
 - `began`, `ended`, `pages` and `years` may be left out or null. Years include both ends, and are
-  negative for BC.
+  negative for BC. There's no year 0, so a 0 or a null for `began`, `ended`, `first` or `last`
+  counts as left out. If `years` gives only one of `first` and `last`, the link is dated, for that
+  one year alone. If it gives neither, the link is undated.
 - A person `made` or `owned` an object, `belonged_to` a workshop or `lived_in` a place, and an
   object was `kept_in` a place. Either record may list the link, or both, under the same relation.
 - A link whose relation is any other text is skipped, whatever else it holds. Any other flaw makes
@@ -91,6 +93,9 @@ The collection answers `GET /objects/KEY` and `/places/KEY`, and the register `/
   having begun 110 years earlier. That year is never printed, and the real life may have been much
   shorter. Dated links, people with both dates or neither, and other kinds of record have no such
   limit, so they can still span centuries.
+- A link with only one of its years counts for that year alone, even if the server meant "still
+  there" or "since who knows when". So a meeting in any other year is missed. And a server that
+  writes 0 for 1 BC loses that date.
 - "No connection" is about the records that the two objects lead to, so there are links that it
   can't see:
   - A link may be listed at one end only. Someone who lists both objects is never found if nothing
@@ -124,7 +129,7 @@ the check never refuses one.
   on its first page. Other makings don't count, even one in the same chain (see Limits).
 - Two who meet at a workshop or a place were, by the records cited, both there in the same year.
 - The sentences give those steps' names, verbs, years and sources, in order, as src/wording.stet
-  spells them out.
+  spells them out. None gives a year 0.
 
 **Proved of `--shortest`.** All of the above still holds.
 - A chain gets a line on whether it's the shortest just when the option was given. A last resort
@@ -190,8 +195,8 @@ A record only counts as read once it's been fetched under its own id.
   stops as soon as that's settled.
 - On generated cases: that a small allowance changes no verdict except into "the allowance ran
   out", and that a redirect is followed however its address is spelled. Also that a page gives all
-  its links of known relations despite nulls and unknown relations, that the skipped ones are
-  counted, and that a faulty link makes it unreadable.
+  its links of known relations despite nulls, unknown relations and years that are left out or 0,
+  that the skipped ones are counted, and that a faulty link makes it unreadable.
 - By examples, with simulated failures, and by running the built program against real sockets:
   the addresses that are called, parsing the replies, retrying, when a server is given up on, the
   count of requests and the list of unread records that are printed, and wrong options or settings.

@@ -196,15 +196,24 @@ pub spec fn Page.has_sensible_links(self) -> Bool {
 
 // ## Parsing
 
+// A server may write 0 for a year that it doesn't know.
+type SentYear = i32
+
+fn known_year(sent: SentYear?) -> Year? { Year.of(try sent) }
+
+fn are_in_order(first: SentYear?, last: SentYear?) -> Bool {
+  (known_year(first) else all_time.first) <= (known_year(last) else all_time.last)
+}
+
 // A page as a server writes it. Whatever may be left out may also be null.
 data SentPage is Json {
   id: Id,
   name: Text,
-  began: Year?,
-  ended: Year?,
+  began: SentYear?,
+  ended: SentYear?,
   pages: PageNumber?,
   links: List<SentLink>,
-} where (began else all_time.first) <= (ended else all_time.last), "ends before it begins"
+} where are_in_order(began, ended), "ends before it begins"
 
 // It has a case for each Relation. A link whose relation is any other text may hold anything.
 type SentLink =
@@ -217,7 +226,16 @@ type SentLink =
 
 SentLink is Json { tag = :member("relation") }
 
-data Tie { to: Id, years: Years? }
+data Tie { to: Id, years: SentYears? }
+
+data SentYears { first: SentYear?, last: SentYear? }
+  where are_in_order(first, last), "ends before it begins"
+
+// If only one end is given, it's that year alone. If neither is, the link is undated.
+fn SentYears.known(self) -> Years? {
+  (first, last) = (known_year(@first), known_year(@last))
+  Years { first: try (first else last), last: try (last else first) }
+}
 
 fn SentLink.known(self) -> Link? {
   (relation, tie) = match self {
@@ -229,7 +247,7 @@ fn SentLink.known(self) -> Link? {
     :unknown(_) => return none
   }
 
-  Link { relation, to: tie.to, years: tie.years }
+  Link { relation, to: tie.to, years: tie.years?.known() }
 }
 
 pub data BadPage { reason: Text }
@@ -249,8 +267,8 @@ pub fn parse_page(body: [u8]) -> Page {
   Page {
     id: sent.id,
     name: sent.name,
-    began: sent.began,
-    ended: sent.ended,
+    began: known_year(sent.began),
+    ended: known_year(sent.ended),
     pages: sent.pages else 1,
     skipped_links: sent.links.size - links.size,
     links,
