@@ -32,10 +32,20 @@ const jug_to_clock = """
 
   """
 
+// A record answers with this status and no Retry-After, for a time from when it's first asked for.
+data Outage { target: Text, status: u16, lasts: Duration, began: MonotonicTime? = none }
+
 // They serve `museum`, unless a test has given them a gallery.
-shared type Services { requests: Int = 0, asked: Set<Text> = Set(), gallery: Gallery? = none }
+shared type Services {
+  requests: Int = 0,
+  asked: Set<Text> = Set(),
+  gallery: Gallery? = none,
+  outage: Outage? = none,
+}
 
 fn Services.show(edit self, take gallery: Gallery) { @gallery = gallery }
+
+fn Services.suffer(edit self, take outage: Outage) { @outage = outage }
 
 Services is Peers {
   fn respond(edit self, request: PeerRequest) -> FakeResponse {
@@ -45,6 +55,13 @@ Services is Peers {
     page = (request.query.get("page") else "1").to_int() else return FakeResponse { status: 400 }
     target = if page == 1 { "{folder}/{key}" } else { "{folder}/{key}?page={page}" }
     @asked.add(target)
+    if edit @outage is some(outage) and outage.target == target {
+      now = Clock.monotonic()
+      began = outage.began else now
+      outage.began = began
+      if now - began < outage.lasts { return FakeResponse { status: outage.status } }
+    }
+
     served =
       @gallery?.serve("{folder}/{key}", page) else fake_museum.serve(sketch.answers(museum), target)
     FakeResponse {
@@ -789,5 +806,36 @@ test "a 0 for began or ended counts as left out" {
     expect vase_to_bowl(gallery) == found(met_at_the_mill, 5)
     expect ada_and_the_jug(`"began": 1694, "ended": 0`, "owned", 1805) is none
     expect ada_and_the_jug(`"began": 0, "ended": 1750`, "made", 1639) is none
+  })
+}
+
+// ## A rate limit
+
+fn with_the_mill_answering(status: u16, lasts: Duration, options: Str = "") -> CommandResult {
+  Peers.show(at_the_mill())
+  Peers.suffer(Outage { target: "workshops/mill", status, lasts })
+  run_command("vase bowl {options}")
+}
+
+test "a brief rate limit with no Retry-After is waited out" {
+  with_servers(() => {
+    expect with_the_mill_answering(429, 900ms) == found(met_at_the_mill, 6)
+    expect with_the_mill_answering(429, 3s) == found(met_at_the_mill, 7)
+  })
+}
+
+test "a lasting rate limit gets three tries, and a 503 isn't waited for as long" {
+  with_servers(() => {
+    (status, lasts): (u16, Duration) = each((429, 1h), (503, 3s))
+    stdout = "Not settled. Some records couldn't be read, so there may still be a connection.\n"
+      + "Couldn't read workshops/mill: the register answered {status}\n"
+    expect with_the_mill_answering(status, lasts) == CommandResult { exit_code: 4, stdout }
+    expect Peers.requests == 7
+  })
+}
+
+test "each try under a rate limit counts against the allowance" {
+  with_servers(() => {
+    expect with_the_mill_answering(429, 1h, "--requests 6").exit_code == 3 and Peers.requests == 6
   })
 }
