@@ -17,6 +17,35 @@ test "a busy server is tried again after the pause that it asks for, and each tr
   expect pages.requests_left == 6 and 4250ms <= Clock.monotonic() - began < 5s
 }
 
+// Each has the milliseconds to wait if it's a page's first, second or third try.
+fn busy_replies() -> List<(web.SendResult, [Int; 3])> {
+  [
+    (web.reply(429), [1000, 4000, 750]),
+    (web.reply(429, "", [("retry-after", "soon")]), [1000, 4000, 750]),
+    (web.reply(429, "", [("retry-after", "0")]), [250, 500, 750]),
+    (web.reply(429, "", [("retry-after", "2")]), [2000, 2000, 2000]),
+    (web.reply(503), [250, 500, 750]),
+    (web.reply(503, "", [("retry-after", "2")]), [2000, 2000, 2000]),
+    (:timed_out, [250, 500, 750]),
+  ]
+}
+
+test "each pause depends on just the reply before it, and on which try that was" {
+  var replies = List<web.SendResult>(), due = 0s
+  for at in 0..each(1..=3) {
+    (reply, pauses) = busy_replies()[each(0..busy_replies().size)]
+    replies.push(reply)
+    due += Duration.from_ms(pauses[at])
+  }
+
+  var http = web.FakeHttp { replies }, pages = fetcher(9)
+  began = Clock.monotonic()
+  answer = with Http = edit http { pages.fetch(request("people/ada")) }
+  expect due <= Clock.monotonic() - began < due + 20ms  // The fake's calls take a moment too.
+  expect (answer is some(:missing)) == (replies.size < 3)
+  expect http.sent.size == min(replies.size + 1, 3) and pages.requests_left == 9 - http.sent.size
+}
+
 test "a page gets three tries, or fewer if the allowance runs out" {
   allowance = each(1..=5)
   var http = web.FakeHttp { replies: List.filled(5, web.reply(503)) }

@@ -824,6 +824,17 @@ test "a brief rate limit with no Retry-After is waited out" {
   })
 }
 
+type BriefMilliseconds = Int where 0 <= it < 5000
+
+test "a rate limit of under 5 s on any record changes no chain" (ms: BriefMilliseconds, at: u8) {
+  with_servers(() => {
+    records = ["objects/vase", "objects/bowl", "people/ada", "people/bram", "workshops/mill"]
+    target = records[at % records.size]
+    Peers.suffer(Outage { target, status: 429, lasts: Duration.from_ms(ms) })
+    expect vase_to_bowl(at_the_mill()) == found(met_at_the_mill, Peers.requests)
+  })
+}
+
 test "a lasting rate limit gets three tries, and a 503 isn't waited for as long" {
   with_servers(() => {
     (status, lasts): (u16, Duration) = each((429, 1h), (503, 3s))
