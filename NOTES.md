@@ -67,8 +67,9 @@
   own, or one person could pass for two. That costs a request, and if its own id gives a 404, it's
   missing.
 - Requests go one at a time, and each has 5 s. After no answer, or a 429, 502, 503 or 504, a page
-  gets up to three tries, and Retry-After is respected. If the allowance runs out first, that's what
-  is reported, and the page isn't listed as unreadable.
+  gets up to three tries. They're followed by pauses of 0.25, 0.5 and 0.75 s, or by what Retry-After
+  asks for if that's longer. README.md gives those after a 429 without one. If the allowance runs
+  out first, that's what is reported, and the page isn't listed as unreadable.
 - A server is left alone for the rest of a search once three pages in a row have used up their
   tries, or it asks for a pause of over 10 s. A long record's remaining pages are then dropped, so
   the count of what couldn't be read may leave some of them out.

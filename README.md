@@ -82,6 +82,8 @@ The collection answers `GET /objects/KEY` and `/places/KEY`, and the register `/
   has any links of known relations, and they're just those of the first page, in the same order. The
   reason given is `it repeats page 1`.
 - An old id answers with an HTTP redirect to the new one, or with the record under its new `id`.
+- After a 429 with no usable Retry-After, the program waits 1 s if it was the page's first try, and
+  4 s if it was the second.
 
 ## Limits
 - The records can't say whether a making was the first. So if an object has no `began`, the earliest
@@ -96,6 +98,10 @@ The collection answers `GET /objects/KEY` and `/places/KEY`, and the register `/
 - A link with only one of its years counts for that year alone, even if the server meant "still
   there" or "since who knows when". So a meeting in any other year is missed. And a server that
   writes 0 for 1 BC loses that date.
+- A page gets three tries, and is never asked for again. So a rate limit that gives no Retry-After,
+  and lasts over 5 s, still loses that page.
+- A search has no time limit, and prints nothing until it ends. Only the allowance bounds it, and
+  each request may take 5 s and be followed by a pause.
 - "No connection" is about the records that the two objects lead to, so there are links that it
   can't see:
   - A link may be listed at one end only. Someone who lists both objects is never found if nothing
@@ -198,5 +204,6 @@ A record only counts as read once it's been fetched under its own id.
   its links of known relations despite nulls, unknown relations and years that are left out or 0,
   that the skipped ones are counted, and that a faulty link makes it unreadable.
 - By examples, with simulated failures, and by running the built program against real sockets:
-  the addresses that are called, parsing the replies, retrying, when a server is given up on, the
-  count of requests and the list of unread records that are printed, and wrong options or settings.
+  the addresses that are called, parsing the replies, retrying and its pauses, when a server is
+  given up on, the count of requests and the list of unread records that are printed, and wrong
+  options or settings.

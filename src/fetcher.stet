@@ -3,7 +3,7 @@ import tasks
 import web
 import ./dossier { Answer, Request }
 import ./records { Server }
-import ./servers { Servers }
+import ./servers { Hint, Servers }
 
 const most_tries = 3
 const first_pause: Duration = 250ms
@@ -64,8 +64,8 @@ pub fn Fetcher.fetch(edit self, request: Request) -> Answer? {
         @failures_in_a_row[server] = 0
         return answer
       }
-      :busy(reason, wait) => {
-        pause = max(first_pause * tries, wait else 0s)
+      :busy(reason, hint) => {
+        pause = pause_after(tries, hint)
         if tries == most_tries { @failures_in_a_row.increment(server) }
         if pause > longest_pause or @failures_in_a_row.get(server) == most_failures_in_a_row {
           @given_up.add(server)
@@ -80,5 +80,14 @@ pub fn Fetcher.fetch(edit self, request: Request) -> Answer? {
         if tasks.sleep(pause) is not :woke or tries == most_tries { return :failed(reason) }
       }
     }
+  }
+}
+
+fn pause_after(tries: Int, hint: Hint) -> Duration {
+  match (hint, tries) {
+    (:retry_after(wait), _) => max(first_pause * tries, wait)
+    (:slow_down, 1) => 1s
+    (:slow_down, 2) => 4s
+    else => first_pause * tries
   }
 }

@@ -22,8 +22,11 @@ fn client_for(address: Url) -> web.Client {
   }
 }
 
-// `busy` is a failure that may pass. `wait` is how long the server asked to be left alone.
-pub type Reply = answered(Answer) | busy(reason: Text, wait: Duration?)
+// `busy` is a failure that may pass.
+pub type Reply = answered(Answer) | busy(reason: Text, hint: Hint)
+
+// What a busy server said about when to come back. `slow_down` is a 429 with no usable Retry-After.
+pub type Hint = retry_after(Duration) | slow_down | no_hint
 
 pub fn Servers.ask(self, request: Request) -> Reply {
   claim web.Http.send.calls.size <= 1
@@ -46,7 +49,7 @@ pub fn Servers.ask(self, request: Request) -> Reply {
     :too_large(_, _) => :answered(:failed("the reply is too large"))
     :invalid(_) => :answered(:failed(outcome.describe()))
     :truncated(_, _) | :not_sent(_) | :lost(_) | :timed_out | :canceled(_) => {
-      :busy(outcome.describe(), none)
+      :busy(outcome.describe(), :no_hint)
     }
   }
 }
@@ -65,9 +68,14 @@ fn interpret(request: Request, response: web.Response, now: Moment) -> Reply {
     200 => :answered(read_page(request, response.body))
     301 | 302 | 303 | 307 | 308 => :answered(redirect(request, location(response)))
     404 | 410 => :answered(:missing)
-    429 | 502 | 503 | 504 => :busy(complaint, response.retry_after(now))
+    429 | 502 | 503 | 504 => :busy(complaint, hint_in(response, now))
     else => :answered(:failed(complaint))
   }
+}
+
+fn hint_in(response: web.Response, now: Moment) -> Hint {
+  if response.retry_after(now) is some(wait) { return :retry_after(wait) }
+  if response.status == 429 { :slow_down } else { :no_hint }
 }
 
 // A server may send a record under an old id without redirecting. That counts as a redirect too, or

@@ -32,9 +32,9 @@ test "a reply is a page, a missing record, a failure, or worth another try" {
   expect asked("people/ada", web.reply(410)).0 is :answered(:missing)
   expect asked("people/ada", web.reply(200, "<html>")).0 is :answered(:failed(_))
   expect asked("people/ada", web.reply(500, ada)).0 is :answered(:failed(_))
-  expect asked("people/ada", :timed_out).0 is :busy(_, none)
+  expect asked("people/ada", :timed_out).0 is :busy(_, :no_hint)
   expect asked("people/ada", with_header(429, "retry-after", "2")).0
-    == :busy("the register answered 429", 2s)
+    == :busy("the register answered 429", :retry_after(2s))
 }
 
 test "a redirect names another record, and so does a record that has another id" {
