@@ -356,6 +356,38 @@ test "the leads on a server that's been given up on are soon got through" {
   expect steps.size == 4 and certainty == :unreadable and fetcher.requests_left == 199
 }
 
+// Returns the requests that --shortest makes, when the first chain takes five, and A's owners then
+// have to be read as far as this many. Before the last of those, it has read this many `links`,
+// most of which are undated and lead nowhere.
+fn search_for_an_owner(owners: Size, links: Size) -> Size {
+  of_a = List.filled_by(2 * owners, i => "owned people/p{i}").join(", ")
+  of_z = List.filled_by(3 * owners, i => "owned people/q{i}").join(", ")
+  people = List.filled_by(2 * owners, i => "people/p{i}:").join("\n")
+  museum = """
+    objects/a: made people/ada, {of_a}
+    objects/z: made people/bram, {of_z}
+    people/ada: made objects/a, belonged_to workshops/forge 1700
+    people/bram: made objects/z, belonged_to workshops/forge 1700
+    workshops/forge: {"belonged_to people/ada, ".repeat(links - 5 * owners - 6)}
+    {people.replace("p{owners - 1}:", "p{owners - 1}: owned objects/z")}
+    """
+  (findings, asked) = explore(answers(museum), 10_000, wants_shortest: true)
+  expect findings.outcome is :connected(_, _, steps) and steps.size == 2
+  expect findings.certainty == :settled
+  asked.size
+}
+
+test "a search of up to 10,000 links plans after each request, and a larger one doesn't" {
+  expect search_for_an_owner(owners: 101, links: 10_000) == 106
+  expect search_for_an_owner(owners: 101, links: 10_001) > 106
+}
+
+test "a search of many links makes at most a tenth more requests, wherever it could stop" {
+  owners = each(1, 5, 30, 60, 200)
+  needed = owners + 5
+  expect needed <= search_for_an_owner(owners, links: 10_001) <= needed + needed / 10
+}
+
 // Returns the lines for a city that lists an object, then 300 people from before its time, and then
 // Cleo, at 40 links a page.
 fn city(key: Str, object: Str, cleo: Str) -> Text {

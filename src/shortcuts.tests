@@ -89,3 +89,18 @@ test "there are doubts just when the model might hold a shorter chain" (seed: u6
     }
   }
 }
+
+// Trying each of one side's exits with each of the other's would run past the test's time limit.
+test "doubts are soon ruled out among thousands of links that could only be the same link" {
+  crowd = 30_000
+  years = each("1700", "", "1700-1701")
+  of_a = List.filled_by(crowd, i => "owned people/p{i} {i + 1}-{i + 2}").join(", ")
+  of_bram = List.filled_by(crowd, i => "owned objects/o{i} {years}")
+  known = fetched("""
+    objects/a: {of_a}
+    objects/z: made people/bram
+    people/bram: made objects/z, {of_bram.join(", ")}
+    """)
+  found = doubts(known, Graph.of(known), id("objects/a"), id("objects/z"), 3)
+  expect found.from_start.size == if years == "1700-1701" { 1 } else { 0 }
+}
