@@ -137,8 +137,9 @@ fn Side.doubts(self, other: Side, length: Int) -> List<Doubt> {
   }
 
   // A city may give each side thousands of exits, so those that only differ in their years are
-  // ruled out together.
+  // ruled out together, and those that would need the same years are looked up by them.
   groups = other.exits.group_by(exit => exit.shape())
+  by_years = other.exits.group_by(exit => (exit.shape(), exit.opening.link.years))
   var found = List<Doubt>()
   for at, exit in @exits {
     invariant if found.is_empty() {
@@ -148,8 +149,14 @@ fn Side.doubts(self, other: Side, length: Int) -> List<Doubt> {
     }
 
     could_be_joined = groups.any((shape, group) => {
-      fewest_steps_in_any_years(exit.shape(), shape) < length
-        and group.any(far_exit => @could_join(exit, other, far_exit, length))
+      if fewest_steps_in_any_years(exit.shape(), shape) >= length { return false }
+      candidates = if fewest_steps_in_other_years(exit.shape(), shape) < length {
+        group
+      } else {
+        by_years.get((shape, exit.opening.link.years)) else return false
+      }
+
+      candidates.any(far_exit => @could_join(exit, other, far_exit, length))
     })
 
     if could_be_joined { found.push(exit.doubt()) }
@@ -166,15 +173,26 @@ fn Exit.doubt(self) -> Doubt {
 // ## Joining two exits
 
 // All about an exit that doesn't depend on years.
-data Shape { steps: Int, relation: Relation, leads_to: Kind }
+data Shape { steps: Int, relation: Relation, leads_to: Kind, is_listed: Bool }
 
 fn Exit.shape(self) -> Shape {
-  Shape { steps: @steps, relation: @opening.link.relation, leads_to: @opening.leads_to() }
+  Shape {
+    steps: @steps,
+    relation: @opening.link.relation,
+    leads_to: @opening.leads_to(),
+    is_listed: @opening.is_listed,
+  }
 }
 
 fn fewest_steps_in_any_years(near: Shape, far: Shape) -> Int {
   between = if near.faces(far) { 1 } else { steps_across(near.leads_to, far.leads_to, true) }
   near.steps + between + far.steps
+}
+
+// Two listed links whose years differ can't be one link.
+fn fewest_steps_in_other_years(near: Shape, far: Shape) -> Int {
+  if not near.is_listed or not far.is_listed { return fewest_steps_in_any_years(near, far) }
+  near.steps + steps_across(near.leads_to, far.leads_to, true) + far.steps
 }
 
 // Whether the two could be the same link, seen from its two ends.
