@@ -88,7 +88,9 @@
   for that end's other leads, and for the other end's if those take at most 50 requests. What a huge
   record lists waits for its pages.
 - Once it has a chain, it looks again after each of the next 256 requests. After that it looks less
-  often, so up to one request in 256 may come after the chain was settled.
+  often, so up to one request in 256 may come after the chain was settled. Once it has read over
+  10,000 links of known relations, that's one in 32 of all its requests. The search may then take up
+  to a tenth more in all, within the allowance.
 
 ## Other rules of `--skip-huge`
 - A huge record of any kind is left out, under all its ids, unless it's one of my two objects. Only

@@ -31,7 +31,8 @@ redirect and retry counts.
 
 The search stops at the first chain that it finds, so one through unread records may be shorter.
 With `--shortest` it goes on from there, within the same allowance, and shows a chain with the
-fewest numbered steps in the records read. The exit code is still 0, and one of these lines follows
+fewest numbered steps in the records read. Once it has read over 10,000 links, it may spend up to a
+tenth more requests on that, to save time. The exit code is still 0, and one of these lines follows
 "Found with N requests.":
 
 | Line | Meaning |
@@ -194,7 +195,9 @@ A record only counts as read once it's been fetched under its own id.
 - Of `--shortest`, on random museums: that it first makes the requests that it would without the
   option, so that its first chain is the same, and that an answer with no chain doesn't change.
   Against a slow model, that it says a chain is settled, and stops, as soon as that's so. Which
-  records it asks for, and that it spares a city when it can, are tested by examples.
+  records it asks for, and that it spares a city when it can, are tested by examples. So is that in
+  a large search it spends at most a tenth more requests, and at most twice the time of reading the
+  whole museum, in cities of 20,000 to 30,000 people (test/york.py, and slow/cities.py by hand).
 - Of `--skip-huge`, on random museums: that it asks for nothing that only a huge record leads to,
   and that a search which meets none makes the same requests and ends the same way. Against slow
   models, that it finds a chain without one just when there is one to find, and that `--shortest`

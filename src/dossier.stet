@@ -120,6 +120,16 @@ pub spec fn Dossier.has_read(self, id: Id) -> Bool {
   @answers.get(Request { id }) is some(:page(_))
 }
 
+// Returns how many links of known relations have been read, on all pages together.
+pub fn Dossier.link_count(self) -> Int {
+  var count = 0
+  for _, answer in @answers {
+    if answer is :page(page) { count += page.links.size }
+  }
+
+  count
+}
+
 // Returns the records whose first pages show them to be huge, apart from these two.
 pub fn Dossier.huge_records_except(self, start: Id, goal: Id) -> Set<Id> {
   claim every id: Id {

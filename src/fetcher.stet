@@ -17,13 +17,14 @@ pub type RequestCount = Int where it >= 0
 
 pub type Fetcher {
   servers: Servers,
+  pub readonly allowance: RequestCount,
   pub readonly requests_left: RequestCount,
   failures_in_a_row: Map<Server, Int> = Map(),
   given_up: Set<Server> = Set(),
 }
 
 pub fn Fetcher.new(take servers: Servers, allowance: RequestCount) -> Fetcher {
-  Fetcher { servers, requests_left: allowance }
+  Fetcher { servers, allowance, requests_left: allowance }
 }
 
 // Returns none if the allowance runs out while the page is still owed a try.

@@ -273,6 +273,12 @@ fn move_for_unread_end(known: Dossier, given: Id, end: Id) -> Move? {
 // several at a time, one more for each time that it has made this many.
 const requests_per_extra_request = 256
 
+// A plan goes over every link that's been read, so past this many it takes far longer than a
+// request. A round then gets one more request for every 32 that the whole search has made. That
+// leaves room for a few wasted rounds within the tenth more requests that such a search may take.
+const many_links = 10_000
+const requests_per_extra_with_many_links = 32
+
 // Reads on from a dossier that holds a chain, until that's settled or it can't go on.
 fn shorten(
   edit known: Dossier,
@@ -334,8 +340,13 @@ fn shorten(
     if fetcher.requests_left == 0 { return (steps, :out_of_requests) }
 
     // A round is measured in requests, as those for a server that's been given up on cost none.
-    round_size = 1 + (left_at_first - fetcher.requests_left) / requests_per_extra_request
-    left_after_round = max(fetcher.requests_left - round_size, 0)
+    extra = if known.link_count() > many_links {
+      (fetcher.allowance - fetcher.requests_left) / requests_per_extra_with_many_links
+    } else {
+      (left_at_first - fetcher.requests_left) / requests_per_extra_request
+    }
+
+    left_after_round = max(fetcher.requests_left - 1 - extra, 0)
     spec planned_from = known
     for request in requests {
       invariant planned_from.grows_into(known)
