@@ -1,10 +1,8 @@
 # Notes
 
 ## Open questions
-- Should `--skip-huge` ever show a chain through a huge record? The first page that shows a record
-  to be huge can also complete a chain through it. Rule 7 says that I'm then shown a chain, and the
-  ticket doesn't lift that rule. So if no other chain is found, that one is shown, with a line that
-  says so. If "Not settled" would be better there, rule 7 needs an exception.
+- Should rule 16 also cover a first page with no links of known relations? The ticket's test for a
+  repeat leaves those out, so a copy of one counts as read, and can still lead to "No connection".
 
 ## Rules that must always hold
 1. Every step comes from a record that was fetched, and names that record.
@@ -30,7 +28,8 @@
     one than I'd get without it.
 15. With `--skip-huge`, no request is spent on a later page of a huge record, other than my two
     objects.
-16. A page that only repeats its record's first page never counts as read.
+16. A page that only repeats its record's first page never counts as read. README.md says what
+    counts as a repeat.
 17. No undated step needs someone with only one known date to have lived over 110 years.
 18. A year that's null, left out or 0 never costs me a page, and no sentence gives a year 0.
 
@@ -61,6 +60,7 @@
 - A record can't be read if it's missing, invalid or has a page over 16 MiB, or redirects in a
   circle, to another server or to another kind of record. The search goes on without it. If no chain
   is found, or `--shortest` says that some couldn't be read, the first five such records are listed.
+- A page that repeats page 1 isn't tried again, and its record's other pages are still asked for.
 - A relation is known only by its exact spelling, so a link with `Made` is skipped. A link that
   gives `relation` twice is a flaw, and so is `"links": null`, since `links` can't be left out.
 - A record that's served under an old id only counts as a redirect, and is fetched again under its
