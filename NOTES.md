@@ -1,9 +1,5 @@
 # Notes
 
-## Open questions
-- Should rule 16 also cover a first page with no links of known relations? The ticket's test for a
-  repeat leaves those out, so a copy of one counts as read, and can still lead to "No connection".
-
 ## Rules that must always hold
 1. Every step comes from a record that was fetched, and names that record.
 2. No person or object appears twice, even under two ids of which one redirects to the other.
