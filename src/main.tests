@@ -32,8 +32,14 @@ const jug_to_clock = """
 
   """
 
-// A record answers with this status and no Retry-After, for a time from when it's first asked for.
-data Outage { target: Text, status: u16, lasts: Duration, began: MonotonicTime? = none }
+// A record answers with this status, for a time from when it's first asked for.
+data Outage {
+  target: Text,
+  status: u16,
+  lasts: Duration,
+  headers: List<(Text, Text)> = [],
+  began: MonotonicTime? = none,
+}
 
 // They serve `museum`, unless a test has given them a gallery.
 shared type Services {
@@ -59,7 +65,9 @@ Services is Peers {
       now = Clock.monotonic()
       began = outage.began else now
       outage.began = began
-      if now - began < outage.lasts { return FakeResponse { status: outage.status } }
+      if now - began < outage.lasts {
+        return FakeResponse { status: outage.status, headers: outage.headers }
+      }
     }
 
     served =
@@ -122,6 +130,76 @@ test "a wrong object, option or setting exits with 2" {
     command = each("Jug", "Jug ../x", "Jug Cup -n 0", "REGISTER_URL=ftp://x Jug Cup")
     run = run_command(command)
     expect run.exit_code == 2 and run.stdout == "" and Peers.requests == 2
+  })
+}
+
+test "two ids for one object are said to be the same" {
+  with_servers(() => {
+    var gallery = two_makers()
+    gallery.replace("objects/urn", Served { status: 301, location: "/objects/vase" })
+    Peers.show(gallery)
+    (command, requests) =
+      each(("urn vase", 2), ("urn vase --shortest --skip-huge", 2), ("vase vase", 1))
+    expect run_command(command)
+      == CommandResult { stdout: "Both of those are the Vase. [objects/vase]\n" }
+    expect Peers.requests == requests
+  })
+}
+
+test "an old id for an object that's gone is no object, and the other isn't asked for" {
+  with_servers(() => {
+    var gallery = two_makers()
+    gallery.replace("objects/urn", Served { status: 301, location: "/objects/vase" })
+    gallery.replace("objects/vase", Served { status: 410 })
+    Peers.show(gallery)
+    expect run_command("urn bowl")
+      == CommandResult { exit_code: 2, stdout: "The collection has no object urn.\n" }
+    expect Peers.requests == 2 and not was_asked_for("bowl")
+  })
+}
+
+test "an unreadable record is listed whether or not the allowance runs out" {
+  with_servers(() => {
+    var gallery = two_makers()
+    gallery.link("people/bram", "owned", "objects/jug")
+    gallery.replace("people/ada", Served { status: 500 })
+    Peers.show(gallery)
+    gap = "people/ada: the register answered 500"
+    stdout =
+      "Not settled. The allowance of 4 requests ran out, so there may still be a connection. "
+        + "Try a larger --requests.\nCouldn't read {gap}\n"
+    expect run_command("vase bowl --requests 4") == CommandResult { exit_code: 3, stdout }
+    expect run_command("vase bowl --requests 5") == could_not_read([gap])
+  })
+}
+
+// The Bowl's only link is to an owner, whose id answers with this status and Ada's address.
+fn owned_by_a_finch(status: u16) -> Gallery {
+  var gallery = Gallery.unlinked()
+  gallery.link("people/ada", "made", "objects/vase")
+  gallery.add_entry("objects/bowl", `{"relation": "owned", "to": "people/a-finch"}`)
+  gallery.replace("people/a-finch", Served { status, location: "/people/ada" })
+  gallery
+}
+
+test "each kind of redirect is followed" {
+  with_servers(() => {
+    chain = """
+      From the Vase to the Bowl:
+
+      1. The Vase was made by Ada. [objects/vase]
+      2. Ada owned the Bowl. [objects/bowl]
+
+      """
+    expect vase_to_bowl(owned_by_a_finch(each(301, 302, 303, 307, 308))) == found(chain, 4)
+    expect Peers.requests == 4
+  })
+}
+
+test "a 300 isn't a redirect" {
+  with_servers(() => {
+    expect vase_to_bowl(owned_by_a_finch(300))
+      == could_not_read(["people/a-finch: the register answered 300"])
   })
 }
 
@@ -350,6 +428,15 @@ const is_shortest = "This is the shortest chain.\n"
 
 fn found(chain: Str, requests: Int, ending: Str = "") -> CommandResult {
   CommandResult { stdout: "{chain}\nFound with {requests} requests.\n{ending}" }
+}
+
+// Each gap is as in "people/ada: the register answered 500".
+fn could_not_read(gaps: [Text]) -> CommandResult {
+  verdict = "Not settled. Some records couldn't be read, so there may still be a connection.\n"
+  CommandResult {
+    exit_code: 4,
+    stdout: verdict + gaps.map(gap => "Couldn't read {gap}\n").join(""),
+  }
 }
 
 test "--shortest goes on to a shorter chain, even if that takes the last request" {
@@ -650,10 +737,10 @@ test "a page that repeats the first is unreadable, and doesn't lead to No connec
       gallery.link("people/ada", "made", "objects/{key}")
     }
 
-    stdout = "Not settled. Some records couldn't be read, so there may still be a connection.\n"
-      + "Couldn't read objects/vase?page=2: it repeats page 1\n"
-      + "Couldn't read objects/bowl?page=2: it repeats page 1\n"
-    expect vase_to_bowl(gallery) == CommandResult { exit_code: 4, stdout }
+    expect vase_to_bowl(gallery) == could_not_read([
+      "objects/vase?page=2: it repeats page 1",
+      "objects/bowl?page=2: it repeats page 1",
+    ])
   })
 }
 
@@ -786,6 +873,20 @@ test "a link with neither of its years is undated" {
   })
 }
 
+test "years before 1 are told as BC" {
+  with_servers(() => {
+    gallery = at_the_mill(`{"first": -20, "last": 5}`, `{"first": -1, "last": 10}`)
+    expect sentences_for(gallery) == [
+      "The Vase was made by Ada.",
+      "Ada belonged to the Mill from 20 BC to 5.",
+      "Bram belonged to the Mill from 1 BC to 10.",
+      "So Ada and Bram were both there from 1 BC to 5.",
+      "Bram made the Bowl.",
+    ]
+    expect Peers.requests == 5
+  })
+}
+
 const met_at_the_mill = """
   From the Vase to the Bowl:
 
@@ -838,10 +939,33 @@ test "a rate limit of under 5 s on any record changes no chain" (ms: BriefMillis
 test "a lasting rate limit gets three tries, and a 503 isn't waited for as long" {
   with_servers(() => {
     (status, lasts): (u16, Duration) = each((429, 1h), (503, 3s))
-    stdout = "Not settled. Some records couldn't be read, so there may still be a connection.\n"
-      + "Couldn't read workshops/mill: the register answered {status}\n"
-    expect with_the_mill_answering(status, lasts) == CommandResult { exit_code: 4, stdout }
+    expect with_the_mill_answering(status, lasts)
+      == could_not_read(["workshops/mill: the register answered {status}"])
     expect Peers.requests == 7
+  })
+}
+
+test "a record that always answers 502 or 504 gets three tries" {
+  with_servers(() => {
+    status: u16 = each(502, 504)
+    expect with_the_mill_answering(status, 1h)
+      == could_not_read(["workshops/mill: the register answered {status}"])
+    expect Peers.requests == 7
+  })
+}
+
+test "a Retry-After of over 10 s isn't waited for" {
+  with_servers(() => {
+    Peers.suffer(Outage {
+      target: "workshops/mill",
+      status: 429,
+      lasts: 1ms,
+      headers: [("retry-after", "11")],
+    })
+
+    expect vase_to_bowl(at_the_mill())
+      == could_not_read(["workshops/mill: the register answered 429"])
+    expect Peers.requests == 5
   })
 }
 
