@@ -8,6 +8,7 @@ import error
 import io
 import settings
 import web
+import ./questions { Question }
 import ./records { Id, Key }
 import ./search { Outcome }
 import ./servers { Servers }
@@ -51,13 +52,13 @@ fn configured_servers() -> Servers {
 fn main() -> u8 fails nothing {
   // It searches once, for what was asked.
   claim search.connect.calls.size <= 1
-  claim before search.connect(_, first, second, allowance, wants_shortest, skips_huge) {
+  claim before search.connect(_, question, allowance) {
     any cli.read<Options>(_, _, _, _, _) returned options {
-      first.key == options.first
-        and second.key == options.second
+      question.first.key == options.first
+        and question.second.key == options.second
         and allowance == options.requests
-        and wants_shortest == options.shortest
-        and skips_huge == options.skip_huge
+        and question.wants_shortest == options.shortest
+        and question.skips_huge == options.skip_huge
     }
   }
 
@@ -81,12 +82,16 @@ fn main() -> u8 fails nothing {
 
   options = cli.read<Options>("this-to-that") catch e { return cli.report(e) }
   servers = configured_servers() catch e { return io.report(2, "this-to-that: {e}") }
-  first = Id { kind: :object, key: options.first }
-  second = Id { kind: :object, key: options.second }
+  question = Question {
+    first: Id { kind: :object, key: options.first },
+    second: Id { kind: :object, key: options.second },
+    wants_shortest: options.shortest,
+    skips_huge: options.skip_huge,
+  }
 
   // The story lists the failures that matter, so the client needn't log each one.
   findings = with web.Http = client.new_pool(quiet: true) {
-    search.connect(servers, first, second, options.requests, options.shortest, options.skip_huge)
+    search.connect(servers, question, options.requests)
   }
 
   io.write_stdout(story.tell(findings)) catch e {

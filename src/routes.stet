@@ -35,6 +35,8 @@ pub type Graph {
 
 // A link can be followed both ways, whichever of its two records lists it.
 pub fn Graph.of(known: Dossier, left_out: Set<Id> = Set()) -> Graph {
+  from known
+
   claim identical(result.left_out, left_out)
   claim result.has_every_step(known) and result.has_only_true_edges(known)
 

@@ -2,9 +2,12 @@ import random
 import ./dossier { Answer }
 import ./fake_museum { FakeMuseum }
 import ./hidden_chains
+import ./routes { Graph }
 import ./sketch { answers, id }
 import ./small_worlds { World, most_redirects, old_id, things }
 import ./tangles
+
+const a_to_z = Question { first: id("objects/a"), second: id("objects/z") }
 
 // Searches from objects/a to objects/z. Returns the findings, and what the servers were asked for.
 fn explore(
@@ -18,9 +21,8 @@ fn explore(
 ) -> (Findings, List<Text>) {
   var http = FakeMuseum { answers: museum, hides_redirects }
   servers = Servers.at(fake_museum.address, fake_museum.address)
-  findings = with web.Http = edit http {
-    connect(servers, id(first), id(second), allowance, wants_shortest, skips_huge)
-  }
+  question = Question { first: id(first), second: id(second), wants_shortest, skips_huge }
+  findings = with web.Http = edit http { connect(servers, question, allowance) }
 
   expect http.asked.size == findings.requests_used and Set.of(http.asked).size == http.asked.size
   (findings, http.asked)
@@ -72,7 +74,7 @@ test "the search ends when a server stops answering partway through an endless r
   }
 
   servers = Servers.at(fake_museum.address, fake_museum.address)
-  findings = with web.Http = edit http { connect(servers, id("objects/a"), id("objects/z"), 200) }
+  findings = with web.Http = edit http { connect(servers, a_to_z, 200) }
   expect findings.outcome is :unreadable and findings.requests_used == 3
   expect findings.known.gaps().map(gap => "{gap.request}: {gap.reason}") == [
     "objects/a?page=2: the collection server answered 429",
@@ -91,9 +93,7 @@ test "a page whose tries are cut short by the allowance isn't called unreadable"
 
   servers = Servers.at(fake_museum.address, fake_museum.address)
   allowance = each(2, 3)
-  findings = with web.Http = edit http {
-    connect(servers, id("objects/a"), id("objects/z"), allowance)
-  }
+  findings = with web.Http = edit http { connect(servers, a_to_z, allowance) }
 
   expect findings.outcome is :out_of_requests and findings.known.gaps().is_empty()
 }
@@ -181,7 +181,7 @@ test "planning stays quick in a large dossier, whatever its people's records cam
   }
 
   due: Outcome = if kind == "read" or kind == "merged" { :unconnected } else { :unreadable }
-  expect next_move(known, id("objects/a"), id("objects/z"), true) == :stop(due)
+  expect next_move(known, a_to_z, true) == :stop(due)
 }
 
 // ## Against the model
@@ -273,9 +273,7 @@ test "any verdict but running out is the one that more requests would give" (see
 
 fn outcome_with(take museum: FakeMuseum, allowance: Size) -> Outcome {
   servers = Servers.at(fake_museum.address, fake_museum.address)
-  with web.Http = take museum {
-    connect(servers, id("objects/a"), id("objects/z"), allowance).outcome
-  }
+  with web.Http = take museum { connect(servers, a_to_z, allowance).outcome }
 }
 
 test "a record that can't be read has just the effect that the model gives it" (seed: u64) {
@@ -333,7 +331,7 @@ test "a page whose tries are cut short by the allowance could still help" {
   var http = FakeMuseum { answers: answers(long_way_round), busy_at: Set.of([5, 6]) }
   servers = Servers.at(fake_museum.address, fake_museum.address)
   findings = with web.Http = edit http {
-    connect(servers, id("objects/a"), id("objects/z"), 7, wants_shortest: true)
+    connect(servers, Question { ..a_to_z, wants_shortest: true }, 7)
   }
 
   expect findings.certainty == :out_of_requests and findings.known.gaps().is_empty()
@@ -350,7 +348,7 @@ test "the leads on a server that's been given up on are soon got through" {
   (steps, certainty) = with web.Http = web.FakeHttp {
     replies: [web.reply(429, "", [("retry-after", "3600")])],
   } {
-    shorten(edit known, edit fetcher, id("objects/a"), id("objects/z"))
+    shorten(edit known, edit fetcher, Scope { start: a_to_z.first, goal: a_to_z.second })
   }
 
   expect steps.size == 4 and certainty == :unreadable and fetcher.requests_left == 199
