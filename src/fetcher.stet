@@ -22,10 +22,13 @@ pub type Fetcher {
   failures_in_a_row: Map<Server, Int> = Map(),
   given_up: Set<Server> = Set(),
 }
+  claim @requests_left <= @allowance
 
 pub fn Fetcher.new(take servers: Servers, allowance: RequestCount) -> Fetcher {
   Fetcher { servers, allowance, requests_left: allowance }
 }
+
+pub fn Fetcher.requests_made(self) -> RequestCount { @allowance - @requests_left }
 
 // Returns none if the allowance runs out while the page is still owed a try.
 pub fn Fetcher.fetch(edit self, request: Request) -> Answer? {

@@ -7,6 +7,7 @@ import ./fetcher { Fetcher, RequestCount }
 import ./leads
 import ./questions { Question, Scope }
 import ./records { Id }
+import ./rounds
 import ./servers { Servers }
 import ./shortcuts
 
@@ -38,10 +39,6 @@ pub data Findings {
   certainty: Certainty? = none,
   shortfall: Shortfall? = none,
 }
-
-// Each round reads more as the dossier grows, so that a long search isn't spent on planning. At
-// most one request in this many is then made after the one that completed the chain.
-const answers_per_extra_request = 16
 
 pub fn connect(take servers: Servers, question: Question, allowance: RequestCount) -> Findings {
   claim is_justified(
@@ -105,7 +102,7 @@ pub fn connect(take servers: Servers, question: Question, allowance: RequestCoun
 
   var known = Dossier.new(), fetcher = Fetcher.new(servers, allowance), is_firsts_turn = true
   loop {
-    invariant web.Http.send.calls.size <= allowance - fetcher.requests_left
+    invariant web.Http.send.calls.size <= fetcher.requests_made()
     invariant every Fetcher.fetch(_, request) returned _ { question.allows(known, request) }
 
     requests = match next_move(known, question, is_firsts_turn) {
@@ -122,11 +119,11 @@ pub fn connect(take servers: Servers, question: Question, allowance: RequestCoun
         proof dossier.still_leads_to(before, known, question.second, goal)
 
         outcome = Outcome.connected(start, goal, shortest)
-        requests_used = allowance - fetcher.requests_left
+        requests_used = fetcher.requests_made()
         return Findings { outcome, known, requests_used, certainty }
       }
       :stop(outcome) => {
-        findings = Findings { outcome, known, requests_used: allowance - fetcher.requests_left }
+        findings = Findings { outcome, known, requests_used: fetcher.requests_made() }
         return if question.skips_huge { with_last_resort(findings, question) } else { findings }
       }
     }
@@ -137,19 +134,7 @@ pub fn connect(take servers: Servers, question: Question, allowance: RequestCoun
     }
 
     spec planned_from = known
-    for request in requests {
-      invariant planned_from.grows_into(known)
-      invariant every Fetcher.fetch(_, asked) returned _ { question.allows(planned_from, asked) }
-
-      invariant every later in requests {
-        if _rest.has(later) { known.wants(later) }
-      }
-
-      if fetcher.requests_left == 0 { break }
-      answer = fetcher.fetch(request) else break
-      known.add(request, answer)
-    }
-
+    rounds.ask(edit known, edit fetcher, requests, most_requests: fetcher.requests_left)
     proof questions.still_allows(question, planned_from, known)
     is_firsts_turn = not is_firsts_turn
   }
@@ -193,8 +178,7 @@ fn next_move(known: Dossier, question: Question, is_firsts_turn: Bool) -> Move {
   if found is some(steps) { return :stop(:connected(start, goal, steps)) }
 
   (near, far) = if is_firsts_turn { (start, goal) } else { (goal, start) }
-  count = 1 + known.answers.size / answers_per_extra_request
-  requests = leads.choose(known, graph, near, far, count)
+  requests = leads.choose(known, graph, near, far, rounds.pages_to_plan(known))
   if not requests.is_empty() { return :ask(requests) }
 
   if not known.gaps().is_empty() { return :stop(:unreadable) }
@@ -218,16 +202,6 @@ fn move_for_unread_end(known: Dossier, given: Id, end: Id) -> Move? {
 }
 
 // ## Going on for the shortest chain
-
-// Any answer may settle a chain, so it plans again after every request. Only a long search makes
-// several at a time, one more for each time that it has made this many.
-const requests_per_extra_request = 256
-
-// A plan goes over every link that's been read, so past this many it takes far longer than a
-// request. A round then gets one more request for every 32 that the whole search has made. That
-// leaves room for a few wasted rounds within the tenth more requests that such a search may take.
-const many_links = 10_000
-const requests_per_extra_with_many_links = 32
 
 // Reads on from a dossier that holds a chain, until that's settled or it can't go on.
 fn shorten(edit known: Dossier, edit fetcher: Fetcher, scope: Scope) -> (List<Step>, Certainty) {
@@ -254,9 +228,9 @@ fn shorten(edit known: Dossier, edit fetcher: Fetcher, scope: Scope) -> (List<St
     if fetched is some(answer) { Dossier.add(_, request, answer) called }
   }
 
-  left_at_first = fetcher.requests_left
+  made_for_chain = fetcher.requests_made()
   loop {
-    invariant web.Http.send.calls.size <= left_at_first - fetcher.requests_left
+    invariant web.Http.send.calls.size <= old fetcher.requests_left - fetcher.requests_left
     invariant (old known).grows_into(known)
 
     invariant every Fetcher.fetch(_, request) returned _ { scope.allows(known, request) }
@@ -272,28 +246,8 @@ fn shorten(edit known: Dossier, edit fetcher: Fetcher, scope: Scope) -> (List<St
     if requests.is_empty() { return (steps, :unreadable) }
     if fetcher.requests_left == 0 { return (steps, :out_of_requests) }
 
-    // A round is measured in requests, as those for a server that's been given up on cost none.
-    extra = if known.link_count() > many_links {
-      (fetcher.allowance - fetcher.requests_left) / requests_per_extra_with_many_links
-    } else {
-      (left_at_first - fetcher.requests_left) / requests_per_extra_request
-    }
-
-    left_after_round = max(fetcher.requests_left - 1 - extra, 0)
-    spec planned_from = known
-    for request in requests {
-      invariant planned_from.grows_into(known)
-      invariant every Fetcher.fetch(_, asked) returned _ { scope.allows(planned_from, asked) }
-
-      invariant web.Http.send.calls.size <= left_at_first - fetcher.requests_left
-      invariant every later in requests {
-        if _rest.has(later) { known.wants(later) }
-      }
-
-      if fetcher.requests_left <= left_after_round { break }
-      answer = fetcher.fetch(request) else break
-      known.add(request, answer)
-    }
+    most_requests = rounds.requests_to_shorten(known, fetcher.requests_made(), made_for_chain)
+    rounds.ask(edit known, edit fetcher, requests, most_requests)
   }
 }
 
@@ -314,8 +268,7 @@ fn plan(known: Dossier, scope: Scope) -> (List<Step>, Set<Request>?) {
   doubts = shortcuts.doubts(known, graph, scope.start, scope.goal, steps.size)
   if doubts.from_start.is_empty() { return (steps, none) }
 
-  count = 1 + known.answers.size / answers_per_extra_request
-  requests = agenda.choose(known, doubts, steps.size, count)
+  requests = agenda.choose(known, doubts, steps.size, rounds.pages_to_plan(known))
   prove if requests.is_empty() { known.has_gap() } by {
     agenda.is_left_by_a_gap(known, doubts.from_start[0])
   }
