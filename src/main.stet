@@ -35,6 +35,7 @@ type Allowance = Int where it >= 1
 
 table exit_code(outcome: Outcome) -> u8 {
   :connected(..)     => 0
+  :same_object(_)    => 0
   :unconnected       => 1
   :no_such_object(_) => 2
   :out_of_requests   => 3
@@ -68,7 +69,7 @@ fn main() -> u8 fails nothing {
       and io.printed() is some(text)
       and wording.tells(text, findings)
       and match findings.outcome {
-        :connected(..) => result == 0
+        :connected(..) | :same_object(_) => result == 0
         :unconnected => result == 1
         :no_such_object(_) => result == 2
         :out_of_requests => result == 3

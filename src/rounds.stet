@@ -41,9 +41,7 @@ pub fn ask(
   claim web.Http.send.calls.size <= old fetcher.requests_left - fetcher.requests_left
   claim before web.Http.send(_, _, _) { web.Http.send.calls.size < old fetcher.requests_left }
   claim every Fetcher.fetch(_, request) returned _ { planned.has(request) }
-  claim after Fetcher.fetch(_, request) returned fetched {
-    if fetched is some(answer) { Dossier.add(_, request, answer) called }
-  }
+  claim has_kept_every_answer()
 
   left_at_first = fetcher.requests_left
   left_at_last = max(left_at_first - most_requests, 0)
@@ -57,5 +55,13 @@ pub fn ask(
     if fetcher.requests_left <= left_at_last { break }
     answer = fetcher.fetch(request) else break
     known.add(request, answer)
+  }
+}
+
+// Each answer that's been fetched was then added to the dossier, under the request that it
+// answered.
+pub spec fn has_kept_every_answer() -> Bool {
+  after Fetcher.fetch(_, request) returned fetched {
+    if fetched is some(answer) { Dossier.add(_, request, answer) called }
   }
 }

@@ -11,83 +11,52 @@ import ./rounds
 import ./servers { Servers }
 import ./shortcuts
 
-// `start` and `goal` are the two objects' ids after any redirects.
+// `start`, `goal` and the id in `same_object` are the objects' ids after any redirects.
 pub type Outcome =
-  | connected(start: Id, goal: Id, steps: List<Step>)
+  | connected(start: Id, goal: Id, steps: List<Step>, ending: Ending)
+  | same_object(Id)
   | unconnected
   | out_of_requests
   | unreadable     // There's nothing useful left to ask for, but the dossier has gaps.
   | huge_left_out  // All that's left to read is by way of huge records.
   | no_such_object(Id)
 
-// How the search for a shorter chain ended.
-pub type Certainty =
+// How a search that has a chain came to an end.
+pub type Ending =
+  | first_found  // The shortest wasn't asked for.
   | settled
-  | settled_without_huge  // A shorter chain would have to pass through a huge record.
-  | out_of_requests
-  | unreadable
+  | settled_without_huge    // A shorter chain would have to pass through a huge record.
+  | unsettled(Obstacle)     // There may be a shorter chain.
+  | last_resort(Obstacle?)  // It passes through a huge record. With no obstacle, no lead is left.
 
-// Why no chain without a huge record was found.
-pub type Shortfall = no_other_leads | out_of_requests | unreadable
+// What kept a search from ruling out a better chain.
+pub type Obstacle = out_of_requests | unreadable
 
-// There's only a `certainty` if the shortest chain was asked for, and one with steps was found. A
-// chain that was a last resort has a `shortfall` instead.
-pub data Findings {
-  outcome: Outcome,
-  known: Dossier,
-  requests_used: RequestCount,
-  certainty: Certainty? = none,
-  shortfall: Shortfall? = none,
-}
+pub data Findings { outcome: Outcome, known: Dossier, requests_used: RequestCount }
 
 pub fn connect(take servers: Servers, question: Question, allowance: RequestCount) -> Findings {
-  claim is_justified(
-    result.outcome,
-    result.known,
-    if result.shortfall is none { question } else { question.with_huge() },
-  )
+  claim is_justified(result.outcome, result.known, question)
 
   // Whatever else the verdict is, the records that were read hold no chain.
-  claim result.outcome is :connected(..) or not question.with_huge().has_chain(result.known)
+  claim result.outcome is :connected(..) | :same_object(_)
+    or not question.with_huge().has_chain(result.known)
+
+  // It says how sure it is just when that was asked for, unless the chain is a last resort.
+  claim if result.outcome is :connected(_, _, _, ending) and ending is not :last_resort(_) {
+    (ending is not :first_found) == question.wants_shortest
+  }
+
   claim web.Http.send.calls.size <= result.requests_used <= allowance
   claim before web.Http.send(_, _, _) { web.Http.send.calls.size < allowance }
-  claim if result.outcome is :out_of_requests { result.requests_used == allowance }
+  claim if blames_the_allowance(result.outcome) { result.requests_used == allowance }
 
-  // It says how sure it is just when that was asked for, and what it says is so.
-  claim (result.certainty is not none)
-    == (question.wants_shortest
-      and result.shortfall is none
-      and result.outcome is :connected(_, _, steps)
-      and steps.size > 0)
-  claim if result.outcome is :connected(_, _, steps) and result.certainty is some(certainty) {
-    question.scope(result.known) is some(scope) and match certainty {
-      :settled => scope.with_huge().is_settled(result.known, steps.size)
-      :settled_without_huge => scope.skips_huge and scope.is_settled(result.known, steps.size)
-      :out_of_requests => result.requests_used == allowance
-      :unreadable => result.known.has_gap()
-    }
-  }
-
-  // A last resort does pass through a huge record, as all the chains in the records read do.
-  claim if result.shortfall is some(shortfall) {
-    question.skips_huge
-      and result.outcome is :connected(_, _, steps)
-      and steps.size > 0
-      and not question.has_chain(result.known)
-      and match shortfall {
-        :no_other_leads => has_no_leads(result.known, question) and not result.known.has_gap()
-        :out_of_requests => result.requests_used == allowance
-        :unreadable => result.known.has_gap()
-      }
-  }
-
-  // No request is spent on a later page of a huge record, other than the two objects.
+  // No request is spent on a later page of a huge record that's to be left out.
   claim every Fetcher.fetch(_, request) returned _ { question.allows(result.known, request) }
 
   // Going on never loses the chain that it would have stopped at, or ends with a longer one.
-  claim last next_move returned move
-    and if move is :stop(:connected(_, _, first_found)) {
-      result.outcome is :connected(_, _, steps) and steps.size <= first_found.size
+  claim last find returned first_verdict
+    and if first_verdict is :connected(_, _, first_found, _) {
+      result.outcome is :connected(_, _, steps, _) and steps.size <= first_found.size
     }
 
   // The dossier holds nothing but what was fetched, each under the request that it answered.
@@ -96,42 +65,71 @@ pub fn connect(take servers: Servers, question: Question, allowance: RequestCoun
   }
 
   // Nor is any answer left out of it, or a chain in the records read could be overlooked.
-  claim after Fetcher.fetch(_, request) returned fetched {
-    if fetched is some(answer) { Dossier.add(_, request, answer) called }
+  claim rounds.has_kept_every_answer()
+
+  var known = Dossier.new(), fetcher = Fetcher.new(servers, allowance)
+  outcome: Outcome = match find(edit known, edit fetcher, question) {
+    :connected(start, goal, _, _) if question.wants_shortest => {
+      scope = Scope { start, goal, skips_huge: question.skips_huge }
+      spec before = known
+      (steps, ending) = shorten(edit known, edit fetcher, scope)
+
+      // Reading on can't undo the first chain, or change which objects were meant.
+      proof questions.still_has_a_chain(scope, before, known)
+      proof questions.still_allows(question, before, known)
+      proof dossier.still_leads_to(before, known, question.first, start)
+      proof dossier.still_leads_to(before, known, question.second, goal)
+
+      :connected(start, goal, steps, ending)
+    }
+    verdict if question.skips_huge => last_resort(known, question, verdict) else verdict
+    verdict => verdict
   }
 
-  var known = Dossier.new(), fetcher = Fetcher.new(servers, allowance), is_firsts_turn = true
+  Findings { outcome, known, requests_used: fetcher.requests_made() }
+}
+
+// The first page that showed a record to be huge may have completed a chain through it. If no other
+// was found, that one isn't kept from the visitor. Returns none if the `verdict` is to stand.
+fn last_resort(known: Dossier, question: Question, verdict: Outcome) -> Outcome? {
+  obstacle: Obstacle? = match verdict {
+    :connected(..) | :same_object(_) | :no_such_object(_) => return none
+    :unconnected | :huge_left_out => none
+    :out_of_requests => :out_of_requests
+    :unreadable => :unreadable
+  }
+
+  (start, goal) = (try known.record_for(question.first), try known.record_for(question.second))
+  (_, found) = Scope { start, goal, skips_huge: false }.survey(known)
+  :connected(start, goal, try found, :last_resort(obstacle))
+}
+
+// Reads outward from the two objects until they're joined, or there's a reason to stop.
+fn find(edit known: Dossier, edit fetcher: Fetcher, question: Question) -> Outcome {
+  claim is_justified(result, known, question)
+  claim match result {
+    :connected(_, _, _, ending) => ending is :first_found
+    :same_object(_) => true
+    else => not question.has_chain(known)
+  }
+
+  claim if result is :out_of_requests { fetcher.requests_left == 0 }
+  claim web.Http.send.calls.size <= old fetcher.requests_left - fetcher.requests_left
+  claim before web.Http.send(_, _, _) { web.Http.send.calls.size < old fetcher.requests_left }
+  claim every Fetcher.fetch(_, request) returned _ { question.allows(known, request) }
+  claim rounds.has_kept_every_answer()
+
+  var is_firsts_turn = true
   loop {
-    invariant web.Http.send.calls.size <= fetcher.requests_made()
+    invariant web.Http.send.calls.size <= old fetcher.requests_left - fetcher.requests_left
     invariant every Fetcher.fetch(_, request) returned _ { question.allows(known, request) }
 
     requests = match next_move(known, question, is_firsts_turn) {
       :ask(requests) => requests
-      :stop(:connected(start, goal, steps)) if question.wants_shortest and not steps.is_empty() => {
-        scope = Scope { start, goal, skips_huge: question.skips_huge }
-        spec before = known
-        (shortest, certainty) = shorten(edit known, edit fetcher, scope)
-
-        // Reading on can't undo the first chain, or change which objects were meant.
-        proof questions.still_has_a_chain(scope, before, known)
-        proof questions.still_allows(question, before, known)
-        proof dossier.still_leads_to(before, known, question.first, start)
-        proof dossier.still_leads_to(before, known, question.second, goal)
-
-        outcome = Outcome.connected(start, goal, shortest)
-        requests_used = fetcher.requests_made()
-        return Findings { outcome, known, requests_used, certainty }
-      }
-      :stop(outcome) => {
-        findings = Findings { outcome, known, requests_used: fetcher.requests_made() }
-        return if question.skips_huge { with_last_resort(findings, question) } else { findings }
-      }
+      :stop(outcome) => return outcome
     }
 
-    if fetcher.requests_left == 0 {
-      findings = Findings { outcome: :out_of_requests, known, requests_used: allowance }
-      return if question.skips_huge { with_last_resort(findings, question) } else { findings }
-    }
+    if fetcher.requests_left == 0 { return :out_of_requests }
 
     spec planned_from = known
     rounds.ask(edit known, edit fetcher, requests, most_requests: fetcher.requests_left)
@@ -140,28 +138,15 @@ pub fn connect(take servers: Servers, question: Question, allowance: RequestCoun
   }
 }
 
-// The first page that showed a record to be huge may have completed a chain through it. If no other
-// was found, that one isn't kept from the visitor.
-fn with_last_resort(take findings: Findings, question: Question) -> Findings {
-  shortfall: Shortfall = match findings.outcome {
-    :connected(..) | :no_such_object(_) => return findings
-    :unconnected | :huge_left_out => :no_other_leads
-    :out_of_requests => :out_of_requests
-    :unreadable => :unreadable
-  }
-
-  start = findings.known.record_for(question.first) else return findings
-  goal = findings.known.record_for(question.second) else return findings
-  steps = Scope { start, goal }.survey(findings.known).1 else return findings
-  Findings { ..findings, outcome: :connected(start, goal, steps), shortfall }
-}
-
 type Move = ask(Set<Request>) | stop(Outcome)
 
 fn next_move(known: Dossier, question: Question, is_firsts_turn: Bool) -> Move {
-  claim result is :stop(:connected(..)) or not question.has_chain(known)
-  claim if result is :stop(outcome) {
-    is_justified(outcome, known, question) and outcome is not :out_of_requests
+  claim if result is :stop(outcome) { is_justified(outcome, known, question) }
+  claim match result {
+    :stop(:connected(_, _, _, ending)) => ending is :first_found
+    :stop(:same_object(_)) => true
+    :stop(:out_of_requests) => false
+    else => not question.has_chain(known)
   }
 
   claim if result is :ask(requests) {
@@ -173,9 +158,10 @@ fn next_move(known: Dossier, question: Question, is_firsts_turn: Bool) -> Move {
   goal = known.resolve(question.second) else return :stop(:unreadable)
   if move_for_unread_end(known, question.first, start) is some(move) { return move }
   if move_for_unread_end(known, question.second, goal) is some(move) { return move }
+  if start == goal { return :stop(:same_object(start)) }
 
   (graph, found) = Scope { start, goal, skips_huge: question.skips_huge }.survey(known)
-  if found is some(steps) { return :stop(:connected(start, goal, steps)) }
+  if found is some(steps) { return :stop(:connected(start, goal, steps, :first_found)) }
 
   (near, far) = if is_firsts_turn { (start, goal) } else { (goal, start) }
   requests = leads.choose(known, graph, near, far, rounds.pages_to_plan(known))
@@ -204,29 +190,17 @@ fn move_for_unread_end(known: Dossier, given: Id, end: Id) -> Move? {
 // ## Going on for the shortest chain
 
 // Reads on from a dossier that holds a chain, until that's settled or it can't go on.
-fn shorten(edit known: Dossier, edit fetcher: Fetcher, scope: Scope) -> (List<Step>, Certainty) {
+fn shorten(edit known: Dossier, edit fetcher: Fetcher, scope: Scope) -> (List<Step>, Ending) {
   proved require scope.has_chain(known)
 
   claim (old known).grows_into(known)
-  claim scope.is_best_chain(known, result.0)
+  claim is_true_ending(result.1, known, scope, result.0)
+  claim result.1 is not :first_found | :last_resort(_)
+  claim if result.1 is :unsettled(:out_of_requests) { fetcher.requests_left == 0 }
   claim web.Http.send.calls.size <= old fetcher.requests_left - fetcher.requests_left
   claim before web.Http.send(_, _, _) { web.Http.send.calls.size < old fetcher.requests_left }
-  claim if result.1 is :settled { scope.with_huge().is_settled(known, result.0.size) }
-  claim if result.1 is :settled_without_huge {
-    scope.skips_huge and scope.is_settled(known, result.0.size)
-  }
-
   claim every Fetcher.fetch(_, request) returned _ { scope.allows(known, request) }
-
-  claim if result.1 is :unreadable { known.has_gap() }
-  claim if result.1 is :out_of_requests { fetcher.requests_left == 0 }
-  claim before Dossier.add(_, request, answer) {
-    last Fetcher.fetch(_, request) returned fetched and fetched == answer
-  }
-
-  claim after Fetcher.fetch(_, request) returned fetched {
-    if fetched is some(answer) { Dossier.add(_, request, answer) called }
-  }
+  claim rounds.has_kept_every_answer()
 
   made_for_chain = fetcher.requests_made()
   loop {
@@ -243,8 +217,8 @@ fn shorten(edit known: Dossier, edit fetcher: Fetcher, scope: Scope) -> (List<St
       return (steps, if is_settled { :settled } else { :settled_without_huge })
     }
 
-    if requests.is_empty() { return (steps, :unreadable) }
-    if fetcher.requests_left == 0 { return (steps, :out_of_requests) }
+    if requests.is_empty() { return (steps, :unsettled(:unreadable)) }
+    if fetcher.requests_left == 0 { return (steps, :unsettled(:out_of_requests)) }
 
     most_requests = rounds.requests_to_shorten(known, fetcher.requests_made(), made_for_chain)
     rounds.ask(edit known, edit fetcher, requests, most_requests)
@@ -291,32 +265,63 @@ fn is_settled_with_huge(known: Dossier, scope: Scope, length: Int) -> Bool {
 // What each verdict tells a visitor has to be so.
 spec fn is_justified(outcome: Outcome, known: Dossier, question: Question) -> Bool {
   match outcome {
-    :connected(start, goal, steps) => known.leads_to(question.first, start)
+    :connected(start, goal, steps, ending) => known.leads_to(question.first, start)
       and known.leads_to(question.second, goal)
       and question.scope(known) is some(scope)
       and scope.start == start
       and scope.goal == goal
-      and scope.is_best_chain(known, steps)
+      and steps.size > 0
+      and is_true_ending(ending, known, scope, steps)
+    :same_object(object) => known.leads_to(question.first, object)
+      and known.leads_to(question.second, object)
+      and known.has_read(object)
     :unconnected => is_all_read(known, question)
     :out_of_requests => true
-    :huge_left_out => has_no_leads(known, question)
+    :huge_left_out => question.scope(known) is some(scope)
+      and has_no_leads(known, scope)
       and not known.has_gap()
-      and question.scope(known) is some(scope)
       and not scope.left_out(known).is_empty()
 
     // A gap only ends the search if it's one of the two objects, or there's nothing else to try.
     :unreadable => known.has_gap()
       and (is_unreadable(known, question.first)
         or is_unreadable(known, question.second)
-        or has_no_leads(known, question))
+        or (question.scope(known) is some(scope) and has_no_leads(known, scope)))
     :no_such_object(given) => (given == question.first or given == question.second)
       and known.resolve(given) is some(end)
       and known.answers.get(Request { id: end }) is some(:missing)
   }
 }
 
-spec fn has_no_leads(known: Dossier, question: Question) -> Bool {
-  question.scope(known) is some(scope) and known.has_no_loose_ends(scope.left_out(known))
+spec fn is_true_ending(ending: Ending, known: Dossier, scope: Scope, steps: [Step]) -> Bool {
+  is_best = scope.is_best_chain(known, steps)
+  match ending {
+    :first_found | :unsettled(:out_of_requests) => is_best
+    :unsettled(:unreadable) => is_best and known.has_gap()
+    :settled => is_best and scope.with_huge().is_settled(known, steps.size)
+    :settled_without_huge => is_best and scope.skips_huge and scope.is_settled(known, steps.size)
+
+    // It does pass through a huge record, as all the chains in the records read do.
+    :last_resort(obstacle) => scope.skips_huge
+      and scope.with_huge().is_best_chain(known, steps)
+      and not scope.has_chain(known)
+      and match obstacle {
+        none => has_no_leads(known, scope) and not known.has_gap()
+        some(:out_of_requests) => true
+        some(:unreadable) => known.has_gap()
+      }
+  }
+}
+
+// The records can't show whether these are justified. That takes the count of requests.
+spec fn blames_the_allowance(outcome: Outcome) -> Bool {
+  outcome is :out_of_requests
+    or (outcome is :connected(_, _, _, ending)
+      and ending is :unsettled(:out_of_requests) | :last_resort(some(:out_of_requests)))
+}
+
+spec fn has_no_leads(known: Dossier, scope: Scope) -> Bool {
+  known.has_no_loose_ends(scope.left_out(known))
 }
 
 spec fn is_all_read(known: Dossier, question: Question) -> Bool {

@@ -28,6 +28,10 @@ fn explore(
   (findings, http.asked)
 }
 
+fn Findings.ending(self) -> Ending? {
+  if @outcome is :connected(_, _, _, ending) { ending } else { none }
+}
+
 const colleagues = """
   objects/a: made people/ada-f
   objects/z: made people/bram
@@ -39,7 +43,7 @@ const colleagues = """
 
 test "the search works outward from both objects" {
   (findings, asked) = explore(answers(colleagues))
-  expect findings.outcome is :connected(_, _, steps) and steps.size == 4
+  expect findings.outcome is :connected(_, _, steps, _) and steps.size == 4
   expect asked.join(" ")
     == "objects/a objects/z people/ada-f people/bram people/ada workshops/forge"
 }
@@ -100,7 +104,7 @@ test "a page whose tries are cut short by the allowance isn't called unreadable"
 
 test "two ids for one object need no steps" {
   (findings, _) = explore(answers("objects/a -> objects/z\nobjects/z: made people/ada"))
-  expect findings.outcome == :connected(id("objects/z"), id("objects/z"), [])
+  expect findings.outcome == :same_object(id("objects/z"))
 }
 
 test "someone whose record is also served under an old id appears once" {
@@ -112,7 +116,7 @@ test "someone whose record is also served under an old id appears once" {
     people/ada
     """
   (findings, _) = explore(answers(museum), hides_redirects: each(false, true))
-  expect findings.outcome is :connected(_, _, steps)
+  expect findings.outcome is :connected(_, _, steps, _)
     and steps.map(step => "{step.to}") == ["people/ada", "objects/z"]
 }
 
@@ -125,7 +129,7 @@ test "a record that's served under an old id is read again, since its own may be
     """)
   stale_copy = records.Page { id: id("people/ada-finch"), name: "Ada", links: [] }
   museum[Request { id: id("people/ada-f") }] = :page(stale_copy)
-  expect explore(museum).0.outcome is :connected(_, _, steps)
+  expect explore(museum).0.outcome is :connected(_, _, steps, _)
     and steps.map(step => "{step.to}") == ["people/ada", "objects/z"]
 }
 
@@ -140,7 +144,8 @@ test "a huge place isn't explored while there's another way, but is if there's n
   expect findings.outcome is :connected(..) and asked.size == 7
 
   (by_city, _) = explore(answers(museum.replace("1710-1720", "1711-1720")))
-  expect by_city.outcome is :connected(_, _, steps) and "{steps[1].source}" == "places/city?page=2"
+  expect by_city.outcome is :connected(_, _, steps, _)
+    and "{steps[1].source}" == "places/city?page=2"
 }
 
 test "a workshop whose record may date a membership is read before a huge place" {
@@ -197,7 +202,7 @@ test "with enough requests, a chain is found exactly when the model has one" (se
       hides_redirects: rng.below(2) == 0,
     ).0.outcome
     if world.discoverable().fewest_steps() is some(fewest) {
-      expect outcome is :connected(start, goal, steps)
+      expect outcome is :connected(start, goal, steps, _)
         and steps.size >= fewest
         and start == id("objects/a")
         and goal == id("objects/z")
@@ -249,8 +254,7 @@ test "a first page that's sent in place of another settles no more than a failur
     (wants_shortest, skips_huge) = (rng.below(2) == 0, rng.below(2) == 0)
     (findings, asked) = explore(repeating, wants_shortest: wants_shortest, skips_huge: skips_huge)
     (due, due_asked) = explore(failing, wants_shortest: wants_shortest, skips_huge: skips_huge)
-    expect findings.outcome == due.outcome and findings.certainty == due.certainty
-    expect findings.shortfall == due.shortfall and asked == due_asked
+    expect findings.outcome == due.outcome and asked == due_asked
   }
 }
 
@@ -334,7 +338,7 @@ test "a page whose tries are cut short by the allowance could still help" {
     connect(servers, Question { ..a_to_z, wants_shortest: true }, 7)
   }
 
-  expect findings.certainty == :out_of_requests and findings.known.gaps().is_empty()
+  expect findings.ending() == :unsettled(:out_of_requests) and findings.known.gaps().is_empty()
 }
 
 // Planning again for each of these would run past the test's time limit.
@@ -345,13 +349,13 @@ test "the leads on a server that's been given up on are soon got through" {
     .replace("people/dov\n", "people/dov, {crowd.replace("/p", "/q")}\n")
   var known = sketch.fetched(museum)
   var fetcher = Fetcher.new(Servers.at(fake_museum.address, fake_museum.address), 200)
-  (steps, certainty) = with web.Http = web.FakeHttp {
+  (steps, ending) = with web.Http = web.FakeHttp {
     replies: [web.reply(429, "", [("retry-after", "3600")])],
   } {
     shorten(edit known, edit fetcher, Scope { start: a_to_z.first, goal: a_to_z.second })
   }
 
-  expect steps.size == 4 and certainty == :unreadable and fetcher.requests_left == 199
+  expect steps.size == 4 and ending == :unsettled(:unreadable) and fetcher.requests_left == 199
 }
 
 // Returns the requests that --shortest makes, when the first chain takes five, and A's owners then
@@ -370,8 +374,8 @@ fn search_for_an_owner(owners: Size, links: Size) -> Size {
     {people.replace("p{owners - 1}:", "p{owners - 1}: owned objects/z")}
     """
   (findings, asked) = explore(answers(museum), 10_000, wants_shortest: true)
-  expect findings.outcome is :connected(_, _, steps) and steps.size == 2
-  expect findings.certainty == :settled
+  expect findings.outcome is :connected(_, _, steps, _) and steps.size == 2
+  expect findings.ending() == :settled
   asked.size
 }
 
@@ -413,12 +417,12 @@ test "two cities are paged through if the shortest chain may be there" {
     {city("york", "a", "1710-1720")}
     {city("leeds", "z", "1730-1740")}
     """)
-  expect explore(museum).0.outcome is :connected(_, _, steps) and steps.size == 6
+  expect explore(museum).0.outcome is :connected(_, _, steps, _) and steps.size == 6
 
   (findings, asked) = explore(museum, wants_shortest: true)
-  expect findings.outcome is :connected(_, _, steps)
+  expect findings.outcome is :connected(_, _, steps, _)
     and steps.map(step => "{step.to.key}") == ["york", "cleo", "leeds", "z"]
-  expect findings.certainty == :settled
+  expect findings.ending() == :settled
   expect not asked.any(each => each.starts_with("people/york") or each.starts_with("people/leeds"))
 }
 
@@ -444,13 +448,13 @@ test "asking for the shortest chain only adds to a search that found one" (seed:
     allowance = rng.below(60)
     (plain, asked_plainly) = explore(museum, allowance)
     (findings, asked) = explore(museum, allowance, wants_shortest: true)
-    expect plain.certainty is none and asked.first_items(asked_plainly.size) == asked_plainly
-    if plain.outcome is :connected(_, _, first_found) {
-      expect findings.outcome is :connected(_, _, steps) and steps.size <= first_found.size
-      expect findings.certainty is not none and asked.size <= allowance
+    expect plain.ending() is none | some(:first_found)
+      and asked.first_items(asked_plainly.size) == asked_plainly
+    if plain.outcome is :connected(_, _, first_found, _) {
+      expect findings.outcome is :connected(_, _, steps, _) and steps.size <= first_found.size
+      expect findings.ending() is some(:settled | :unsettled(_)) and asked.size <= allowance
     } else {
-      expect findings.outcome == plain.outcome and findings.certainty is none
-      expect asked == asked_plainly
+      expect findings.outcome == plain.outcome and asked == asked_plainly
     }
   }
 }
@@ -461,10 +465,11 @@ test "the servers hold nothing shorter than a settled chain, that both ends list
     whole = random_museum(edit rng)
     museum = damaged(whole, edit rng)
     (findings, _) = explore(museum, hides_redirects: rng.below(2) == 0, wants_shortest: true)
-    :connected(start, goal, steps) = findings.outcome else continue
-    match findings.certainty {
+    :connected(start, goal, steps, _) = findings.outcome else continue
+    match findings.ending() {
       some(:settled) => expect not hidden_chains.might_be_shorter(whole, start, goal, steps.size)
-      else => expect findings.certainty == :unreadable and not findings.known.gaps().is_empty()
+      else =>
+        expect findings.ending() == :unsettled(:unreadable) and not findings.known.gaps().is_empty()
     }
   }
 }
@@ -478,10 +483,10 @@ test "it goes on just until the model calls the chain settled, or it can't" (see
   (last, _) = explore(museum, wants_shortest: true)
   for allowance in plain.requests_used..=last.requests_used {
     (findings, _) = explore(museum, allowance, wants_shortest: true)
-    :connected(start, goal, steps) = findings.outcome else panic("the chain was lost")
+    :connected(start, goal, steps, _) = findings.outcome else panic("the chain was lost")
     is_settled = not hidden_chains.might_be_shorter(findings.known.answers, start, goal, steps.size)
-    expect (findings.certainty == :settled) == is_settled
-    expect (findings.certainty == :out_of_requests) == (allowance < last.requests_used)
+    expect (findings.ending() == :settled) == is_settled
+    expect (findings.ending() == :unsettled(:out_of_requests)) == (allowance < last.requests_used)
   }
 }
 
@@ -489,13 +494,13 @@ test "the random museums have chains that get shorter, and some that can't be se
   var rng = random.new(1), shortened = 0, unsettled = 0
   for _ in 0..200 {
     museum = damaged(random_museum(edit rng), edit rng)
-    :connected(_, _, first_found) = explore(museum).0.outcome else continue
+    :connected(_, _, first_found, _) = explore(museum).0.outcome else continue
     (findings, _) = explore(museum, wants_shortest: true)
-    if findings.outcome is :connected(_, _, steps) and steps.size < first_found.size {
+    if findings.outcome is :connected(_, _, steps, _) and steps.size < first_found.size {
       shortened += 1
     }
 
-    if findings.certainty == :unreadable { unsettled += 1 }
+    if findings.ending() == :unsettled(:unreadable) { unsettled += 1 }
   }
 
   expect shortened >= 3 and unsettled >= 3
@@ -538,18 +543,18 @@ test "a chain through a huge record's first page is a last resort, and the reaso
   crowd = List.filled_by(26, i => "lived_in people/p{i} 1700").join(", ")
   first_page = "lived_in people/bram 1700, {crowd}"
   (by_forge, _) = explore(with_a_city(colleagues, first_page), skips_huge: true)
-  expect by_forge.outcome is :connected(_, _, steps) and steps.size == 4
-  expect by_forge.shortfall is none
+  expect by_forge.outcome is :connected(_, _, steps, _) and steps.size == 4
+  expect by_forge.ending() == :first_found
 
   var museum = with_a_city(colleagues.replace("1710-1720", "1711-1720"), first_page)
-  shortfall = each(Shortfall.all)
-  if shortfall is :unreadable { museum[Request { id: id("workshops/forge") }] = :failed("") }
-  allowance = if shortfall is :out_of_requests { 6 } else { 200 }
+  obstacle: Obstacle? = each(none, :out_of_requests, :unreadable)
+  if obstacle == :unreadable { museum[Request { id: id("workshops/forge") }] = :failed("") }
+  allowance = if obstacle == :out_of_requests { 6 } else { 200 }
   (findings, asked) =
     explore(museum, allowance, wants_shortest: each(false, true), skips_huge: true)
-  expect findings.outcome is :connected(_, _, steps)
+  expect findings.outcome is :connected(_, _, steps, _)
     and steps.map(step => "{step.to.key}") == ["city", "bram", "z"]
-  expect findings.shortfall == shortfall and findings.certainty is none
+  expect findings.ending() == :last_resort(obstacle)
   expect asked.size == min(allowance, 7)
 }
 
@@ -565,7 +570,7 @@ test "the two objects are never left out, even if they were given by old ids" {
     people/ada
     """
   (findings, _) = explore(answers(museum), 200, "objects/old", "objects/older", skips_huge: true)
-  expect findings.outcome is :connected(_, _, steps) and steps.size == 2
+  expect findings.outcome is :connected(_, _, steps, _) and steps.size == 2
 }
 
 test "it finds a chain without a huge record just when the model has one" (seed: u64) {
@@ -581,10 +586,10 @@ test "it finds a chain without a huge record just when the model has one" (seed:
     )
 
     huge = world.huge_things().map(thing => things[thing])
-    avoids_huge =
-      findings.outcome is :connected(_, _, steps) and not steps.any(step => huge.has("{step.to}"))
+    avoids_huge = findings.outcome is :connected(_, _, steps, _)
+      and not steps.any(step => huge.has("{step.to}"))
     expect avoids_huge == (world.without_huge().discoverable().fewest_steps() is not none)
-    expect (findings.shortfall is not none)
+    expect (findings.ending() is some(:last_resort(_)))
       == (findings.outcome is :connected(..) and not avoids_huge)
     if findings.outcome is :unconnected { expect world.discoverable().fewest_steps() is none }
 
@@ -620,16 +625,16 @@ test "with huge records left out, it goes on just until the model has no other d
   (plain, asked_plainly) = explore(museum, skips_huge: true)
   (last, asked) = explore(museum, wants_shortest: true, skips_huge: true)
   expect asked.first_items(asked_plainly.size) == asked_plainly
-  if plain.outcome is not :connected(..) or plain.shortfall is not none {
-    expect last.outcome == plain.outcome and last.certainty is none and asked == asked_plainly
+  if plain.ending() is none | some(:last_resort(_)) {
+    expect last.outcome == plain.outcome and asked == asked_plainly
     return
   }
 
   for allowance in plain.requests_used..=last.requests_used {
     (findings, _) = explore(museum, allowance, wants_shortest: true, skips_huge: true)
-    :connected(start, goal, steps) = findings.outcome else panic("the chain was lost")
+    :connected(start, goal, steps, _) = findings.outcome else panic("the chain was lost")
     (known, length) = (findings.known, steps.size)
-    expect plain.outcome is :connected(_, _, first_found) and length <= first_found.size
+    expect plain.outcome is :connected(_, _, first_found, _) and length <= first_found.size
     for request, answer in known.answers {
       if request.page == 1
           and answer is :page(page)
@@ -639,8 +644,8 @@ test "with huge records left out, it goes on just until the model has no other d
       }
     }
 
-    due: Certainty = if hidden_chains.might_be_shorter(known.answers, start, goal, length, true) {
-      if allowance < last.requests_used { :out_of_requests } else { :unreadable }
+    due: Ending = if hidden_chains.might_be_shorter(known.answers, start, goal, length, true) {
+      :unsettled(if allowance < last.requests_used { :out_of_requests } else { :unreadable })
     } else if hidden_chains.might_be_shorter(known.answers, start, goal, length)
         or Graph.of(known).shortest_chain(known, start, goal)?.size != length {
       :settled_without_huge
@@ -648,21 +653,26 @@ test "with huge records left out, it goes on just until the model has no other d
       :settled
     }
 
-    expect findings.certainty == due
-    expect (due is :out_of_requests) == (allowance < last.requests_used)
+    expect findings.ending() == due
+    expect (due is :unsettled(:out_of_requests)) == (allowance < last.requests_used)
   }
 }
 
 test "the random museums have chains that are only settled without huge records, and others" {
-  var rng = random.new(1), seen = Map<Text, Int>()
+  var rng = random.new(1), seen = List<Ending>()
   for _ in 0..200 {
     museum = crowded_museum(edit rng)
     (findings, _) = explore(museum, wants_shortest: true, skips_huge: true)
-    seen.increment(findings.certainty?.name else findings.shortfall?.name else "no chain")
+    if findings.ending() is some(ending) { seen.push(ending) }
   }
 
-  for name in ["settled", "settled_without_huge", "unreadable", "no_other_leads"] {
-    expect (seen.get(name) else 0) >= 3
+  for due in [
+    Ending.settled,
+    :settled_without_huge,
+    :last_resort(:unreadable),
+    :last_resort(none),
+  ] {
+    expect seen.count(ending => ending == due) >= 3
   }
 }
 
@@ -680,7 +690,6 @@ test "a search that comes across no huge record is the same with the option" (se
 
     if met_one { continue }
     (findings, asked) = explore(museum, allowance, wants_shortest: wants_shortest, skips_huge: true)
-    expect findings.outcome == plain.outcome and findings.certainty == plain.certainty
-    expect findings.shortfall is none and asked == asked_plainly
+    expect findings.outcome == plain.outcome and asked == asked_plainly
   }
 }

@@ -3,27 +3,31 @@ import printf
 import ./chain { Step }
 import ./dossier { Dossier, Request }
 import ./records { Id, Relation, Year, Years }
-import ./search { Findings }
+import ./search { Ending, Findings, Obstacle }
 import ./wording
 
 const most_gaps_listed = 5
 
 pub fn tell(findings: Findings) -> Text {
-  proved require if findings.outcome is :connected(start, goal, steps) {
-    start.kind is :object and chain.is_true_to_records(findings.known, start, goal, steps)
+  proved require if findings.outcome is :connected(start, goal, steps, _) {
+    start.kind is :object
+      and steps.size > 0
+      and chain.is_true_to_records(findings.known, start, goal, steps)
   }
+
+  proved require if findings.outcome is :same_object(object) { findings.known.has_read(object) }
 
   claim wording.tells(result.bytes, findings)
   claim never panics
 
   known = findings.known
-  requests = findings.requests_used.with_noun("request", "requests")
+  requests = requests_used(findings)
   match findings.outcome {
-    :connected(start, _, []) => "Both of those are {name(known, start)}. [{start}]\n"
-    :connected(start, goal, steps) => {
+    :connected(start, goal, steps, ending) => {
       "From {name(known, start)} to {name(known, goal)}:\n\n{sentences(known, steps)}\n"
-        + "Found with {requests}.\n{closing_note(findings)}"
+        + "Found with {requests}.\n{closing_note(ending, findings)}"
     }
+    :same_object(object) => "Both of those are {name(known, object)}. [{object}]\n"
     :unconnected => {
       "No connection. Every record that either object leads to was read, with {requests}, and "
         + "they hold no chain that their dates support.\n{skipped_links_note(known)}"
@@ -44,42 +48,35 @@ pub fn tell(findings: Findings) -> Text {
   }
 }
 
-fn closing_note(findings: Findings) -> Text {
-  claim wording.closes_a_chain(result.bytes, findings)
+fn closing_note(ending: Ending, findings: Findings) -> Text {
+  claim wording.closes_a_chain(result.bytes, ending, findings)
 
-  shortfall = findings.shortfall else return certainty_note(findings)
-  why: Text = match shortfall {
-    :no_other_leads => "Every other lead was followed.\n"
-    :out_of_requests => {
-      allowance = findings.requests_used.with_noun("request", "requests")
-      "There may be one that doesn't: the allowance of {allowance} ran out.\n"
-    }
-    :unreadable => {
-      "There may be one that doesn't: some records couldn't be read.\n{gap_list(findings.known)}"
-    }
-  }
-
-  "This chain passes through a huge record. {why}"
-}
-
-fn certainty_note(findings: Findings) -> Text {
-  claim wording.says_how_sure(result.bytes, findings)
-
-  match findings.certainty {
-    none => ""
-    some(:settled) => "This is the shortest chain.\n{skipped_links_note(findings.known)}"
-    some(:settled_without_huge) => {
+  match ending {
+    :first_found => ""
+    :settled => "This is the shortest chain.\n{skipped_links_note(findings.known)}"
+    :settled_without_huge => {
       "There may be a shorter chain, but only through a huge record.\n"
         + skipped_links_note(findings.known)
     }
-    some(:out_of_requests) => {
-      allowance = findings.requests_used.with_noun("request", "requests")
-      "There may be a shorter chain: the allowance of {allowance} ran out.\n"
-    }
-    some(:unreadable) => {
-      "There may be a shorter chain: some records couldn't be read.\n{gap_list(findings.known)}"
+    :unsettled(obstacle) => "There may be a shorter chain: {reason(obstacle, findings)}"
+    :last_resort(none) =>
+      "This chain passes through a huge record. Every other lead was followed.\n"
+    :last_resort(some(obstacle)) => {
+      "This chain passes through a huge record. There may be one that doesn't: "
+        + reason(obstacle, findings)
     }
   }
+}
+
+fn reason(obstacle: Obstacle, findings: Findings) -> Text {
+  match obstacle {
+    :out_of_requests => "the allowance of {requests_used(findings)} ran out.\n"
+    :unreadable => "some records couldn't be read.\n{gap_list(findings.known)}"
+  }
+}
+
+fn requests_used(findings: Findings) -> Text {
+  findings.requests_used.with_noun("request", "requests")
 }
 
 fn skipped_links_note(known: Dossier) -> Text {

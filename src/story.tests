@@ -8,7 +8,7 @@ fn told(museum: Str) -> Text {
   known = fetched(museum)
   (start, goal) = (id("objects/Jug"), id("objects/Clock"))
   steps = Graph.of(known).shortest_chain(known, start, goal) else panic("no chain")
-  tell(Findings { outcome: :connected(start, goal, steps), known, requests_used: 9 })
+  tell(Findings { outcome: :connected(start, goal, steps, :first_found), known, requests_used: 9 })
 }
 
 test "each sentence reads onward, and names the record that states it" {
@@ -48,7 +48,11 @@ test "each sentence, read back, is true of the museum and of the page that it ci
     world = World.random(edit rng)
     known = fetched(world.sketch())
     steps = Graph.of(known).shortest_chain(known, start, goal) else continue
-    text = tell(Findings { outcome: :connected(start, goal, steps), known, requests_used: 9 })
+    text = tell(Findings {
+      outcome: :connected(start, goal, steps, :first_found),
+      known,
+      requests_used: 9,
+    })
 
     var count = 0, meetings = 0
     for line in text.lines() {
@@ -76,7 +80,7 @@ test "a name can't add a line of its own, or control the terminal" {
   var known = Dossier.new()
   page = records.Page { id: jug, name: "Jug\n2. \u{1b}[2J", links: [] }
   known.add(Request { id: jug }, :page(page))
-  expect tell(Findings { outcome: :connected(jug, jug, []), known, requests_used: 1 })
+  expect tell(Findings { outcome: :same_object(jug), known, requests_used: 1 })
     == "Both of those are Jug\u{fffd}2. \u{fffd}[2J. [objects/jug]\n"
 }
 
@@ -101,20 +105,22 @@ test "only No connection mentions a skipped link, and it cites that link's page"
   expect not tell(other).contains("unknown relations")
 }
 
+fn told_with(known: Dossier, ending: Ending) -> Text {
+  (start, goal) = (id("objects/a"), id("objects/z"))
+  steps = Graph.of(known).shortest_chain(known, start, goal) else panic("no chain")
+  tell(Findings { outcome: :connected(start, goal, steps, ending), known, requests_used: 9 })
+}
+
 test "a last resort says that it passes through a huge record, and why" {
   known = fetched(
     "objects/a: made people/ada\nobjects/z: made people/ada\npeople/ada\npeople/bram",
     failed: "people/bram",
   )
-  (start, goal) = (id("objects/a"), id("objects/z"))
-  steps = Graph.of(known).shortest_chain(known, start, goal) else panic("no chain")
-  plain = Findings { outcome: :connected(start, goal, steps), known, requests_used: 9 }
-  opening = "{tell(plain)}This chain passes through a huge record."
-  expect tell(Findings { ..plain, shortfall: :no_other_leads })
-    == "{opening} Every other lead was followed.\n"
-  expect tell(Findings { ..plain, shortfall: :out_of_requests })
+  opening = "{told_with(known, :first_found)}This chain passes through a huge record."
+  expect told_with(known, :last_resort(none)) == "{opening} Every other lead was followed.\n"
+  expect told_with(known, :last_resort(:out_of_requests))
     == "{opening} There may be one that doesn't: the allowance of 9 requests ran out.\n"
-  expect tell(Findings { ..plain, shortfall: :unreadable })
+  expect told_with(known, :last_resort(:unreadable))
     == "{opening} There may be one that doesn't: some records couldn't be read.\n"
       + "Couldn't read people/bram: \n"
 }

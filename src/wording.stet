@@ -4,7 +4,7 @@ import printf
 import ./chain { Step }
 import ./dossier { Dossier, Request }
 import ./records { Id, Year }
-import ./search { Findings }
+import ./search { Ending, Findings }
 
 // "Not settled" is told by how it begins, and a list of unreadable records is left out. Any other
 // verdict is told in full, with nothing added.
@@ -12,20 +12,20 @@ pub spec fn tells(text: [u8], findings: Findings) -> Bool {
   known = findings.known
   requests = requests_used(findings)
   match findings.outcome {
-    :connected(start, _, []) => {
-      text
-        == "Both of those are ".bytes
-          + name(known, start)
-          + ". [".bytes
-          + source(Request { id: start })
-          + "]\n".bytes
-    }
-    :connected(start, goal, steps) => {
+    :connected(start, goal, steps, ending) => {
       heading =
         "From ".bytes + name(known, start) + " to ".bytes + name(known, goal) + ":\n\n".bytes
       story =
         heading + lines(known, steps, steps.size) + "\nFound with ".bytes + requests + ".\n".bytes
-      story.is_prefix_of(text) and closes_a_chain(text[story.size..], findings)
+      story.is_prefix_of(text) and closes_a_chain(text[story.size..], ending, findings)
+    }
+    :same_object(object) => {
+      text
+        == "Both of those are ".bytes
+          + name(known, object)
+          + ". [".bytes
+          + source(Request { id: object })
+          + "]\n".bytes
     }
     :unconnected => {
       verdict = "No connection. Every record that either object leads to was read, with ".bytes
@@ -47,45 +47,39 @@ spec fn requests_used(findings: Findings) -> [u8] {
 }
 
 // What follows a chain.
-pub spec fn closes_a_chain(text: [u8], findings: Findings) -> Bool {
-  opening = "This chain passes through a huge record. ".bytes
-  match findings.shortfall {
-    none => says_how_sure(text, findings)
-    some(:no_other_leads) => text == opening + "Every other lead was followed.\n".bytes
-    some(:out_of_requests) => {
-      text
-        == opening
-          + "There may be one that doesn't: the allowance of ".bytes
-          + requests_used(findings)
-          + " ran out.\n".bytes
-    }
-    some(:unreadable) => {
-      (
-        opening + "There may be one that doesn't: some records couldn't be read.\n".bytes
-      ).is_prefix_of(text)
-    }
-  }
-}
-
-pub spec fn says_how_sure(text: [u8], findings: Findings) -> Bool {
-  match findings.certainty {
-    none => text.size == 0
-    some(:settled) => {
+pub spec fn closes_a_chain(text: [u8], ending: Ending, findings: Findings) -> Bool {
+  through_huge = "This chain passes through a huge record. ".bytes
+  match ending {
+    :first_found => text.size == 0
+    :settled => {
       line = "This is the shortest chain.\n".bytes
       line.is_prefix_of(text) and owns_up_to_skipped_links(text[line.size..], findings.known)
     }
-    some(:settled_without_huge) => {
+    :settled_without_huge => {
       line = "There may be a shorter chain, but only through a huge record.\n".bytes
       line.is_prefix_of(text) and owns_up_to_skipped_links(text[line.size..], findings.known)
     }
-    some(:out_of_requests) => {
+    :unsettled(:out_of_requests) => {
       text
         == "There may be a shorter chain: the allowance of ".bytes
           + requests_used(findings)
           + " ran out.\n".bytes
     }
-    some(:unreadable) => {
+    :unsettled(:unreadable) => {
       "There may be a shorter chain: some records couldn't be read.\n".bytes.is_prefix_of(text)
+    }
+    :last_resort(none) => text == through_huge + "Every other lead was followed.\n".bytes
+    :last_resort(some(:out_of_requests)) => {
+      text
+        == through_huge
+          + "There may be one that doesn't: the allowance of ".bytes
+          + requests_used(findings)
+          + " ran out.\n".bytes
+    }
+    :last_resort(some(:unreadable)) => {
+      (
+        through_huge + "There may be one that doesn't: some records couldn't be read.\n".bytes
+      ).is_prefix_of(text)
     }
   }
 }
