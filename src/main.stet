@@ -10,9 +10,10 @@ import settings
 import web
 import ./questions { Question }
 import ./records { Id, Key }
-import ./search { Outcome }
+import ./search
 import ./servers { Servers }
 import ./story
+import ./verdicts { Outcome }
 import ./wording
 
 // Every request is one that a search has counted against its allowance.

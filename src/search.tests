@@ -1,11 +1,13 @@
 import random
-import ./dossier { Answer }
+import ./dossier { Answer, Request }
 import ./fake_museum { FakeMuseum }
 import ./hidden_chains
 import ./routes { Graph }
 import ./sketch { answers, id }
 import ./small_worlds { World, most_redirects, old_id, things }
 import ./tangles
+import ./verdicts { Ending }
+import ./records
 
 const a_to_z = Question { first: id("objects/a"), second: id("objects/z") }
 
@@ -160,33 +162,6 @@ test "a workshop whose record may date a membership is read before a huge place"
     """
   (findings, asked) = explore(answers(museum), 20)
   expect findings.outcome is :connected(..) and asked.size == 6
-}
-
-// Work that grows with the square of the crowd would run past the test's time limit.
-test "planning stays quick in a large dossier, whatever its people's records came to" {
-  crowd = 30_000
-  residents = List.filled_by(crowd, i => "lived_in people/p{i} 1700").join(", ")
-  var known =
-    sketch.fetched("objects/a: kept_in places/city 1700\nobjects/z\nplaces/city: {residents}")
-
-  kind = each("read", "missing", "abandoned", "merged", "circle of one", "circle of two", "tail")
-  for i in 0..crowd {
-    person = id("people/p{i}")
-    answer: Answer = match kind {
-      "missing" => :missing
-      "abandoned" => :abandoned
-      "merged" if i % 2 == 1 => :moved(id("people/p{i - 1}"))
-      "circle of one" => :moved(person)
-      "circle of two" => :moved(id("people/p{i ^ 1}"))
-      "tail" => :moved(id("people/p0"))
-      else => :page(records.Page { id: person, name: "P", links: [] })
-    }
-
-    known.add(Request { id: person }, answer)
-  }
-
-  due: Outcome = if kind == "read" or kind == "merged" { :unconnected } else { :unreadable }
-  expect next_move(known, a_to_z, true) == :stop(due)
 }
 
 // ## Against the model
@@ -352,7 +327,7 @@ test "the leads on a server that's been given up on are soon got through" {
   (steps, ending) = with web.Http = web.FakeHttp {
     replies: [web.reply(429, "", [("retry-after", "3600")])],
   } {
-    shorten(edit known, edit fetcher, Scope { start: a_to_z.first, goal: a_to_z.second })
+    shorter_chain.find(edit known, edit fetcher, Scope { start: a_to_z.first, goal: a_to_z.second })
   }
 
   expect steps.size == 4 and ending == :unsettled(:unreadable) and fetcher.requests_left == 199

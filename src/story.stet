@@ -3,7 +3,7 @@ import printf
 import ./chain { Step }
 import ./dossier { Dossier, Request }
 import ./records { Id, Relation, Year, Years }
-import ./search { Ending, Findings, Obstacle }
+import ./verdicts { Ending, Findings, Obstacle }
 import ./wording
 
 const most_gaps_listed = 5

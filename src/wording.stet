@@ -4,7 +4,7 @@ import printf
 import ./chain { Step }
 import ./dossier { Dossier, Request }
 import ./records { Id, Year }
-import ./search { Ending, Findings }
+import ./verdicts { Ending, Findings }
 
 // "Not settled" is told by how it begins, and a list of unreadable records is left out. Any other
 // verdict is told in full, with nothing added.
