@@ -35,7 +35,7 @@ fn body_of(page: Page) -> Text {
 }
 
 // `target` is a path without its first slash, such as "people/ada?page=2".
-pub fn serve(answers: Map<Request, Answer>, target: Str) -> Served {
+fn serve(answers: Map<Request, Answer>, target: Str) -> Served {
   (path, page) = target.cut_text("?page=")
   id = records.parse_id(path) else return Served { status: 400 }
   number = (page else "1").to_int() else return Served { status: 400 }

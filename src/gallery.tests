@@ -24,10 +24,35 @@ pub type Gallery {
   pub always_sends_page_1: Bool = false,
 }
 
-// Nothing has a link or a lifetime.
+pub fn Gallery.empty() -> Gallery { Gallery {} }
+
+// It has the records in `names`, none of which has a link or a lifetime.
 pub fn Gallery.unlinked() -> Gallery {
-  var gallery = Gallery {}
+  var gallery = Gallery.empty()
   for (id, name) in names { gallery.add_record(id, name) }
+  gallery
+}
+
+// Ada made the Vase and Bram made the Bowl, with no years unless they're given.
+pub fn Gallery.two_makers(vase_made: Str = "") -> Gallery {
+  var gallery = Gallery.unlinked()
+  gallery.link("people/ada", "made", "objects/vase", vase_made)
+  gallery.link("people/bram", "made", "objects/bowl")
+  gallery
+}
+
+// The two makers, of whom Ada made the Vase in 1790, and then the Jug in 1800.
+pub fn Gallery.two_makers_and_a_jug() -> Gallery {
+  var gallery = Gallery.two_makers(vase_made: "1790")
+  gallery.link("people/ada", "made", "objects/jug", "1800")
+  gallery
+}
+
+// The two makers, who belonged to the Mill in these years.
+pub fn Gallery.two_makers_at_the_mill(ada: Str = "1700-1710", bram: Str = "1705-1720") -> Gallery {
+  var gallery = Gallery.two_makers()
+  gallery.link("people/ada", "belonged_to", "workshops/mill", ada)
+  gallery.link("people/bram", "belonged_to", "workshops/mill", bram)
   gallery
 }
 
@@ -35,21 +60,16 @@ pub fn Gallery.add_record(edit self, id: Str, name: Str) {
   @records[id] = Record { members: ["\"id\": \"{id}\", \"name\": \"{name}\""] }
 }
 
-// Ada made the Vase in 1790 and the Jug in 1800, and Bram made the Bowl. Nothing has a lifetime.
-pub fn Gallery.new() -> Gallery {
-  var gallery = Gallery.unlinked()
-  gallery.link("people/ada", "made", "objects/vase", "1790")
-  gallery.link("people/ada", "made", "objects/jug", "1800")
-  gallery.link("people/bram", "made", "objects/bowl")
-  gallery
+// Lists a link at both its ends.
+pub fn Gallery.link(edit self, subject: Str, relation: Str, target: Str, years: Str = "") {
+  @list(subject, relation, target, years)
+  @list(target, relation, subject, years)
 }
 
-// Lists a link at both its ends. Its `years` are as in "1700-1710", or a JSON object.
-pub fn Gallery.link(edit self, subject: Str, relation: Str, target: Str, years: Str = "") {
+// Lists a link at one end only. Its `years` are as in "1700-1710", or a JSON object.
+pub fn Gallery.list(edit self, lister: Str, relation: Str, other: Str, years: Str = "") {
   dates = if years.is_empty() { "" } else { ", \"years\": {as_json(years)}" }
-  for (lister, other) in [(subject, target), (target, subject)] {
-    @add_entry(lister, "\{\"relation\": \"{relation}\", \"to\": \"{other}\"{dates}}")
-  }
+  @add_entry(lister, "\{\"relation\": \"{relation}\", \"to\": \"{other}\"{dates}}")
 }
 
 fn as_json(years: Str) -> Text {
@@ -67,15 +87,20 @@ pub fn Gallery.add_members(edit self, id: Str, members: Str) { @records[id].memb
 // Has an id answer with something other than a record.
 pub fn Gallery.replace(edit self, id: Str, take served: Served) { @replaced[id] = served }
 
-// Has one record's links name another by an old id, which redirects.
-pub fn Gallery.use_old_id(edit self, lister: Str, id: Str, old_id: Str) {
-  for edit link in @records[lister].links { link = link.replace("\"{id}\"", "\"{old_id}\"") }
+pub fn Gallery.redirect(edit self, old_id: Str, id: Str) {
   @replace(old_id, Served { status: 301, location: "/{id}" })
 }
 
-pub fn Gallery.serve(self, id: Str, page: Int) -> Served? {
-  sent = if @always_sends_page_1 { 1 } else { page }
-  @replaced.get(id) else Served { status: 200, body: try @body(id, sent) }
+// Has one record's links name another by an old id, which redirects.
+pub fn Gallery.use_old_id(edit self, lister: Str, id: Str, old_id: Str) {
+  for edit link in @records[lister].links { link = link.replace("\"{id}\"", "\"{old_id}\"") }
+  @redirect(old_id, id)
+}
+
+pub fn Gallery.serve(self, id: Str, page: Int) -> Served {
+  if @replaced.get(id) is some(served) { return served }
+  body = @body(id, if @always_sends_page_1 { 1 } else { page }) else return Served { status: 404 }
+  Served { status: 200, body }
 }
 
 fn Gallery.body(self, id: Str, page: Int) -> Text? {

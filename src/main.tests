@@ -5,21 +5,29 @@ import server/scenarios {
 }
 import ./fake_museum { Served }
 import ./gallery { Gallery }
-import ./sketch
 
 with scenarios
 
-const museum = """
-  objects/Jug: made people/Ada-F 1705
-  objects/Clock: made people/Bram 1715
-  objects/Cup: made people/Cleo 1760
-  people/Ada-F -> people/Ada
-  people/Ada: belonged_to workshops/Forge 1700-1710
-  people/Bram: belonged_to workshops/Forge 1708-1720
-  people/Cleo: belonged_to workshops/Forge 1750-1770
-  workshops/Forge: belonged_to people/Ada 1700-1710, belonged_to people/Bram 1708-1720
-  workshops/Forge: belonged_to people/Cleo 1750-1770
-  """
+// Ada and Bram met at the Forge, which has two pages, and Cleo came later. No maker lists an
+// object, and the Jug names Ada by an old id.
+fn the_forge() -> Gallery {
+  var gallery = Gallery.empty()
+  gallery.links_per_page = 2
+  gallery.add_record("workshops/Forge", "Forge")
+  for (object, made, maker, belonged) in [
+    ("Jug", "1705", "Ada", "1700-1710"),
+    ("Clock", "1715", "Bram", "1708-1720"),
+    ("Cup", "1760", "Cleo", "1750-1770"),
+  ] {
+    gallery.add_record("objects/{object}", object)
+    gallery.add_record("people/{maker}", maker)
+    gallery.list("objects/{object}", "made", "people/{maker}", made)
+    gallery.link("people/{maker}", "belonged_to", "workshops/Forge", belonged)
+  }
+
+  gallery.use_old_id("objects/Jug", "people/Ada", "people/Ada-F")
+  gallery
+}
 
 const jug_to_clock = """
   From Jug to Clock:
@@ -41,11 +49,11 @@ data Outage {
   began: MonotonicTime? = none,
 }
 
-// They serve `museum`, unless a test has given them a gallery.
+// Both servers. They have no records until they've been shown a gallery.
 shared type Services {
   requests: Int = 0,
   asked: Set<Text> = Set(),
-  gallery: Gallery? = none,
+  gallery: Gallery = Gallery.empty(),
   outage: Outage? = none,
 }
 
@@ -70,8 +78,7 @@ Services is Peers {
       }
     }
 
-    served =
-      @gallery?.serve("{folder}/{key}", page) else fake_museum.serve(sketch.answers(museum), target)
+    served = @gallery.serve("{folder}/{key}", page)
     FakeResponse {
       status: served.status,
       headers: [("location", served.location)],
@@ -92,6 +99,7 @@ fn with_servers(scene: fn()) {
 
 test "it prints a chain" {
   with_servers(() => {
+    Peers.show(the_forge())
     expect run_command("Jug Clock")
       == CommandResult { stdout: "{jug_to_clock}\nFound with 6 requests.\n" }
     expect Peers.requests == 6
@@ -100,6 +108,7 @@ test "it prints a chain" {
 
 test "makers who were at a workshop at different times aren't connected" {
   with_servers(() => {
+    Peers.show(the_forge())
     run = run_command("Jug Cup")
     expect run.exit_code == 1 and run.stdout.starts_with("No connection.")
   })
@@ -107,6 +116,7 @@ test "makers who were at a workshop at different times aren't connected" {
 
 test "running out of requests settles nothing" {
   with_servers(() => {
+    Peers.show(the_forge())
     run = run_command("Jug {each("Clock", "Cup")} --requests 5")
     expect run.exit_code == 3 and Peers.requests == 5
     expect run.stdout.starts_with("Not settled. The allowance of 5 requests ran out")
@@ -115,6 +125,7 @@ test "running out of requests settles nothing" {
 
 test "a register that's out of order settles nothing" {
   with_servers(() => {
+    Peers.show(the_forge())
     set_peer("register", each(:down, :stall, :drop, :status(500), :status(404), :status(429)))
     run = run_command("Jug Clock")
     expect run.exit_code == 4 and run.stderr == ""
@@ -124,6 +135,7 @@ test "a register that's out of order settles nothing" {
 
 test "a wrong object, option or setting exits with 2" {
   with_servers(() => {
+    Peers.show(the_forge())
     expect run_command("Jug Vase")
       == CommandResult { exit_code: 2, stdout: "The collection has no object Vase.\n" }
 
@@ -135,8 +147,8 @@ test "a wrong object, option or setting exits with 2" {
 
 test "two ids for one object are said to be the same" {
   with_servers(() => {
-    var gallery = two_makers()
-    gallery.replace("objects/urn", Served { status: 301, location: "/objects/vase" })
+    var gallery = Gallery.two_makers()
+    gallery.redirect("objects/urn", "objects/vase")
     Peers.show(gallery)
     (command, requests) =
       each(("urn vase", 2), ("urn vase --shortest --skip-huge", 2), ("vase vase", 1))
@@ -148,8 +160,8 @@ test "two ids for one object are said to be the same" {
 
 test "an old id for an object that's gone is no object, and the other isn't asked for" {
   with_servers(() => {
-    var gallery = two_makers()
-    gallery.replace("objects/urn", Served { status: 301, location: "/objects/vase" })
+    var gallery = Gallery.two_makers()
+    gallery.redirect("objects/urn", "objects/vase")
     gallery.replace("objects/vase", Served { status: 410 })
     Peers.show(gallery)
     expect run_command("urn bowl")
@@ -160,7 +172,7 @@ test "an old id for an object that's gone is no object, and the other isn't aske
 
 test "an unreadable record is listed whether or not the allowance runs out" {
   with_servers(() => {
-    var gallery = two_makers()
+    var gallery = Gallery.two_makers()
     gallery.link("people/bram", "owned", "objects/jug")
     gallery.replace("people/ada", Served { status: 500 })
     Peers.show(gallery)
@@ -177,7 +189,7 @@ test "an unreadable record is listed whether or not the allowance runs out" {
 fn owned_by_a_finch(status: u16) -> Gallery {
   var gallery = Gallery.unlinked()
   gallery.link("people/ada", "made", "objects/vase")
-  gallery.add_entry("objects/bowl", `{"relation": "owned", "to": "people/a-finch"}`)
+  gallery.list("objects/bowl", "owned", "people/a-finch")
   gallery.replace("people/a-finch", Served { status, location: "/people/ada" })
   gallery
 }
@@ -205,6 +217,7 @@ test "a 300 isn't a redirect" {
 
 test "whatever fails, connected objects are never called unconnected, and the allowance holds" {
   with_servers(() => {
+    Peers.show(the_forge())
     set_peer("register", :flaky(30))
     run = simulate(() => run_command("Jug Clock -n 8"))
     expect Peers.requests <= 8
@@ -220,6 +233,7 @@ test "whatever fails, connected objects are never called unconnected, and the al
 
 test "a reply that's too large to take settles nothing" {
   with_servers(() => {
+    Peers.show(the_forge())
     set_peer_behavior("register", Behavior { body: " ".repeat(17 << 20) })
     run = run_command("Jug Clock")
     expect run.exit_code == 4 and run.stdout.contains("people/Bram: the reply is too large")
@@ -235,7 +249,7 @@ fn vase_to_bowl(gallery: Gallery) -> CommandResult {
 
 test "nulls and a link with an unknown relation don't change a chain" {
   with_servers(() => {
-    var gallery = Gallery.new()
+    var gallery = Gallery.two_makers_and_a_jug()
     gallery.link("people/ada", "owned", "objects/bowl", "1795-1810")
     plain = vase_to_bowl(gallery)
     expect plain.exit_code == 0
@@ -256,11 +270,11 @@ test "nulls and a link with an unknown relation don't change a chain" {
 
 test "a link with an unknown relation isn't followed, and No connection mentions it" {
   with_servers(() => {
-    var gallery = Gallery.new()
+    var gallery = Gallery.two_makers_and_a_jug()
     plain = vase_to_bowl(gallery)
     expect plain.stdout.starts_with("No connection.") and plain.stdout.lines().size == 1
 
-    gallery.add_entry("people/ada", `{"relation": "taught", "to": "people/cleo"}`)
+    gallery.list("people/ada", "taught", "people/cleo")
     note = "Links with unknown relations were left out, such as one in people/ada.\n"
     expect vase_to_bowl(gallery) == CommandResult { exit_code: 1, stdout: plain.stdout + note }
     expect not Peers.asked.has("people/cleo")
@@ -269,7 +283,7 @@ test "a link with an unknown relation isn't followed, and No connection mentions
 
 test "a faulty link of a known relation, or a link with none, makes its page unreadable" {
   with_servers(() => {
-    var gallery = Gallery.new()
+    var gallery = Gallery.two_makers_and_a_jug()
     gallery.add_entry(
       "people/ada",
       each(
@@ -305,7 +319,7 @@ fn by_way_of_the_jug(middle: [Text]) -> List<Text> {
 
 test "an object isn't owned before it's made, unless its began says so" {
   with_servers(() => {
-    var gallery = Gallery.new()
+    var gallery = Gallery.two_makers_and_a_jug()
     gallery.link("people/bram", "owned", "objects/jug", "1600-1610")
     expect sentences_for(gallery) is none
 
@@ -317,7 +331,7 @@ test "an object isn't owned before it's made, unless its began says so" {
 
 test "an ownership is cut to the earliest making" {
   with_servers(() => {
-    var gallery = Gallery.new()
+    var gallery = Gallery.two_makers_and_a_jug()
     gallery.link("people/bram", "owned", "objects/jug", "1790-1810")
     expect sentences_for(gallery)
       == by_way_of_the_jug(["The Jug was owned by Bram from 1800 to 1810."])
@@ -330,7 +344,7 @@ test "an ownership is cut to the earliest making" {
 
 test "an object meets nobody before it's made" {
   with_servers(() => {
-    var gallery = Gallery.new()
+    var gallery = Gallery.two_makers_and_a_jug()
     gallery.link("objects/jug", "kept_in", "places/york", "1600-1850")
     var stayed = copy gallery
     gallery.link("people/bram", "lived_in", "places/york", "1760-1799")
@@ -348,7 +362,7 @@ test "an object meets nobody before it's made" {
 test "an undated owner or maker has to have lived to see the first making" {
   with_servers(() => {
     relation = each("owned", "made")
-    var gallery = Gallery.new()
+    var gallery = Gallery.two_makers_and_a_jug()
     gallery.link("people/bram", relation, "objects/jug")
     var lived_on = copy gallery
     gallery.add_members("people/bram", `"ended": 1799`)
@@ -361,7 +375,7 @@ test "an undated owner or maker has to have lived to see the first making" {
 
 test "an undated maker wasn't born after the first making" {
   with_servers(() => {
-    var gallery = Gallery.new()
+    var gallery = Gallery.two_makers_and_a_jug()
     gallery.link("people/bram", "made", "objects/jug")
     gallery.add_members("people/bram", `"began": 1801`)
     expect sentences_for(gallery) is none
@@ -370,16 +384,15 @@ test "an undated maker wasn't born after the first making" {
 
 test "an earlier making that's listed elsewhere is taken at its word" {
   with_servers(() => {
-    var gallery = Gallery.new()
-    making = `{"relation": "made", "to": "objects/jug", "years": {"first": 1798, "last": 1798}}`
-    gallery.add_entry("people/bram", making)
+    var gallery = Gallery.two_makers_and_a_jug()
+    gallery.list("people/bram", "made", "objects/jug", "1798")
     expect sentences_for(gallery) == by_way_of_the_jug(["The Jug was made by Bram in 1798."])
   })
 }
 
 test "an object that ended before its first making is still read, and can't have been owned" {
   with_servers(() => {
-    var gallery = Gallery.new()
+    var gallery = Gallery.two_makers_and_a_jug()
     gallery.link("people/ada", "owned", "objects/jug", "1690")
     gallery.link("people/bram", "owned", "objects/jug")
     gallery.add_members("objects/jug", `"ended": 1700`)
@@ -466,7 +479,7 @@ test "the first chain is the shortest if the dates rule out the other way" {
     Peers.show(gallery)
     expect run_command("vase bowl --shortest") == found(through_the_mill, 6, is_shortest)
 
-    gallery.add_entry("people/ada", `{"relation": "taught", "to": "people/cleo"}`)
+    gallery.list("people/ada", "taught", "people/cleo")
     Peers.show(gallery)
     note = "Links with unknown relations were left out, such as one in people/ada.\n"
     expect run_command("vase bowl --shortest") == found(through_the_mill, 6, is_shortest + note)
@@ -497,10 +510,9 @@ test "an unreadable record that couldn't be in a shorter chain isn't mentioned" 
 test "a shorter chain is found through an old id" {
   with_servers(() => {
     var gallery = mill_and_york(cleo_in_york: "1690-1719")
-    owned = `"relation": "owned", "years": {"first": 1730, "last": 1740}`
-    gallery.add_entry("people/cleo", "\{{owned}, \"to\": \"objects/bowl\"}")
-    gallery.add_entry("objects/bowl", "\{{owned}, \"to\": \"people/c-marsh\"}")
-    gallery.replace("people/c-marsh", Served { status: 301, location: "/people/cleo" })
+    gallery.list("people/cleo", "owned", "objects/bowl", "1730-1740")
+    gallery.list("objects/bowl", "owned", "people/c-marsh", "1730-1740")
+    gallery.redirect("people/c-marsh", "people/cleo")
     Peers.show(gallery)
 
     run = run_command("vase bowl --shortest")
@@ -512,6 +524,7 @@ test "a shorter chain is found through an old id" {
 
 test "--shortest changes no answer that has no steps" {
   with_servers(() => {
+    Peers.show(the_forge())
     objects = each("Jug Cup", "Jug Vase", "Jug Jug")
     expect run_command("{objects} --shortest") == run_command(objects)
   })
@@ -687,8 +700,7 @@ test "a chain round a city isn't called the shortest when one through it is shor
 test "objects that only a city's other pages join aren't called unconnected" {
   with_servers(() => {
     var gallery = york_or_the_jug()
-    kept = `"relation": "kept_in", "years": {"first": 1700, "last": 1700}`
-    gallery.add_entry("places/york", "\{{kept}, \"to\": \"objects/cup\"}")
+    gallery.list("places/york", "kept_in", "objects/cup", "1700")
     Peers.show(gallery)
     stdout = "Not settled. Huge records were left out, so there may still be a connection. "
       + "Try without --skip-huge.\n"
@@ -719,9 +731,7 @@ test "whatever fails, a city's other pages and people aren't asked for" {
 fn add_owners(edit gallery: Gallery, key: Str, lists_first_again: Bool = false) {
   gallery.links_per_page = 40
   for i in 0..45 {
-    if i == 40 and lists_first_again {
-      gallery.add_entry("objects/{key}", "\{\"relation\": \"owned\", \"to\": \"people/{key}0\"}")
-    }
+    if i == 40 and lists_first_again { gallery.list("objects/{key}", "owned", "people/{key}0") }
 
     gallery.add_record("people/{key}{i}", "Owner")
     gallery.link("people/{key}{i}", "owned", "objects/{key}")
@@ -773,17 +783,9 @@ test "a page that only begins as the first does is read" {
 
 // ## A person with only one date
 
-// Ada made the Vase and Bram made the Bowl, both with no years.
-fn two_makers() -> Gallery {
-  var gallery = Gallery.unlinked()
-  gallery.link("people/ada", "made", "objects/vase")
-  gallery.link("people/bram", "made", "objects/bowl")
-  gallery
-}
-
 // Returns the second of the four steps by way of the Jug, which Bram owned, if there's a chain.
 fn ada_and_the_jug(life: Str, relation: Str, jug_began: Int, years: Str = "") -> Text? {
-  var gallery = two_makers()
+  var gallery = Gallery.two_makers()
   gallery.add_members("people/ada", life)
   gallery.add_members("objects/jug", "\"began\": {jug_began}")
   gallery.link("people/ada", relation, "objects/jug", years)
@@ -829,13 +831,6 @@ test "the 110 years don't count a year 0, and may run past the last year there i
 
 // ## Missing years
 
-fn at_the_mill(ada: Str = "1700-1710", bram: Str = "1705-1720") -> Gallery {
-  var gallery = two_makers()
-  gallery.link("people/ada", "belonged_to", "workshops/mill", ada)
-  gallery.link("people/bram", "belonged_to", "workshops/mill", bram)
-  gallery
-}
-
 test "a link with only one of its years is for that year alone" {
   with_servers(() => {
     years = each(
@@ -844,20 +839,20 @@ test "a link with only one of its years is for that year alone" {
       `{"first": null, "last": 1700}`,
       `{"first": 1700, "last": 0}`,
     )
-    expect sentences_for(at_the_mill(years, "1690-1720")) == [
+    expect sentences_for(Gallery.two_makers_at_the_mill(years, "1690-1720")) == [
       "The Vase was made by Ada.",
       "Ada belonged to the Mill in 1700.",
       "Bram belonged to the Mill from 1690 to 1720.",
       "So Ada and Bram were both there in 1700.",
       "Bram made the Bowl.",
     ]
-    expect sentences_for(at_the_mill(years, "1701-1720")) is none
+    expect sentences_for(Gallery.two_makers_at_the_mill(years, "1701-1720")) is none
   })
 }
 
 test "years that end before they begin are still a flaw" {
   with_servers(() => {
-    run = vase_to_bowl(at_the_mill(`{"first": 1710, "last": 1700}`, "1690-1720"))
+    run = vase_to_bowl(Gallery.two_makers_at_the_mill(`{"first": 1710, "last": 1700}`, "1690-1720"))
     expect run.exit_code == 4 and run.stdout.contains("ends before it begins")
   })
 }
@@ -865,9 +860,9 @@ test "years that end before they begin are still a flaw" {
 test "a link with neither of its years is undated" {
   with_servers(() => {
     years = each(`{"first": 0, "last": 0}`, `{"first": null, "last": null}`, "\{}")
-    expect sentences_for(at_the_mill(years, years)) is none
+    expect sentences_for(Gallery.two_makers_at_the_mill(years, years)) is none
 
-    var gallery = two_makers()
+    var gallery = Gallery.two_makers()
     gallery.link("people/ada", "owned", "objects/bowl", years)
     expect sentences_for(gallery) == ["The Vase was made by Ada.", "Ada owned the Bowl."]
   })
@@ -875,7 +870,8 @@ test "a link with neither of its years is undated" {
 
 test "years before 1 are told as BC" {
   with_servers(() => {
-    gallery = at_the_mill(`{"first": -20, "last": 5}`, `{"first": -1, "last": 10}`)
+    gallery =
+      Gallery.two_makers_at_the_mill(`{"first": -20, "last": 5}`, `{"first": -1, "last": 10}`)
     expect sentences_for(gallery) == [
       "The Vase was made by Ada.",
       "Ada belonged to the Mill from 20 BC to 5.",
@@ -900,7 +896,7 @@ const met_at_the_mill = """
 
 test "a 0 for began or ended counts as left out" {
   with_servers(() => {
-    var gallery = at_the_mill()
+    var gallery = Gallery.two_makers_at_the_mill()
     expect vase_to_bowl(gallery) == found(met_at_the_mill, 5)
 
     gallery.add_members("people/ada", each(`"began": 1680, "ended": 0`, `"began": 0, "ended": 0`))
@@ -913,7 +909,7 @@ test "a 0 for began or ended counts as left out" {
 // ## A rate limit
 
 fn with_the_mill_answering(status: u16, lasts: Duration, options: Str = "") -> CommandResult {
-  Peers.show(at_the_mill())
+  Peers.show(Gallery.two_makers_at_the_mill())
   Peers.suffer(Outage { target: "workshops/mill", status, lasts })
   run_command("vase bowl {options}")
 }
@@ -932,7 +928,7 @@ test "a rate limit of under 5 s on any record changes no chain" (ms: BriefMillis
     records = ["objects/vase", "objects/bowl", "people/ada", "people/bram", "workshops/mill"]
     target = records[at % records.size]
     Peers.suffer(Outage { target, status: 429, lasts: Duration.from_ms(ms) })
-    expect vase_to_bowl(at_the_mill()) == found(met_at_the_mill, Peers.requests)
+    expect vase_to_bowl(Gallery.two_makers_at_the_mill()) == found(met_at_the_mill, Peers.requests)
   })
 }
 
@@ -963,7 +959,7 @@ test "a Retry-After of over 10 s isn't waited for" {
       headers: [("retry-after", "11")],
     })
 
-    expect vase_to_bowl(at_the_mill())
+    expect vase_to_bowl(Gallery.two_makers_at_the_mill())
       == could_not_read(["workshops/mill: the register answered 429"])
     expect Peers.requests == 5
   })
