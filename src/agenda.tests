@@ -1,3 +1,4 @@
+import ./crowds { city, owners }
 import ./routes { Graph }
 import ./sketch { fetched, id }
 
@@ -6,16 +7,6 @@ fn chosen(museum: Str, length: Int, unasked: Str = "", failed: Str = "") -> Text
   known = fetched(museum, unasked, failed)
   doubts = shortcuts.doubts(known, Graph.of(known), id("objects/a"), id("objects/z"), length)
   choose(known, doubts, length, 3).map(each => "{each}".replace("{each.id}", each.id.key)).join(" ")
-}
-
-fn owners(key: Str, count: Size) -> Text {
-  List.filled_by(count, i => "owned people/{key}{i}").join(", ")
-}
-
-// Returns the lines for a city of two pages that an object was kept in, in 1700.
-fn city(key: Str, object: Str, residents: Size, year: Int) -> Text {
-  links = List.filled_by(residents, i => "lived_in people/{key}{i} {year}").join(", ")
-  "places/{key}: kept_in objects/{object} 1700, {links}\nplaces/{key}"
 }
 
 test "it works from the end that has fewer leads, nearest first" {
@@ -52,7 +43,11 @@ test "if one end's leads can't be read, the other's are tried" {
 }
 
 test "a city's pages wait for a few leads at the other end, but not for many" {
-  museum = "objects/a: kept_in places/york 1700\n{city("york", "a", 40, 1600)}"
+  museum = """
+    objects/a: kept_in places/york 1700
+    {city("york", 40, "1600", first: "kept_in objects/a 1700")}
+    places/york
+    """
   unasked = "places/york?page=2"
   expect chosen("{museum}\nobjects/z: {owners("z", 50)}", 4, unasked) == "z0 z1 z2"
   expect chosen("{museum}\nobjects/z: {owners("z", 51)}", 4, unasked) == "york?page=2"
@@ -62,8 +57,10 @@ test "between two cities, the smaller is paged through before its people are rea
   museum = """
     objects/a: kept_in places/york 1700
     objects/z: kept_in places/leeds 1700
-    {city("york", "a", 70, 1700)}
-    {city("leeds", "z", 60, 1700)}
+    {city("york", 70, first: "kept_in objects/a 1700")}
+    places/york
+    {city("leeds", 60, first: "kept_in objects/z 1700")}
+    places/leeds
     """
   expect chosen(museum, 5, "places/york?page=2 places/leeds?page=2") == "leeds?page=2"
   expect chosen(museum, 5, "places/york?page=2") == "leeds0 leeds1 leeds2"

@@ -1,23 +1,23 @@
+import ./crowds { city }
 import ./dossier { Answer }
 import ./sketch { id }
 
 // Work that grows with the square of the crowd would run past the test's time limit.
 test "planning stays quick in a large dossier, whatever its people's records came to" {
   crowd = 30_000
-  residents = List.filled_by(crowd, i => "lived_in people/p{i} 1700").join(", ")
   var known =
-    sketch.fetched("objects/a: kept_in places/city 1700\nobjects/z\nplaces/city: {residents}")
+    sketch.fetched("objects/a: kept_in places/city 1700\nobjects/z\n{city("city", crowd)}")
 
   kind = each("read", "missing", "abandoned", "merged", "circle of one", "circle of two", "tail")
   for i in 0..crowd {
-    person = id("people/p{i}")
+    person = id("people/city{i}")
     answer: Answer = match kind {
       "missing" => :missing
       "abandoned" => :abandoned
-      "merged" if i % 2 == 1 => :moved(id("people/p{i - 1}"))
+      "merged" if i % 2 == 1 => :moved(id("people/city{i - 1}"))
       "circle of one" => :moved(person)
-      "circle of two" => :moved(id("people/p{i ^ 1}"))
-      "tail" => :moved(id("people/p0"))
+      "circle of two" => :moved(id("people/city{i ^ 1}"))
+      "tail" => :moved(id("people/city0"))
       else => :page(records.Page { id: person, name: "P", links: [] })
     }
 

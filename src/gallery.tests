@@ -72,6 +72,21 @@ pub fn Gallery.list(edit self, lister: Str, relation: Str, other: Str, years: St
   @add_entry(lister, "\{\"relation\": \"{relation}\", \"to\": \"{other}\"{dates}}")
 }
 
+// Adds records whose ids are `stem` and a number, each of which is linked to `hub`.
+pub fn Gallery.add_crowd(
+  edit self,
+  count: Size,
+  stem: Str,
+  relation: Str,
+  hub: Str,
+  years: Str = "",
+) {
+  for i in 0..count {
+    @add_record("{stem}{i}", "Other")
+    @link("{stem}{i}", relation, hub, years)
+  }
+}
+
 fn as_json(years: Str) -> Text {
   if years.starts_with("\{") { years } else { json.encode(sketch.years(years)) }
 }

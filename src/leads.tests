@@ -1,4 +1,5 @@
 import random
+import ./crowds { city }
 import ./sketch { fetched, id }
 import ./small_worlds { World, things }
 
@@ -6,11 +7,6 @@ fn chosen(museum: Str, count: Size = 3) -> Text {
   known = fetched(museum)
   requests = choose(known, Graph.of(known), id("objects/a"), id("objects/z"), count)
   requests.map(request => "{request.id.key}").join(" ")
-}
-
-// Returns a place's line, with this many people who lived there in 1700.
-fn city(key: Str, size: Size) -> Text {
-  "places/{key}: " + List.filled_by(size, i => "lived_in people/{key}{i} 1700").join(", ")
 }
 
 test "the two ends take turns" {

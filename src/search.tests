@@ -1,4 +1,5 @@
 import random
+import ./crowds { city, crowd, owners }
 import ./dossier { Answer, Request }
 import ./fake_museum { FakeMuseum }
 import ./hidden_chains
@@ -136,10 +137,9 @@ test "a record that's served under an old id is read again, since its own may be
 }
 
 test "a huge place isn't explored while there's another way, but is if there's none" {
-  crowd = List.filled_by(60, i => "lived_in people/p{i} 1700").join(", ")
   museum = """
     {colleagues.replace("objects/a:", "objects/a: kept_in places/city 1700,")}
-    places/city: {crowd}
+    {city("city", 60)}
     places/city: lived_in people/bram 1700
     """
   (findings, asked) = explore(answers(museum))
@@ -151,14 +151,13 @@ test "a huge place isn't explored while there's another way, but is if there's n
 }
 
 test "a workshop whose record may date a membership is read before a huge place" {
-  crowd = List.filled_by(60, i => "lived_in people/p{i} 1700").join(", ")
   museum = """
     objects/a: kept_in places/city 1700, made people/ada
     objects/z: made people/bram
     people/ada: belonged_to workshops/forge
     people/bram: belonged_to workshops/forge
     workshops/forge: belonged_to people/ada 1700-1710, belonged_to people/bram 1710-1720
-    places/city: {crowd}
+    {city("city", 60)}
     """
   (findings, asked) = explore(answers(museum), 20)
   expect findings.outcome is :connected(..) and asked.size == 6
@@ -318,10 +317,9 @@ test "a page whose tries are cut short by the allowance could still help" {
 
 // Planning again for each of these would run past the test's time limit.
 test "the leads on a server that's been given up on are soon got through" {
-  crowd = List.filled_by(5000, i => "owned people/p{i}").join(", ")
   museum = long_way_round
-    .replace("people/cleo\n", "people/cleo, {crowd}\n")
-    .replace("people/dov\n", "people/dov, {crowd.replace("/p", "/q")}\n")
+    .replace("people/cleo\n", "people/cleo, {owners("p", 5000)}\n")
+    .replace("people/dov\n", "people/dov, {owners("q", 5000)}\n")
   var known = sketch.fetched(museum)
   var fetcher = Fetcher.new(Servers.at(fake_museum.address, fake_museum.address), 200)
   (steps, ending) = with web.Http = web.FakeHttp {
@@ -333,20 +331,27 @@ test "the leads on a server that's been given up on are soon got through" {
   expect steps.size == 4 and ending == :unsettled(:unreadable) and fetcher.requests_left == 199
 }
 
-// Returns the requests that --shortest makes, when the first chain takes five, and A's owners then
-// have to be read as far as this many. Before the last of those, it has read this many `links`,
-// most of which are undated and lead nowhere.
-fn search_for_an_owner(owners: Size, links: Size) -> Size {
-  of_a = List.filled_by(2 * owners, i => "owned people/p{i}").join(", ")
-  of_z = List.filled_by(3 * owners, i => "owned people/q{i}").join(", ")
-  people = List.filled_by(2 * owners, i => "people/p{i}:").join("\n")
-  museum = """
-    objects/a: made people/ada, {of_a}
-    objects/z: made people/bram, {of_z}
+// Returns how many requests --shortest makes. The first chain takes five, and then A's owners have
+// to be read until the one who also owned Z, who is this `far_down` the list. Just before that one,
+// it has read this many `links`.
+fn search_for_an_owner(far_down: Size, links: Size) -> Size {
+  // A has owners to spare, for a round to waste requests on. Z has more, so the search works from
+  // A.
+  (of_a, of_z) = (2 * far_down, 3 * far_down)
+  first_chain = """
+    objects/a: made people/ada, {owners("p", of_a)}
+    objects/z: made people/bram, {owners("q", of_z)}
     people/ada: made objects/a, belonged_to workshops/forge 1700
     people/bram: made objects/z, belonged_to workshops/forge 1700
-    workshops/forge: {"belonged_to people/ada, ".repeat(links - 5 * owners - 6)}
-    {people.replace("p{owners - 1}:", "p{owners - 1}: owned objects/z")}
+    """
+
+  // The Forge makes up the number, with undated links that lead nowhere.
+  padding = links - sketch.fetched(first_chain).link_count()
+  owner = "people/p{far_down - 1}:"
+  museum = """
+    {first_chain}
+    workshops/forge: {crowd(padding, "belonged_to people/ada")}
+    {crowd(of_a, "people/p#:", "\n").replace(owner, "{owner} owned objects/z")}
     """
   (findings, asked) = explore(answers(museum), 10_000, wants_shortest: true)
   expect findings.outcome is :connected(_, _, steps, _) and steps.size == 2
@@ -355,28 +360,24 @@ fn search_for_an_owner(owners: Size, links: Size) -> Size {
 }
 
 test "a search of up to 10,000 links plans after each request, and a larger one doesn't" {
-  expect search_for_an_owner(owners: 101, links: 10_000) == 106
-  expect search_for_an_owner(owners: 101, links: 10_001) > 106
+  expect search_for_an_owner(far_down: 101, links: 10_000) == 106
+  expect search_for_an_owner(far_down: 101, links: 10_001) > 106
 }
 
 test "a search of many links makes at most a tenth more requests, wherever it could stop" {
-  owners = each(1, 5, 30, 60, 200)
-  needed = owners + 5
-  expect needed <= search_for_an_owner(owners, links: 10_001) <= needed + needed / 10
+  far_down = each(1, 5, 30, 60, 200)
+  needed = far_down + 5
+  expect needed <= search_for_an_owner(far_down, links: 10_001) <= needed + needed / 10
 }
 
 // Returns the lines for a city that lists an object, then 300 people from before its time, and then
-// Cleo, at 40 links a page.
-fn city(key: Str, object: Str, cleo: Str) -> Text {
-  var links: List<Text> = ["kept_in objects/{object} 1700-1750"], lines = List<Text>()
-  for i in 0..300 {
-    links.push("lived_in people/{key}{i} 1600-1650")
-    lines.push("people/{key}{i}: lived_in places/{key} 1600-1650")
-  }
-
-  links.push("lived_in people/cleo {cleo}")
-  for page in links.chunks(40) { lines.push("places/{key}: {page.join(", ")}") }
-  lines.join("\n")
+// Cleo. Those people have records too.
+fn cleos_city(key: Str, object: Str, cleo: Str) -> Text {
+  (first, last) = ("kept_in objects/{object} 1700-1750", "lived_in people/cleo {cleo}")
+  """
+    {crowd(300, "people/{key}#: lived_in places/{key} 1600-1650", "\n")}
+    {city(key, 300, "1600-1650", first, last, page_size: 40)}
+    """
 }
 
 test "two cities are paged through if the shortest chain may be there" {
@@ -389,8 +390,8 @@ test "two cities are paged through if the shortest chain may be there" {
     people/bram: made objects/cup, made objects/z
     objects/z: made people/bram, kept_in places/leeds 1700-1750
     people/cleo: lived_in places/york 1710-1720, lived_in places/leeds 1730-1740
-    {city("york", "a", "1710-1720")}
-    {city("leeds", "z", "1730-1740")}
+    {cleos_city("york", "a", "1710-1720")}
+    {cleos_city("leeds", "z", "1730-1740")}
     """)
   expect explore(museum).0.outcome is :connected(_, _, steps, _) and steps.size == 6
 
@@ -483,19 +484,18 @@ test "the random museums have chains that get shorter, and some that can't be se
 
 // ## Leaving out huge records
 
-// A is kept in a city, which lists these on its first page, and Bram on its second.
-fn with_a_city(museum: Str, first_page: Str) -> Map<Request, Answer> {
+// A is kept in a huge city, which lists the link `first` on its first page, and Bram on its second.
+fn with_a_city(museum: Str, first: Str = "") -> Map<Request, Answer> {
   answers("""
     {museum.replace("objects/a:", "objects/a: kept_in places/city 1700,")}
-    places/city: {first_page}
+    {city("city", 26, first: first)}
     places/city: lived_in people/bram 1700
     """)
 }
 
 test "a huge record that's left out unread never leads to No connection" {
   strangers = colleagues.replace("1710-1720", "1711-1720")
-  crowd = List.filled_by(26, i => "lived_in people/p{i} 1700").join(", ")
-  var museum = with_a_city(strangers, crowd)
+  var museum = with_a_city(strangers)
   (findings, asked) = explore(museum, skips_huge: true)
   expect findings.outcome is :huge_left_out and findings.known.gaps().is_empty()
   expect asked.size == 7 and asked.has("places/city")
@@ -509,19 +509,18 @@ test "there's still no connection if leaving out a huge record left nothing unre
   museum = """
     objects/a: kept_in places/city 1700
     objects/z
-    places/city: {"kept_in objects/a 1700, ".repeat(51)}
+    places/city: {crowd(51, "kept_in objects/a 1700")}
     """
   expect explore(answers(museum), skips_huge: true).0.outcome is :unconnected
 }
 
 test "a chain through a huge record's first page is a last resort, and the reason is given" {
-  crowd = List.filled_by(26, i => "lived_in people/p{i} 1700").join(", ")
-  first_page = "lived_in people/bram 1700, {crowd}"
-  (by_forge, _) = explore(with_a_city(colleagues, first_page), skips_huge: true)
+  bram = "lived_in people/bram 1700"
+  (by_forge, _) = explore(with_a_city(colleagues, first: bram), skips_huge: true)
   expect by_forge.outcome is :connected(_, _, steps, _) and steps.size == 4
   expect by_forge.ending() == :first_found
 
-  var museum = with_a_city(colleagues.replace("1710-1720", "1711-1720"), first_page)
+  var museum = with_a_city(colleagues.replace("1710-1720", "1711-1720"), first: bram)
   obstacle: Obstacle? = each(none, :out_of_requests, :unreadable)
   if obstacle == :unreadable { museum[Request { id: id("workshops/forge") }] = :failed("") }
   allowance = if obstacle == :out_of_requests { 6 } else { 200 }
@@ -534,13 +533,12 @@ test "a chain through a huge record's first page is a last resort, and the reaso
 }
 
 test "the two objects are never left out, even if they were given by old ids" {
-  owners = "owned people/dov, ".repeat(51)
   museum = """
     objects/old -> objects/a
     objects/older -> objects/z
-    objects/a: {owners}
+    objects/a: {crowd(51, "owned people/dov")}
     objects/a: made people/ada
-    objects/z: {owners.replace("dov", "eli")}
+    objects/z: {crowd(51, "owned people/eli")}
     objects/z: made people/ada
     people/ada
     """

@@ -1,4 +1,5 @@
 import random
+import ./crowds
 import ./dossier { Request }
 import ./hidden_chains
 import ./sketch { fetched, id }
@@ -95,11 +96,11 @@ test "doubts are soon ruled out among thousands of links that could only be the 
   crowd = 30_000
   years = each("1700", "", "1700-1701")
   of_a = List.filled_by(crowd, i => "owned people/p{i} {i + 1}-{i + 2}").join(", ")
-  of_bram = List.filled_by(crowd, i => "owned objects/o{i} {years}")
+  of_bram = crowds.crowd(crowd, "owned objects/o# {years}")
   known = fetched("""
     objects/a: {of_a}
     objects/z: made people/bram
-    people/bram: made objects/z, {of_bram.join(", ")}
+    people/bram: made objects/z, {of_bram}
     """)
   found = doubts(known, Graph.of(known), id("objects/a"), id("objects/z"), 3)
   expect found.from_start.size == if years == "1700-1701" { 1 } else { 0 }

@@ -1,8 +1,8 @@
 // Random little museums, and a slow model of which of their objects are connected. The model is
-// written from the rules in NOTES.md, and calls none of the program's code.
+// written from the rules in README.md and NOTES.md, and calls none of the program's code.
 import random
 
-// The two objects that are asked about come first.
+// The objects come first, beginning with the two that are asked about. People and venues follow.
 pub const things: List<Text> = [
   "objects/a", "objects/z", "objects/cup", "people/ada", "people/bram", "people/cleo",
   "people/dov", "workshops/forge", "workshops/mill", "places/town",
@@ -10,6 +10,7 @@ pub const things: List<Text> = [
 
 const first_person = 3
 const first_venue = 7
+const town = 9
 pub const most_redirects = 3
 
 // The model numbers its years from 0, and the records have them this far apart, so that a few of
@@ -47,13 +48,14 @@ pub fn World.random(edit rng: random.Rng) -> World {
   }
 
   for _ in 0..rng.below(20) {
-    (object, person) = (rng.below(3), 3 + rng.below(4))
+    object = rng.below(first_person)
+    person = first_person + rng.below(first_venue - first_person)
     (relation, a, b) = match rng.below(8) {
       0 => ("made", person, object)
       1 => ("owned", person, object)
-      2 => ("kept_in", object, 9)
-      3 => ("lived_in", person, 9)
-      else => ("belonged_to", person, first_venue + rng.below(2))
+      2 => ("kept_in", object, town)
+      3 => ("lived_in", person, town)
+      else => ("belonged_to", person, first_venue + rng.below(town - first_venue))
     }
 
     span: Span? = if rng.below(6) == 0 { none } else { random_span(edit rng) }

@@ -92,7 +92,7 @@ test "only the first few gaps are listed" {
   expect lines.ends_with("people/p4: there's no such record\nCouldn't read 2 more.\n")
 }
 
-test "only No connection mentions a skipped link, and it cites that link's page" {
+test "No connection cites a skipped link's page, and Not settled mentions none" {
   york = id("places/york")
   page = records.Page { id: york, name: "York", pages: 2, links: [] }
   var known = Dossier.new()

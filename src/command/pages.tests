@@ -72,12 +72,9 @@ test "years that end before they begin are still a flaw" {
 // Adds 45 owners to an object, which fill its first page and begin its second.
 fn add_owners(edit gallery: Gallery, key: Str, lists_first_again: Bool = false) {
   gallery.links_per_page = 40
-  for i in 0..45 {
-    if i == 40 and lists_first_again { gallery.list("objects/{key}", "owned", "people/{key}0") }
-
-    gallery.add_record("people/{key}{i}", "Owner")
-    gallery.link("people/{key}{i}", "owned", "objects/{key}")
-  }
+  gallery.add_crowd(40, "people/{key}", "owned", "objects/{key}")
+  if lists_first_again { gallery.list("objects/{key}", "owned", "people/{key}0") }
+  gallery.add_crowd(5, "people/late-{key}", "owned", "objects/{key}")
 }
 
 test "a page that repeats the first is unreadable, and doesn't lead to No connection" {

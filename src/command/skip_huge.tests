@@ -20,11 +20,7 @@ fn york_or_the_jug(others: Size = 300, take gallery: Gallery = Gallery.unlinked(
   gallery.link("people/cleo", "belonged_to", "workshops/mill", "1705-1720")
   gallery.link("people/cleo", "owned", "objects/jug", "1710-1720")
   gallery.link("people/bram", "made", "objects/jug", "1706")
-  for i in 0..others {
-    gallery.add_record("people/other{i}", "Other")
-    gallery.link("people/other{i}", "lived_in", "places/york", "1690-1730")
-  }
-
+  gallery.add_crowd(others, "people/other", "lived_in", "places/york", "1690-1730")
   gallery
 }
 
@@ -97,11 +93,7 @@ test "a dealer is left out like a city" {
     gallery.add_record("people/dov", "Dov")
     gallery.link("people/dov", "owned", "objects/vase", "1740-1750")
     gallery.link("people/dov", "owned", "objects/bowl", "1740-1750")
-    for i in 0..60 {
-      gallery.add_record("objects/other{i}", "Other")
-      gallery.link("people/dov", "owned", "objects/other{i}", "1740-1750")
-    }
-
+    gallery.add_crowd(60, "objects/other", "owned", "people/dov", "1740-1750")
     Peers.show(gallery)
     expect run_command("vase bowl --skip-huge") == found(through_the_jug, 9)
     expect not Peers.were_asked_for("?page") and not Peers.were_asked_for("other")
@@ -113,11 +105,7 @@ test "a dealer is left out like a city" {
 test "a huge object that was asked about is paged through" {
   with_servers(() => {
     var owned = Gallery.unlinked()
-    for i in 0..60 {
-      owned.add_record("people/owner{i}", "Owner")
-      owned.link("people/owner{i}", "owned", "objects/vase", "1740-1750")
-    }
-
+    owned.add_crowd(60, "people/owner", "owned", "objects/vase", "1740-1750")
     var gallery = york_or_the_jug(gallery: owned)
     gallery.remove_first_link("people/ada")
     Peers.show(gallery)
