@@ -3,6 +3,7 @@ import json { Json }
 import web
 import ./dossier { Answer, Request }
 import ./records { Id, Page, Year, Years }
+import ./servers { Servers }
 
 pub data Served { status: u16, location: Text = "", body: Text = "" }
 
@@ -47,7 +48,9 @@ fn serve(answers: Map<Request, Answer>, target: Str) -> Served {
   }
 }
 
-pub const address: Url = "http://museum.example"
+const address: Url = "http://museum.example"
+
+pub fn both_servers() -> Servers { Servers.at(address, address) }
 
 // One that `hides_redirects` answers an old id with the record itself, if that's one redirect away.
 // It's too busy for the requests whose positions in `asked` are in `busy_at`.

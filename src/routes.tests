@@ -1,4 +1,6 @@
+import random
 import ./sketch { fetched, id }
+import ./small_worlds { World }
 
 // Returns the keys along the chain from objects/a to objects/z.
 fn route(museum: Str, left_out: Str = "") -> Text {
@@ -74,6 +76,16 @@ test "ids that redirect are one person, who has to have been read" {
 test "the shorter of two chains is chosen" {
   museum = colleagues("1700, owned objects/z", "1700")
   expect route(museum) == "ada z"
+}
+
+test "once everything is read, the chain is as short as the model's" (seed: u64) {
+  var rng = random.new(seed)
+  for _ in 0..10 {
+    world = World.random(edit rng)
+    known = fetched(world.sketch())
+    steps = Graph.of(known).shortest_chain(known, id("objects/a"), id("objects/z"))
+    expect steps?.size == world.fewest_steps()
+  }
 }
 
 test "no chain passes through a record that's left out, under any id, whoever lists the link" {
