@@ -30,9 +30,9 @@ pub fn choose(known: Dossier, doubts: Doubts, length: Int, count: Size) -> Set<R
 }
 
 pub spec fn was_asked_about(known: Dossier, doubt: Doubt) -> Bool {
-  match doubt.named {
-    some(id) => if known.resolve(id) is some(end) { known.has_asked_for(end) }
-    none => known.has_no_page_to_ask_for(doubt.record)
+  match doubt.way {
+    :unread_id(link) => if known.resolve(link.to) is some(end) { known.has_asked_for(end) }
+    :unread_page(_) => known.has_no_page_to_ask_for(doubt.record)
   }
 }
 
@@ -62,8 +62,8 @@ fn steps_to_ids(known: Dossier, doubts: [Doubt]) -> Map<Request, Int> {
 
   var fewest = Map<Request, Int>()
   for doubt in doubts {
-    named = doubt.named else continue
-    request = request_for(known, named) else continue
+    :unread_id(link) = doubt.way else continue
+    request = request_for(known, link.to) else continue
     steps = doubt.steps + 1
     fewest[request] = min(steps, fewest.get(request) else steps)
   }
@@ -118,7 +118,7 @@ fn Agenda.of(known: Dossier, doubts: [Doubt], count: Size) -> Agenda {
   }
 
   var agenda = Agenda {}, seen = Set<Id>(), being_paged = Set<Id>()
-  nearest_first = doubts.sorted_by(each => (each.steps, each.named is not none))
+  nearest_first = doubts.sorted_by(each => (each.steps, each.way is :unread_id(_)))
   for at, doubt in nearest_first {
     invariant agenda.ready.only_pages_through(doubts) and agenda.paging.only_pages_through(doubts)
     invariant if count > 0 { agenda.ready.is_sound() and agenda.paging.is_sound() }
@@ -128,8 +128,8 @@ fn Agenda.of(known: Dossier, doubts: [Doubt], count: Size) -> Agenda {
         and every i in 0..at { was_asked_about(known, nearest_first[i]) }
     }
 
-    if doubt.named is some(named) {
-      request = request_for(known, named) else continue
+    if doubt.way is :unread_id(link) {
+      request = request_for(known, link.to) else continue
       if not seen.add(request.id) { continue }
       if being_paged.has(doubt.record) {
         agenda.waiting += 1

@@ -43,12 +43,13 @@ fn fits_lifetimes(known: Dossier, step: Step) -> Bool {
 
   claim result == is_possible(known, step)
 
-  from = known.page(Request { id: step.from })?.lifetime().for_link(step.link) else return false
-  to = known.page(Request { id: step.to })?.lifetime().for_link(step.link) else return false
+  from =
+    known.page(Request { id: step.from })?.lifetime().for_link(step.link.terms()) else return false
+  to = known.page(Request { id: step.to })?.lifetime().for_link(step.link.terms()) else return false
   from.covers(step.years)
     and to.covers(step.years)
     and (step.link.years else records.all_time).covers(step.years)
-    and not step.link.has_late_maker(step.from.kind, from, to)
+    and not step.link.terms().has_late_maker(step.from.kind, from, to)
 }
 
 fn has_no_repeats(start: Id, steps: [Step]) -> Bool {
@@ -158,8 +159,8 @@ pub spec fn is_usable(known: Dossier, step: Step) -> Bool {
 pub spec fn fits_what_is_read(known: Dossier, step: Step) -> Bool {
   (from, to) = (known.lifetime_of(step.from), known.lifetime_of(step.to))
   step.link.relation.joins(step.from.kind, step.to.kind)
-    and not step.link.lacks_years()
-    and step.link.years_between(step.from.kind, from, to) is some(years)
+    and not step.link.terms().lacks_years()
+    and step.link.terms().years_between(step.from.kind, from, to) is some(years)
     and years.covers(step.years)
 }
 
@@ -278,11 +279,8 @@ pub proof fn lifetimes_keep_the_rules(known: Dossier, step: Step) {
   require known.has_read(step.from) and known.has_read(step.to)
   require step.link.relation.joins(step.from.kind, step.to.kind)
 
-  spec left = step.link.years_between(
-    step.from.kind,
-    known.lifetime_of(step.from),
-    known.lifetime_of(step.to),
-  )
+  spec left = step.link.terms()
+    .years_between(step.from.kind, known.lifetime_of(step.from), known.lifetime_of(step.to))
 
   claim is_possible(known, step) == (left is some(years) and years.covers(step.years))
   claim if left == step.years { has_all_its_years(known, step) }

@@ -3,17 +3,36 @@ part proofs/listings
 
 import ./chain { Step }
 import ./dossier { Dossier, Request }
-import ./records { Id, Kind, Lifetime, Link, Page, Relation, Years }
+import ./records { Id, Kind, Lifetime, Link, Page, Relation, Terms, Years }
 
-// A link of a record that's been read, whose other end isn't known. Either it's listed, to an id
-// that hasn't been read, or it stands for any link of its relation on a page that hasn't. Then it
-// has the widest years, and its `to` means nothing.
-//
-// `lifetime` is the record's, and `years` are the link's, cut down to that.
-pub data Opening { record: Id, lifetime: Lifetime, link: Link, is_listed: Bool, years: Years }
+// How a record that's been read may lead to one that isn't known.
+pub type Way =
+  | unread_id(Link)        // It lists this link, to an id that hasn't been read.
+  | unread_page(Relation)  // A page that hasn't been read might list any link of this relation.
+
+// Returns the terms of its link, unless that's on a page that hasn't been read.
+pub fn Way.known_terms(self) -> Terms? {
+  match self {
+    :unread_id(link) => link.terms()
+    :unread_page(_) => none
+  }
+}
+
+// Returns the terms that leave the most years, of any link that it could be.
+pub fn Way.widest_terms(self) -> Terms {
+  match self {
+    :unread_id(link) => link.terms()
+    :unread_page(relation) => Terms { relation, years: records.all_time }
+  }
+}
+
+// `lifetime` is the record's, and `years` are the most that a step by this way could have.
+pub data Opening { record: Id, lifetime: Lifetime, way: Way, years: Years }
+
+pub fn Opening.relation(self) -> Relation { @way.widest_terms().relation }
 
 pub fn Opening.leads_to(self) -> Kind {
-  relation = @link.relation
+  relation = @relation()
   if @record.kind == relation.subject { relation.target } else { relation.subject }
 }
 
@@ -76,14 +95,13 @@ pub fn Listings.of(known: Dossier) -> Listings {
 fn Listings.add_unread_pages(edit self, record: Id, lifetime: Lifetime) {
   claim @grew_from(old self) and @covers_unread_pages(record, lifetime)
   claim every opening in @openings {
-    (old @openings).has(opening) or (opening.record == record and not opening.is_listed)
+    (old @openings).has(opening) or (opening.record == record and opening.way is :unread_page(_))
   }
 
   @partial.add(record)
   for relation in Relation.all {
     if record.kind != relation.subject and record.kind != relation.target { continue }
-    link = Link { relation, to: record, years: records.all_time }
-    @add_opening(record, lifetime, link, is_listed: false)
+    @add_opening(record, lifetime, :unread_page(relation))
   }
 }
 
@@ -92,17 +110,18 @@ fn Listings.add_link(edit self, known: Dossier, record: Id, lifetime: Lifetime, 
   claim every opening in @openings { (old @openings).has(opening) or opening.is_open(known) }
 
   other = known.record_for(link.to)
-  if other is none { @add_opening(record, lifetime, link, is_listed: true) }
+  if other is none { @add_opening(record, lifetime, :unread_id(link)) }
   @entries.add(Entry { record, relation: link.relation, years: link.years, other })
 }
 
-// Leaves out a link that couldn't be a step, whatever is at its other end.
-fn Listings.add_opening(edit self, record: Id, lifetime: Lifetime, link: Link, is_listed: Bool) {
-  claim @grew_from(old self) and @has_opening(record, lifetime, link, is_listed)
+// Leaves out a way that couldn't be a step, whatever is at its other end.
+fn Listings.add_opening(edit self, record: Id, lifetime: Lifetime, way: Way) {
+  claim @grew_from(old self) and @has_opening(record, lifetime, way)
 
-  if link.lacks_years() { return }
-  years = link.years_between(record.kind, lifetime, Lifetime {}) else return
-  @openings.push(Opening { record, lifetime, link, is_listed, years })
+  terms = way.widest_terms()
+  if terms.lacks_years() { return }
+  years = terms.years_between(record.kind, lifetime, Lifetime {}) else return
+  @openings.push(Opening { record, lifetime, way, years })
 }
 
 pub fn Listings.might_both_list(self, one: Id, link: Link, other: Id) -> Bool {
@@ -118,11 +137,12 @@ pub fn Listings.might_list(self, record: Id, link: Link, other: Id) -> Bool {
 
 // ## Nothing is made up or left out
 
-pub spec fn Opening.is_open(self, known: Dossier) -> Bool {
-  if @is_listed {
-    known.record_for(@link.to) is none
-  } else {
-    known.has_read(@record) and not known.has_every_page(@record)
+pub spec fn Opening.is_open(self, known: Dossier) -> Bool { @way.is_open(known, @record) }
+
+pub spec fn Way.is_open(self, known: Dossier, record: Id) -> Bool {
+  match self {
+    :unread_id(link) => known.record_for(link.to) is none
+    :unread_page(_) => known.has_read(record) and not known.has_every_page(record)
   }
 }
 
@@ -136,7 +156,9 @@ pub spec fn Listings.covers(self, known: Dossier) -> Bool {
 pub spec fn Opening.admits(self, known: Dossier, step: Step) -> Bool {
   @record == step.from
     and @lifetime == known.lifetime_of(step.from)
-    and @link.relation == step.link.relation
-    and (if @is_listed { @link.years == step.link.years } else { @link.years == records.all_time })
+    and match @way {
+      :unread_id(link) => link.is_like(step.link)
+      :unread_page(relation) => relation == step.link.relation
+    }
     and @years.covers(step.years)
 }

@@ -2,8 +2,12 @@ import ./sketch { fetched, id }
 
 fn openings(known: Dossier) -> List<Text> {
   Listings.of(known).openings.map(each => {
-    to = if each.is_listed { "{each.link.to}" } else { "any {each.leads_to().name}" }
-    "{each.link.relation.name} {to} {each.years.first}-{each.years.last}"
+    to = match each.way {
+      :unread_id(link) => "{link.to}"
+      :unread_page(_) => "any {each.leads_to().name}"
+    }
+
+    "{each.relation().name} {to} {each.years.first}-{each.years.last}"
   })
 }
 

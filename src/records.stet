@@ -93,18 +93,23 @@ pub spec fn Link.is_like(self, other: Link) -> Bool {
   @relation == other.relation and @years == other.years
 }
 
+// All that the rules about dates need of a link, which is the same from either end.
+pub data Terms { relation: Relation, years: Years? }
+
+pub fn Link.terms(self) -> Terms { Terms { relation: @relation, years: @years } }
+
 // Returns the year that the work started, if it's a dated making.
-fn Link.start_of_making(self) -> Year? {
+fn Terms.start_of_making(self) -> Year? {
   if @relation is :made { @years?.first } else { none }
 }
 
 // A link to a workshop or a place can't show a meeting without years, so it can't be a step.
-pub fn Link.lacks_years(self) -> Bool { @years is none and @relation.target.is_venue }
+pub fn Terms.lacks_years(self) -> Bool { @years is none and @relation.target.is_venue }
 
 // An object outlives its maker, so lifetimes that overlap aren't enough for an undated making. The
 // maker has to have been born by the year that the object began, if that's known. `from` and `to`
 // are the two ends' lifetimes, in either order, and `from_kind` says which is which.
-pub fn Link.has_late_maker(self, from_kind: Kind, from: Years, to: Years) -> Bool {
+pub fn Terms.has_late_maker(self, from_kind: Kind, from: Years, to: Years) -> Bool {
   (maker, object) = if from_kind is :person { (from, to) } else { (to, from) }
   @relation is :made and @years is none and all_time.first < object.first < maker.first
 }
@@ -120,7 +125,7 @@ pub data Lifetime {
 
 // Returns the years that one end's lifetime leaves for this link, if there are any. A dated making
 // is taken at its word, and for any other link the first making counts as `began`.
-pub fn Lifetime.for_link(self, link: Link) -> Years? {
+pub fn Lifetime.for_link(self, link: Terms) -> Years? {
   if link.start_of_making() is not none { return @stated }
   years = if link.years is none { @presumed } else { @stated }
   years.overlap(Years { ..all_time, first: @first_making else all_time.first })
@@ -128,7 +133,7 @@ pub fn Lifetime.for_link(self, link: Link) -> Years? {
 
 // Returns the years of this link in which both its ends existed, unless their lifetimes rule it
 // out. `from_kind` is the kind of record that has the lifetime `from`.
-pub fn Link.years_between(self, from_kind: Kind, from: Lifetime, to: Lifetime) -> Years? {
+pub fn Terms.years_between(self, from_kind: Kind, from: Lifetime, to: Lifetime) -> Years? {
   (from_years, to_years) = (try from.for_link(self), try to.for_link(self))
   if @has_late_maker(from_kind, from_years, to_years) { return none }
   (try from_years.overlap(to_years)).overlap(@years else all_time)
@@ -169,7 +174,7 @@ fn Page.first_making(self) -> Year? {
   }
 
   if @id.kind is not :object { return none }
-  @links.filter_map(link => link.start_of_making()).min()
+  @links.filter_map(link => link.terms().start_of_making()).min()
 }
 
 // It's an object's page that dates some makings, and they all start after this year.

@@ -113,9 +113,9 @@ fn Graph.add_link(edit self, known: Dossier, near: NodeId, source: read Request,
     chain.lifetimes_keep_the_rules(known, step)
   }
 
-  years =
-    link.years_between(source.id.kind, @nodes[near].lifetime, @nodes[far].lifetime) else return
-  if link.lacks_years() {
+  years = link.terms().years_between(source.id.kind, @nodes[near].lifetime, @nodes[far].lifetime)
+    else return
+  if link.terms().lacks_years() {
     @nodes[near].undated.push(far)
     return
   }

@@ -6,21 +6,15 @@ part proofs/shortcuts
 
 import ./chain { Step }
 import ./dossier { Dossier }
-import ./listings { Listings, Opening }
+import ./listings { Listings, Opening, Way }
 import ./records { Id, Kind, Relation, Years }
 import ./routes { Graph }
 
-// A shorter chain might leave what's known at `record`, which is this many steps from one of the
-// two objects. It would go to the unread id `named`, or if that's none, by a page that hasn't been
-// read.
-pub data Doubt { record: Id, named: Id?, steps: Int }
+// A shorter chain might leave what's known by this `way` out of `record`, which is this many steps
+// from one of the two objects.
+pub data Doubt { record: Id, way: Way, steps: Int }
 
-pub spec fn Doubt.is_real(self, known: Dossier) -> Bool {
-  match @named {
-    some(id) => known.record_for(id) is none
-    none => known.has_read(@record) and not known.has_every_page(@record)
-  }
-}
+pub spec fn Doubt.is_real(self, known: Dossier) -> Bool { @way.is_open(known, @record) }
 
 // Each object's side has doubts just if the other's does. If there are none, the chain is settled.
 pub data Doubts { from_start: List<Doubt>, from_goal: List<Doubt> }
@@ -139,7 +133,7 @@ fn Side.doubts(self, other: Side, length: Int) -> List<Doubt> {
   // A city may give each side thousands of exits, so those that only differ in their years are
   // ruled out together, and those that would need the same years are looked up by them.
   groups = other.exits.group_by(exit => exit.shape())
-  by_years = other.exits.group_by(exit => (exit.shape(), exit.opening.link.years))
+  by_terms = other.exits.group_by(exit => (exit.shape(), exit.opening.way.known_terms()))
   var found = List<Doubt>()
   for at, exit in @exits {
     invariant if found.is_empty() {
@@ -150,13 +144,15 @@ fn Side.doubts(self, other: Side, length: Int) -> List<Doubt> {
 
     could_be_joined = groups.any((shape, group) => {
       if fewest_steps_in_any_years(exit.shape(), shape) >= length { return false }
-      candidates = if fewest_steps_in_other_years(exit.shape(), shape) < length {
-        group
-      } else {
-        by_years.get((shape, exit.opening.link.years)) else return false
+      terms = exit.opening.way.known_terms()
+      if terms is none or fewest_steps_as_two_links(exit.shape(), shape) < length {
+        return @could_join_any(exit, other, group, length)
       }
 
-      candidates.any(far_exit => @could_join(exit, other, far_exit, length))
+      // They'd have to be one link, so the other has the same terms, or is on an unread page.
+      (by_terms.get((shape, terms)) is some(alike) and @could_join_any(exit, other, alike, length))
+        or (by_terms.get((shape, none)) is some(unread)
+          and @could_join_any(exit, other, unread, length))
     })
 
     if could_be_joined { found.push(exit.doubt()) }
@@ -166,38 +162,33 @@ fn Side.doubts(self, other: Side, length: Int) -> List<Doubt> {
 }
 
 fn Exit.doubt(self) -> Doubt {
-  named: Id? = if @opening.is_listed { @opening.link.to } else { none }
-  Doubt { record: @opening.record, named, steps: @steps }
+  Doubt { record: @opening.record, way: @opening.way, steps: @steps }
 }
 
 // ## Joining two exits
 
 // All about an exit that doesn't depend on years.
-data Shape { steps: Int, relation: Relation, leads_to: Kind, is_listed: Bool }
+data Shape { steps: Int, relation: Relation, leads_to: Kind }
 
 fn Exit.shape(self) -> Shape {
-  Shape {
-    steps: @steps,
-    relation: @opening.link.relation,
-    leads_to: @opening.leads_to(),
-    is_listed: @opening.is_listed,
-  }
+  Shape { steps: @steps, relation: @opening.relation(), leads_to: @opening.leads_to() }
 }
 
 fn fewest_steps_in_any_years(near: Shape, far: Shape) -> Int {
-  between = if near.faces(far) { 1 } else { steps_across(near.leads_to, far.leads_to, true) }
-  near.steps + between + far.steps
+  if near.faces(far) { near.steps + 1 + far.steps } else { fewest_steps_as_two_links(near, far) }
 }
 
-// Two listed links whose years differ can't be one link.
-fn fewest_steps_in_other_years(near: Shape, far: Shape) -> Int {
-  if not near.is_listed or not far.is_listed { return fewest_steps_in_any_years(near, far) }
+fn fewest_steps_as_two_links(near: Shape, far: Shape) -> Int {
   near.steps + steps_across(near.leads_to, far.leads_to, true) + far.steps
 }
 
 // Whether the two could be the same link, seen from its two ends.
 fn Shape.faces(self, other: Shape) -> Bool {
   @relation == other.relation and @leads_to != other.leads_to
+}
+
+fn Side.could_join_any(self, exit: Exit, other: Side, far_exits: [Exit], length: Int) -> Bool {
+  far_exits.any(far_exit => @could_join(exit, other, far_exit, length))
 }
 
 fn Side.could_join(self, exit: Exit, other: Side, far_exit: Exit, length: Int) -> Bool {
@@ -225,7 +216,11 @@ fn steps_across(one: Kind, other: Kind, links_share_a_year: Bool) -> Int {
 // Two openings that face each other may be one link, if each end lists the other under an old id or
 // on a page that hasn't been read. Returns the years that it would have as a step.
 fn years_as_one_link(near: Opening, far: Opening) -> Years? {
-  if near.is_listed and far.is_listed and near.link.years != far.link.years { return none }
-  link = if near.is_listed { near.link } else { far.link }
-  link.years_between(near.record.kind, near.lifetime, far.lifetime)
+  terms = match (near.way, far.way) {
+    (:unread_id(one), :unread_id(other)) if one.years != other.years => return none
+    (:unread_id(link), _) => link.terms()
+    (:unread_page(_), way) => way.widest_terms()
+  }
+
+  terms.years_between(near.record.kind, near.lifetime, far.lifetime)
 }

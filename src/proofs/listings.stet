@@ -10,7 +10,7 @@ spec fn Listings.covers_page(self, known: Dossier, source: Request, page: Page) 
 spec fn Listings.covers_unread_pages(self, record: Id, lifetime: Lifetime) -> Bool {
   @partial.has(record) and every relation: Relation {
     if record.kind == relation.subject or record.kind == relation.target {
-      @has_opening(record, lifetime, Link { relation, to: record, years: records.all_time }, false)
+      @has_opening(record, lifetime, :unread_page(relation))
     }
   }
 }
@@ -24,19 +24,14 @@ spec fn Listings.covers_link(
 ) -> Bool {
   other = known.record_for(link.to)
   @entries.has(Entry { record, relation: link.relation, years: link.years, other })
-    and (other is not none or @has_opening(record, lifetime, link, true))
+    and (other is not none or @has_opening(record, lifetime, :unread_id(link)))
 }
 
-spec fn Listings.has_opening(
-  self,
-  record: Id,
-  lifetime: Lifetime,
-  link: Link,
-  is_listed: Bool,
-) -> Bool {
-  if not link.lacks_years()
-      and link.years_between(record.kind, lifetime, Lifetime {}) is some(years) {
-    @openings.has(Opening { record, lifetime, link, is_listed, years })
+spec fn Listings.has_opening(self, record: Id, lifetime: Lifetime, way: Way) -> Bool {
+  terms = way.widest_terms()
+  if not terms.lacks_years()
+      and terms.years_between(record.kind, lifetime, Lifetime {}) is some(years) {
+    @openings.has(Opening { record, lifetime, way, years })
   }
 }
 
@@ -86,8 +81,11 @@ pub proof fn foresees(listed: Listings, known: Dossier, later: Dossier, step: St
     }
   } else {
     prove listed.covers_unread_pages(step.from, known.lifetime_of(step.from))
-    widest = Link { relation: step.link.relation, to: step.from, years: records.all_time }
-    prove listed.has_opening(step.from, known.lifetime_of(step.from), widest, false)
+    prove listed.has_opening(
+      step.from,
+      known.lifetime_of(step.from),
+      :unread_page(step.link.relation),
+    )
   }
 }
 
