@@ -2,7 +2,7 @@
 import web
 import ./dossier { Dossier, Request }
 import ./fetcher { Fetcher }
-import ./leads
+import ./first_leads
 import ./questions { Question, Scope }
 import ./records { Id }
 import ./rounds
@@ -69,7 +69,7 @@ fn next_move(known: Dossier, question: Question, is_firsts_turn: Bool) -> Move {
   if found is some(steps) { return :stop(:connected(start, goal, steps, :first_found)) }
 
   (near, far) = if is_firsts_turn { (start, goal) } else { (goal, start) }
-  requests = leads.choose(known, graph, near, far, rounds.pages_to_plan(known))
+  requests = first_leads.to_find_a_chain(known, graph, near, far, rounds.pages_to_plan(known))
   if not requests.is_empty() { return :ask(requests) }
 
   if not known.gaps().is_empty() { return :stop(:unreadable) }

@@ -244,8 +244,9 @@ pub spec fn Graph.has_every_step(self, known: Dossier) -> Bool {
 // `previous` is the position, in the same walk, of the visit that `edge` left from.
 data Arrival { previous: Size, edge: read Edge }
 
-// `crowds` counts the huge records on the way, including this one, in a walk that postpones them.
-pub data Visit { node: NodeId, crowds: Int, steps: Int, arrival: Arrival? }
+// `huge_records` counts the huge records on the way, including this one, in a walk that postpones
+// them.
+pub data Visit { node: NodeId, huge_records: Int, steps: Int, arrival: Arrival? }
 
 // Returns all that a chain from `start` can reach, by the fewest steps, or if it `postpones` huge
 // records, through the fewest of those. It stops at a record that hasn't been read, since that may
@@ -259,7 +260,7 @@ pub fn Graph.walk(self, known: Dossier, start: Id, postpones: Bool) -> List<Visi
   claim postpones or @is_direct_walk(known, start, result)
 
   origin = @by_id.get(start) else return []
-  var visits: List<Visit> = [Visit { node: origin, crowds: 0, steps: 0, arrival: none }]
+  var visits: List<Visit> = [Visit { node: origin, huge_records: 0, steps: 0, arrival: none }]
   var reached = SideTable<NodeId, List<Years>>.filled(@nodes, [])
   reached[origin].push(records.all_time)
 
@@ -309,12 +310,12 @@ pub fn Graph.walk(self, known: Dossier, start: Id, postpones: Bool) -> List<Visi
       if reached[edge.to].any(earlier => earlier.covers(next_stay)) { continue }
 
       reached[edge.to].push(next_stay)
-      crowds = visit.crowds + if postpones and @nodes[edge.to].is_huge { 1 } else { 0 }
+      huge_records = visit.huge_records + if postpones and @nodes[edge.to].is_huge { 1 } else { 0 }
       steps = visit.steps + 1
-      waiting.push((crowds, steps, visits.size), (a, b) => a < b)
+      waiting.push((huge_records, steps, visits.size), (a, b) => a < b)
       arrival = Arrival { previous: position, edge }
       spec before = visits
-      visits.push(Visit { node: edge.to, crowds, steps, arrival })
+      visits.push(Visit { node: edge.to, huge_records, steps, arrival })
       prove every other: NodeId {
         every years: Years {
           if @has_visit(before, other, years) { @has_visit(visits, other, years) }

@@ -1,6 +1,6 @@
 // The search for a shorter chain, which --shortest goes on to once there's a first one.
 import web
-import ./agenda
+import ./shorter_leads
 import ./chain { Step }
 import ./dossier { Dossier, Request }
 import ./fetcher { Fetcher }
@@ -61,9 +61,10 @@ fn plan(known: Dossier, scope: Scope) -> (List<Step>, Set<Request>?) {
   doubts = shortcuts.doubts(known, graph, scope.start, scope.goal, steps.size)
   if doubts.from_start.is_empty() { return (steps, none) }
 
-  requests = agenda.choose(known, doubts, steps.size, rounds.pages_to_plan(known))
+  requests =
+    shorter_leads.to_shorten_a_chain(known, doubts, steps.size, rounds.pages_to_plan(known))
   prove if requests.is_empty() { known.has_gap() } by {
-    agenda.is_left_by_a_gap(known, doubts.from_start[0])
+    shorter_leads.is_left_by_a_gap(known, doubts.from_start[0])
   }
 
   (steps, requests)

@@ -93,7 +93,7 @@ spec fn Graph.was_left_at_once(self, known: Dossier, visits: [Visit], visit: Vis
 // The nearest of the waiting visits is next, and none has gone more than one step beyond that.
 spec fn is_breadth_first(visits: [Visit], waiting: [(Int, Int, Size)]) -> Bool {
   is_heap(waiting, (a, b) => a < b)
-    and (every visit in visits { visit.crowds == 0 })
+    and (every visit in visits { visit.huge_records == 0 })
     and every entry in waiting {
       entry.0 == 0
         and entry.2 < visits.size

@@ -1,4 +1,4 @@
-// Chooses what to ask for next. The order only affects how soon a chain is found.
+// Chooses what first_chain.stet asks for next. The order only affects how soon a chain is found.
 import ./dossier { Dossier, Request }
 import ./records { Id }
 import ./routes { Graph, NodeId, Visit }
@@ -6,7 +6,13 @@ import ./routes { Graph, NodeId, Visit }
 // Returns up to `count` requests that haven't been made, taking turns between the two ends and
 // beginning with `near`. It returns none only when there's nothing left to ask for, except by way
 // of the records that the graph leaves out.
-pub fn choose(known: Dossier, graph: Graph, near: Id, far: Id, count: Size) -> Set<Request> {
+pub fn to_find_a_chain(
+  known: Dossier,
+  graph: Graph,
+  near: Id,
+  far: Id,
+  count: Size,
+) -> Set<Request> {
   claim every request in result { known.wants(request) }
   claim every request in result { request.page == 1 or not graph.left_out.has(request.id) }
   claim if count > 0 and result.is_empty() { known.has_no_loose_ends(graph.left_out) }
@@ -14,7 +20,7 @@ pub fn choose(known: Dossier, graph: Graph, near: Id, far: Id, count: Size) -> S
   from_near = graph.walk(known, near, postpones: true)
   from_far = graph.walk(known, far, postpones: true)
 
-  shared = shared_leads(known, graph, from_near, from_far)
+  shared = completing_leads(known, graph, from_near, from_far)
   if not shared.is_empty() { return Set.of(shared.first_items(count)) }
 
   sides = [frontier(known, graph, from_near, count), frontier(known, graph, from_far, count)]
@@ -34,7 +40,7 @@ pub fn choose(known: Dossier, graph: Graph, near: Id, far: Id, count: Size) -> S
 
 // Returns the unread records that both ends lead to, since any of them may complete a chain. Those
 // that would make the shortest come first.
-fn shared_leads(known: Dossier, graph: Graph, near: [Visit], far: [Visit]) -> List<Request> {
+fn completing_leads(known: Dossier, graph: Graph, near: [Visit], far: [Visit]) -> List<Request> {
   claim every request in result { known.wants(request) and request.page == 1 }
 
   var steps_from_far = Map<NodeId, Int>(), lengths = Map<NodeId, Int>()
@@ -57,8 +63,8 @@ fn shared_leads(known: Dossier, graph: Graph, near: [Visit], far: [Visit]) -> Li
 fn frontier(known: Dossier, graph: Graph, visits: [Visit], count: Size) -> List<Request> {
   claim every request in result { known.wants(request) and not graph.left_out.has(request.id) }
 
-  nearest_first = visits.sorted_by(each => (each.crowds, each.steps))
-  for tier in nearest_first.chunks_by(each => each.crowds) {
+  nearest_first = visits.sorted_by(each => (each.huge_records, each.steps))
+  for tier in nearest_first.chunks_by(each => each.huge_records) {
     reached = Set.of(tier.map(visit => visit.node)).keys()
     unread = unread_pages_of(known, graph, reached, count)
     if not unread.is_empty() { return unread }

@@ -6,7 +6,9 @@ import ./sketch { fetched, id }
 fn chosen(museum: Str, length: Int, unasked: Str = "", failed: Str = "") -> Text {
   known = fetched(museum, unasked, failed)
   doubts = shortcuts.doubts(known, Graph.of(known), id("objects/a"), id("objects/z"), length)
-  choose(known, doubts, length, 3).map(each => "{each}".replace("{each.id}", each.id.key)).join(" ")
+  to_shorten_a_chain(known, doubts, length, 3)
+    .map(each => "{each}".replace("{each.id}", each.id.key))
+    .join(" ")
 }
 
 test "it works from the end that has fewer leads, nearest first" {
@@ -74,5 +76,5 @@ test "records that claim to be endless can be compared" {
   }
 
   doubts = shortcuts.doubts(known, Graph.of(known), id("objects/a"), id("objects/z"), 4)
-  expect choose(known, doubts, 4, 3) == Set.of([Request { id: id("people/x") }])
+  expect to_shorten_a_chain(known, doubts, 4, 3) == Set.of([Request { id: id("people/x") }])
 }

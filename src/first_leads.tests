@@ -5,7 +5,7 @@ import ./small_worlds { World, things }
 
 fn chosen(museum: Str, count: Size = 3) -> Text {
   known = fetched(museum)
-  requests = choose(known, Graph.of(known), id("objects/a"), id("objects/z"), count)
+  requests = to_find_a_chain(known, Graph.of(known), id("objects/a"), id("objects/z"), count)
   requests.map(request => "{request.id.key}").join(" ")
 }
 
@@ -43,7 +43,7 @@ test "a record's size includes the pages that haven't been read" {
   var known = fetched(museum)
   first_page = Request { id: id("places/big") }
   known.add(first_page, sketch.answers("{city("big", 26)}\nplaces/big")[first_page])
-  expect choose(known, Graph.of(known), id("objects/a"), id("objects/z"), 9)
+  expect to_find_a_chain(known, Graph.of(known), id("objects/a"), id("objects/z"), 9)
     == Set.of([Request { id: id("people/ada") }])
 }
 
@@ -60,7 +60,7 @@ test "an undated link is followed after the dated ones, and before a huge record
   var known = fetched("{museum}\npeople/ada")
   first_page = Request { id: id("places/town") }
   known.add(first_page, sketch.answers("{city("town", 26)}\nplaces/town")[first_page])
-  expect choose(known, Graph.of(known), id("objects/a"), id("objects/z"), 1)
+  expect to_find_a_chain(known, Graph.of(known), id("objects/a"), id("objects/z"), 1)
     == Set.of([Request { id: id("people/big0") }])
 }
 
@@ -82,7 +82,7 @@ test "nothing is asked for by way of a record that's left out, even as a last re
   for (unasked, due) in [("people/big7", "people/big7"), ("", "")] {
     known = fetched(museum, "places/big?page=2 {unasked}")
     graph = Graph.of(known, left_out: Set.of([id("places/big")]))
-    requests = choose(known, graph, id("objects/a"), id("objects/z"), 9)
+    requests = to_find_a_chain(known, graph, id("objects/a"), id("objects/z"), 9)
     expect requests.map(request => "{request}").join(" ") == due
   }
 }
@@ -112,7 +112,7 @@ test "the leads are the model's, and those past a huge record wait for the rest"
       if not unread.any(thing => things[thing] == "{request.id}") { known.add(request, answer) }
     }
 
-    requests = choose(known, Graph.of(known), id("objects/a"), id("objects/z"), 99)
+    requests = to_find_a_chain(known, Graph.of(known), id("objects/a"), id("objects/z"), 99)
     asked = Set.of(requests.map(request => Int(things.find("{request}") else -1)))
 
     world = whole.before_reading(unread)

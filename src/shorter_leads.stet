@@ -1,5 +1,5 @@
-// Chooses what to ask for once there's a chain. Clearing up either object's doubts is enough to
-// settle it, so it works from the one where that looks cheaper.
+// Chooses what shorter_chain.stet asks for next. Clearing up either object's doubts is enough to
+// settle a chain, so it works from the one where that looks cheaper.
 import ./dossier { Dossier, Request }
 import ./records { Id }
 import ./shortcuts { Doubt, Doubts }
@@ -9,7 +9,12 @@ const few_requests = 50
 
 // Returns up to `count` requests that could help to find a chain of fewer steps than `length`, or
 // to rule one out. It returns none only if all that's in doubt has been asked for.
-pub fn choose(known: Dossier, doubts: Doubts, length: Int, count: Size) -> Set<Request> {
+pub fn to_shorten_a_chain(
+  known: Dossier,
+  doubts: Doubts,
+  length: Int,
+  count: Size,
+) -> Set<Request> {
   claim every request in result { known.wants(request) }
   claim every request in result { request.page == 1 or doubts.are_about(request.id) }
   claim if count > 0 and result.is_empty() {
@@ -17,7 +22,7 @@ pub fn choose(known: Dossier, doubts: Doubts, length: Int, count: Size) -> Set<R
       and every doubt in doubts.from_goal { was_asked_about(known, doubt) }
   }
 
-  shared = shared_leads(known, doubts, length)
+  shared = shortening_leads(known, doubts, length)
   if not shared.is_empty() { return Set.of(shared.first_items(count)) }
 
   one = Agenda.of(known, doubts.from_start, count)
@@ -44,7 +49,7 @@ pub proof fn is_left_by_a_gap(known: Dossier, doubt: Doubt) {
 
 // Returns the unread ids that may well make a shorter chain, as both ends name them. Those that
 // would make the shortest come first.
-fn shared_leads(known: Dossier, doubts: Doubts, length: Int) -> List<Request> {
+fn shortening_leads(known: Dossier, doubts: Doubts, length: Int) -> List<Request> {
   claim every request in result { known.wants(request) and request.page == 1 }
 
   from_goal = steps_to_ids(known, doubts.from_goal)
