@@ -2,6 +2,7 @@
 import url
 import web
 import ./dossier { Answer, Request }
+import ./parsing
 import ./records { Id }
 
 pub type Servers { collection: web.Client, register: web.Client }
@@ -81,7 +82,7 @@ fn hint_in(response: web.Response, now: Moment) -> Hint {
 // A server may send a record under an old id without redirecting. That counts as a redirect too, or
 // one person could pass for two.
 fn read_page(request: Request, body: [u8]) -> Answer {
-  page = records.parse_page(body) catch e { return :failed("it isn't a valid record: {e.reason}") }
+  page = parsing.parse_page(body) catch e { return :failed("it isn't a valid record: {e.reason}") }
   if page.id == request.id { :page(page) } else { redirect(request, page.id) }
 }
 
@@ -112,7 +113,7 @@ fn redirect(request: Request, target: Id?) -> Answer {
 // A record is missing just when its server says so. A page is the one that was sent, and a good one
 // is never thrown away. A redirect goes where the server said.
 spec fn is_true_to_response(reply: Reply, request: Request, response: web.Response) -> Bool {
-  if response.status == 200 and records.parse_page(response.body) returns sent {
+  if response.status == 200 and parsing.parse_page(response.body) returns sent {
     if sent.id == request.id { return reply is :answered(:page(page)) and page == sent }
     return is_redirect_to(reply, request, sent.id)
   }
