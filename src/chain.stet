@@ -1,4 +1,5 @@
 // What makes a chain true to the records. The search only proposes chains, and `holds` decides.
+import ./dates { Terms }
 import ./dossier { Dossier, Request }
 import ./records { Id, Link, Year, Years }
 
@@ -43,13 +44,17 @@ fn fits_lifetimes(known: Dossier, step: Step) -> Bool {
 
   claim result == is_possible(known, step)
 
-  from =
-    known.page(Request { id: step.from })?.lifetime().for_link(step.link.terms()) else return false
-  to = known.page(Request { id: step.to })?.lifetime().for_link(step.link.terms()) else return false
+  if known.page(Request { id: step.from }) is none or known.page(Request { id: step.to }) is none {
+    return false
+  }
+
+  terms = Terms.of(step.link)
+  from = known.lifetime_of(step.from).for_link(terms) else return false
+  to = known.lifetime_of(step.to).for_link(terms) else return false
   from.covers(step.years)
     and to.covers(step.years)
     and (step.link.years else records.all_time).covers(step.years)
-    and not step.link.terms().has_late_maker(step.from.kind, from, to)
+    and not terms.has_late_maker(step.from.kind, from, to)
 }
 
 fn has_no_repeats(start: Id, steps: [Step]) -> Bool {
@@ -159,8 +164,8 @@ pub spec fn is_usable(known: Dossier, step: Step) -> Bool {
 pub spec fn fits_what_is_read(known: Dossier, step: Step) -> Bool {
   (from, to) = (known.lifetime_of(step.from), known.lifetime_of(step.to))
   step.link.relation.joins(step.from.kind, step.to.kind)
-    and not step.link.terms().lacks_years()
-    and step.link.terms().years_between(step.from.kind, from, to) is some(years)
+    and not Terms.of(step.link).lacks_years()
+    and Terms.of(step.link).years_between(step.from.kind, from, to) is some(years)
     and years.covers(step.years)
 }
 
@@ -239,7 +244,8 @@ spec fn existed(known: Dossier, id: Id, link: Link, year: Int) -> Bool {
 
   not is_too_far_off and year <= (page.ended else year) and match page.began {
     some(began) => began <= year
-    none => (link.relation is :made and link.years is not none) or not page.was_made_after(year)
+    none =>
+      (link.relation is :made and link.years is not none) or not dates.was_made_after(page, year)
   }
 }
 
@@ -279,7 +285,7 @@ pub proof fn lifetimes_keep_the_rules(known: Dossier, step: Step) {
   require known.has_read(step.from) and known.has_read(step.to)
   require step.link.relation.joins(step.from.kind, step.to.kind)
 
-  spec left = step.link.terms()
+  spec left = Terms.of(step.link)
     .years_between(step.from.kind, known.lifetime_of(step.from), known.lifetime_of(step.to))
 
   claim is_possible(known, step) == (left is some(years) and years.covers(step.years))

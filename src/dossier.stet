@@ -2,7 +2,8 @@
 // of a record's first page is kept as a failure.
 part proofs/dossier
 
-import ./records { Id, Lifetime, Link, Page, PageNumber }
+import ./dates { Lifetime }
+import ./records { Id, Link, Page, PageNumber }
 
 pub data Request { id: Id, page: PageNumber = 1 }
 
@@ -113,7 +114,7 @@ pub fn Dossier.page(self, request: Request) -> read Page? {
 
 // A record that hasn't been read might have existed at any time.
 pub fn Dossier.lifetime_of(self, id: Id) -> Lifetime {
-  @page(Request { id })?.lifetime() else Lifetime {}
+  if @page(Request { id }) is some(page) { Lifetime.from_page(page) } else { Lifetime {} }
 }
 
 pub spec fn Dossier.has_read(self, id: Id) -> Bool {

@@ -2,8 +2,9 @@
 part proofs/listings
 
 import ./chain { Step }
+import ./dates { Lifetime, Terms }
 import ./dossier { Dossier, Request }
-import ./records { Id, Kind, Lifetime, Link, Page, Relation, Terms, Years }
+import ./records { Id, Kind, Link, Page, Relation, Years }
 
 // How a record that's been read may lead to one that isn't known.
 pub type Way =
@@ -13,7 +14,7 @@ pub type Way =
 // Returns the terms of its link, unless that's on a page that hasn't been read.
 pub fn Way.known_terms(self) -> Terms? {
   match self {
-    :unread_id(link) => link.terms()
+    :unread_id(link) => Terms.of(link)
     :unread_page(_) => none
   }
 }
@@ -21,7 +22,7 @@ pub fn Way.known_terms(self) -> Terms? {
 // Returns the terms that leave the most years, of any link that it could be.
 pub fn Way.widest_terms(self) -> Terms {
   match self {
-    :unread_id(link) => link.terms()
+    :unread_id(link) => Terms.of(link)
     :unread_page(relation) => Terms { relation, years: records.all_time }
   }
 }

@@ -1,4 +1,5 @@
 import random
+import ./dates { Lifetime }
 import ./records { Kind }
 
 const ada = `
@@ -11,7 +12,7 @@ const ada = `
 test "a page is read" {
   page = parse_page(ada)
   expect "{page.id}" == "people/ada" and page.name == "Ada" and page.pages == 2
-  expect page.lifetime().stated == Years { first: 1690, last: 1750 }
+  expect Lifetime.from_page(page).stated == Years { first: 1690, last: 1750 }
   expect page.links == [
     Link {
       relation: :made,
@@ -24,7 +25,7 @@ test "a page is read" {
 
 test "a record with no dates may have existed at any time" {
   page = parse_page(`{"id": "places/harwick", "name": "Harwick", "links": []}`)
-  expect page.lifetime().stated == all_time and page.pages == 1
+  expect Lifetime.from_page(page).stated == all_time and page.pages == 1
 }
 
 test "a page that makes no sense is refused" {
@@ -184,7 +185,7 @@ test "a page gives all its links of known relations, and is refused only for a f
   page = parse_page(body)
   expect page.links == links and page.pages == (pages else 1)
   expect page.skipped_links == entries.size - links.size
-  expect page.lifetime().stated.first == (given.get("began") else i32.min_value())
-  expect page.lifetime().stated.last == (given.get("ended") else i32.max_value())
+  expect Lifetime.from_page(page).stated.first == (given.get("began") else i32.min_value())
+  expect Lifetime.from_page(page).stated.last == (given.get("ended") else i32.max_value())
   expect page.is_huge() == (entries.size * page.pages > 50)
 }

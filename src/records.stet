@@ -63,14 +63,6 @@ pub fn Years.overlap(self, other: Years) -> Years? {
 
 pub fn Years.covers(self, other: Years) -> Bool { @first <= other.first and other.last <= @last }
 
-// Returns the year that's this many later, or earlier if `count` is negative. There's no year 0 to
-// count, and nothing is dated beyond the ends of `all_time`.
-fn moved_by(year: Year, count: i32) -> Year {
-  var moved = Int(year) + count
-  if year < 0 <= moved { moved += 1 } else if moved <= 0 < year { moved -= 1 }
-  Year(moved.clamp(all_time.first, all_time.last))
-}
-
 // ## Records
 
 // Each relation joins two kinds of record, and reads from its subject to its target, whichever of
@@ -93,52 +85,6 @@ pub spec fn Link.is_like(self, other: Link) -> Bool {
   @relation == other.relation and @years == other.years
 }
 
-// All that the rules about dates need of a link, which is the same from either end.
-pub data Terms { relation: Relation, years: Years? }
-
-pub fn Link.terms(self) -> Terms { Terms { relation: @relation, years: @years } }
-
-// Returns the year that the work started, if it's a dated making.
-fn Terms.start_of_making(self) -> Year? {
-  if @relation is :made { @years?.first } else { none }
-}
-
-// A link to a workshop or a place can't show a meeting without years, so it can't be a step.
-pub fn Terms.lacks_years(self) -> Bool { @years is none and @relation.target.is_venue }
-
-// An object outlives its maker, so lifetimes that overlap aren't enough for an undated making. The
-// maker has to have been born by the year that the object began, if that's known. `from` and `to`
-// are the two ends' lifetimes, in either order, and `from_kind` says which is which.
-pub fn Terms.has_late_maker(self, from_kind: Kind, from: Years, to: Years) -> Bool {
-  (maker, object) = if from_kind is :person { (from, to) } else { (to, from) }
-  @relation is :made and @years is none and all_time.first < object.first < maker.first
-}
-
-// `stated` is from a record's `began` to its `ended`. `presumed` is what counts for an undated
-// link, and is only shorter for a person with just one of those dates. Only an object with no
-// `began` can have a `first_making`, which may even be after it ended.
-pub data Lifetime {
-  stated: Years = all_time,
-  presumed: Years = all_time,
-  first_making: Year? = none,
-} where stated.covers(presumed)
-
-// Returns the years that one end's lifetime leaves for this link, if there are any. A dated making
-// is taken at its word, and for any other link the first making counts as `began`.
-pub fn Lifetime.for_link(self, link: Terms) -> Years? {
-  if link.start_of_making() is not none { return @stated }
-  years = if link.years is none { @presumed } else { @stated }
-  years.overlap(Years { ..all_time, first: @first_making else all_time.first })
-}
-
-// Returns the years of this link in which both its ends existed, unless their lifetimes rule it
-// out. `from_kind` is the kind of record that has the lifetime `from`.
-pub fn Terms.years_between(self, from_kind: Kind, from: Lifetime, to: Lifetime) -> Years? {
-  (from_years, to_years) = (try from.for_link(self), try to.for_link(self))
-  if @has_late_maker(from_kind, from_years, to_years) { return none }
-  (try from_years.overlap(to_years)).overlap(@years else all_time)
-}
-
 pub type PageNumber = Int where 1 <= it
 
 // One page of a record. `pages` is how many the record has. `began` and `ended` are the years of a
@@ -153,38 +99,6 @@ pub data Page {
   links: List<Link>,
   skipped_links: Size = 0,
 } where (began else all_time.first) <= (ended else all_time.last)
-
-const longest_life = 110
-
-// A record's lifetime is that of its first page.
-pub fn Page.lifetime(self) -> Lifetime {
-  stated = Years { first: @began else all_time.first, last: @ended else all_time.last }
-  presumed = match (@id.kind, @began, @ended) {
-    (:person, some(born), none) => Years { ..stated, last: moved_by(born, longest_life) }
-    (:person, none, some(died)) => Years { ..stated, first: moved_by(died, -longest_life) }
-    else => stated
-  }
-
-  Lifetime { stated, presumed, first_making: if @began is none { @first_making() } else { none } }
-}
-
-fn Page.first_making(self) -> Year? {
-  claim every year: Int {
-    @was_made_after(year) == (result is some(made) and year < made)
-  }
-
-  if @id.kind is not :object { return none }
-  @links.filter_map(link => link.terms().start_of_making()).min()
-}
-
-// It's an object's page that dates some makings, and they all start after this year.
-pub spec fn Page.was_made_after(self, year: Int) -> Bool {
-  @id.kind is :object
-    and (any link in @links { link.relation is :made and link.years is not none })
-    and every link in @links {
-      if link.relation is :made and link.years is some(made) { year < made.first }
-    }
-}
 
 const most_ordinary_links = 50
 

@@ -2,9 +2,10 @@
 part proofs/routes
 
 import ./chain { Step }
+import ./dates { Lifetime, Terms }
 import ./dossier { Dossier, Request }
 import ./listings { Listings }
-import ./records { Id, Lifetime, Link, Years }
+import ./records { Id, Link, Years }
 
 pub type NodeId = index of Graph.nodes
 
@@ -113,9 +114,9 @@ fn Graph.add_link(edit self, known: Dossier, near: NodeId, source: read Request,
     chain.lifetimes_keep_the_rules(known, step)
   }
 
-  years = link.terms().years_between(source.id.kind, @nodes[near].lifetime, @nodes[far].lifetime)
+  years = Terms.of(link).years_between(source.id.kind, @nodes[near].lifetime, @nodes[far].lifetime)
     else return
-  if link.terms().lacks_years() {
+  if Terms.of(link).lacks_years() {
     @nodes[near].undated.push(far)
     return
   }
@@ -177,9 +178,8 @@ fn Graph.node_for(edit self, known: Dossier, id: Id) -> NodeId? {
   end = try known.resolve(id)
   if @left_out.has(end) { return none }
   if not @by_id.has(end) {
-    page = known.page(Request { id: end })
-    lifetime = page?.lifetime() else Lifetime {}
-    @nodes.push(Node { id: end, lifetime, is_huge: page?.is_huge() else false })
+    is_huge = known.page(Request { id: end })?.is_huge() else false
+    @nodes.push(Node { id: end, lifetime: known.lifetime_of(end), is_huge })
     @by_id[end] = NodeId.at(@nodes, @nodes.size - 1)
   }
 

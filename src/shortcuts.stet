@@ -5,6 +5,7 @@
 part proofs/shortcuts
 
 import ./chain { Step }
+import ./dates { Terms }
 import ./dossier { Dossier }
 import ./listings { Listings, Opening, Way }
 import ./records { Id, Kind, Relation, Years }
@@ -218,7 +219,7 @@ fn steps_across(one: Kind, other: Kind, links_share_a_year: Bool) -> Int {
 fn years_as_one_link(near: Opening, far: Opening) -> Years? {
   terms = match (near.way, far.way) {
     (:unread_id(one), :unread_id(other)) if one.years != other.years => return none
-    (:unread_id(link), _) => link.terms()
+    (:unread_id(link), _) => Terms.of(link)
     (:unread_page(_), way) => way.widest_terms()
   }
 

@@ -19,9 +19,8 @@ pub spec fn Graph.has_step(self, step: Step) -> Bool {
 
 // Each id has the node of the record that it leads to, with that record's years.
 spec fn Graph.has_nodes_of(self, known: Dossier) -> Bool {
-  (every id, node in @by_id { known.resolve(id) == @nodes[node].id }) and every node in @nodes {
-    node.lifetime == (known.page(Request { id: node.id })?.lifetime() else Lifetime {})
-  }
+  (every id, node in @by_id { known.resolve(id) == @nodes[node].id })
+    and every node in @nodes { node.lifetime == known.lifetime_of(node.id) }
 }
 
 spec fn Graph.grew_from(self, earlier: Graph) -> Bool {
