@@ -1,6 +1,6 @@
 """An invented museum, and a server that stands in for both the collection and the register.
 
-Run it as `python3 demo/museum.py PORT`. The scripts in test/ import it.
+Run it as `python3 demo/museum.py PORT`. test/helpers/program.py imports it too.
 """
 import http.server
 import json

@@ -1,28 +1,13 @@
 #!/usr/bin/env python3
 # Runs the built command against the demo's museum, over a real socket.
-import os
-import pathlib
-import subprocess
 import sys
 
 sys.dont_write_bytecode = True
-project = pathlib.Path(__file__).resolve().parent.parent
-sys.path.insert(0, str(project / "demo"))
-from museum import exhibit
+from helpers.program import exhibit, run
 
 museum = exhibit()
-settings = museum.serve(int(os.environ["PORT"]))
 
-
-def run(arguments):
-    museum.requests.clear()
-    command = [os.environ["PROGRAM"], *arguments.split()]
-    done = subprocess.run(command, env={**os.environ, **settings}, capture_output=True, text=True)
-    assert done.stderr == "", done.stderr
-    return done.returncode, done.stdout
-
-
-code, story = run("heron-jug moon-clock")
+code, story = run(museum, "heron-jug moon-clock")
 assert (code, story) == (0, """\
 From the Heron Jug to the Moon Clock:
 
@@ -39,27 +24,27 @@ Found with 10 requests.
 assert len(museum.requests) == 10, museum.requests
 assert not any("citizen" in path or "?page" in path for path in museum.requests), museum.requests
 
-assert run("heron-jug moon-clock --skip-huge") == (0, story)
+assert run(museum, "heron-jug moon-clock --skip-huge") == (0, story)
 assert not any("citizen" in path or "?page" in path for path in museum.requests), museum.requests
 
 # The records around the Moon Clock settle it, so Great Harwick isn't paged through.
 for objects in "heron-jug moon-clock", "moon-clock heron-jug":
-    code, story = run(f"{objects} --shortest")
+    code, story = run(museum, f"{objects} --shortest")
     assert code == 0 and "\n6. " in story and "\n7. " not in story, story
     count = len(museum.requests)
     assert story.endswith(f"Found with {count} requests.\nThis is the shortest chain.\n"), story
     assert count <= 20 and not any("?page" in path for path in museum.requests), museum.requests
 
-code, story = run("reed-flute salt-spoon")
+code, story = run(museum, "reed-flute salt-spoon")
 assert code == 1 and story.startswith("No connection."), story
-assert run("reed-flute salt-spoon --skip-huge") == (1, story) and len(museum.requests) == 5
+assert run(museum, "reed-flute salt-spoon --skip-huge") == (1, story) and len(museum.requests) == 5
 
 # Only Great Harwick is left to read, so this stops well short of the allowance.
-code, story = run("heron-jug reed-flute --skip-huge")
+code, story = run(museum, "heron-jug reed-flute --skip-huge")
 assert code == 6 and story.startswith("Not settled. Huge records were left out"), story
 assert not any("citizen" in path or "?page" in path for path in museum.requests), museum.requests
 
-code, story = run("heron-jug reed-flute")
+code, story = run(museum, "heron-jug reed-flute")
 assert code == 3 and story.startswith("Not settled.") and len(museum.requests) == 200, story
 
 # A server that hangs up on every other request still gets no more than the allowance.
@@ -72,5 +57,5 @@ def hang_up_half_the_time(target):
 
 
 museum.respond = hang_up_half_the_time
-code, story = run("heron-jug moon-clock --requests 7")
+code, story = run(museum, "heron-jug moon-clock --requests 7")
 assert code == 3 and len(museum.requests) == 7, (story, museum.requests)

@@ -2,15 +2,11 @@
 # Runs the built command on museums that take thousands of requests. SCALE multiplies their size.
 import json
 import os
-import pathlib
 import random
-import subprocess
 import sys
-import time
 
 sys.dont_write_bytecode = True
-sys.path.insert(0, str(pathlib.Path(__file__).resolve().parent.parent / "demo"))
-from museum import Museum
+from helpers.program import Museum, run
 
 scale = int(os.environ.get("SCALE", "1"))
 
@@ -22,16 +18,11 @@ def two_objects():
     return museum
 
 
-def run(title, museum, allowance, *options):
-    museum.requests.clear()
-    settings = museum.serve(0)
-    began = time.monotonic()
-    command = [os.environ["PROGRAM"], "a", "z", "--requests", str(allowance), *options]
-    done = subprocess.run(command, env={**os.environ, **settings}, capture_output=True, text=True)
-    print(f"{title}: {len(museum.requests)} requests in {time.monotonic() - began:.1f} s")
-    assert done.stderr == "", done.stderr
+def search(title, museum, allowance, *options):
+    """Asks about A and Z, and checks that no page is asked for twice, or beyond the allowance."""
+    code, story = run(museum, f"a z --requests {allowance} {' '.join(options)}", title)
     assert len(set(museum.requests)) == len(museum.requests) <= allowance
-    return done.returncode, done.stdout
+    return code, story
 
 
 def city(people):
@@ -93,31 +84,31 @@ def dealers(people):
 
 
 museum = city(4000 * scale)
-code, story = run("all of a city", museum, 10**18)
+code, story = search("all of a city", museum, 10**18)
 assert code == 1 and len(museum.requests) == 3 + 4100 * scale, story
 
 museum = city(50_000 * scale)
-code, story = run("part of a huge city", museum, 3000 * scale)
+code, story = search("part of a huge city", museum, 3000 * scale)
 assert code == 3 and len(museum.requests) == 3000 * scale, story
 
-code, story = run("a long chain", generations(400 * scale), 10**18)
+code, story = search("a long chain", generations(400 * scale), 10**18)
 assert code == 0 and story.count("were both there") == 400 * scale - 1, story
 
-code, story = run("a long chain, settled", generations(400 * scale), 10**18, "--shortest")
+code, story = search("a long chain, settled", generations(400 * scale), 10**18, "--shortest")
 assert code == 0 and story.endswith("This is the shortest chain.\n"), story
 
 # Only one city's people have to be read, to show that none of them knew the other's.
 museum = two_cities(3000 * scale)
-code, story = run("one of two cities", museum, 10**18, "--shortest")
+code, story = search("one of two cities", museum, 10**18, "--shortest")
 assert code == 0 and "\n8. " in story and story.endswith("This is the shortest chain.\n"), story
 assert len(museum.requests) < 3300 * scale, story
 
-code, story = run("round two cities", two_cities(3000 * scale), 10**18, "--shortest", "--skip-huge")
+code, story = search("round two cities", two_cities(3000 * scale), 10**18, "--shortest", "--skip-huge")
 assert code == 0 and "\n8. " in story and "\nFound with 11 requests.\n" in story, story
 assert story.endswith("There may be a shorter chain, but only through a huge record.\n"), story
 
 museum = dealers(2000 * scale)
-code, story = run("many huge records", museum, 10**18, "--skip-huge")
+code, story = search("many huge records", museum, 10**18, "--skip-huge")
 assert code == 6 and len(museum.requests) == 1 + 2050 * scale, story
 
 # One page of nearly 16 MiB, the most that's taken. A's earliest making is its last known link.
@@ -139,6 +130,6 @@ def respond_with_the_page(target):
 
 
 museum.respond = respond_with_the_page
-code, story = run("the largest page", museum, 200)
+code, story = search("the largest page", museum, 200)
 assert code == 0 and "A was owned by P from 1001 to 200000." in story, story
-assert run("the largest page, kept", museum, 200, "--skip-huge") == (code, story)
+assert search("the largest page, kept", museum, 200, "--skip-huge") == (code, story)

@@ -1,13 +1,9 @@
-"""The city of York from the first review in REVIEWS.md, for test/york.py and slow/cities.py."""
-import os
-import pathlib
+"""A large city, and a check of what --shortest costs there, for test/york.py and slow/cities.py."""
 import random
-import subprocess
-import sys
-import time
 
-sys.path.insert(0, str(pathlib.Path(__file__).resolve().parent.parent / "demo"))
-from museum import Museum
+from .program import Museum, timed_run
+
+AMPLE_REQUESTS = "--requests 100000"
 
 
 def york(people, vase_years, bowl_years, seed=1):
@@ -28,26 +24,18 @@ def york(people, vase_years, bowl_years, seed=1):
     return museum
 
 
-def ask(museum, question):
-    """Returns the answer, and how many requests and seconds it took."""
-    museum.requests.clear()
-    settings = museum.serve(0)
-    began = time.monotonic()
-    command = [os.environ["PROGRAM"], *question.split(), "--requests", "100000"]
-    done = subprocess.run(command, env={**os.environ, **settings}, capture_output=True, text=True)
-    seconds = time.monotonic() - began
-    print(f"{question}: {len(museum.requests)} requests in {seconds:.1f} s", flush=True)
-    assert done.stderr == "", done.stderr
-    return done.stdout, len(museum.requests), seconds
-
-
 def check_shortest(museum, steps, requests_in_small_rounds):
-    """It may take a tenth more requests than in small rounds, and twice as long as reading all."""
-    story, requests, seconds = ask(museum, "vase bowl --shortest")
+    """It may take a tenth more requests than in small rounds, and twice as long as reading all.
+
+    `steps` and `requests_in_small_rounds` were measured with a program that keeps its rounds small
+    however many links it has read. To measure them again, raise `many_links` in src/rounds.stet
+    above the museum's count of links, and run this question. That takes a few minutes.
+    """
+    _, story, seconds = timed_run(museum, f"vase bowl --shortest {AMPLE_REQUESTS}")
     assert f"\n{steps}. " in story and f"\n{steps + 1}. " not in story, story
     assert story.endswith("This is the shortest chain.\n"), story
-    assert requests <= requests_in_small_rounds * 11 // 10, requests
+    assert len(museum.requests) <= requests_in_small_rounds * 11 // 10, len(museum.requests)
 
-    story, _, seconds_for_all = ask(museum, "vase cup")
+    _, story, seconds_for_all = timed_run(museum, f"vase cup {AMPLE_REQUESTS}")
     assert story.startswith("No connection."), story
     assert seconds <= 2 * seconds_for_all, (seconds, seconds_for_all)
