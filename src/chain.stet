@@ -1,7 +1,7 @@
 // What makes a chain true to the records. The search only proposes chains, and `holds` decides.
 part proofs/chain
 
-import ./dates { Terms }
+import ./dates { Lifetime, Terms }
 import ./dossier { Dossier, Request }
 import ./records { Id, Link, Year, Years }
 
@@ -46,13 +46,11 @@ fn fits_lifetimes(known: Dossier, step: Step) -> Bool {
 
   claim result == is_possible(known, step)
 
-  if known.page(Request { id: step.from }) is none or known.page(Request { id: step.to }) is none {
-    return false
-  }
-
+  from_page = known.page(Request { id: step.from }) else return false
+  to_page = known.page(Request { id: step.to }) else return false
   terms = Terms.of(step.link)
-  from = known.lifetime_of(step.from).for_link(terms) else return false
-  to = known.lifetime_of(step.to).for_link(terms) else return false
+  from = Lifetime.from_page(from_page).for_link(terms) else return false
+  to = Lifetime.from_page(to_page).for_link(terms) else return false
   from.covers(step.years)
     and to.covers(step.years)
     and (step.link.years else records.all_time).covers(step.years)

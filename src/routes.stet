@@ -177,14 +177,16 @@ fn Graph.node_for(edit self, known: Dossier, id: Id) -> NodeId? {
   if @by_id.get(id) is some(node) { return node }
   end = try known.resolve(id)
   if @left_out.has(end) { return none }
-  if not @by_id.has(end) {
-    is_huge = known.page(Request { id: end })?.is_huge() else false
-    @nodes.push(Node { id: end, lifetime: known.lifetime_of(end), is_huge })
-    @by_id[end] = NodeId.at(@nodes, @nodes.size - 1)
+  if id != end and @by_id.get(end) is some(node) {
+    @by_id[id] = node
+    return node
   }
 
-  node = @by_id[end]
-  @by_id[id] = node
+  is_huge = known.page(Request { id: end })?.is_huge() else false
+  @nodes.push(Node { id: end, lifetime: known.lifetime_of(end), is_huge })
+  node = NodeId.at(@nodes, @nodes.size - 1)
+  @by_id[end] = node
+  if id != end { @by_id[id] = node }
   node
 }
 
