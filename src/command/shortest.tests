@@ -85,7 +85,8 @@ test "an unreadable record that could be in a shorter chain leaves it unsettled"
     Peers.show(gallery)
     ending = "There may be a shorter chain: some records couldn't be read.\n"
       + "Couldn't read people/cleo: the register answered 500\n"
-    expect run_command("vase bowl --shortest") == found(through_the_mill, 7, ending)
+    expect run_command("vase bowl --shortest{each("", " --skip-huge")}")
+      == found(through_the_mill, 7, ending)
   })
 }
 
