@@ -100,8 +100,8 @@ a huge record just when it says so, and the records read then hold no other.
 with `--skip-huge` none for a later page of a record that's left out. Each page that it keeps is the
 one that a server sent. It keeps every valid page that arrives whole in a 200 reply under the id
 that was asked for, unless it's a repeat. If it finishes a search and can print, it prints that
-verdict and exits with its code, and mentions skipped links just when the section on the servers
-says to.
+verdict and exits with its code. The line about skipped links, which the next section describes, is
+printed just when it's due, and names a page that had one.
 
 **The proofs stop there.** They take a page to be what its JSON was parsed as, and a redirect to be
 what its Location was read as. They don't say that a search ends, spends its requests well or never
