@@ -173,6 +173,8 @@ pub fn Dossier.resolve(self, id: Id) -> Id? {
   for hops in 0..=@answers.size {
     invariant current == @after_redirects(id, hops) and current.kind == id.kind
     invariant 0 <= marked_at <= hops and mark == @after_redirects(id, marked_at)
+
+    // Every id so far has redirected, which is why coming back to one makes a circle.
     invariant every earlier in 0..hops { @has_moved(@after_redirects(id, earlier)) }
 
     if hops > marked_at and current == mark {

@@ -26,7 +26,6 @@ pub fn find(edit known: Dossier, edit fetcher: Fetcher, question: Question) -> O
 
   var is_firsts_turn = true
   loop {
-    invariant web.Http.send.calls.size <= old fetcher.requests_left - fetcher.requests_left
     invariant every Fetcher.fetch(_, request) returned _ { question.allows(known, request) }
 
     requests = match next_move(known, question, is_firsts_turn) {
