@@ -64,7 +64,7 @@ fn next_move(known: Dossier, question: Question, is_firsts_turn: Bool) -> Move {
   if move_for_unread_end(known, question.second, goal) is some(move) { return move }
   if start == goal { return :stop(:same_object(start)) }
 
-  (graph, found) = Scope { start, goal, skips_huge: question.skips_huge }.survey(known)
+  (graph, found) = Scope(start, goal, question.skips_huge).survey(known)
   if found is some(steps) { return :stop(:connected(start, goal, steps, :first_found)) }
 
   (near, far) = if is_firsts_turn { (start, goal) } else { (goal, start) }

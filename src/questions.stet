@@ -12,8 +12,16 @@ pub data Question { first: Id, second: Id, wants_shortest: Bool = false, skips_h
 
 // The chains that a search is looking for. `start` and `goal` are the two objects' ids after any
 // redirects.
-pub data Scope { start: Id, goal: Id, skips_huge: Bool = false }
-  where start.kind is :object and goal.kind is :object
+pub type Scope { pub readonly start: Id, pub readonly goal: Id, pub readonly skips_huge: Bool }
+  claim @start.kind is :object and @goal.kind is :object
+
+pub fn Scope.new(start: Id, goal: Id, skips_huge: Bool) -> Scope {
+  proved require start.kind is :object and goal.kind is :object
+
+  claim result.start == start and result.goal == goal and result.skips_huge == skips_huge
+
+  Scope { start, goal, skips_huge }
+}
 
 // Returns the records that these chains may not pass through, as far as they're known.
 pub fn Scope.left_out(self, known: Dossier) -> Set<Id> {

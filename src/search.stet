@@ -46,7 +46,7 @@ pub fn connect(take servers: Servers, question: Question, allowance: RequestCoun
   var known = Dossier.new(), fetcher = Fetcher.new(servers, allowance)
   outcome: Outcome = match first_chain.find(edit known, edit fetcher, question) {
     :connected(start, goal, _, _) if question.wants_shortest => {
-      scope = Scope { start, goal, skips_huge: question.skips_huge }
+      scope = Scope(start, goal, question.skips_huge)
       spec before = known
       (steps, ending) = shorter_chain.find(edit known, edit fetcher, scope)
 
@@ -76,6 +76,6 @@ fn last_resort(known: Dossier, question: Question, verdict: Outcome) -> Outcome?
   }
 
   (start, goal) = (try known.record_for(question.first), try known.record_for(question.second))
-  (_, found) = Scope { start, goal, skips_huge: false }.survey(known)
+  (_, found) = Scope(start, goal, skips_huge: false).survey(known)
   :connected(start, goal, try found, :last_resort(obstacle))
 }

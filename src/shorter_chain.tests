@@ -34,7 +34,7 @@ test "the leads on a server that's been given up on are soon got through" {
   (steps, ending) = with web.Http = web.FakeHttp {
     replies: [web.reply(429, "", [("retry-after", "3600")])],
   } {
-    find(edit known, edit fetcher, Scope { start: id("objects/a"), goal: id("objects/z") })
+    find(edit known, edit fetcher, Scope(id("objects/a"), id("objects/z"), skips_huge: false))
   }
 
   expect steps.size == 4 and ending == :unsettled(:unreadable) and fetcher.requests_left == 199
